@@ -1,0 +1,25 @@
+// What the scenario tests share: people who are signed in, and the requests that they send.
+import json
+import server/scenarios { TestClient, anonymous, as_user }
+import ./meet { Caps, Meet }
+
+pub const gala = Meet {
+  name: "Gala",
+  lanes: 3,
+  points: [6, 4, 1],
+  caps: Caps { events_per_swimmer: 9, entries_per_team: 99 },
+}
+
+pub fn sign_up(name: Str) -> TestClient {
+  as_user(name).with_login(anonymous().post("/join", "name={name}&password={name}+password", :form))
+}
+
+pub fn log_in(name: Str) -> TestClient {
+  as_user(name)
+    .with_login(anonymous().post("/login", "name={name}&password={name}+password", :form))
+}
+
+// Returns the new meet's path.
+pub fn create_meet(host: TestClient, settings: Meet) -> Text {
+  "/meets/{host.post("/meets", json.encode(settings)).text_at("id")}"
+}

@@ -1,0 +1,29 @@
+// What the host decides about a meet. None of it changes once the meet is made, so entries that
+// were within the caps stay within them, and a certified final keeps its points.
+import json { Json }
+import unicode
+
+pub type Name = Text
+  where not unicode.trim(it).is_empty() and it.char_count() <= 100, "must have 1 to 100 characters"
+
+pub type LaneCount = Int where 1 <= it <= 12
+pub type AlternateCount = Int where 0 <= it <= 100
+pub type Cap = Int where it >= 1
+pub type PlacePoints = Int where 0 <= it <= 10_000
+
+// The points for first place, then for second, and so on. Places past the end score nothing.
+pub type PointsTable = List<PlacePoints> where it.size <= 100
+
+pub data Caps is Json {
+  events_per_swimmer: Cap,
+  entries_per_team: Cap,
+  entries_per_team_per_event: Cap? = none,
+}
+
+pub data Meet is Json {
+  name: Name,
+  lanes: LaneCount,
+  alternates: AlternateCount = 2,
+  points: PointsTable,
+  caps: Caps,
+}
