@@ -1,6 +1,6 @@
 // What the scenario tests share: people who are signed in, and the requests that they send.
 import json
-import server/scenarios { TestClient, anonymous, as_user }
+import server/scenarios { Reply, TestClient, anonymous, as_user }
 import ./meet { Caps, Meet }
 
 pub const gala = Meet {
@@ -23,3 +23,8 @@ pub fn log_in(name: Str) -> TestClient {
 pub fn create_meet(host: TestClient, settings: Meet) -> Text {
   "/meets/{host.post("/meets", json.encode(settings)).text_at("id")}"
 }
+
+pub fn named(name: Str) -> Text { json.object().put("name", name).finish() }
+
+// Returns a refusal's status and code, as in "409 has_role".
+pub fn refusal(reply: Reply) -> Text { "{reply.status()} {reply.text_at("error")}" }

@@ -3,14 +3,22 @@ import json
 import server/access_test { Customer }
 import server/request_search
 import server/scenarios { anonymous }
-import ./clients { create_meet, gala, log_in, sign_up }
+import ./clients { create_meet, gala, log_in, named, refusal, sign_up }
 import ./meet
 
 with scenarios
 
 fn with_server(scenario: fn()) { scenarios.run(main, scenario) }
 
-// ## Meets
+// ## Accounts and meets
+
+test "a token works until it's logged out" {
+  with_server(() => {
+    (phone, laptop) = (sign_up("ann"), log_in("ann"))
+    expect phone.post("/logout", "").status() == 204
+    expect phone.get("/meets").status() == 401 and laptop.get("/meets").status() == 200
+  })
+}
 
 test "anyone who is signed in can make a meet, if its settings make sense" {
   with_server(() => {
@@ -33,19 +41,70 @@ test "anyone who is signed in can make a meet, if its settings make sense" {
   })
 }
 
+test "a meet is seen only by those who have a role in it, for as long as they have it" {
+  with_server(() => {
+    (host, ref) = (sign_up("host"), sign_up("ref"))
+    path = create_meet(host, gala)
+    expect ref.get(path).status() == 404 and ref.get("/meets").int_at("meets.size") == 0
+
+    ref_id = host.post("{path}/referees", named("ref")).text_at("id")
+    expect ref.get(path).text_at("name") == "Gala"
+    expect ref.get("/meets").text_at("meets.0.name") == "Gala"
+    expect ref.get("{path}/people").text_at("people.1.role") == "referee"
+
+    expect host.delete("{path}/people/{ref_id}").status() == 204
+    expect ref.get(path).status() == 404 and ref.get("/meets").int_at("meets.size") == 0
+  })
+}
+
+test "the host gives each person one role, which they can give up" {
+  with_server(() => {
+    (host, ref) = (sign_up("host"), sign_up("ref"))
+    path = create_meet(host, gala)
+    ref_id = host.post("{path}/referees", named("ref")).text_at("id")
+    host_id = host.get("{path}/people").text_at("people.0.id")
+    expect refusal(host.post("{path}/referees", named("host"))) == "409 has_role"
+    expect refusal(host.post("{path}/referees", named("nobody"))) == "422 no_such_member"
+    expect refusal(ref.post("{path}/referees", named("host"))) == "403 not_host"
+    expect refusal(ref.delete("{path}/people/{host_id}")) == "403 not_host"
+    expect refusal(host.delete("{path}/people/{host_id}")) == "409 is_host"
+    expect ref.delete("{path}/people/{ref_id}").status() == 204
+  })
+}
+
+test "meets are listed a page at a time, newest first" {
+  with_server(() => {
+    host = sign_up("host")
+    for name in ["Spring", "Summer"] { _ = create_meet(host, meet.Meet { ..gala, name }) }
+    first = host.get("/meets?limit=1")
+    expect first.int_at("meets.size") == 1 and first.text_at("meets.0.name") == "Summer"
+    expect host.get("/meets?from={first.text_at("next")}").text_at("meets.0.name") == "Spring"
+  })
+}
+
 // ## Every route at once
 
 // A customer is a meet and its people. The tests below find each route by themselves, and copy
 // the requests here for those that they can't make up.
 fn set_up_customer(name: Str) -> Customer {
-  (host, spare) = (sign_up(name), log_in(name))
-  _ = create_meet(host, meet.Meet { ..gala, name })
-  Customer { people: [host], leavers: [(spare, spare.new_request("POST", "/logout", ""))] }
+  (host, ref, spare) = (sign_up(name), sign_up("{name}-ref"), sign_up("{name}-spare"))
+  path = create_meet(host, meet.Meet { ..gala, name })
+  _ = host.post("{path}/referees", named("{name}-ref"))
+  spare_id = host.post("{path}/referees", named("{name}-spare")).text_at("id")
+  Customer {
+    people: [host, ref],
+    refused: [(ref, "POST /meets/:meet/referees")],
+    leavers: [(spare, host.new_request("DELETE", "{path}/people/{spare_id}", ""))],
+  }
 }
 
 test "each route keeps meets apart" {
   set_time_limit(5m)
-  access_test.run(with_server, set_up_customer)
+
+  // Accounts belong to no meet, so any host may appoint anyone by name.
+  access_test.run(with_server, set_up_customer, [
+    :shared_input("POST /meets/:meet/referees", "name"),
+  ])
 }
 
 test "no sequence of requests breaks a rule" (seed: request_search.Seed) {

@@ -4,12 +4,15 @@ import json { Json }
 import server/http { Created, Reply, Request, Response, SignedIn }
 import server/private_rows { Private }
 import server/verbs { Verbs }
+import ./access { Viewer }
 import ./meet { Meet }
-import ./state { database }
+import ./state { database, State }
 
 pub fn add_routes(edit router: http.Router<Text>) {
   // allow(mass-assignment): a Meet holds only what its host decides.
   router.write("POST /meets", create)
+  router.read("GET /meets", list)
+  router.read("GET /meets/:meet", show)
 }
 
 data MeetView is Json { id: Text, meet: format.Flat<Meet> }
@@ -18,6 +21,31 @@ fn create(caller: SignedIn<Text>, request: Request, new: Meet) -> Response {
   database.write(request, caller, (state, tx) => {
     id = tx.new_id()
     state.meets.insert(id, Private(id, new))
+    state.roles.insert((id, tx.user_id), :host)
     Created(MeetView { id, meet: format.Flat(new) }).respond()
   })
+}
+
+type PageSize = Int where 1 <= it <= 200
+data Wanted is http.Query { from: Text = "", limit: PageSize = 50 }
+
+data MeetsView { meets: List<MeetView>, next: Text? }
+MeetsView is Json { writes_null = true }
+
+// Lists the meets in which the caller has a role, newest first.
+fn list(caller: SignedIn<Text>, request: Request, wanted: Wanted) -> MeetsView {
+  database.read(request, state => {
+    roles = state.roles.all_with_key(it => it.member, caller.id).reversed()
+    page = roles.page(wanted.from, wanted.limit, ((id, _), _) => id)
+    meets = page.items.map(id => meet_view(state, access.viewer_for(state, caller, id)))
+    MeetsView { meets, next: page.next }
+  })
+}
+
+fn show(caller: SignedIn<Text>, request: Request, meet: Str) -> MeetView {
+  database.read(request, state => meet_view(state, access.viewer_for(state, caller, meet)))
+}
+
+fn meet_view(state: State, viewer: Viewer) -> MeetView {
+  MeetView { id: viewer.meet_id(), meet: format.Flat(viewer.meet(state)) }
 }

@@ -4,21 +4,75 @@ import server/saved_state { Tx }
 import server/store
 import ./meet { Meet }
 
+// A person has one role in a meet.
+pub type Role = host | referee
+
+pub table Role.title(self) -> Str {
+  :host    => "host"
+  :referee => "referee"
+}
+
+pub data RoleIndexes { member: store.Index<Text>, host: store.Index<Text> }
+
+pub RoleIndexes is store.Indexes<(Text, Text), Role> {
+  fn add_keys(edit self, key: (Text, Text), role: Role) {
+    @member.add(key.1)
+    if role is :host { @host.add(key.1) }
+  }
+}
+
 // Every key begins with a meet's id, and that id is the owner of each `Private` row.
-pub type State { pub meets: store.Table<Text, Private<Meet>> = store.Table() }
+pub type State {
+  pub meets: store.Table<Text, Private<Meet>> = store.Table(),
+
+  // By meet and member.
+  pub roles: store.Table<(Text, Text), Role, store.InMemory, RoleIndexes> = store.Table(),
+}
+
 pub State is store.Tables
 
 pub const database = saved_state.Database<State>.new()
+
+pub fn State.role(self, meet_id: Str, member_id: Str) -> Role? {
+  claim result == @roles.row((meet_id, member_id))
+
+  @roles.get((meet_id, member_id))
+}
 
 pub State is saved_state.Stored {
   keeps_members = true
 
   fn rules(before: State, after: State, edit tx: Tx) {
     // A new table won't compile until it's listed here.
-    State { meets } = after
+    State { meets, roles } = after
 
     settings_are_fixed = meets.all_old_rows(before.meets, _ => false)
     kept_settings = tx.keeps_rule("a meet's settings never change", settings_are_fixed)
     proved require kept_settings
+
+    host_gives_roles = roles.all_changes(before.roles, ((meet_id, member_id), _, new_role) => {
+      is_own = member_id == tx.user_id
+      before.role(meet_id, tx.user_id) == :host
+        or (is_own and new_role is none)
+        or (is_own and new_role == :host and not before.meets.has(meet_id))
+    })
+
+    kept_roles = tx.keeps_rule("only a meet's host gives out its roles", host_gives_roles)
+    proved require kept_roles
+
+    guard_quotas(before, after, edit tx)
   }
+}
+
+// These keep one member from filling the server, and keep a meet's replies to a size that can be
+// sent whole. An honest request can break one, so each has a message.
+fn guard_quotas(before: State, after: State, edit tx: Tx) {
+  few_meets = after.roles.count_by(it => it.host, tx.user_id) <= 1_000
+  tx.guard_rule("meets for a host", few_meets, message: "You can host at most 1,000 meets.")
+
+  few_people = after.roles.all_changes(before.roles, ((meet_id, _), _, _) => {
+    after.roles.count_under(meet_id) <= 2_000
+  })
+
+  tx.guard_rule("people in a meet", few_people, message: "A meet can have at most 2,000 people.")
 }

@@ -13,6 +13,8 @@ const gala = Meet {
 fn is_allowed(user_id: Str, make_edit: fn(edit State)) -> Bool {
   var before = State {}
   before.meets.insert("m", Private("m", gala))
+  before.roles.insert(("m", "host"), :host)
+  before.roles.insert(("m", "ref"), :referee)
   var after = copy before, tx = saved_state.fake_tx(user_id, Moment.epoch())
   make_edit(edit after)
   saved_state.run_rules(before, after, edit tx)
@@ -24,4 +26,23 @@ test "a meet's settings never change" {
   wider = Private("m", Meet { ..gala, lanes: 8 })
   expect not is_allowed("host", state => state.meets.put("m", wider))
   expect not is_allowed("host", state => state.meets.remove("m"))
+}
+
+test "only a meet's host gives out its roles" {
+  expect is_allowed("host", state => state.roles.put(("m", "ann"), :referee))
+  expect not is_allowed("ref", state => state.roles.put(("m", "ann"), :referee))
+  expect not is_allowed("ann", state => state.roles.put(("m", "ann"), :host))
+  expect not is_allowed("ann", state => state.roles.remove(("m", "ref")))
+  expect is_allowed("ref", state => state.roles.remove(("m", "ref")))
+}
+
+// Returns whether the rules let `user_id` add `room` rows, and no more.
+fn has_room_for(user_id: Str, room: Int, add_row: fn(edit State, Text)) -> Bool {
+  is_allowed(user_id, state => for i in 0..room { add_row(edit state, "new {i}") })
+    and not is_allowed(user_id, state => for i in 0..=room { add_row(edit state, "new {i}") })
+}
+
+test "each quota can be filled, but not passed" {
+  expect has_room_for("ann", 1_000, (state, id) => state.roles.put((id, "ann"), :host))
+  expect has_room_for("host", 2_000 - 2, (state, id) => state.roles.put(("m", id), :referee))
 }

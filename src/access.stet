@@ -1,0 +1,50 @@
+// Who may do what. Everyone who has a role in a meet may read all of it, and nobody else can tell
+// that it exists. Handlers look inside rows only through a Viewer.
+import error
+import server/http
+import server/private_rows { Private, Reader }
+import server/saved_state { Tx }
+import ./meet { Meet }
+import ./state { Role, State }
+
+// Someone who has a role in one meet. The fields are private, so that handlers can't test the role
+// or read a row themselves.
+pub check Viewer { reader: Reader, id: Text, role: Role }
+
+pub fn viewer_for(state: State, caller: http.SignedIn<Text>, meet_id: Str) -> Viewer {
+  claim succeeds == (state.role(meet_id, caller.id) is not none)
+  claim if succeeds { result.reader.owner == meet_id }
+
+  role = error.found(state.role(meet_id, caller.id))
+  Viewer { reader: private_rows.read_as(meet_id), id: caller.id, role }
+}
+
+// Use this inside a change, so that a proof of the rules knows who is making it.
+pub fn writer_for(state: State, tx: Tx, meet_id: Str) -> Viewer {
+  claim succeeds == (state.role(meet_id, tx.user_id) is not none)
+  claim if succeeds { result.reader.owner == meet_id }
+
+  role = error.found(state.role(meet_id, tx.user_id))
+  Viewer { reader: private_rows.read_as(meet_id), id: tx.user_id, role }
+}
+
+pub fn Viewer.meet_id(self) -> Str { @reader.owner }
+
+pub fn Viewer.open<T: Copy + Owned>(self, stored: Private<T>) -> T {
+  stored.read(@reader) else panic("a row is owned by the meet in its key")
+}
+
+pub fn Viewer.meet(self, state: State) -> Meet {
+  @open(state.meets.get(@meet_id()) else panic("a role is in a meet that exists"))
+}
+
+pub fn Viewer.require_host(self) {
+  if @role is not :host {
+    fail error.forbidden("Only the host can do that.", code: "not_host")
+  }
+}
+
+// Anyone may give up their own role.
+pub fn Viewer.require_host_or_self(self, member_id: Str) {
+  if member_id != @id { @require_host() }
+}
