@@ -5,7 +5,7 @@ import server/http
 import server/private_rows { Private, Reader }
 import server/saved_state { Tx }
 import ./meet { Meet }
-import ./state { Role, State }
+import ./state { Role, State, Team }
 
 // Someone who has a role in one meet. The fields are private, so that handlers can't test the role
 // or read a row themselves.
@@ -38,6 +38,10 @@ pub fn Viewer.meet(self, state: State) -> Meet {
   @open(state.meets.get(@meet_id()) else panic("a role is in a meet that exists"))
 }
 
+pub fn Viewer.team(self, state: State, id: Str) -> Team {
+  @open(error.found(state.teams.get((@meet_id(), id))))
+}
+
 pub fn Viewer.require_host(self) {
   if @role is not :host {
     fail error.forbidden("Only the host can do that.", code: "not_host")
@@ -47,4 +51,10 @@ pub fn Viewer.require_host(self) {
 // Anyone may give up their own role.
 pub fn Viewer.require_host_or_self(self, member_id: Str) {
   if member_id != @id { @require_host() }
+}
+
+pub fn Viewer.require_coach_of(self, team_id: Str) {
+  if @role != :coach(team_id) {
+    fail error.forbidden("Only that team's coach can do that.", code: "not_their_coach")
+  }
 }

@@ -28,3 +28,30 @@ pub fn named(name: Str) -> Text { json.object().put("name", name).finish() }
 
 // Returns a refusal's status and code, as in "409 has_role".
 pub fn refusal(reply: Reply) -> Text { "{reply.status()} {reply.text_at("error")}" }
+
+// A meet that has a referee.
+pub data TestMeet { path: Text, host: TestClient, ref: TestClient }
+
+// A team that has a coach.
+pub data TestTeam { id: Text, path: Text, coach: TestClient }
+
+// The host's account is `name`.
+pub fn open_meet(name: Str, settings: Meet) -> TestMeet {
+  (host, ref) = (sign_up(name), sign_up("{name}-ref"))
+  path = create_meet(host, settings)
+  expect host.post("{path}/referees", named("{name}-ref")).status() == 201
+  TestMeet { path, host, ref }
+}
+
+// The coach's account has the team's name.
+pub fn TestMeet.add_team(self, name: Str) -> TestTeam {
+  coach = sign_up(name)
+  id = @host.post("{@path}/teams", named(name)).text_at("id")
+  expect @host.post("{@path}/teams/{id}/coaches", named(name)).status() == 201
+  TestTeam { id, path: "{@path}/teams/{id}", coach }
+}
+
+// Returns the swimmer's id.
+pub fn TestTeam.add_swimmer(self, name: Str) -> Text {
+  @coach.post("{@path}/swimmers", named(name)).text_at("id")
+}

@@ -14,15 +14,21 @@ import ./accounts
 import ./meets
 import ./people
 import ./state { database }
+import ./teams
 
-// A meet's rows can be read only for someone who has a role in it. That takes this claim and those
-// on the two functions that it lists.
-claim never uses private_rows.read_as except [access.viewer_for, access.writer_for]
+// A meet's rows can be read only by the rules, or for someone who has a role in it. That takes this
+// claim and those on the two functions in access.stet.
+claim never uses private_rows.read_as except [
+  access.viewer_for,
+  access.writer_for,
+  state.State.rules,
+]
 
 fn add_routes(edit router: http.Router<Text>) {
   accounts.add_routes(edit router)
   meets.add_routes(edit router)
   people.add_routes(edit router)
+  teams.add_routes(edit router)
   router.health("/healthz", () => true)
 }
 

@@ -3,7 +3,7 @@ import json
 import server/access_test { Customer }
 import server/request_search
 import server/scenarios { anonymous }
-import ./clients { create_meet, gala, log_in, named, refusal, sign_up }
+import ./clients { create_meet, gala, log_in, named, open_meet, refusal, sign_up }
 import ./meet
 
 with scenarios
@@ -82,18 +82,49 @@ test "meets are listed a page at a time, newest first" {
   })
 }
 
+// ## Teams
+
+test "the host adds teams and coaches, and each coach adds their own swimmers" {
+  with_server(() => {
+    venue = open_meet("host", gala)
+    (otters, seals) = (venue.add_team("otters"), venue.add_team("seals"))
+    expect venue.ref.get("{venue.path}/teams").text_at("teams.1.name") == "seals"
+    expect venue.ref.get("{venue.path}/people").text_at("people.2.team") == otters.id
+
+    ann = otters.add_swimmer("Ann")
+    expect seals.coach.get("{otters.path}/swimmers").text_at("swimmers.0.id") == ann
+    expect seals.coach.get("{seals.path}/swimmers").int_at("swimmers.size") == 0
+    for other in [seals.coach, venue.ref, venue.host] {
+      expect refusal(other.post("{otters.path}/swimmers", named("Bo"))) == "403 not_their_coach"
+    }
+
+    expect refusal(venue.host.post("{otters.path}/coaches", named("host-ref"))) == "409 has_role"
+    expect venue.host.post("{venue.path}/teams/nothing/coaches", named("seals")).status() == 404
+  })
+}
+
 // ## Every route at once
 
 // A customer is a meet and its people. The tests below find each route by themselves, and copy
 // the requests here for those that they can't make up.
 fn set_up_customer(name: Str) -> Customer {
-  (host, ref, spare) = (sign_up(name), sign_up("{name}-ref"), sign_up("{name}-spare"))
-  path = create_meet(host, meet.Meet { ..gala, name })
-  _ = host.post("{path}/referees", named("{name}-ref"))
+  venue = open_meet(name, meet.Meet { ..gala, name })
+  (path, host, ref) = (venue.path, venue.host, venue.ref)
+  spare = sign_up("{name}-spare")
   spare_id = host.post("{path}/referees", named("{name}-spare")).text_at("id")
+  team = venue.add_team("{name}-team")
+  _ = team.add_swimmer("{name} swimmer")
+
+  for_host = [
+    "POST /meets/:meet/referees",
+    "POST /meets/:meet/teams",
+    "POST /meets/:meet/teams/:team/coaches",
+  ]
+  for_coaches = ["POST /meets/:meet/teams/:team/swimmers"]
   Customer {
-    people: [host, ref],
-    refused: [(ref, "POST /meets/:meet/referees")],
+    people: [host, ref, team.coach],
+    refused: for_host.flat_map(route => [(ref, route), (team.coach, route)])
+      + for_coaches.flat_map(route => [(host, route), (ref, route)]),
     leavers: [(spare, host.new_request("DELETE", "{path}/people/{spare_id}", ""))],
   }
 }
@@ -104,6 +135,7 @@ test "each route keeps meets apart" {
   // Accounts belong to no meet, so any host may appoint anyone by name.
   access_test.run(with_server, set_up_customer, [
     :shared_input("POST /meets/:meet/referees", "name"),
+    :shared_input("POST /meets/:meet/teams/:team/coaches", "name"),
   ])
 }
 

@@ -10,14 +10,16 @@ import ./state { database, Role, State }
 pub fn add_routes(edit router: http.Router<Text>) {
   router.read("GET /meets/:meet/people", list)
   router.write("POST /meets/:meet/referees", add_referee)
+  router.write("POST /meets/:meet/teams/:team/coaches", add_coach)
   router.write("DELETE /meets/:meet/people/:person", remove)
 }
 
-data PersonView is Json { id: Text, name: Text, role: Text }
+data PersonView is Json { id: Text, name: Text, role: Text, team: Text? }
 data PeopleView is Json { people: List<PersonView> }
 
 fn person_view(id: Str, name: Str, role: Role) -> PersonView {
-  PersonView { id, name, role: role.title() }
+  team = if role is :coach(team_id) { some(team_id) } else { none }
+  PersonView { id, name, role: role.title(), team }
 }
 
 fn list(caller: SignedIn<Text>, request: Request, meet: Str) -> PeopleView {
@@ -43,6 +45,21 @@ fn add_referee(caller: SignedIn<Text>, request: Request, meet: Str, who: Appoint
     viewer = access.writer_for(state, tx, meet)
     viewer.require_host()
     appoint(edit state, tx, viewer, who, :referee)
+  })
+}
+
+fn add_coach(
+  caller: SignedIn<Text>,
+  request: Request,
+  meet: Str,
+  team: Str,
+  who: Appointee,
+) -> Response {
+  database.write(request, caller, (state, tx) => {
+    viewer = access.writer_for(state, tx, meet)
+    viewer.require_host()
+    _ = viewer.team(state, team)
+    appoint(edit state, tx, viewer, who, :coach(team))
   })
 }
 

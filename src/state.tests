@@ -9,12 +9,23 @@ const gala = Meet {
   caps: Caps { events_per_swimmer: 2, entries_per_team: 3, entries_per_team_per_event: 2 },
 }
 
+fn add_team(edit state: State, id: Str) {
+  state.teams.put(("m", id), Private("m", Team { name: "Team" }))
+}
+
+fn add_swimmer(edit state: State, team: Str, id: Str) {
+  state.swimmers.put(("m", id), Private("m", Swimmer { team, name: "Swimmer" }))
+}
+
 // Returns whether the rules let `user_id` make this edit to a State that has the meet "m".
 fn is_allowed(user_id: Str, make_edit: fn(edit State)) -> Bool {
   var before = State {}
   before.meets.insert("m", Private("m", gala))
   before.roles.insert(("m", "host"), :host)
   before.roles.insert(("m", "ref"), :referee)
+  add_team(edit before, "otters")
+  before.roles.insert(("m", "coach"), :coach("otters"))
+  add_swimmer(edit before, "otters", "ann")
   var after = copy before, tx = saved_state.fake_tx(user_id, Moment.epoch())
   make_edit(edit after)
   saved_state.run_rules(before, after, edit tx)
@@ -36,6 +47,20 @@ test "only a meet's host gives out its roles" {
   expect is_allowed("ref", state => state.roles.remove(("m", "ref")))
 }
 
+test "only the host adds a team, and it stays" {
+  expect is_allowed("host", state => add_team(edit state, "seals"))
+  expect not is_allowed("coach", state => add_team(edit state, "seals"))
+  expect not is_allowed("host", state => state.teams.remove(("m", "otters")))
+}
+
+test "only a team's coach adds its swimmers, and they stay" {
+  expect is_allowed("coach", state => add_swimmer(edit state, "otters", "bo"))
+  expect not is_allowed("coach", state => add_swimmer(edit state, "seals", "bo"))
+  expect not is_allowed("host", state => add_swimmer(edit state, "otters", "bo"))
+  expect not is_allowed("coach", state => add_swimmer(edit state, "seals", "ann"))
+  expect not is_allowed("coach", state => state.swimmers.remove(("m", "ann")))
+}
+
 // Returns whether the rules let `user_id` add `room` rows, and no more.
 fn has_room_for(user_id: Str, room: Int, add_row: fn(edit State, Text)) -> Bool {
   is_allowed(user_id, state => for i in 0..room { add_row(edit state, "new {i}") })
@@ -44,5 +69,7 @@ fn has_room_for(user_id: Str, room: Int, add_row: fn(edit State, Text)) -> Bool 
 
 test "each quota can be filled, but not passed" {
   expect has_room_for("ann", 1_000, (state, id) => state.roles.put((id, "ann"), :host))
-  expect has_room_for("host", 2_000 - 2, (state, id) => state.roles.put(("m", id), :referee))
+  expect has_room_for("host", 2_000 - 3, (state, id) => state.roles.put(("m", id), :referee))
+  expect has_room_for("host", 500 - 1, (state, id) => add_team(edit state, id))
+  expect has_room_for("coach", 1_000 - 1, (state, id) => add_swimmer(edit state, "otters", id))
 }
