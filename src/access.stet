@@ -5,7 +5,7 @@ import server/http
 import server/private_rows { Private, Reader }
 import server/saved_state { Tx }
 import ./meet { Meet }
-import ./state { Role, State, Team }
+import ./state { Event, Role, State, Swimmer, Team }
 
 // Someone who has a role in one meet. The fields are private, so that handlers can't test the role
 // or read a row themselves.
@@ -40,6 +40,14 @@ pub fn Viewer.meet(self, state: State) -> Meet {
 
 pub fn Viewer.team(self, state: State, id: Str) -> Team {
   @open(error.found(state.teams.get((@meet_id(), id))))
+}
+
+pub fn Viewer.swimmer(self, state: State, id: Str) -> Swimmer {
+  @open(error.found(state.swimmers.get((@meet_id(), id))))
+}
+
+pub fn Viewer.event(self, state: State, id: Str) -> Event {
+  @open(error.found(state.events.get((@meet_id(), id))))
 }
 
 pub fn Viewer.require_host(self) {

@@ -2,6 +2,7 @@
 import json
 import server/scenarios { Reply, TestClient, anonymous, as_user }
 import ./meet { Caps, Meet }
+import ./race { Time }
 
 pub const gala = Meet {
   name: "Gala",
@@ -55,3 +56,14 @@ pub fn TestMeet.add_team(self, name: Str) -> TestTeam {
 pub fn TestTeam.add_swimmer(self, name: Str) -> Text {
   @coach.post("{@path}/swimmers", named(name)).text_at("id")
 }
+
+// Returns the event's path.
+pub fn TestMeet.add_event(self, name: Str) -> Text {
+  "{@path}/events/{@host.post("{@path}/events", named(name)).text_at("id")}"
+}
+
+pub fn TestTeam.enter(self, event: Str, swimmer: Str, best_time: Time? = none) -> Reply {
+  @coach.put("{event}/entries/{swimmer}", json.encode(NewEntry { best_time }))
+}
+
+data NewEntry is json.Json { best_time: Time? }

@@ -11,6 +11,8 @@ import server/private_rows
 import server/saved_state
 import ./access
 import ./accounts
+import ./entries
+import ./events
 import ./meets
 import ./people
 import ./state { database }
@@ -29,6 +31,8 @@ fn add_routes(edit router: http.Router<Text>) {
   meets.add_routes(edit router)
   people.add_routes(edit router)
   teams.add_routes(edit router)
+  events.add_routes(edit router)
+  entries.add_routes(edit router)
   router.health("/healthz", () => true)
 }
 

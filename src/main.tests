@@ -1,5 +1,6 @@
 // These tests run the real server on a simulated network, disk and clock.
 import json
+import tasks
 import server/access_test { Customer }
 import server/request_search
 import server/scenarios { anonymous }
@@ -103,24 +104,98 @@ test "the host adds teams and coaches, and each coach adds their own swimmers" {
   })
 }
 
+// ## Entries
+
+test "a coach enters their own swimmers, and can change a best time or withdraw the entry" {
+  with_server(() => {
+    venue = open_meet("host", gala)
+    (otters, seals) = (venue.add_team("otters"), venue.add_team("seals"))
+    (free, ann) = (venue.add_event("50 free"), otters.add_swimmer("Ann"))
+    expect seals.coach.get("{venue.path}/events").text_at("events.0.name") == "50 free"
+
+    expect refusal(seals.enter(free, ann)) == "403 not_their_coach"
+    expect otters.enter(free, ann).status() == 201
+    expect otters.enter(free, ann, 31.25).status() == 200
+    expect venue.ref.get("{free}/entries").json_at("entries.0.best_time") == "31.25"
+    for bad in [
+      `{"best_time":0}`,
+      `{"best_time":31.255}`,
+      `{"best_time":86400.01}`,
+      `{"time":31}`,
+    ] {
+      expect otters.coach.put("{free}/entries/{ann}", bad).status() == 400
+    }
+
+    expect refusal(seals.coach.delete("{free}/entries/{ann}")) == "403 not_their_coach"
+    expect otters.coach.delete("{free}/entries/{ann}").status() == 204
+    expect otters.coach.delete("{free}/entries/{ann}").status() == 404
+    expect venue.ref.get("{free}/entries").int_at("entries.size") == 0
+  })
+}
+
+const tight_caps = meet.Caps {
+  events_per_swimmer: 2,
+  entries_per_team: 3,
+  entries_per_team_per_event: 2,
+}
+
+test "an entry that's over a cap is refused until another is withdrawn" {
+  with_server(() => {
+    venue = open_meet("host", meet.Meet { ..gala, caps: tight_caps })
+    (otters, seals) = (venue.add_team("otters"), venue.add_team("seals"))
+    (free, back, fly) = (venue.add_event("free"), venue.add_event("back"), venue.add_event("fly"))
+    (ann, bo, cy) = (otters.add_swimmer("Ann"), otters.add_swimmer("Bo"), otters.add_swimmer("Cy"))
+
+    expect otters.enter(free, ann).status() == 201 and otters.enter(free, bo).status() == 201
+    expect refusal(otters.enter(free, cy)) == "409 entries_per_team_per_event"
+    expect otters.enter(back, ann).status() == 201
+    expect refusal(otters.enter(fly, ann)) == "409 events_per_swimmer"
+    expect refusal(otters.enter(fly, cy)) == "409 entries_per_team"
+    expect otters.enter(free, ann, 30.00).status() == 200
+    expect seals.enter(free, seals.add_swimmer("Sam")).status() == 201
+
+    expect otters.coach.delete("{free}/entries/{ann}").status() == 204
+    expect otters.enter(fly, ann).status() == 201
+  })
+}
+
+test "entries that are sent at once can't pass a cap together" {
+  with_server(() => {
+    venue = open_meet("host", meet.Meet { ..gala, caps: tight_caps })
+    otters = venue.add_team("otters")
+    ann = otters.add_swimmer("Ann")
+    paths = ["free", "back", "fly"].map(name => venue.add_event(name))
+    statuses =
+      simulate(only: [], () => tasks.map_index(3, i => otters.enter(paths[i], ann).status()))
+    expect statuses.sorted() == [201, 201, 409]
+  })
+}
+
 // ## Every route at once
 
 // A customer is a meet and its people. The tests below find each route by themselves, and copy
 // the requests here for those that they can't make up.
 fn set_up_customer(name: Str) -> Customer {
-  venue = open_meet(name, meet.Meet { ..gala, name })
+  venue = open_meet(name, meet.Meet { ..gala, name, caps: tight_caps })
   (path, host, ref) = (venue.path, venue.host, venue.ref)
   spare = sign_up("{name}-spare")
   spare_id = host.post("{path}/referees", named("{name}-spare")).text_at("id")
   team = venue.add_team("{name}-team")
-  _ = team.add_swimmer("{name} swimmer")
+  (ann, bo) = (team.add_swimmer("{name} Ann"), team.add_swimmer("{name} Bo"))
+  unseeded = venue.add_event("{name} free")
+  for swimmer in [ann, bo] { _ = team.enter(unseeded, swimmer, 30.00) }
+  _ = team.coach.delete("{unseeded}/entries/{bo}")
 
   for_host = [
     "POST /meets/:meet/referees",
     "POST /meets/:meet/teams",
+    "POST /meets/:meet/events",
     "POST /meets/:meet/teams/:team/coaches",
   ]
-  for_coaches = ["POST /meets/:meet/teams/:team/swimmers"]
+  for_coaches = [
+    "POST /meets/:meet/teams/:team/swimmers",
+    "PUT DELETE /meets/:meet/events/:event/entries/:swimmer",
+  ]
   Customer {
     people: [host, ref, team.coach],
     refused: for_host.flat_map(route => [(ref, route), (team.coach, route)])

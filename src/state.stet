@@ -2,7 +2,8 @@
 import server/private_rows { Private }
 import server/saved_state { Tx }
 import server/store
-import ./meet { Meet, Name }
+import ./meet { EntryCounts, Meet, Name }
+import ./race { Time }
 
 // A person has one role in a meet, so a coach never certifies their own swimmers' results.
 pub type Role = host | referee | coach(team: Text)
@@ -33,6 +34,22 @@ pub SwimmerIndexes is store.Indexes<(Text, Text), Private<Swimmer>> {
   }
 }
 
+pub data Event { name: Name }
+
+// The ids of the meet, the event, the team and the swimmer.
+pub type EntryKey = (Text, Text, Text, Text)
+
+pub data Entry { best_time: Time? }
+pub data EntryIndexes { team: store.Index<(Text, Text)>, swimmer: store.Index<(Text, Text)> }
+
+pub EntryIndexes is store.Indexes<EntryKey, Private<Entry>> {
+  fn add_keys(edit self, key: EntryKey, _entry: Private<Entry>) {
+    (meet_id, _, team_id, swimmer_id) = key
+    @team.add((meet_id, team_id))
+    @swimmer.add((meet_id, swimmer_id))
+  }
+}
+
 // Every key begins with a meet's id, and that id is the owner of each `Private` row.
 pub type State {
   pub meets: store.Table<Text, Private<Meet>> = store.Table(),
@@ -44,6 +61,9 @@ pub type State {
   pub teams: store.Table<(Text, Text), Private<Team>> = store.Table(),
   pub swimmers: store.Table<(Text, Text), Private<Swimmer>, store.InMemory, SwimmerIndexes> =
     store.Table(),
+  pub events: store.Table<(Text, Text), Private<Event>> = store.Table(),
+
+  pub entries: store.Table<EntryKey, Private<Entry>, store.InMemory, EntryIndexes> = store.Table(),
 }
 
 pub State is store.Tables
@@ -56,12 +76,21 @@ pub fn State.role(self, meet_id: Str, member_id: Str) -> Role? {
   @roles.get((meet_id, member_id))
 }
 
+pub fn State.entry_counts(self, key: EntryKey) -> EntryCounts {
+  (meet_id, event_id, team_id, swimmer_id) = key
+  EntryCounts {
+    swimmer: @entries.count_by(it => it.swimmer, (meet_id, swimmer_id)),
+    team: @entries.count_by(it => it.team, (meet_id, team_id)),
+    team_in_event: @entries.count_under((meet_id, event_id, team_id)),
+  }
+}
+
 pub State is saved_state.Stored {
   keeps_members = true
 
   fn rules(before: State, after: State, edit tx: Tx) {
     // A new table won't compile until it's listed here.
-    State { meets, roles, teams, swimmers } = after
+    State { meets, roles, teams, swimmers, events, entries } = after
 
     settings_are_fixed = meets.all_old_rows(before.meets, _ => false)
     kept_settings = tx.keeps_rule("a meet's settings never change", settings_are_fixed)
@@ -94,8 +123,44 @@ pub State is saved_state.Stored {
       tx.keeps_rule("only a team's coach adds its swimmers, and they stay", coach_adds_swimmers)
     proved require kept_swimmers
 
+    host_adds_events = events.all_changes(before.events, ((meet_id, _), _, now) => {
+      before.role(meet_id, tx.user_id) == :host and now is not none
+    })
+
+    kept_events = tx.keeps_rule("only the host adds an event, and it stays", host_adds_events)
+    proved require kept_events
+
+    coach_enters = entries.all_changes(
+      before.entries,
+      ((meet_id, _, team_id, swimmer_id), _, _) => {
+        before.role(meet_id, tx.user_id) == :coach(team_id)
+          and before.swimmers.get((meet_id, swimmer_id)) is some(swimmer)
+          and contents(swimmer).team == team_id
+      },
+    )
+
+    kept_entries = tx.keeps_rule("only a swimmer's own coach changes their entries", coach_enters)
+    proved require kept_entries
+
+    within_caps = entries.all_changes(before.entries, (key, was, _) => {
+      was is not none or is_within_caps(after, key)
+    })
+
+    kept_caps = tx.keeps_rule("no entry takes a swimmer or a team over a cap", within_caps)
+    proved require kept_caps
+
     guard_quotas(before, after, edit tx)
   }
+}
+
+// This counts for itself, so that a slip in `State.entry_counts` isn't in the rule too.
+fn is_within_caps(state: State, key: EntryKey) -> Bool {
+  (meet_id, event_id, team_id, swimmer_id) = key
+  caps = contents(state.meets.get(meet_id) else return false).caps
+  team_in_event = state.entries.count_under((meet_id, event_id, team_id))
+  state.entries.count_by(it => it.swimmer, (meet_id, swimmer_id)) <= caps.events_per_swimmer
+    and state.entries.count_by(it => it.team, (meet_id, team_id)) <= caps.entries_per_team
+    and team_in_event <= (caps.entries_per_team_per_event else team_in_event)
 }
 
 // The rules read any meet's rows. main.stet keeps other code from calling this.
@@ -130,5 +195,21 @@ fn guard_quotas(before: State, after: State, edit tx: Tx) {
     "swimmers on a team",
     few_swimmers,
     message: "A team can have at most 1,000 swimmers.",
+  )
+
+  few_events = after.events.all_changes(before.events, ((meet_id, _), _, _) => {
+    after.events.count_under(meet_id) <= 500
+  })
+
+  tx.guard_rule("events in a meet", few_events, message: "A meet can have at most 500 events.")
+
+  few_entries = after.entries.all_changes(before.entries, ((meet_id, event_id, _, _), _, _) => {
+    after.entries.count_under((meet_id, event_id)) <= 1_000
+  })
+
+  tx.guard_rule(
+    "entries in an event",
+    few_entries,
+    message: "An event can have at most 1,000 entries.",
   )
 }

@@ -17,6 +17,14 @@ fn add_swimmer(edit state: State, team: Str, id: Str) {
   state.swimmers.put(("m", id), Private("m", Swimmer { team, name: "Swimmer" }))
 }
 
+fn add_event(edit state: State, id: Str) {
+  state.events.put(("m", id), Private("m", Event { name: "Event" }))
+}
+
+fn enter(edit state: State, event: Str, team: Str, swimmer: Str) {
+  state.entries.put(("m", event, team, swimmer), Private("m", Entry { best_time: none }))
+}
+
 // Returns whether the rules let `user_id` make this edit to a State that has the meet "m".
 fn is_allowed(user_id: Str, make_edit: fn(edit State)) -> Bool {
   var before = State {}
@@ -26,6 +34,10 @@ fn is_allowed(user_id: Str, make_edit: fn(edit State)) -> Bool {
   add_team(edit before, "otters")
   before.roles.insert(("m", "coach"), :coach("otters"))
   add_swimmer(edit before, "otters", "ann")
+  for id in ["cy", "di"] { add_swimmer(edit before, "otters", id) }
+  add_swimmer(edit before, "seals", "sam")
+  for id in ["free", "back", "fly"] { add_event(edit before, id) }
+  enter(edit before, "free", "otters", "ann")
   var after = copy before, tx = saved_state.fake_tx(user_id, Moment.epoch())
   make_edit(edit after)
   saved_state.run_rules(before, after, edit tx)
@@ -61,6 +73,35 @@ test "only a team's coach adds its swimmers, and they stay" {
   expect not is_allowed("coach", state => state.swimmers.remove(("m", "ann")))
 }
 
+test "only the host adds an event, and it stays" {
+  expect is_allowed("host", state => add_event(edit state, "medley"))
+  expect not is_allowed("ref", state => add_event(edit state, "medley"))
+  expect not is_allowed("host", state => state.events.remove(("m", "fly")))
+}
+
+test "only a swimmer's own coach changes their entries" {
+  expect is_allowed("coach", state => enter(edit state, "back", "otters", "ann"))
+  expect not is_allowed("ref", state => enter(edit state, "back", "otters", "ann"))
+  expect not is_allowed("coach", state => enter(edit state, "back", "seals", "sam"))
+  expect not is_allowed("coach", state => enter(edit state, "back", "otters", "sam"))
+  expect not is_allowed("host", state => state.entries.remove(("m", "free", "otters", "ann")))
+}
+
+// Returns whether the rules let the Otters add these entries to Ann's in the freestyle.
+fn may_enter(entries: [(Str, Str)]) -> Bool {
+  is_allowed(
+    "coach",
+    state => for (event, swimmer) in entries { enter(edit state, event, "otters", swimmer) },
+  )
+}
+
+test "no entry takes a swimmer or a team over a cap" {
+  expect may_enter([("back", "ann"), ("free", "cy")])
+  expect not may_enter([("back", "ann"), ("fly", "ann")])
+  expect not may_enter([("free", "cy"), ("free", "di")])
+  expect not may_enter([("back", "ann"), ("free", "cy"), ("fly", "di")])
+}
+
 // Returns whether the rules let `user_id` add `room` rows, and no more.
 fn has_room_for(user_id: Str, room: Int, add_row: fn(edit State, Text)) -> Bool {
   is_allowed(user_id, state => for i in 0..room { add_row(edit state, "new {i}") })
@@ -71,5 +112,6 @@ test "each quota can be filled, but not passed" {
   expect has_room_for("ann", 1_000, (state, id) => state.roles.put((id, "ann"), :host))
   expect has_room_for("host", 2_000 - 3, (state, id) => state.roles.put(("m", id), :referee))
   expect has_room_for("host", 500 - 1, (state, id) => add_team(edit state, id))
-  expect has_room_for("coach", 1_000 - 1, (state, id) => add_swimmer(edit state, "otters", id))
+  expect has_room_for("coach", 1_000 - 3, (state, id) => add_swimmer(edit state, "otters", id))
+  expect has_room_for("host", 500 - 3, (state, id) => add_event(edit state, id))
 }

@@ -1,0 +1,40 @@
+// The routes for a meet's events.
+import json { Json }
+import server/http { Created, Reply, Request, Response, SignedIn }
+import server/private_rows { Private }
+import server/verbs { Verbs }
+import ./access
+import ./meet { Name }
+import ./state { database, Event }
+
+pub fn add_routes(edit router: http.Router<Text>) {
+  router.write("POST /meets/:meet/events", add)
+  router.read("GET /meets/:meet/events", list)
+}
+
+data NewEvent is Json { name: Name }
+data EventSummary is Json { id: Text, name: Text }
+data EventsView is Json { events: List<EventSummary> }
+
+fn summary(id: Str, event: Event) -> EventSummary { EventSummary { id, name: event.name } }
+
+fn add(caller: SignedIn<Text>, request: Request, meet: Str, new: NewEvent) -> Response {
+  database.write(request, caller, (state, tx) => {
+    access.writer_for(state, tx, meet).require_host()
+    (id, event) = (tx.new_id(), Event { name: new.name })
+    state.events.insert((meet, id), Private(meet, event))
+    Created(summary(id, event)).respond()
+  })
+}
+
+fn list(caller: SignedIn<Text>, request: Request, meet: Str) -> EventsView {
+  database.read(request, state => {
+    viewer = access.viewer_for(state, caller, meet)
+    var events = List<EventSummary>()
+    for row in state.events.all().under(meet) {
+      events.push(summary(row.key().1, viewer.open(row.value())))
+    }
+
+    EventsView { events }
+  })
+}
