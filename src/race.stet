@@ -1,5 +1,57 @@
-// Swimmers' times.
+// Who swims in a race, and how they're sorted into heats and lanes.
+import ./meet { LaneCount }
 
-// In seconds, to the hundredth, and at most a day.
-pub type Time = Seconds where 0.01 <= it <= 86_400
 pub type Seconds = Decimal(2)
+pub type Time = Seconds where 0.01 <= it <= 86_400
+
+// `swimmer` and `team` are ids.
+pub data Entrant { swimmer: Text, team: Text, seed_time: Time? }
+
+// Heats and lanes are numbered from 1.
+pub data Swim { entrant: Entrant, heat: Int, lane: Int }
+
+// Deals the entrants into as few heats as will hold them, like cards: the fastest goes to the last
+// heat, the next to the one before, and so on around. Each heat fills from its center outward.
+// Those with equal times keep their order, and those with none come last.
+pub fn seed(entrants: [Entrant], lanes: LaneCount) -> List<Swim> {
+  claim is_permutation(result.map(swim => swim.entrant), entrants)
+  claim every swim in result {
+    1 <= swim.lane <= lanes and 1 <= swim.heat and (swim.heat - 1) * lanes < entrants.size
+  }
+
+  claim every i, a in result {
+    every j, b in result {
+      if i != j and a.heat == b.heat { a.lane != b.lane }
+    }
+  }
+
+  claim every a in result {
+    every b in result {
+      if a.heat == b.heat and is_faster(a.entrant, b.entrant) {
+        off_center(a.lane, lanes) <= off_center(b.lane, lanes)
+      }
+    }
+  }
+
+  fastest_first = entrants.sorted_by(entrant => entrant.seed_time?.units else Int.max_value())
+  heats = entrants.size.ceil_div(lanes)
+  List.filled_by(entrants.size, rank => Swim {
+    entrant: fastest_first[rank],
+    heat: heats - rank % heats,
+    lane: lane_for(rank / heats, lanes),
+  })
+}
+
+// Returns the lane for a swimmer who has `faster` others ahead of them in their heat. With eight
+// lanes, the order is 4, 5, 3, 6, 2, 7, 1, 8.
+fn lane_for(faster: Int, lanes: LaneCount) -> Int {
+  center = (lanes + 1) / 2
+  if faster % 2 == 0 { center - faster / 2 } else { center + (faster + 1) / 2 }
+}
+
+spec fn is_faster(a: Entrant, b: Entrant) -> Bool {
+  a.seed_time is some(time) and if b.seed_time is some(other) { time < other }
+}
+
+// How far a lane is from the middle of the pool, in half lanes.
+spec fn off_center(lane: Int, lanes: Int) -> Int { (2 * lane - lanes - 1).abs() }
