@@ -56,6 +56,12 @@ pub fn Viewer.require_host(self) {
   }
 }
 
+pub fn Viewer.require_referee(self) {
+  if @role is not :referee {
+    fail error.forbidden("Only a referee can do that.", code: "not_referee")
+  }
+}
+
 // Anyone may give up their own role.
 pub fn Viewer.require_host_or_self(self, member_id: Str) {
   if member_id != @id { @require_host() }

@@ -2,7 +2,7 @@
 import json
 import server/scenarios { Reply, TestClient, anonymous, as_user }
 import ./meet { Caps, Meet }
-import ./race { Time }
+import ./race { Seconds, Time }
 
 pub const gala = Meet {
   name: "Gala",
@@ -67,3 +67,29 @@ pub fn TestTeam.enter(self, event: Str, swimmer: Str, best_time: Time? = none) -
 }
 
 data NewEntry is json.Json { best_time: Time? }
+
+// Adds a swimmer to the team, enters them and returns their id.
+pub fn TestTeam.enter_new(self, event: Str, name: Str, best_time: Time? = none) -> Text {
+  swimmer = @add_swimmer(name)
+  expect @enter(event, swimmer, best_time).status() == 201
+  swimmer
+}
+
+// `result` is a time, or a status such as "no_show".
+pub fn TestMeet.record(self, event: Str, race_name: Str, swimmer: Str, result: Str) -> Reply {
+  body = match Seconds.read(result) {
+    some(time) => json.object().put("time", time)
+    none => json.object().put("status", result)
+  }
+
+  @ref.put("{event}/races/{race_name}/results/{swimmer}", body.finish())
+}
+
+// Returns the swimmers in an event's latest race, as in "1/2 Ann" for heat 1 and lane 2.
+pub fn lanes(event: Reply) -> List<Text> {
+  swims = "races.{event.int_at("races.size") - 1}.swims"
+  List.filled_by(event.int_at("{swims}.size"), i => {
+    (heat, lane) = (event.int_at("{swims}.{i}.heat"), event.int_at("{swims}.{i}.lane"))
+    "{heat}/{lane} {event.text_at("{swims}.{i}.name")}"
+  })
+}

@@ -33,9 +33,12 @@ fn entry_view(state: State, viewer: Viewer, swimmer_id: Str, entry: Entry) -> En
 
 // Returns the key of a swimmer's entry, which may not exist yet, if the viewer may change it.
 fn key_to_change(state: State, viewer: Viewer, event_id: Str, swimmer_id: Str) -> EntryKey {
-  _ = viewer.event(state, event_id)
   team_id = viewer.swimmer(state, swimmer_id).team
   viewer.require_coach_of(team_id)
+  if viewer.event(state, event_id).contest is not none {
+    fail error.conflict("Entries closed when that event was seeded.", code: "seeded")
+  }
+
   (viewer.meet_id(), event_id, team_id, swimmer_id)
 }
 

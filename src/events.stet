@@ -4,19 +4,23 @@ import server/http { Created, Reply, Request, Response, SignedIn }
 import server/private_rows { Private }
 import server/verbs { Verbs }
 import ./access
+import ./event_view { EventView, Stage }
 import ./meet { Name }
 import ./state { database, Event }
 
 pub fn add_routes(edit router: http.Router<Text>) {
   router.write("POST /meets/:meet/events", add)
   router.read("GET /meets/:meet/events", list)
+  router.read("GET /meets/:meet/events/:event", show)
 }
 
 data NewEvent is Json { name: Name }
-data EventSummary is Json { id: Text, name: Text }
+data EventSummary is Json { id: Text, name: Text, stage: Stage }
 data EventsView is Json { events: List<EventSummary> }
 
-fn summary(id: Str, event: Event) -> EventSummary { EventSummary { id, name: event.name } }
+fn summary(id: Str, event: Event) -> EventSummary {
+  EventSummary { id, name: event.name, stage: event_view.stage(event) }
+}
 
 fn add(caller: SignedIn<Text>, request: Request, meet: Str, new: NewEvent) -> Response {
   database.write(request, caller, (state, tx) => {
@@ -37,4 +41,11 @@ fn list(caller: SignedIn<Text>, request: Request, meet: Str) -> EventsView {
 
     EventsView { events }
   })
+}
+
+fn show(caller: SignedIn<Text>, request: Request, meet: Str, event: Str) -> EventView {
+  database.read(
+    request,
+    state => event_view.of(state, access.viewer_for(state, caller, meet), event),
+  )
 }

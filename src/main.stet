@@ -15,6 +15,7 @@ import ./entries
 import ./events
 import ./meets
 import ./people
+import ./results
 import ./state { database }
 import ./teams
 
@@ -33,6 +34,7 @@ fn add_routes(edit router: http.Router<Text>) {
   teams.add_routes(edit router)
   events.add_routes(edit router)
   entries.add_routes(edit router)
+  results.add_routes(edit router)
   router.health("/healthz", () => true)
 }
 
@@ -46,7 +48,10 @@ fn main() {
   host = settings.host("HOST") else "127.0.0.1"
   port = settings.port("PORT") else 8080
 
-  http_config = http.Config { max_body: 65_536, logged_params: ["meet"] }
+  http_config = http.Config {
+    max_body: 65_536,
+    logged_params: ["meet", "event", "race", "swimmer"],
+  }
 
   // Check the settings first, since opening the data may upgrade it, and that can't be undone.
   http_config.validate(host)

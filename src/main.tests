@@ -4,7 +4,7 @@ import tasks
 import server/access_test { Customer }
 import server/request_search
 import server/scenarios { anonymous }
-import ./clients { create_meet, gala, log_in, named, open_meet, refusal, sign_up }
+import ./clients { create_meet, gala, lanes, log_in, named, open_meet, refusal, sign_up }
 import ./meet
 
 with scenarios
@@ -171,6 +171,53 @@ test "entries that are sent at once can't pass a cap together" {
   })
 }
 
+// ## Races
+
+test "a referee seeds an event once, which closes its entries" {
+  with_server(() => {
+    venue = open_meet("host", gala)
+    (otters, free) = (venue.add_team("otters"), venue.add_event("free"))
+    expect refusal(venue.ref.post("{free}/seed", "")) == "409 no_entries"
+    ann = otters.enter_new(free, "Ann")
+    _ = otters.enter_new(free, "Bo", 31.00)
+    _ = otters.enter_new(free, "Cy", 29.00)
+    _ = otters.enter_new(free, "Di", 30.00)
+    expect refusal(venue.record(free, "prelims", ann, "30")) == "409 not_seeded"
+    expect refusal(otters.coach.post("{free}/seed", "")) == "403 not_referee"
+
+    expect venue.ref.post("{free}/seed", "").text_at("stage") == "prelims"
+    expect lanes(otters.coach.get(free)) == ["1/2 Di", "1/3 Ann", "2/2 Cy", "2/3 Bo"]
+    expect refusal(venue.ref.post("{free}/seed", "")) == "409 seeded"
+    expect refusal(otters.enter(free, otters.add_swimmer("Ed"))) == "409 seeded"
+    expect refusal(otters.coach.delete("{free}/entries/{ann}")) == "409 seeded"
+  })
+}
+
+test "a referee records a result, and can correct or clear it" {
+  with_server(() => {
+    venue = open_meet("host", gala)
+    (otters, free) = (venue.add_team("otters"), venue.add_event("free"))
+    ann = otters.enter_new(free, "Ann")
+    _ = venue.ref.post("{free}/seed", "")
+    result = "{free}/races/prelims/results/{ann}"
+
+    expect refusal(otters.coach.put(result, `{"time":20}`)) == "403 not_referee"
+    expect refusal(venue.record(free, "final", ann, "30")) == "404 no_such_race"
+    expect refusal(venue.record(free, "prelims", otters.add_swimmer("Bo"), "30"))
+      == "404 not_in_race"
+    for bad in [`{}`, `{"time":-1}`, `{"status":"disqualified","time":30}`] {
+      expect venue.ref.put(result, bad).status() == 400
+    }
+
+    expect venue.record(free, "prelims", ann, "30.45").status() == 204
+    expect venue.host.get(free).json_at("races.0.swims.0.time") == "30.45"
+    expect venue.record(free, "prelims", ann, "disqualified").status() == 204
+    expect venue.host.get(free).text_at("races.0.swims.0.status") == "disqualified"
+    expect venue.ref.delete(result).status() == 204
+    expect not venue.host.get(free).body.contains("status")
+  })
+}
+
 // ## Every route at once
 
 // A customer is a meet and its people. The tests below find each route by themselves, and copy
@@ -186,6 +233,13 @@ fn set_up_customer(name: Str) -> Customer {
   for swimmer in [ann, bo] { _ = team.enter(unseeded, swimmer, 30.00) }
   _ = team.coach.delete("{unseeded}/entries/{bo}")
 
+  fly = venue.add_event("{name} fly")
+  for swimmer in [ann, bo] { _ = team.enter(fly, swimmer) }
+  _ = ref.post("{fly}/seed", "")
+  _ = venue.record(fly, "prelims", ann, "no_show")
+  _ = ref.delete("{fly}/races/prelims/results/{ann}")
+  _ = venue.record(fly, "prelims", ann, "30.00")
+
   for_host = [
     "POST /meets/:meet/referees",
     "POST /meets/:meet/teams",
@@ -196,10 +250,12 @@ fn set_up_customer(name: Str) -> Customer {
     "POST /meets/:meet/teams/:team/swimmers",
     "PUT DELETE /meets/:meet/events/:event/entries/:swimmer",
   ]
+  for_referees = ["POST /meets/:meet/events/:event/seed", "/meets/:meet/events/:event/races/*"]
   Customer {
     people: [host, ref, team.coach],
     refused: for_host.flat_map(route => [(ref, route), (team.coach, route)])
-      + for_coaches.flat_map(route => [(host, route), (ref, route)]),
+      + for_coaches.flat_map(route => [(host, route), (ref, route)])
+      + for_referees.flat_map(route => [(host, route), (team.coach, route)]),
     leavers: [(spare, host.new_request("DELETE", "{path}/people/{spare_id}", ""))],
   }
 }

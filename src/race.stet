@@ -1,4 +1,4 @@
-// Who swims in a race, and how they're sorted into heats and lanes.
+// A race: who swims in which heat and lane, and how each of them did.
 import ./meet { LaneCount }
 
 pub type Seconds = Decimal(2)
@@ -7,8 +7,26 @@ pub type Time = Seconds where 0.01 <= it <= 86_400
 // `swimmer` and `team` are ids.
 pub data Entrant { swimmer: Text, team: Text, seed_time: Time? }
 
-// Heats and lanes are numbered from 1.
-pub data Swim { entrant: Entrant, heat: Int, lane: Int }
+pub type Outcome = finished(Time) | disqualified | no_show
+
+// Heats and lanes are numbered from 1. `outcome` is none until a referee records it.
+pub data Swim { entrant: Entrant, heat: Int, lane: Int, outcome: Outcome? = none }
+
+pub type Round = prelims
+
+// Its heats are ranked together, by time.
+pub data Race { round: Round, swims: List<Swim> }
+
+pub fn Race.name(self) -> Text {
+  match @round {
+    :prelims => "prelims"
+  }
+}
+
+// Returns none unless the swimmer finished fairly.
+pub fn Swim.time(self) -> Time? {
+  if @outcome is some(:finished(time)) { time } else { none }
+}
 
 // Deals the entrants into as few heats as will hold them, like cards: the fastest goes to the last
 // heat, the next to the one before, and so on around. Each heat fills from its center outward.

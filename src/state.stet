@@ -2,6 +2,7 @@
 import server/private_rows { Private }
 import server/saved_state { Tx }
 import server/store
+import ./contest { Contest }
 import ./meet { EntryCounts, Meet, Name }
 import ./race { Time }
 
@@ -34,7 +35,8 @@ pub SwimmerIndexes is store.Indexes<(Text, Text), Private<Swimmer>> {
   }
 }
 
-pub data Event { name: Name }
+// An event takes entries until it's seeded, which gives it a contest.
+pub data Event { name: Name, contest: Contest? = none }
 
 // The ids of the meet, the event, the team and the swimmer.
 pub type EntryKey = (Text, Text, Text, Text)
@@ -123,12 +125,26 @@ pub State is saved_state.Stored {
       tx.keeps_rule("only a team's coach adds its swimmers, and they stay", coach_adds_swimmers)
     proved require kept_swimmers
 
-    host_adds_events = events.all_changes(before.events, ((meet_id, _), _, now) => {
-      before.role(meet_id, tx.user_id) == :host and now is not none
+    host_adds_events = events.all_changes(before.events, ((meet_id, _), was, now) => {
+      now is not none and (was is not none or before.role(meet_id, tx.user_id) == :host)
     })
 
     kept_events = tx.keeps_rule("only the host adds an event, and it stays", host_adds_events)
     proved require kept_events
+
+    referee_runs_races = events.all_changes(before.events, ((meet_id, _), was, now) => {
+      before.role(meet_id, tx.user_id) == :referee or contest_of(was) == contest_of(now)
+    })
+
+    kept_races = tx.keeps_rule("only a referee seeds or records", referee_runs_races)
+    proved require kept_races
+
+    entries_close = entries.all_changes(before.entries, ((meet_id, event_id, _, _), _, _) => {
+      events.get((meet_id, event_id)) is some(event) and contents(event).contest is none
+    })
+
+    kept_deadline = tx.keeps_rule("entries close when their event is seeded", entries_close)
+    proved require kept_deadline
 
     coach_enters = entries.all_changes(
       before.entries,
@@ -152,6 +168,8 @@ pub State is saved_state.Stored {
     guard_quotas(before, after, edit tx)
   }
 }
+
+fn contest_of(event: Private<Event>?) -> Contest? { contents(try event).contest }
 
 // This counts for itself, so that a slip in `State.entry_counts` isn't in the rule too.
 fn is_within_caps(state: State, key: EntryKey) -> Bool {

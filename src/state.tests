@@ -1,6 +1,7 @@
 // These tests break each rule in `State.rules` on purpose. The routes never do, so nothing else
 // would notice if a rule were weakened or removed.
 import ./meet { Caps }
+import ./race { Entrant }
 
 const gala = Meet {
   name: "Gala",
@@ -21,6 +22,21 @@ fn add_event(edit state: State, id: Str) {
   state.events.put(("m", id), Private("m", Event { name: "Event" }))
 }
 
+fn put_contest(edit state: State, id: Str, races: Contest) {
+  state.events.put(("m", id), Private("m", Event { name: "Event", contest: races }))
+}
+
+fn seeded() -> Contest {
+  ann = Entrant { swimmer: "ann", team: "otters", seed_time: none }
+  Contest([ann, Entrant { swimmer: "sam", team: "seals", seed_time: none }], 2)
+}
+
+fn with_results() -> Contest {
+  var races = seeded()
+  for swimmer in ["ann", "sam"] { races.record("prelims", swimmer, :finished(30.00)) }
+  races
+}
+
 fn enter(edit state: State, event: Str, team: Str, swimmer: Str) {
   state.entries.put(("m", event, team, swimmer), Private("m", Entry { best_time: none }))
 }
@@ -38,6 +54,7 @@ fn is_allowed(user_id: Str, make_edit: fn(edit State)) -> Bool {
   add_swimmer(edit before, "seals", "sam")
   for id in ["free", "back", "fly"] { add_event(edit before, id) }
   enter(edit before, "free", "otters", "ann")
+  put_contest(edit before, "medley", seeded())
   var after = copy before, tx = saved_state.fake_tx(user_id, Moment.epoch())
   make_edit(edit after)
   saved_state.run_rules(before, after, edit tx)
@@ -74,9 +91,21 @@ test "only a team's coach adds its swimmers, and they stay" {
 }
 
 test "only the host adds an event, and it stays" {
-  expect is_allowed("host", state => add_event(edit state, "medley"))
-  expect not is_allowed("ref", state => add_event(edit state, "medley"))
+  expect is_allowed("host", state => add_event(edit state, "sprint"))
+  expect not is_allowed("ref", state => add_event(edit state, "sprint"))
   expect not is_allowed("host", state => state.events.remove(("m", "fly")))
+}
+
+test "only a referee seeds or records" {
+  recorded = with_results()
+  for user in ["ref", "host", "coach"] {
+    expect is_allowed(user, state => put_contest(edit state, "free", seeded())) == (user == "ref")
+    expect is_allowed(user, state => put_contest(edit state, "medley", recorded)) == (user == "ref")
+  }
+}
+
+test "entries close when their event is seeded" {
+  expect not is_allowed("coach", state => enter(edit state, "medley", "otters", "cy"))
 }
 
 test "only a swimmer's own coach changes their entries" {
@@ -113,5 +142,5 @@ test "each quota can be filled, but not passed" {
   expect has_room_for("host", 2_000 - 3, (state, id) => state.roles.put(("m", id), :referee))
   expect has_room_for("host", 500 - 1, (state, id) => add_team(edit state, id))
   expect has_room_for("coach", 1_000 - 3, (state, id) => add_swimmer(edit state, "otters", id))
-  expect has_room_for("host", 500 - 3, (state, id) => add_event(edit state, id))
+  expect has_room_for("host", 500 - 4, (state, id) => add_event(edit state, id))
 }

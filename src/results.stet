@@ -1,0 +1,113 @@
+// The routes that run an event's races.
+import error
+import json { Json }
+import server/http { Request, Response, SignedIn }
+import server/private_rows { Private }
+import server/verbs { Verbs }
+import ./access { Viewer }
+import ./contest { Contest, Refusal }
+import ./event_view { Status }
+import ./race { Entrant, Outcome, Time }
+import ./state { database, State }
+
+pub fn add_routes(edit router: http.Router<Text>) {
+  router.write("POST /meets/:meet/events/:event/seed", seed)
+  router.write("PUT /meets/:meet/events/:event/races/:race/results/:swimmer", record)
+  router.write("DELETE /meets/:meet/events/:event/races/:race/results/:swimmer", clear)
+}
+
+fn seed(caller: SignedIn<Text>, request: Request, meet: Str, event: Str) -> Response {
+  database.write(request, caller, (state, tx) => {
+    viewer = access.writer_for(state, tx, meet)
+    viewer.require_referee()
+    var row = viewer.event(state, event)
+    if row.contest is not none {
+      fail error.conflict("That event is already seeded.", code: "seeded")
+    }
+
+    entrants = entrants_of(state, viewer, event)
+    if entrants.is_empty() {
+      fail error.conflict("Nobody has entered that event.", code: "no_entries")
+    }
+
+    row.contest = Contest(entrants, viewer.meet(state).lanes)
+    state.events.put((meet, event), Private(meet, row))
+    http.json_of(200, event_view.of(state, viewer, event))
+  })
+}
+
+// Swimmers' ids are in the order that they were added, which settles equal best times.
+fn entrants_of(state: State, viewer: Viewer, event_id: Str) -> List<Entrant> {
+  rows = state.entries.all().under((viewer.meet_id(), event_id)).to_list()
+  entrants = rows.map((((_, _, team, swimmer), entry)) => {
+    Entrant { swimmer, team, seed_time: viewer.open(entry).best_time }
+  })
+
+  entrants.sorted_by(entrant => entrant.swimmer[..])
+}
+
+data NewResult is Json { status: Status = :finished, time: Time? }
+
+fn NewResult.outcome(self) -> Outcome {
+  match (@status, @time) {
+    (:finished, some(time)) => :finished(time)
+    (:disqualified, none) => :disqualified
+    (:no_show, none) => :no_show
+    else => fail error.bad_request("Send a time if the swimmer finished, and otherwise none.")
+  }
+}
+
+fn record(
+  caller: SignedIn<Text>,
+  request: Request,
+  meet: Str,
+  event: Str,
+  race: Str,
+  swimmer: Str,
+  new: NewResult,
+) -> Response {
+  outcome = new.outcome()
+  database.write(request, caller, (state, tx) => {
+    viewer = access.writer_for(state, tx, meet)
+    viewer.require_referee()
+    change_contest(edit state, viewer, event, races => races.record(race, swimmer, outcome))
+    http.empty(204)
+  })
+}
+
+fn clear(
+  caller: SignedIn<Text>,
+  request: Request,
+  meet: Str,
+  event: Str,
+  race: Str,
+  swimmer: Str,
+) -> Response {
+  database.write(request, caller, (state, tx) => {
+    viewer = access.writer_for(state, tx, meet)
+    viewer.require_referee()
+    change_contest(edit state, viewer, event, races => races.record(race, swimmer, none))
+    http.empty(204)
+  })
+}
+
+fn change_contest(
+  edit state: State,
+  viewer: Viewer,
+  event_id: Str,
+  change: fn(edit Contest) fails Refusal,
+) {
+  var event = viewer.event(state, event_id)
+  edit races =
+    event.contest else fail error.conflict("That event isn't seeded yet.", code: "not_seeded")
+  change(edit races) catch refusal { fail explain(refusal) }
+  state.events.put((viewer.meet_id(), event_id), Private(viewer.meet_id(), event))
+}
+
+fn explain(refusal: Refusal) -> error.Error {
+  code: error.Sentence = "{refusal}"
+  match refusal {
+    :no_such_race => error.new(404, "That event has no such race.", code)
+    :not_in_race => error.new(404, "That swimmer has no lane in that race.", code)
+  }
+}
