@@ -7,7 +7,7 @@ pub type Name = Text
   where not unicode.trim(it).is_empty() and it.char_count() <= 100, "must have 1 to 100 characters"
 
 pub type LaneCount = Int where 1 <= it <= 12
-pub type AlternateCount = Int where 0 <= it <= 100
+pub type AlternateCount = Int where 1 <= it <= 100
 pub type Cap = Int where it >= 1
 pub type PlacePoints = Int where 0 <= it <= 10_000
 

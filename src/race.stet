@@ -12,7 +12,8 @@ pub type Outcome = finished(Time) | disqualified | no_show
 // Heats and lanes are numbered from 1. `outcome` is none until a referee records it.
 pub data Swim { entrant: Entrant, heat: Int, lane: Int, outcome: Outcome? = none }
 
-pub type Round = prelims
+// An event's swim-offs are numbered from 1.
+pub type Round = prelims | swim_off(Int) | final
 
 // Its heats are ranked together, by time.
 pub data Race { round: Round, swims: List<Swim> }
@@ -20,12 +21,24 @@ pub data Race { round: Round, swims: List<Swim> }
 pub fn Race.name(self) -> Text {
   match @round {
     :prelims => "prelims"
+    :swim_off(number) => "swim-off-{number}"
+    :final => "final"
   }
 }
 
 // Returns none unless the swimmer finished fairly.
 pub fn Swim.time(self) -> Time? {
   if @outcome is some(:finished(time)) { time } else { none }
+}
+
+pub fn Race.swim_of(self, swimmer: Str) -> read Swim? {
+  @swims.first_where(swim => swim.entrant.swimmer == swimmer)
+}
+
+// Returns how many swimmers beat this one. Everyone who finished beat someone who didn't.
+pub fn Race.beaten_by(self, swim: Swim) -> Int {
+  own = swim.time() else return @swims.count(other => other.time() is not none)
+  @swims.count(other => other.time() is some(theirs) and theirs < own)
 }
 
 // Deals the entrants into as few heats as will hold them, like cards: the fastest goes to the last

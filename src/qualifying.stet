@@ -1,0 +1,90 @@
+// Who reaches the final, who has to swim off for it, and who waits as an alternate.
+import ./meet { AlternateCount, LaneCount }
+import ./race { Race, Time }
+
+// Someone who finished the preliminaries in `time`. `lost_to` counts the swimmers who have since
+// beaten them in swim-offs, so it orders those with equal times, and nobody else.
+pub data Contender { swimmer: Text, team: Text, time: Time, lost_to: Int = 0 }
+
+pub fn is_ahead(a: Contender, b: Contender) -> Bool {
+  claim if a.time != b.time { result == (a.time < b.time) }
+
+  a.rank() < b.rank()
+}
+
+fn Contender.rank(self) -> (Int, Int) { (@time.units, @lost_to) }
+
+// `tied` are level with each other, and only some of them fit in the final. Each list is best
+// first.
+pub data Cut { finalists: List<Contender>, tied: List<Contender>, waiting: List<Contender> }
+
+pub fn cut(contenders: [Contender], lanes: LaneCount) -> Cut {
+  claim is_permutation(result.finalists + result.tied + result.waiting, contenders)
+  claim all_ahead(result.finalists, result.tied) and all_ahead(result.finalists, result.waiting)
+  claim all_ahead(result.tied, result.waiting)
+  claim every a in result.tied {
+    every b in result.tied { not is_ahead(a, b) }
+  }
+
+  // The final is as full as it can be, unless a tie really is across its last spot.
+  claim if result.tied.is_empty() {
+    result.finalists.size == min(lanes, contenders.size)
+  } else {
+    result.finalists.size < lanes < result.finalists.size + result.tied.size
+  }
+
+  ranked = contenders.sorted_by(contender => contender.rank())
+  if ranked.size <= lanes { return Cut { finalists: ranked, tied: [], waiting: [] } }
+
+  first_out = ranked[lanes]
+  start = ranked.find_where(each => not is_ahead(each, first_out)) else panic("first_out is one")
+  end = if start == lanes {
+    start
+  } else {
+    ranked.find_where(each => is_ahead(first_out, each)) else ranked.size
+  }
+
+  Cut { finalists: ranked[..start], tied: ranked[start..end], waiting: ranked[end..] }
+}
+
+spec fn all_ahead(front: [Contender], back: [Contender]) -> Bool {
+  every a in front {
+    every b in back { is_ahead(a, b) }
+  }
+}
+
+// Returns the first few who are waiting, and anyone who is level with the last of those. Whoever
+// loses the swim-off will be an alternate too, so that leaves room for them.
+pub fn Cut.alternates(self, lanes: LaneCount, wanted: AlternateCount) -> List<Contender> {
+  room = lanes + wanted - @finalists.size - @tied.size
+  if room <= 0 { return [] }
+  last = @waiting.get(room - 1) else return @waiting
+  @waiting.filter(contender => not is_ahead(last, contender))
+}
+
+pub fn finishers(prelims: Race) -> List<Contender> {
+  claim every contender in result {
+    any swim in prelims.swims {
+      swim.entrant.swimmer == contender.swimmer and swim.outcome == :finished(contender.time)
+    }
+  }
+
+  claim every swim in prelims.swims {
+    if swim.outcome is some(:finished(time)) {
+      result.has(Contender { swimmer: swim.entrant.swimmer, team: swim.entrant.team, time })
+    }
+  }
+
+  prelims.swims.filter_map(swim => {
+    Contender { swimmer: swim.entrant.swimmer, team: swim.entrant.team, time: try swim.time() }
+  })
+}
+
+// Orders those who swam off by how they did. Those who tied again stay level, and so do those who
+// didn't finish, behind the rest.
+pub fn after_swim_off(contenders: [Contender], swim_off: Race) -> List<Contender> {
+  contenders.map(contender => match swim_off.swim_of(contender.swimmer) {
+    some(swim) => Contender { ..contender, lost_to: contender.lost_to + swim_off.beaten_by(swim) }
+    none => contender
+  })
+}
