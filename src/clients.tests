@@ -93,3 +93,17 @@ pub fn lanes(event: Reply) -> List<Text> {
     "{heat}/{lane} {event.text_at("{swims}.{i}.name")}"
   })
 }
+
+// Records these swimmers' results, and certifies the race.
+pub fn TestMeet.swim(self, event: Str, race_name: Str, swimmers: [Text], results: [Str]) -> Reply {
+  for i, swimmer in swimmers {
+    expect @record(event, race_name, swimmer, results[i]).status() == 204
+  }
+
+  @ref.post("{event}/races/{race_name}/certify", "")
+}
+
+// Returns the names in one of a reply's lists, such as an event's "alternates".
+pub fn names(reply: Reply, list: Str) -> List<Text> {
+  List.filled_by(reply.int_at("{list}.size"), i => reply.text_at("{list}.{i}.name"))
+}

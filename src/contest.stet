@@ -1,24 +1,72 @@
-// The races of one event, from when it's seeded. Nothing here knows about HTTP or the store.
+// The races of one event, from when it's seeded: the preliminaries, any swim-offs, and the final.
+// Nothing here knows about HTTP or who may do what.
 import server/store
 import ./meet { LaneCount }
+import ./qualifying { Contender }
 import ./race { Entrant, Outcome, Race }
 
-pub type Contest { pub readonly lanes: LaneCount, pub readonly current: Race }
+pub data Certified { race: Race, referee: Text, at: Moment }
+
+pub type Contest {
+  pub readonly lanes: LaneCount,
+  pub readonly certified: List<Certified> = [],
+  pub readonly current: Race?,  // This is none once the final is certified.
+
+  // Everyone who could still swim the final. It's empty until the preliminaries are certified.
+  pub readonly contenders: List<Contender> = [],
+}
 
 pub Contest is store.Row
 
-pub type Refusal = no_such_race | not_in_race
+pub type Refusal = no_such_race | not_in_race | certified | missing_results
 
 pub fn Contest.new(entrants: [Entrant], lanes: LaneCount) -> Contest {
   Contest { lanes, current: Race { round: :prelims, swims: race.seed(entrants, lanes) } }
 }
 
-// Sets or clears a swimmer's result. The race is named so that a request that comes late can't land
-// in the next one.
+// Sets or clears a swimmer's result.
 pub fn Contest.record(edit self, race_name: Str, swimmer: Str, outcome: Outcome?) {
-  if @current.name() != race_name { fail Refusal.no_such_race }
-  edit swim = @current.swims.first_where(each => each.entrant.swimmer == swimmer)
-    else fail Refusal.not_in_race
+  var changed = @open_race(race_name)
+  edit swim =
+    changed.swims.first_where(each => each.entrant.swimmer == swimmer) else fail Refusal.not_in_race
 
   swim.outcome = outcome
+  @current = changed
+}
+
+// Makes a race's results permanent, and seeds the race that follows it.
+pub fn Contest.certify(edit self, race_name: Str, referee: Str, at: Moment) {
+  done = @open_race(race_name)
+  if done.swims.any(swim => swim.outcome is none) { fail Refusal.missing_results }
+
+  match done.round {
+    :prelims => @contenders = qualifying.finishers(done)
+    :swim_off(_) => @contenders = qualifying.after_swim_off(@contenders, done)
+    :final => {}
+  }
+
+  @certified.push(Certified { race: done, referee, at })
+  @current = if done.round is :final {
+    none
+  } else {
+    next_race(@contenders, @lanes, @certified.size)
+  }
+}
+
+// A request names its race, so that one that comes late or twice can't land in the next race.
+fn Contest.open_race(self, race_name: Str) -> Race {
+  if @current is some(open) and open.name() == race_name { return open }
+  if @certified.any(done => done.race.name() == race_name) { fail Refusal.certified }
+  fail Refusal.no_such_race
+}
+
+// Returns the final, or a swim-off with this number if the final has to wait for one.
+fn next_race(contenders: [Contender], lanes: LaneCount, swim_off_number: Int) -> Race {
+  made = qualifying.cut(contenders, lanes)
+  if made.tied.is_empty() {
+    Race { round: :final, swims: race.seed(made.finalists.map(each => each.entrant()), lanes) }
+  } else {
+    swims = race.seed(made.tied.map(each => each.entrant()), lanes)
+    Race { round: :swim_off(swim_off_number), swims }
+  }
 }

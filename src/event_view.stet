@@ -1,13 +1,20 @@
-// How an event is shown: its heat sheets and its results.
+// How an event is shown: its heat sheets, its results and who has qualified.
 import json { Json }
 import ./access { Viewer }
+import ./qualifying { Contender }
 import ./race { Race, Swim, Time }
 import ./state { Event, State }
 
-pub type Stage = entries | prelims
+pub type Stage = entries | prelims | swim_off | final | complete
 
 pub fn stage(event: Event) -> Stage {
-  if event.contest is none { :entries } else { :prelims }
+  races = event.contest else return :entries
+  match races.current?.round {
+    some(:prelims) => :prelims
+    some(:swim_off(_)) => :swim_off
+    some(:final) => :final
+    none => :complete
+  }
 }
 
 pub type Status = finished | disqualified | no_show
@@ -23,15 +30,51 @@ pub data SwimView {
   time: Time?,
 }
 
-pub data RaceView { name: Text, swims: List<SwimView> }
-pub data EventView is Json { id: Text, name: Text, stage: Stage, races: List<RaceView> = [] }
+pub data RaceView {
+  name: Text,
+  certified_by: Text? = none,
+  certified_at: Moment? = none,
+  swims: List<SwimView>,
+}
+
+pub data ContenderView { swimmer: Text, name: Text, team: Text, time: Time }
+
+pub data EventView is Json {
+  id: Text,
+  name: Text,
+  stage: Stage,
+  races: List<RaceView> = [],
+  finalists: List<ContenderView> = [],
+  tied: List<ContenderView> = [],
+  alternates: List<ContenderView> = [],
+}
 
 pub fn of(state: State, viewer: Viewer, id: Str) -> EventView {
   event = viewer.event(state, id)
   var view = EventView { id, name: event.name, stage: stage(event) }
-  contest = event.contest else return view
-  view.races.push(race_view(state, viewer, contest.current))
+  races = event.contest else return view
+  for done in races.certified {
+    shown = race_view(state, viewer, done.race)
+    view.races.push(RaceView { ..shown, certified_by: done.referee, certified_at: done.at })
+  }
+
+  if races.current is some(open) { view.races.push(race_view(state, viewer, open)) }
+
+  cut = qualifying.cut(races.contenders, races.lanes)
+  alternates = cut.alternates(races.lanes, viewer.meet(state).alternates)
+  view.finalists = contender_views(state, viewer, cut.finalists)
+  view.tied = contender_views(state, viewer, cut.tied)
+  view.alternates = contender_views(state, viewer, alternates)
   view
+}
+
+fn contender_views(state: State, viewer: Viewer, contenders: [Contender]) -> List<ContenderView> {
+  contenders.map(each => ContenderView {
+    swimmer: each.swimmer,
+    name: viewer.swimmer(state, each.swimmer).name,
+    team: each.team,
+    time: each.time,
+  })
 }
 
 fn race_view(state: State, viewer: Viewer, shown: Race) -> RaceView {

@@ -4,7 +4,7 @@ import tasks
 import server/access_test { Customer }
 import server/request_search
 import server/scenarios { anonymous }
-import ./clients { create_meet, gala, lanes, log_in, named, open_meet, refusal, sign_up }
+import ./clients { create_meet, gala, lanes, log_in, named, names, open_meet, refusal, sign_up }
 import ./meet
 
 with scenarios
@@ -218,6 +218,29 @@ test "a referee records a result, and can correct or clear it" {
   })
 }
 
+test "certifying the preliminaries seeds the final, after a swim-off if its last spot is tied" {
+  with_server(() => {
+    venue = open_meet("host", gala)
+    (otters, free) = (venue.add_team("otters"), venue.add_event("free"))
+    ids = ["Ann", "Bo", "Cy", "Di", "Ed", "Flo"].map(name => otters.enter_new(free, name))
+    _ = venue.ref.post("{free}/seed", "")
+    expect refusal(venue.swim(free, "prelims", [], [])) == "409 missing_results"
+    expect refusal(otters.coach.post("{free}/races/prelims/certify", "")) == "403 not_referee"
+
+    waiting = venue.swim(free, "prelims", ids, ["31", "30", "32", "32", "33", "disqualified"])
+    expect waiting.text_at("stage") == "swim_off" and lanes(waiting) == ["1/2 Cy", "1/3 Di"]
+    expect names(waiting, "finalists") == ["Bo", "Ann"] and names(waiting, "tied") == ["Cy", "Di"]
+    expect refusal(venue.swim(free, "prelims", [], [])) == "409 certified"
+    expect refusal(venue.record(free, "prelims", ids[0], "29")) == "409 certified"
+
+    ready = venue.swim(free, "swim-off-1", ids[2..4], ["29.5", "29"])
+    expect ready.text_at("stage") == "final" and lanes(ready) == ["1/1 Di", "1/2 Bo", "1/3 Ann"]
+    expect names(ready, "alternates") == ["Cy", "Ed"]
+    expect ready.text_at("races.1.certified_by")
+      == venue.ref.get("{venue.path}/people").text_at("people.1.id")
+  })
+}
+
 // ## Every route at once
 
 // A customer is a meet and its people. The tests below find each route by themselves, and copy
@@ -238,7 +261,9 @@ fn set_up_customer(name: Str) -> Customer {
   _ = ref.post("{fly}/seed", "")
   _ = venue.record(fly, "prelims", ann, "no_show")
   _ = ref.delete("{fly}/races/prelims/results/{ann}")
-  _ = venue.record(fly, "prelims", ann, "30.00")
+  _ = venue.swim(fly, "prelims", [ann, bo], ["30.00", "30.00"])
+  _ = venue.record(fly, "final", ann, "30.00")
+  _ = venue.record(fly, "final", bo, "30.00")
 
   for_host = [
     "POST /meets/:meet/referees",

@@ -1,6 +1,6 @@
 // Who reaches the final, who has to swim off for it, and who waits as an alternate.
 import ./meet { AlternateCount, LaneCount }
-import ./race { Race, Time }
+import ./race { Entrant, Race, Time }
 
 // Someone who finished the preliminaries in `time`. `lost_to` counts the swimmers who have since
 // beaten them in swim-offs, so it orders those with equal times, and nobody else.
@@ -13,6 +13,11 @@ pub fn is_ahead(a: Contender, b: Contender) -> Bool {
 }
 
 fn Contender.rank(self) -> (Int, Int) { (@time.units, @lost_to) }
+
+// A swim-off and a final are seeded by the times in the preliminaries.
+pub fn Contender.entrant(self) -> Entrant {
+  Entrant { swimmer: @swimmer, team: @team, seed_time: @time }
+}
 
 // `tied` are level with each other, and only some of them fit in the final. Each list is best
 // first.

@@ -14,6 +14,7 @@ pub fn add_routes(edit router: http.Router<Text>) {
   router.write("POST /meets/:meet/events/:event/seed", seed)
   router.write("PUT /meets/:meet/events/:event/races/:race/results/:swimmer", record)
   router.write("DELETE /meets/:meet/events/:event/races/:race/results/:swimmer", clear)
+  router.write("POST /meets/:meet/events/:event/races/:race/certify", certify)
 }
 
 fn seed(caller: SignedIn<Text>, request: Request, meet: Str, event: Str) -> Response {
@@ -91,6 +92,15 @@ fn clear(
   })
 }
 
+fn certify(caller: SignedIn<Text>, request: Request, meet: Str, event: Str, race: Str) -> Response {
+  database.write(request, caller, (state, tx) => {
+    viewer = access.writer_for(state, tx, meet)
+    viewer.require_referee()
+    change_contest(edit state, viewer, event, races => races.certify(race, tx.user_id, tx.now))
+    http.json_of(200, event_view.of(state, viewer, event))
+  })
+}
+
 fn change_contest(
   edit state: State,
   viewer: Viewer,
@@ -109,5 +119,7 @@ fn explain(refusal: Refusal) -> error.Error {
   match refusal {
     :no_such_race => error.new(404, "That event has no such race.", code)
     :not_in_race => error.new(404, "That swimmer has no lane in that race.", code)
+    :certified => error.conflict("That race is certified, so it can't change.", code)
+    :missing_results => error.conflict("Every swimmer in the race needs a result first.", code)
   }
 }

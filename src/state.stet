@@ -2,7 +2,7 @@
 import server/private_rows { Private }
 import server/saved_state { Tx }
 import server/store
-import ./contest { Contest }
+import ./contest { Certified, Contest }
 import ./meet { EntryCounts, Meet, Name }
 import ./race { Time }
 
@@ -136,8 +136,16 @@ pub State is saved_state.Stored {
       before.role(meet_id, tx.user_id) == :referee or contest_of(was) == contest_of(now)
     })
 
-    kept_races = tx.keeps_rule("only a referee seeds or records", referee_runs_races)
+    kept_races = tx.keeps_rule("only a referee seeds, records or certifies", referee_runs_races)
     proved require kept_races
+
+    certified_is_fixed = events.all_changes(before.events, (_, was, now) => {
+      (earlier, later) = (certified_races(was), certified_races(now))
+      earlier.size <= later.size and later[..earlier.size] == earlier
+    })
+
+    kept_certified = tx.keeps_rule("a certified race never changes", certified_is_fixed)
+    proved require kept_certified
 
     entries_close = entries.all_changes(before.entries, ((meet_id, event_id, _, _), _, _) => {
       events.get((meet_id, event_id)) is some(event) and contents(event).contest is none
@@ -170,6 +178,10 @@ pub State is saved_state.Stored {
 }
 
 fn contest_of(event: Private<Event>?) -> Contest? { contents(try event).contest }
+
+fn certified_races(event: Private<Event>?) -> List<Certified> {
+  contest_of(event)?.certified else []
+}
 
 // This counts for itself, so that a slip in `State.entry_counts` isn't in the rule too.
 fn is_within_caps(state: State, key: EntryKey) -> Bool {

@@ -31,9 +31,15 @@ fn seeded() -> Contest {
   Contest([ann, Entrant { swimmer: "sam", team: "seals", seed_time: none }], 2)
 }
 
-fn with_results() -> Contest {
+fn with_results(time: Time) -> Contest {
   var races = seeded()
-  for swimmer in ["ann", "sam"] { races.record("prelims", swimmer, :finished(30.00)) }
+  for swimmer in ["ann", "sam"] { races.record("prelims", swimmer, :finished(time)) }
+  races
+}
+
+fn in_final(time: Time) -> Contest {
+  var races = with_results(time)
+  races.certify("prelims", "ref", Moment.epoch())
   races
 }
 
@@ -55,6 +61,7 @@ fn is_allowed(user_id: Str, make_edit: fn(edit State)) -> Bool {
   for id in ["free", "back", "fly"] { add_event(edit before, id) }
   enter(edit before, "free", "otters", "ann")
   put_contest(edit before, "medley", seeded())
+  put_contest(edit before, "breast", in_final(30.00))
   var after = copy before, tx = saved_state.fake_tx(user_id, Moment.epoch())
   make_edit(edit after)
   saved_state.run_rules(before, after, edit tx)
@@ -96,12 +103,20 @@ test "only the host adds an event, and it stays" {
   expect not is_allowed("host", state => state.events.remove(("m", "fly")))
 }
 
-test "only a referee seeds or records" {
-  recorded = with_results()
+test "only a referee seeds, records or certifies" {
+  (recorded, certified) = (with_results(30.00), in_final(30.00))
   for user in ["ref", "host", "coach"] {
     expect is_allowed(user, state => put_contest(edit state, "free", seeded())) == (user == "ref")
     expect is_allowed(user, state => put_contest(edit state, "medley", recorded)) == (user == "ref")
+    expect is_allowed(user, state => put_contest(edit state, "medley", certified))
+      == (user == "ref")
   }
+}
+
+test "a certified race never changes" {
+  corrected = in_final(29.00)
+  expect not is_allowed("ref", state => put_contest(edit state, "breast", corrected))
+  expect not is_allowed("ref", state => put_contest(edit state, "breast", seeded()))
 }
 
 test "entries close when their event is seeded" {
@@ -142,5 +157,5 @@ test "each quota can be filled, but not passed" {
   expect has_room_for("host", 2_000 - 3, (state, id) => state.roles.put(("m", id), :referee))
   expect has_room_for("host", 500 - 1, (state, id) => add_team(edit state, id))
   expect has_room_for("coach", 1_000 - 3, (state, id) => add_swimmer(edit state, "otters", id))
-  expect has_room_for("host", 500 - 4, (state, id) => add_event(edit state, id))
+  expect has_room_for("host", 500 - 5, (state, id) => add_event(edit state, id))
 }

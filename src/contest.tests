@@ -1,0 +1,69 @@
+import ./race { Seconds }
+
+// Records each result, which is a time in seconds or "dq", and certifies the race.
+fn Contest.swim(edit self, race_name: Str, results: Str) {
+  for result in results.words() {
+    (swimmer, time) = result.cut('=')
+    outcome: Outcome = if Seconds.read(time else "") is some(seconds) {
+      :finished(seconds)
+    } else {
+      :disqualified
+    }
+
+    @record(race_name, swimmer, outcome)
+  }
+
+  @certify(race_name, "ref", Moment.epoch())
+}
+
+// Seeds the swimmers who are named in `results`, in three lanes.
+fn seeded(results: Str) -> Contest {
+  Contest(
+    results.words()
+      .map(each => Entrant { swimmer: each.cut('=').0, team: "otters", seed_time: none }),
+    3,
+  )
+}
+
+fn after_prelims(results: Str) -> Contest {
+  var races = seeded(results)
+  races.swim("prelims", results)
+  races
+}
+
+// Returns the current race's name and its swimmers, in the order of their heats and lanes.
+fn Contest.shown(self) -> Text {
+  open = @current else return "over"
+  swims = open.swims.sorted_by(swim => (swim.heat, swim.lane))
+  "{open.name()}: {swims.map(swim => swim.entrant.swimmer).join(" ")}"
+}
+
+expect after_prelims("a=34 b=33 c=32 d=31 e=dq").shown() == "final: b d c"
+expect after_prelims("a=30 b=dq").shown() == "final: a"
+expect after_prelims("a=30 b=31 c=31 d=32").shown() == "final: c a b"
+
+test "the final waits for as many swim-offs as it takes" {
+  var races = after_prelims("a=30 b=31 c=32 d=32 e=32")
+  expect races.shown() == "swim-off-1: e c d"
+  expect races.record("final", "a", :no_show) fails Refusal.no_such_race
+  races.swim("swim-off-1", "c=33 d=32 e=32")
+  expect races.shown() == "swim-off-2: d e"
+  races.swim("swim-off-2", "d=29 e=28")
+  expect races.shown() == "final: e a b"
+  races.swim("final", "a=30 b=31 e=32")
+  expect races.shown() == "over" and races.certified.size == 4
+}
+
+test "a race is certified once, and only when every swimmer has a result" {
+  var races = seeded("a b")
+  expect races.swim("prelims", "a=30") fails Refusal.missing_results
+  races.swim("prelims", "b=31")
+  expect races.swim("prelims", "") fails Refusal.certified
+  expect races.record("prelims", "b", :finished(29.00)) fails Refusal.certified
+}
+
+test "an event that nobody finishes ends with an empty final" {
+  var races = after_prelims("a=dq")
+  races.swim("final", "")
+  expect races.shown() == "over"
+}
