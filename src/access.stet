@@ -72,3 +72,7 @@ pub fn Viewer.require_coach_of(self, team_id: Str) {
     fail error.forbidden("Only that team's coach can do that.", code: "not_their_coach")
   }
 }
+
+pub fn Viewer.require_referee_or_coach_of(self, team_id: Str) {
+  if @role is not :referee { @require_coach_of(team_id) }
+}

@@ -107,3 +107,7 @@ pub fn TestMeet.swim(self, event: Str, race_name: Str, swimmers: [Text], results
 pub fn names(reply: Reply, list: Str) -> List<Text> {
   List.filled_by(reply.int_at("{list}.size"), i => reply.text_at("{list}.{i}.name"))
 }
+
+pub fn scratch(by: TestClient, event: Str, swimmer: Str) -> Reply {
+  by.post("{event}/entries/{swimmer}/scratch", "")
+}

@@ -14,11 +14,18 @@ pub type Contest {
 
   // Everyone who could still swim the final. It's empty until the preliminaries are certified.
   pub readonly contenders: List<Contender> = [],
+  pub readonly scratched: List<Text> = [],
 }
 
 pub Contest is store.Row
 
-pub type Refusal = no_such_race | not_in_race | certified | missing_results
+pub type Refusal =
+  | no_such_race
+  | not_in_race
+  | certified
+  | missing_results
+  | already_scratched
+  | final_started
 
 pub fn Contest.new(entrants: [Entrant], lanes: LaneCount) -> Contest {
   Contest { lanes, current: Race { round: :prelims, swims: race.seed(entrants, lanes) } }
@@ -40,7 +47,8 @@ pub fn Contest.certify(edit self, race_name: Str, referee: Str, at: Moment) {
   if done.swims.any(swim => swim.outcome is none) { fail Refusal.missing_results }
 
   match done.round {
-    :prelims => @contenders = qualifying.finishers(done)
+    :prelims =>
+      @contenders = qualifying.finishers(done).filter(each => not @scratched.has(each.swimmer))
     :swim_off(_) => @contenders = qualifying.after_swim_off(@contenders, done)
     :final => {}
   }
@@ -50,6 +58,29 @@ pub fn Contest.certify(edit self, race_name: Str, referee: Str, at: Moment) {
     none
   } else {
     next_race(@contenders, @lanes, @certified.size)
+  }
+}
+
+// Withdraws a swimmer from the rest of the event. Any result that they already have stands.
+pub fn Contest.scratch(edit self, swimmer: Str) {
+  var open = @current else fail Refusal.certified
+  if @scratched.has(swimmer) { fail Refusal.already_scratched }
+  leaves_final = open.round is :final and open.swim_of(swimmer) is not none
+  if leaves_final and open.swims.any(swim => swim.outcome is not none) {
+    fail Refusal.final_started
+  }
+
+  @scratched.push(swimmer)
+  @contenders.retain(each => each.swimmer != swimmer)
+
+  // One scratch can end a tie for the last spot, but can't move it to other swimmers. So a
+  // swim-off either goes on with the results that it has, or isn't needed any more.
+  ends_tie = open.round is :swim_off(_) and qualifying.cut(@contenders, @lanes).tied.is_empty()
+  if leaves_final or ends_tie {
+    @current = next_race(@contenders, @lanes, @certified.size)
+  } else {
+    open.swims.retain(swim => swim.entrant.swimmer != swimmer or swim.outcome is not none)
+    @current = open
   }
 }
 

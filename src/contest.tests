@@ -67,3 +67,55 @@ test "an event that nobody finishes ends with an empty final" {
   races.swim("final", "")
   expect races.shown() == "over"
 }
+
+fn after_scratches(results: Str, swimmers: Str) -> Contest {
+  var races = after_prelims(results)
+  for swimmer in swimmers.words() { races.scratch(swimmer) }
+  races
+}
+
+// The first alternate moves in and the lanes are seeded again, unless they've scratched too.
+expect after_scratches("a=30 b=31 c=32 d=33 e=34", "a").shown() == "final: d b c"
+expect after_scratches("a=30 b=31 c=32 d=33 e=34", "d a").shown() == "final: e b c"
+expect after_scratches("a=30 b=31 c=32 d=dq", "a").shown() == "final: b c"
+
+// A scratch can start a swim-off between alternates, or end the need for one.
+expect after_scratches("a=30 b=31 c=32 d=33 e=33", "a").shown() == "swim-off-1: d e"
+expect after_scratches("a=30 b=31 c=32 d=32", "a").shown() == "final: d b c"
+expect after_scratches("a=30 b=31 c=32 d=32", "c").shown() == "final: d a b"
+
+test "a swim-off that's still needed keeps its lanes and its results" {
+  var races = after_prelims("a=30 b=31 c=32 d=32 e=32 f=32")
+  races.record("swim-off-1", "e", :finished(31.00))
+  for swimmer in ["a", "c"] { races.scratch(swimmer) }
+  races.swim("swim-off-1", "d=33 f=32")
+  expect races.shown() == "final: f b e"
+}
+
+test "a swim-off's order still holds when later spots open" {
+  var races = after_prelims("a=30 b=31 c=32 d=32 e=32")
+  races.swim("swim-off-1", "c=dq d=33 e=32")
+  races.scratch("a")
+  expect races.shown() == "final: d b e"
+  races.scratch("b")
+  expect races.shown() == "final: c e d"
+}
+
+test "a scratch in the preliminaries leaves a lane empty, or a result that can't qualify" {
+  var races = seeded("a b c")
+  races.record("prelims", "a", :finished(29.00))
+  for swimmer in ["a", "b"] { races.scratch(swimmer) }
+  expect races.shown() == "prelims: c a"
+  expect races.scratch("b") fails Refusal.already_scratched
+  races.swim("prelims", "c=30")
+  expect races.shown() == "final: c"
+}
+
+test "once the final has a result, only those who aren't in it can scratch" {
+  var races = after_prelims("a=30 b=31 c=32 d=33")
+  races.record("final", "a", :finished(29.00))
+  expect races.scratch("b") fails Refusal.final_started
+  races.scratch("d")
+  races.swim("final", "b=30 c=31")
+  expect races.scratch("a") fails Refusal.certified
+}

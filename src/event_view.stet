@@ -38,6 +38,7 @@ pub data RaceView {
 }
 
 pub data ContenderView { swimmer: Text, name: Text, team: Text, time: Time }
+pub data ScratchView { swimmer: Text, name: Text }
 
 pub data EventView is Json {
   id: Text,
@@ -47,6 +48,7 @@ pub data EventView is Json {
   finalists: List<ContenderView> = [],
   tied: List<ContenderView> = [],
   alternates: List<ContenderView> = [],
+  scratched: List<ScratchView> = [],
 }
 
 pub fn of(state: State, viewer: Viewer, id: Str) -> EventView {
@@ -65,6 +67,11 @@ pub fn of(state: State, viewer: Viewer, id: Str) -> EventView {
   view.finalists = contender_views(state, viewer, cut.finalists)
   view.tied = contender_views(state, viewer, cut.tied)
   view.alternates = contender_views(state, viewer, alternates)
+  view.scratched = races.scratched.map(swimmer => ScratchView {
+    swimmer,
+    name: viewer.swimmer(state, swimmer).name,
+  })
+
   view
 }
 

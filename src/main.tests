@@ -4,7 +4,10 @@ import tasks
 import server/access_test { Customer }
 import server/request_search
 import server/scenarios { anonymous }
-import ./clients { create_meet, gala, lanes, log_in, named, names, open_meet, refusal, sign_up }
+import ./clients {
+  create_meet, gala, lanes, log_in, named, names, open_meet, refusal, scratch, sign_up, TestMeet,
+  TestTeam,
+}
 import ./meet
 
 with scenarios
@@ -241,29 +244,95 @@ test "certifying the preliminaries seeds the final, after a swim-off if its last
   })
 }
 
+// ## Scratches
+
+// An event whose preliminaries Ann, Bo, Cy, Di and Ed have finished in that order.
+data Finals { venue: TestMeet, otters: TestTeam, event: Text, ids: List<Text> }
+
+fn reach_final() -> Finals {
+  venue = open_meet("host", gala)
+  (otters, event) = (venue.add_team("otters"), venue.add_event("free"))
+  ids = ["Ann", "Bo", "Cy", "Di", "Ed"].map(name => otters.enter_new(event, name))
+  _ = venue.ref.post("{event}/seed", "")
+  expect venue.swim(event, "prelims", ids, ["30", "31", "32", "33", "34"]).status() == 200
+  Finals { venue, otters, event, ids }
+}
+
+test "a swimmer's coach or a referee scratches them, and an alternate moves in" {
+  with_server(() => {
+    Finals { venue, otters, event, ids } = reach_final()
+    for other in [venue.host, venue.add_team("seals").coach] {
+      expect refusal(scratch(other, event, ids[0])) == "403 not_their_coach"
+    }
+
+    expect scratch(otters.coach, event, otters.add_swimmer("Flo")).status() == 404
+    reseeded = scratch(otters.coach, event, ids[0])
+    expect lanes(reseeded) == ["1/1 Di", "1/2 Bo", "1/3 Cy"]
+    expect names(reseeded, "alternates") == ["Ed"] and names(reseeded, "scratched") == ["Ann"]
+    expect refusal(scratch(otters.coach, event, ids[0])) == "409 already_scratched"
+    expect lanes(scratch(venue.ref, event, ids[2])) == ["1/1 Ed", "1/2 Bo", "1/3 Di"]
+  })
+}
+
+test "two scratches at once bring in two different alternates" {
+  with_server(() => {
+    Finals { venue, otters, event, ids } = reach_final()
+    senders = [otters.coach, venue.ref]
+    _ = simulate(only: [], () => tasks.map_index(2, i => scratch(senders[i], event, ids[i])))
+    expect lanes(venue.host.get(event)) == ["1/1 Ed", "1/2 Cy", "1/3 Di"]
+  })
+}
+
+test "a scratch that races with a result in the final never wipes that result out" {
+  with_server(() => {
+    Finals { venue, otters, event, ids } = reach_final()
+    replies = simulate(only: [], () => tasks.map_index(2, i => {
+      if i == 0 {
+        venue.record(event, "final", ids[1], "28.75")
+      } else {
+        scratch(otters.coach, event, ids[0])
+      }
+    }))
+
+    shown = venue.host.get(event)
+    expect replies[0].status() == 204 and shown.body.contains(`"time":28.75`)
+    if names(shown, "scratched").is_empty() {
+      expect refusal(replies[1]) == "409 final_started"
+    } else {
+      expect replies[1].status() == 200 and names(shown, "finalists") == ["Bo", "Cy", "Di"]
+    }
+  })
+}
+
 // ## Every route at once
 
 // A customer is a meet and its people. The tests below find each route by themselves, and copy
 // the requests here for those that they can't make up.
 fn set_up_customer(name: Str) -> Customer {
-  venue = open_meet(name, meet.Meet { ..gala, name, caps: tight_caps })
+  venue = open_meet(name, meet.Meet { ..gala, name, lanes: 2, caps: tight_caps })
   (path, host, ref) = (venue.path, venue.host, venue.ref)
   spare = sign_up("{name}-spare")
   spare_id = host.post("{path}/referees", named("{name}-spare")).text_at("id")
-  team = venue.add_team("{name}-team")
-  (ann, bo) = (team.add_swimmer("{name} Ann"), team.add_swimmer("{name} Bo"))
-  unseeded = venue.add_event("{name} free")
-  for swimmer in [ann, bo] { _ = team.enter(unseeded, swimmer, 30.00) }
-  _ = team.coach.delete("{unseeded}/entries/{bo}")
+  (team, rivals) = (venue.add_team("{name}-team"), venue.add_team("{name}-rivals"))
+  (free, fly) = (venue.add_event("{name} free"), venue.add_event("{name} fly"))
+  _ = sign_up("{name}-gone")
+  gone_id = host.post("{path}/referees", named("{name}-gone")).text_at("id")
 
-  fly = venue.add_event("{name} fly")
-  for swimmer in [ann, bo] { _ = team.enter(fly, swimmer) }
+  (ann, bo) = (team.enter_new(fly, "{name} Ann"), team.enter_new(fly, "{name} Bo"))
+  (cy, di) = (rivals.enter_new(fly, "{name} Cy"), rivals.enter_new(fly, "{name} Di"))
+  _ = rivals.enter(free, cy, 30.00)
+  _ = team.enter(free, bo, 30.00)
+  _ = team.coach.delete("{free}/entries/{bo}")
+  _ = host.delete("{path}/people/{gone_id}")
+
+  // Three swimmers tie for two lanes, so the event goes through every stage.
   _ = ref.post("{fly}/seed", "")
+  _ = scratch(ref, fly, di)
   _ = venue.record(fly, "prelims", ann, "no_show")
   _ = ref.delete("{fly}/races/prelims/results/{ann}")
-  _ = venue.swim(fly, "prelims", [ann, bo], ["30.00", "30.00"])
-  _ = venue.record(fly, "final", ann, "30.00")
-  _ = venue.record(fly, "final", bo, "30.00")
+  _ = venue.swim(fly, "prelims", [ann, bo, cy], ["30", "30", "30"])
+  _ = venue.swim(fly, "swim-off-1", [ann, bo, cy], ["30", "30", "31"])
+  for swimmer in [ann, bo] { _ = venue.record(fly, "final", swimmer, "30") }
 
   for_host = [
     "POST /meets/:meet/referees",
@@ -277,7 +346,7 @@ fn set_up_customer(name: Str) -> Customer {
   ]
   for_referees = ["POST /meets/:meet/events/:event/seed", "/meets/:meet/events/:event/races/*"]
   Customer {
-    people: [host, ref, team.coach],
+    people: [host, ref, team.coach, rivals.coach],
     refused: for_host.flat_map(route => [(ref, route), (team.coach, route)])
       + for_coaches.flat_map(route => [(host, route), (ref, route)])
       + for_referees.flat_map(route => [(host, route), (team.coach, route)]),
@@ -296,5 +365,6 @@ test "each route keeps meets apart" {
 }
 
 test "no sequence of requests breaks a rule" (seed: request_search.Seed) {
+  set_time_limit(3m)
   request_search.run(with_server, seed, set_up_customer)
 }

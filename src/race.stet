@@ -46,6 +46,7 @@ pub fn Race.beaten_by(self, swim: Swim) -> Int {
 // Those with equal times keep their order, and those with none come last.
 pub fn seed(entrants: [Entrant], lanes: LaneCount) -> List<Swim> {
   claim is_permutation(result.map(swim => swim.entrant), entrants)
+  claim every swim in result { swim.outcome is none }
   claim every swim in result {
     1 <= swim.lane <= lanes and 1 <= swim.heat and (swim.heat - 1) * lanes < entrants.size
   }

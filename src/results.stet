@@ -15,6 +15,7 @@ pub fn add_routes(edit router: http.Router<Text>) {
   router.write("PUT /meets/:meet/events/:event/races/:race/results/:swimmer", record)
   router.write("DELETE /meets/:meet/events/:event/races/:race/results/:swimmer", clear)
   router.write("POST /meets/:meet/events/:event/races/:race/certify", certify)
+  router.write("POST /meets/:meet/events/:event/entries/:swimmer/scratch", scratch)
 }
 
 fn seed(caller: SignedIn<Text>, request: Request, meet: Str, event: Str) -> Response {
@@ -101,6 +102,23 @@ fn certify(caller: SignedIn<Text>, request: Request, meet: Str, event: Str, race
   })
 }
 
+fn scratch(
+  caller: SignedIn<Text>,
+  request: Request,
+  meet: Str,
+  event: Str,
+  swimmer: Str,
+) -> Response {
+  database.write(request, caller, (state, tx) => {
+    viewer = access.writer_for(state, tx, meet)
+    team = viewer.swimmer(state, swimmer).team
+    viewer.require_referee_or_coach_of(team)
+    if not state.entries.has((meet, event, team, swimmer)) { fail error.not_found() }
+    change_contest(edit state, viewer, event, races => races.scratch(swimmer))
+    http.json_of(200, event_view.of(state, viewer, event))
+  })
+}
+
 fn change_contest(
   edit state: State,
   viewer: Viewer,
@@ -121,5 +139,7 @@ fn explain(refusal: Refusal) -> error.Error {
     :not_in_race => error.new(404, "That swimmer has no lane in that race.", code)
     :certified => error.conflict("That race is certified, so it can't change.", code)
     :missing_results => error.conflict("Every swimmer in the race needs a result first.", code)
+    :already_scratched => error.conflict("That swimmer has already scratched.", code)
+    :final_started => error.conflict("The final has a result, so its lanes are fixed.", code)
   }
 }

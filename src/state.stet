@@ -133,11 +133,22 @@ pub State is saved_state.Stored {
     proved require kept_events
 
     referee_runs_races = events.all_changes(before.events, ((meet_id, _), was, now) => {
-      before.role(meet_id, tx.user_id) == :referee or contest_of(was) == contest_of(now)
+      before.role(meet_id, tx.user_id) == :referee
+        or adds_no_result(contest_of(was), contest_of(now))
     })
 
     kept_races = tx.keeps_rule("only a referee seeds, records or certifies", referee_runs_races)
     proved require kept_races
+
+    own_scratches = events.all_changes(before.events, ((meet_id, _), was, now) => {
+      earlier = contest_of(was)?.scratched else []
+      later = contest_of(now)?.scratched else []
+      later.all(id => earlier.has(id) or may_scratch(before, meet_id, tx.user_id, id))
+    })
+
+    kept_scratches =
+      tx.keeps_rule("only their coach or a referee scratches a swimmer", own_scratches)
+    proved require kept_scratches
 
     certified_is_fixed = events.all_changes(before.events, (_, was, now) => {
       (earlier, later) = (certified_races(was), certified_races(now))
@@ -178,6 +189,22 @@ pub State is saved_state.Stored {
 }
 
 fn contest_of(event: Private<Event>?) -> Contest? { contents(try event).contest }
+
+// Returns whether a change leaves the seeding of an event, and its results, to the referees. A
+// coach's scratch passes, though it may move lanes or call off a swim-off.
+fn adds_no_result(was: Contest?, now: Contest?) -> Bool {
+  (some(earlier), some(later)) = (was, now) else return was is none and now is none
+  earlier_swims = earlier.current?.swims else []
+  later_swims = later.current?.swims else []
+  later.certified == earlier.certified
+    and later_swims.all(swim => swim.outcome is none or earlier_swims.has(swim))
+}
+
+fn may_scratch(state: State, meet_id: Str, member_id: Str, swimmer_id: Str) -> Bool {
+  team_id = contents(state.swimmers.get((meet_id, swimmer_id)) else return false).team
+  role = state.role(meet_id, member_id)
+  role == :referee or role == :coach(team_id)
+}
 
 fn certified_races(event: Private<Event>?) -> List<Certified> {
   contest_of(event)?.certified else []

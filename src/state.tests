@@ -113,6 +113,17 @@ test "only a referee seeds, records or certifies" {
   }
 }
 
+fn may_scratch_from_final(user_id: Str, swimmer: Str) -> Bool {
+  var races = in_final(30.00)
+  races.scratch(swimmer)
+  is_allowed(user_id, state => put_contest(edit state, "breast", races))
+}
+
+test "only their coach or a referee scratches a swimmer" {
+  expect may_scratch_from_final("coach", "ann") and may_scratch_from_final("ref", "sam")
+  expect not may_scratch_from_final("coach", "sam") and not may_scratch_from_final("host", "ann")
+}
+
 test "a certified race never changes" {
   corrected = in_final(29.00)
   expect not is_allowed("ref", state => put_contest(edit state, "breast", corrected))
