@@ -1,0 +1,69 @@
+// The terms that the claims about points use, and the lemmas that prove them. Times here are in
+// hundredths of a second.
+part of scoring
+
+spec fn faster_than(swims: [Swim], limit: Int) -> Int {
+  swims.count(swim => swim.outcome is some(:finished(time)) and time.units < limit)
+}
+
+spec fn finished_in(swims: [Swim], exactly: Int) -> Int {
+  swims.count(swim => swim.outcome is some(:finished(time)) and time.units == exactly)
+}
+
+spec fn parts_for_first(places: Int, points: [PlacePoints]) -> Int {
+  points[..max(0, min(places, points.size))].sum() * parts_per_point
+}
+
+spec fn covered_by(swims: [Swim], time: Int, points: [PlacePoints]) -> Int {
+  parts_for_first(faster_than(swims, time + 1), points)
+    - parts_for_first(faster_than(swims, time), points)
+}
+
+spec fn even_share(swims: [Swim], time: Int, points: [PlacePoints]) -> Int {
+  covered_by(swims, time, points) / max(1, finished_in(swims, time))
+}
+
+// The share of a swimmer who finished in less than `limit`, and otherwise 0.
+spec fn share_under(limit: Int, swim: Swim, swims: [Swim], points: [PlacePoints]) -> Int {
+  if swim.outcome is some(:finished(time)) and time.units < limit {
+    even_share(swims, time.units, points)
+  } else {
+    0
+  }
+}
+
+proof fn splits_evenly(swims: [Swim], time: Int, points: [PlacePoints]) {
+  require swims.size <= 12
+  claim even_share(swims, time, points) * finished_in(swims, time)
+      == covered_by(swims, time, points) by {
+    counts_step(swims, time)
+    cases finished_in(swims, time)
+  }
+}
+
+// Raising the limit by a hundredth adds one share for each swimmer who finished in that time.
+proof fn shares_step(some_swims: [Swim], swims: [Swim], time: Int, points: [PlacePoints]) {
+  claim some_swims.sum(swim => share_under(time + 1, swim, swims, points))
+    == some_swims.sum(swim => share_under(time, swim, swims, points))
+      + even_share(swims, time, points) * finished_in(some_swims, time)
+
+  if not some_swims.is_empty() {
+    shares_step(some_swims[..some_swims.size - 1], swims, time, points)
+  }
+}
+
+proof fn shares_add_up(swims: [Swim], limit: Int, points: [PlacePoints]) {
+  require swims.size <= 12, limit >= 0
+  claim swims.sum(swim => share_under(limit, swim, swims, points))
+    == parts_for_first(faster_than(swims, limit), points)
+
+  if limit > 0 {
+    shares_add_up(swims, limit - 1, points)
+    shares_step(swims, swims, limit - 1, points)
+    splits_evenly(swims, limit - 1, points)
+  }
+}
+
+proof fn counts_step(swims: [Swim], time: Int) {
+  claim faster_than(swims, time + 1) == faster_than(swims, time) + finished_in(swims, time)
+}
