@@ -111,3 +111,12 @@ pub fn names(reply: Reply, list: Str) -> List<Text> {
 pub fn scratch(by: TestClient, event: Str, swimmer: Str) -> Reply {
   by.post("{event}/entries/{swimmer}/scratch", "")
 }
+
+// Returns each team's place, name and exact points, as in "1 otters 22/3".
+pub fn TestMeet.scores(self) -> List<Text> {
+  reply = @host.get("{@path}/scores")
+  List.filled_by(reply.int_at("teams.size"), i => {
+    (place, name) = (reply.int_at("teams.{i}.place"), reply.text_at("teams.{i}.name"))
+    "{place} {name} {reply.text_at("teams.{i}.exact_points")}"
+  })
+}

@@ -84,6 +84,11 @@ pub fn Contest.scratch(edit self, swimmer: Str) {
   }
 }
 
+// Returns the only race that scores.
+pub fn Contest.certified_final(self) -> Race? {
+  @certified.first_where(done => done.race.round is :final)?.race
+}
+
 // A request names its race, so that one that comes late or twice can't land in the next race.
 fn Contest.open_race(self, race_name: Str) -> Race {
   if @current is some(open) and open.name() == race_name { return open }

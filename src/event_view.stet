@@ -1,8 +1,11 @@
 // How an event is shown: its heat sheets, its results and who has qualified.
 import json { Json }
 import ./access { Viewer }
+import ./contest { Certified }
+import ./meet { PointsTable }
 import ./qualifying { Contender }
 import ./race { Race, Swim, Time }
+import ./scoring { Points }
 import ./state { Event, State }
 
 pub type Stage = entries | prelims | swim_off | final | complete
@@ -28,6 +31,9 @@ pub data SwimView {
   seed_time: Time?,
   status: Status?,
   time: Time?,
+  place: Int? = none,
+  points: Points? = none,
+  exact_points: Text? = none,
 }
 
 pub data RaceView {
@@ -55,15 +61,15 @@ pub fn of(state: State, viewer: Viewer, id: Str) -> EventView {
   event = viewer.event(state, id)
   var view = EventView { id, name: event.name, stage: stage(event) }
   races = event.contest else return view
-  for done in races.certified {
-    shown = race_view(state, viewer, done.race)
-    view.races.push(RaceView { ..shown, certified_by: done.referee, certified_at: done.at })
+  settings = viewer.meet(state)
+  view.races = races.certified.map(done => certified_view(state, viewer, done, settings.points))
+  if races.current is some(open) {
+    swims = by_lane(open).map(swim => swim_view(state, viewer, swim))
+    view.races.push(RaceView { name: open.name(), swims })
   }
 
-  if races.current is some(open) { view.races.push(race_view(state, viewer, open)) }
-
   cut = qualifying.cut(races.contenders, races.lanes)
-  alternates = cut.alternates(races.lanes, viewer.meet(state).alternates)
+  alternates = cut.alternates(races.lanes, settings.alternates)
   view.finalists = contender_views(state, viewer, cut.finalists)
   view.tied = contender_views(state, viewer, cut.tied)
   view.alternates = contender_views(state, viewer, alternates)
@@ -84,9 +90,23 @@ fn contender_views(state: State, viewer: Viewer, contenders: [Contender]) -> Lis
   })
 }
 
-fn race_view(state: State, viewer: Viewer, shown: Race) -> RaceView {
-  by_lane = shown.swims.sorted_by(swim => (swim.heat, swim.lane))
-  RaceView { name: shown.name(), swims: by_lane.map(swim => swim_view(state, viewer, swim)) }
+fn by_lane(shown: Race) -> List<Swim> { shown.swims.sorted_by(swim => (swim.heat, swim.lane)) }
+
+// Only certified results have places, and only a certified final has points.
+fn certified_view(state: State, viewer: Viewer, done: Certified, points: PointsTable) -> RaceView {
+  swims = by_lane(done.race).map(swim => {
+    var view = swim_view(state, viewer, swim)
+    if swim.time() is not none { view.place = 1 + done.race.beaten_by(swim) }
+    if done.race.round is :final {
+      parts = scoring.share(done.race, swim, points)
+      view.points = scoring.rounded(parts)
+      view.exact_points = scoring.exact(parts)
+    }
+
+    view
+  })
+
+  RaceView { name: done.race.name(), certified_by: done.referee, certified_at: done.at, swims }
 }
 
 fn swim_view(state: State, viewer: Viewer, swim: Swim) -> SwimView {

@@ -16,6 +16,7 @@ import ./events
 import ./meets
 import ./people
 import ./results
+import ./scores
 import ./state { database }
 import ./teams
 
@@ -35,6 +36,7 @@ fn add_routes(edit router: http.Router<Text>) {
   events.add_routes(edit router)
   entries.add_routes(edit router)
   results.add_routes(edit router)
+  scores.add_routes(edit router)
   router.health("/healthz", () => true)
 }
 

@@ -3,7 +3,8 @@ import json
 import tasks
 import server/access_test { Customer }
 import server/request_search
-import server/scenarios { anonymous }
+import server/scenarios { Reply, anonymous }
+import server/two_worlds
 import ./clients {
   create_meet, gala, lanes, log_in, named, names, open_meet, refusal, scratch, sign_up, TestMeet,
   TestTeam,
@@ -304,6 +305,70 @@ test "a scratch that races with a result in the final never wipes that result ou
   })
 }
 
+// ## Scores
+
+test "team scores add up certified finals, with ties split and the disqualified left out" {
+  with_server(() => {
+    venue = open_meet("host", gala)
+    (otters, seals) = (venue.add_team("otters"), venue.add_team("seals"))
+    (free, fly) = (venue.add_event("free"), venue.add_event("fly"))
+    ids = [
+      otters.enter_new(free, "Ann"),
+      seals.enter_new(free, "Sam"),
+      seals.enter_new(free, "Tia"),
+    ]
+    for i, team in [otters, seals, seals] { _ = team.enter(fly, ids[i]) }
+    for event in [free, fly] {
+      _ = venue.ref.post("{event}/seed", "")
+      _ = venue.swim(event, "prelims", ids, ["30", "31", "32"])
+    }
+
+    for swimmer in ids { _ = venue.record(free, "final", swimmer, "30") }
+    expect venue.scores() == ["1 otters 0", "1 seals 0"]
+    expect not venue.host.get(free).body.contains("points")
+
+    tie = venue.swim(free, "final", [], [])
+    expect tie.text_at("stage") == "complete" and tie.json_at("races.1.swims.0.points") == "3.67"
+    expect venue.scores() == ["1 seals 22/3", "2 otters 11/3"]
+
+    // Ann is in the middle lane, and Tia in the first.
+    moved_up = venue.swim(fly, "final", ids, ["31", "disqualified", "32"])
+    expect moved_up.int_at("races.1.swims.1.place") == 1
+      and moved_up.int_at("races.1.swims.0.place") == 2
+    expect moved_up.text_at("races.1.swims.2.exact_points") == "0"
+    expect venue.scores() == ["1 seals 34/3", "2 otters 29/3"]
+    expect seals.coach.get("{venue.path}/scores").json_at("teams.0.points") == "11.33"
+  })
+}
+
+// Both may be sent again, so each has an idempotency key.
+fn finish_final(finals: Finals, step: Int) -> Reply {
+  ref = finals.venue.ref.with_header("idempotency-key", "step-{step}")
+  if step == 0 {
+    ref.put("{finals.event}/races/final/results/{finals.ids[2]}", `{"time":32}`)
+  } else {
+    ref.post("{finals.event}/races/final/certify", "")
+  }
+}
+
+test "whatever fails, a certified final is kept, and scores once" {
+  with_server(() => {
+    finals = reach_final()
+    for i in 0..2 {
+      _ = finals.venue.record(finals.event, "final", finals.ids[i], "30")
+    }
+
+    replies = simulate(() => [finish_final(finals, 0), finish_final(finals, 1)])
+
+    is_complete = finals.venue.host.get(finals.event).text_at("stage") == "complete"
+    if replies[1].end is :status(200) { expect is_complete }
+    expect finals.venue.scores() == [if is_complete { "1 otters 11" } else { "1 otters 0" }]
+
+    expect finish_final(finals, 0).status() == 204 and finish_final(finals, 1).status() == 200
+    expect finals.venue.scores() == ["1 otters 11"]
+  })
+}
+
 // ## Every route at once
 
 // A customer is a meet and its people. The tests below find each route by themselves, and copy
@@ -367,4 +432,40 @@ test "each route keeps meets apart" {
 test "no sequence of requests breaks a rule" (seed: request_search.Seed) {
   set_time_limit(3m)
   request_search.run(with_server, seed, set_up_customer)
+}
+
+// This tries combinations of ids, and there are too many for the two routes that take four. The
+// next test covers those, and the removal of a person, with real ids.
+test "outsiders can't tell that a meet exists" {
+  set_time_limit(5m)
+  two_worlds.run(
+    with_server,
+    worlds => {
+      (ann, bo) = (sign_up("ann"), sign_up("bo"))
+      _ = worlds.secretly(
+        owner: ann,
+        outsiders: [bo, anonymous()],
+        () => ann.post("/meets", json.encode(gala)),
+      )
+    },
+    except: [
+      "PUT /meets/:meet/events/:event/races/:race/results/:swimmer",
+      "DELETE /meets/:meet/events/:event/races/:race/results/:swimmer",
+    ],
+  )
+}
+
+test "an outsider's write gets the same reply whether or not the meet exists" {
+  with_server(() => {
+    (finals, outsider) = (reach_final(), sign_up("outsider"))
+    path = finals.venue.path
+    result = "{finals.event}/races/final/results/{finals.ids[0]}"
+    person = "{path}/people/{finals.venue.host.get("{path}/people").text_at("people.1.id")}"
+    writes = [("PUT", result, `{"time":30}`), ("DELETE", result, ""), ("DELETE", person, "")]
+    for (method, target, body) in writes {
+      real = outsider.call(method, target, body)
+      made_up = outsider.call(method, target.replace(path, "/meets/nothing"), body)
+      expect real.status() == 404 and made_up.status() == 404 and real.body == made_up.body
+    }
+  })
 }
