@@ -3,7 +3,7 @@
 import server/store
 import ./meet { LaneCount }
 import ./qualifying { Contender }
-import ./race { Entrant, Outcome, Race }
+import ./race { Entrant, Outcome, Race, Swim }
 
 pub data Certified { race: Race, referee: Text, at: Moment }
 
@@ -16,6 +16,11 @@ pub type Contest {
   pub readonly contenders: List<Contender> = [],
   pub readonly scratched: List<Text> = [],
 }
+  // allow(slow-guard): an event has at most 1,000 entries.
+  claim every contender in @contenders { not @scratched.has(contender.swimmer) }
+  claim if @current is some(open) and open.round is :final {
+    is_fair_final(open.swims, @contenders, @lanes)
+  }
 
 pub Contest is store.Row
 
@@ -26,6 +31,18 @@ pub type Refusal =
   | missing_results
   | already_scratched
   | final_started
+
+// A final fits in the pool, and has only contenders. If it leaves one out, then it's full, and has
+// nobody who was slower than them.
+fn is_fair_final(swims: [Swim], contenders: [Contender], lanes: LaneCount) -> Bool {
+  swims.size <= lanes
+    and swims.all(swim => contenders.any(each => each.entrant() == swim.entrant))
+    and contenders.all(each => {
+      swims.any(swim => swim.entrant == each.entrant())
+        or (swims.size == lanes
+          and swims.all(swim => swim.entrant.seed_time is some(time) and time <= each.time))
+    })
+}
 
 pub fn Contest.new(entrants: [Entrant], lanes: LaneCount) -> Contest {
   Contest { lanes, current: Race { round: :prelims, swims: race.seed(entrants, lanes) } }
@@ -98,6 +115,8 @@ fn Contest.open_race(self, race_name: Str) -> Race {
 
 // Returns the final, or a swim-off with this number if the final has to wait for one.
 fn next_race(contenders: [Contender], lanes: LaneCount, swim_off_number: Int) -> Race {
+  claim if result.round is :final { is_fair_final(result.swims, contenders, lanes) }
+
   made = qualifying.cut(contenders, lanes)
   if made.tied.is_empty() {
     Race { round: :final, swims: race.seed(made.finalists.map(each => each.entrant()), lanes) }
