@@ -1,0 +1,199 @@
+// Runs generated events on both a Contest and a slow model, and compares them after each step. The
+// model is written from SPEC.md and NOTES.md, and calls none of the real code.
+import random
+import ./contest { Contest }
+import ./meet { PointsTable }
+import ./qualifying
+import ./race { Entrant, Outcome, Seconds }
+import ./scoring
+
+// With few swimmers, lanes and times, most events have ties.
+type Who = Int where 0 <= it < 6
+type Lanes = Int where 1 <= it <= 4
+type Result = fast | middling | slow | disqualified | no_show
+
+type Step =
+  | record(Who, Result?)
+  | scratch(Who)
+  | certify
+  | swim([Result; 6])  // Records whichever results are missing, and certifies them.
+
+const everyone: List<Int> = [0, 1, 2, 3, 4, 5]
+const points: PointsTable = [9, 5, 2]
+const unfinished = 3
+
+// Lower is better, and both ways of not finishing are equally bad.
+fn speed(result: Result) -> Int { min(Int(result), unfinished) }
+
+type Stage = prelims | swim_off | final | over
+
+// `marks` has each contender's speed in the preliminaries, and then in each of their swim-offs.
+type Model {
+  lanes: Int,
+  stage: Stage = :prelims,
+  racing: List<Int> = everyone,
+  results: Map<Int, Result> = Map(),
+  marks: Map<Int, List<Int>> = Map(),
+  scratched: List<Int> = [],
+  swim_offs: Int = 0,
+}
+
+fn Model.race_name(self) -> Text {
+  if @stage is :swim_off { "swim-off-{@swim_offs + 1}" } else { @stage.name }
+}
+
+// Returns the contenders for whom `test` holds, given how many are ahead and how many are level.
+fn Model.those(self, test: fn(Int, Int) -> Bool) -> List<Int> {
+  everyone.filter(who => {
+    own = @marks.get(who) else return false
+    test(@marks.count((_, other) => other < own), @marks.count((_, other) => other == own))
+  })
+}
+
+fn Model.finalists(self) -> List<Int> { @those((ahead, level) => ahead + level <= @lanes) }
+fn Model.tied(self) -> List<Int> { @those((ahead, level) => ahead < @lanes < ahead + level) }
+fn Model.alternates(self) -> List<Int> { @those((ahead, _) => @lanes <= ahead < @lanes + 2) }
+
+fn Model.line_up(edit self) {
+  @results = Map()
+  @stage = if @tied().is_empty() { :final } else { :swim_off }
+  @racing = if @stage is :final { @finalists() } else { @tied() }
+}
+
+// This and the next two return false if the step is refused.
+fn Model.record(edit self, who: Int, result: Result?) -> Bool {
+  if @stage is :over or not @racing.has(who) { return false }
+  if result is some(given) { @results[who] = given } else { _ = @results.swap_remove(who) }
+  true
+}
+
+fn Model.certify(edit self) -> Bool {
+  if @stage is :over or not @racing.all(who => @results.has(who)) { return false }
+  if @stage is :final {
+    @stage = :over
+    return true
+  }
+
+  for who, result in @results {
+    is_out = @scratched.has(who) or (@stage is :prelims and speed(result) == unfinished)
+    if not is_out { @marks.get_or_insert(who, []).push(speed(result)) }
+  }
+
+  if @stage is :swim_off { @swim_offs += 1 }
+  @line_up()
+  true
+}
+
+fn Model.scratch(edit self, who: Int) -> Bool {
+  is_finalist = @stage is :final and @racing.has(who)
+  if @stage is :over or @scratched.has(who) or (is_finalist and not @results.is_empty()) {
+    return false
+  }
+
+  @scratched.push(who)
+  _ = @marks.swap_remove(who)
+  if not @results.has(who) { @racing.retain(other => other != who) }
+  if is_finalist or (@stage is :swim_off and @tied().is_empty()) { @line_up() }
+  true
+}
+
+// Walks down the finish order, and returns the average of the places that have this swimmer's time.
+fn Model.points_of(self, who: Int) -> F64 {
+  own = speed(@results.get(who) else panic("every finalist has a result"))
+  if own == unfinished { return 0.0 }
+  var covered = List<Int>()
+  for place, other in @results.values().map(result => speed(result)).sorted() {
+    if other == own { covered.push(points.get(place) else 0) }
+  }
+
+  F64(covered.sum()) / F64(covered.size)
+}
+
+fn outcome(result: Result) -> Outcome {
+  match result {
+    :fast | :middling | :slow => :finished(Seconds.units(3_000 + Int(result)))
+    :disqualified => :disqualified
+    :no_show => :no_show
+  }
+}
+
+fn number(id: Str) -> Int { id.to_int() else panic("each id is a number") }
+
+fn numbers(contenders: [qualifying.Contender]) -> List<Int> {
+  contenders.map(each => number(each.swimmer)).sorted()
+}
+
+fn take_step(edit real: Contest, edit model: Model, step: Step) {
+  name = model.race_name()
+  var is_accepted = true
+  match step {
+    :record(who, result) => {
+      real.record(name, "{who}", result.map(each => outcome(each))) catch _ { is_accepted = false }
+      expect is_accepted == model.record(who, result)
+    }
+    :scratch(who) => {
+      real.scratch("{who}") catch _ { is_accepted = false }
+      expect is_accepted == model.scratch(who)
+    }
+    :certify => {
+      real.certify(name, "ref", Moment.epoch()) catch _ { is_accepted = false }
+      expect is_accepted == model.certify()
+    }
+    :swim(results) => {
+      missing = model.racing.filter(who => not model.results.has(who))
+      for who in missing { take_step(edit real, edit model, :record(who, results[who])) }
+      take_step(edit real, edit model, :certify)
+    }
+  }
+}
+
+fn expect_same(real: Contest, model: Model) {
+  cut = qualifying.cut(real.contenders, real.lanes)
+  expect numbers(cut.finalists) == model.finalists() and numbers(cut.tied) == model.tied()
+  expect numbers(cut.alternates(real.lanes, 2)) == model.alternates()
+  expect (real.current is none) == (model.stage is :over)
+  expect (real.certified_final() is not none) == (model.stage is :over)
+
+  latest = real.current else real.certified_final() else panic("there's always a race")
+  expect model.stage is :over or latest.name() == model.race_name()
+  expect latest.swims.map(swim => number(swim.entrant.swimmer)).sorted() == model.racing
+  for swim in latest.swims {
+    who = number(swim.entrant.swimmer)
+    expect swim.outcome == model.results.get(who).map(result => outcome(result))
+    if model.stage is :over {
+      expect F64(scoring.share(latest, swim, points)) / 27_720.0 == model.points_of(who)
+    }
+  }
+}
+
+fn run_event(lanes: Lanes, steps: [Step]) {
+  entrants = everyone.map(who => Entrant { swimmer: "{who}", team: "otters", seed_time: none })
+  var real = Contest(entrants, lanes), model = Model { lanes }
+  for step in steps {
+    take_step(edit real, edit model, step)
+    expect_same(real, model)
+  }
+}
+
+test "an event agrees with the model" (lanes: Lanes, steps: List<Step>) { run_event(lanes, steps) }
+
+// A generated list seldom has a long run of swim-offs with scratches among them, so this draws
+// many that do.
+test "long events that are full of ties agree with the model" {
+  var rng = random.new(1)
+  for _ in 0..3_000 {
+    var steps = List<Step>()
+    for _ in 0..12 {
+      kinds = 2 + rng.below(4)
+      var results = [Result.fast; 6]
+      for edit result in results { result = Result.all[rng.below(kinds)] }
+      steps.push(match rng.below(5) {
+        0 | 1 => :swim(results)
+        2 => :record(rng.below(6), results[0])
+        else => :scratch(rng.below(6))
+      })
+    }
+
+    run_event(1 + rng.below(4), steps)
+  }
+}
