@@ -22,3 +22,23 @@
 5. Tied swimmers split the points for the places that they cover, a disqualified swimmer scores
    nothing and holds nobody back, and no point is made up or lost.
 6. A certified result never changes, and my team's total is exactly what its certified finals give.
+
+## Other rules
+
+- An event with no entries can't be seeded. One that nobody finishes gets an empty final, which a
+  referee certifies to end it.
+- Every event has preliminaries, even if all its swimmers would fit in the final.
+- Equal best times are seeded in the order that the swimmers were added to the meet.
+- A swim-off with more swimmers than lanes is swum in heats, which are ranked together by time.
+- Swimmers who tie again in a swim-off, or who all fail to finish it, swim off again if a spot still
+  hangs on it. A scratch can end that.
+- A swim-off that a scratch makes needless is dropped, with any results that it had.
+- A scratch can't be undone, and the entry still counts toward the caps. A result that the swimmer
+  already has stands, but can't take them to the final.
+- Everyone who is level with the last alternate is an alternate too.
+- Only finalists score, even if the host lists points for more places than there are lanes.
+- Teams with equal totals share a place.
+- Two swimmers may have the same name. They count as two for the caps.
+- The host can't be removed or replaced. A coach or referee who is removed loses access at once, and
+  what they entered or certified stays.
+- Accounts, meets, teams, swimmers and events can't be renamed or deleted.
