@@ -197,6 +197,19 @@ test "a referee seeds an event once, which closes its entries" {
   })
 }
 
+test "equal best times are seeded in the order that the swimmers were added, whatever their teams" {
+  with_server(() => {
+    venue = open_meet("host", gala)
+    (otters, seals) = (venue.add_team("otters"), venue.add_team("seals"))
+    free = venue.add_event("free")
+    (sam, ann) = (seals.add_swimmer("Sam"), otters.add_swimmer("Ann"))
+    _ = seals.enter_new(free, "Tia", 30.00)
+    _ = otters.enter(free, ann, 30.00)
+    _ = seals.enter(free, sam, 30.00)
+    expect lanes(venue.ref.post("{free}/seed", "")) == ["1/1 Tia", "1/2 Sam", "1/3 Ann"]
+  })
+}
+
 test "a referee records a result, and can correct or clear it" {
   with_server(() => {
     venue = open_meet("host", gala)
@@ -242,6 +255,35 @@ test "certifying the preliminaries seeds the final, after a swim-off if its last
     expect names(ready, "alternates") == ["Cy", "Ed"]
     expect ready.text_at("races.1.certified_by")
       == venue.ref.get("{venue.path}/people").text_at("people.1.id")
+  })
+}
+
+test "only a swimmer who finished has a place, and the others are shown with the reason" {
+  with_server(() => {
+    venue = open_meet("host", gala)
+    (otters, free) = (venue.add_team("otters"), venue.add_event("free"))
+    ids = ["Ann", "Bo", "Cy"].map(name => otters.enter_new(free, name))
+    _ = venue.ref.post("{free}/seed", "")
+    shown = venue.swim(free, "prelims", ids, ["no_show", "31", "disqualified"])
+    expect names(shown, "races.0.swims") == ["Cy", "Ann", "Bo"]
+    for i, status in ["disqualified", "no_show", "finished"] {
+      expect shown.text_at("races.0.swims.{i}.status") == status
+      expect shown.json_at("races.0.swims.{i}").contains(`"place"`) == (status == "finished")
+    }
+
+    expect shown.int_at("races.0.swims.2.place") == 1
+  })
+}
+
+test "an event has as many alternates as the host asked for" {
+  with_server(() => {
+    alternates = each(1, 3)
+    venue = open_meet("host", meet.Meet { ..gala, lanes: 1, alternates })
+    (otters, free) = (venue.add_team("otters"), venue.add_event("free"))
+    ids = ["Ann", "Bo", "Cy", "Di", "Ed"].map(name => otters.enter_new(free, name))
+    _ = venue.ref.post("{free}/seed", "")
+    shown = venue.swim(free, "prelims", ids, ["30", "31", "32", "33", "34"])
+    expect names(shown, "alternates").join(" ") == if alternates == 1 { "Bo" } else { "Bo Cy Di" }
   })
 }
 
