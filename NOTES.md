@@ -29,6 +29,8 @@
   referee certifies to end it.
 - Every event has preliminaries, even if all its swimmers would fit in the final.
 - Equal best times are seeded in the order that the swimmers were added to the meet.
+- A swim-off and a final are seeded by preliminary times. Equal ones go by any swim-off between those
+  swimmers, and then by how they were seeded in the preliminaries.
 - A swim-off with more swimmers than lanes is swum in heats, which are ranked together by time.
 - Swimmers who tie again in a swim-off, or who all fail to finish it, swim off again if a spot still
   hangs on it. A scratch can end that.

@@ -4,12 +4,14 @@ import random
 import ./contest { Contest }
 import ./meet { PointsTable }
 import ./qualifying
-import ./race { Entrant, Outcome, Seconds }
+import ./race { Entrant, Outcome, Seconds, Time }
 import ./scoring
 
 // With few swimmers, lanes and times, most events have ties.
 type Who = Int where 0 <= it < 6
 type Lanes = Int where 1 <= it <= 4
+type Alternates = Int where 1 <= it <= 3
+type BestTime = Int where 1 <= it <= 3
 type Result = fast | middling | slow | disqualified | no_show
 
 type Step =
@@ -18,9 +20,14 @@ type Step =
   | certify
   | swim([Result; 6])  // Records whichever results are missing, and certifies them.
 
+data Setup { lanes: Lanes, alternates: Alternates, best_times: [BestTime?; 6] }
+
 const everyone: List<Int> = [0, 1, 2, 3, 4, 5]
 const points: PointsTable = [9, 5, 2]
 const unfinished = 3
+
+// The order in which a heat's lanes are filled, for pools of one to four lanes.
+const lane_orders: List<List<Int>> = [[1], [1, 2], [2, 3, 1], [2, 3, 1, 4]]
 
 // Lower is better, and both ways of not finishing are equally bad.
 fn speed(result: Result) -> Int { min(Int(result), unfinished) }
@@ -28,14 +35,37 @@ fn speed(result: Result) -> Int { min(Int(result), unfinished) }
 type Stage = prelims | swim_off | final | over
 
 // `marks` has each contender's speed in the preliminaries, and then in each of their swim-offs.
+// `spots` has the heat and the lane of everyone who was seeded in the latest race.
 type Model {
-  lanes: Int,
+  setup: Setup,
   stage: Stage = :prelims,
   racing: List<Int> = everyone,
+  spots: Map<Int, (Int, Int)> = Map(),
   results: Map<Int, Result> = Map(),
   marks: Map<Int, List<Int>> = Map(),
   scratched: List<Int> = [],
   swim_offs: Int = 0,
+}
+
+fn Model.new(setup: Setup) -> Model {
+  var model = Model { setup }
+  model.seed()
+  model
+}
+
+// Nobody has a mark before the preliminaries, so best times alone order those.
+fn Model.seed(edit self) {
+  by_entry = @racing.sorted_by(who => (@setup.best_times[who] else 99, who))
+  var heats = List<List<Int>>()
+  while heats.size * @setup.lanes < @racing.size { heats.push([]) }
+
+  @spots = Map()
+  var heat = heats.size
+  for who in by_entry.sorted_by(each => @marks.get(each) else []) {
+    @spots[who] = (heat, lane_orders[@setup.lanes - 1][heats[heat - 1].size])
+    heats[heat - 1].push(who)
+    heat = if heat == 1 { heats.size } else { heat - 1 }
+  }
 }
 
 fn Model.race_name(self) -> Text {
@@ -50,14 +80,21 @@ fn Model.those(self, test: fn(Int, Int) -> Bool) -> List<Int> {
   })
 }
 
-fn Model.finalists(self) -> List<Int> { @those((ahead, level) => ahead + level <= @lanes) }
-fn Model.tied(self) -> List<Int> { @those((ahead, level) => ahead < @lanes < ahead + level) }
-fn Model.alternates(self) -> List<Int> { @those((ahead, _) => @lanes <= ahead < @lanes + 2) }
+fn Model.finalists(self) -> List<Int> { @those((ahead, level) => ahead + level <= @setup.lanes) }
+
+fn Model.tied(self) -> List<Int> {
+  @those((ahead, level) => ahead < @setup.lanes < ahead + level)
+}
+
+fn Model.alternates(self) -> List<Int> {
+  @those((ahead, _) => @setup.lanes <= ahead < @setup.lanes + @setup.alternates)
+}
 
 fn Model.line_up(edit self) {
   @results = Map()
   @stage = if @tied().is_empty() { :final } else { :swim_off }
   @racing = if @stage is :final { @finalists() } else { @tied() }
+  @seed()
 }
 
 // This and the next two return false if the step is refused.
@@ -150,7 +187,7 @@ fn take_step(edit real: Contest, edit model: Model, step: Step) {
 fn expect_same(real: Contest, model: Model) {
   cut = qualifying.cut(real.contenders, real.lanes)
   expect numbers(cut.finalists) == model.finalists() and numbers(cut.tied) == model.tied()
-  expect numbers(cut.alternates(real.lanes, 2)) == model.alternates()
+  expect numbers(cut.alternates(real.lanes, model.setup.alternates)) == model.alternates()
   expect (real.current is none) == (model.stage is :over)
   expect (real.certified_final() is not none) == (model.stage is :over)
 
@@ -159,6 +196,7 @@ fn expect_same(real: Contest, model: Model) {
   expect latest.swims.map(swim => number(swim.entrant.swimmer)).sorted() == model.racing
   for swim in latest.swims {
     who = number(swim.entrant.swimmer)
+    expect model.spots.get(who) == (swim.heat, swim.lane)
     expect swim.outcome == model.results.get(who).map(result => outcome(result))
     if model.stage is :over {
       expect F64(scoring.share(latest, swim, points)) / 27_720.0 == model.points_of(who)
@@ -166,34 +204,45 @@ fn expect_same(real: Contest, model: Model) {
   }
 }
 
-fn run_event(lanes: Lanes, steps: [Step]) {
-  entrants = everyone.map(who => Entrant { swimmer: "{who}", team: "otters", seed_time: none })
-  var real = Contest(entrants, lanes), model = Model { lanes }
+fn Setup.best_time(self, who: Int) -> Time? { Seconds.units(4_000 + try @best_times[who]) }
+
+fn run_event(setup: Setup, steps: [Step]) {
+  entrants = everyone.map(who => {
+    Entrant { swimmer: "{who}", team: "otters", seed_time: setup.best_time(who) }
+  })
+
+  var real = Contest(entrants, setup.lanes), model = Model(setup)
+  expect_same(real, model)
   for step in steps {
     take_step(edit real, edit model, step)
     expect_same(real, model)
   }
 }
 
-test "an event agrees with the model" (lanes: Lanes, steps: List<Step>) { run_event(lanes, steps) }
+test "an event agrees with the model" (setup: Setup, steps: List<Step>) { run_event(setup, steps) }
 
-// A generated list seldom has a long run of swim-offs with scratches among them, so this draws
-// many that do.
+fn draw_setup(edit rng: random.Rng) -> Setup {
+  var best_times: [BestTime?; 6] = [none; 6]
+  for edit time in best_times { time = BestTime.of(rng.below(4)) }
+  Setup { lanes: 1 + rng.below(4), alternates: 1 + rng.below(3), best_times }
+}
+
+// A generated list seldom has a long run of swim-offs with scratches among them, but these do.
+fn draw_step(edit rng: random.Rng) -> Step {
+  kinds = 2 + rng.below(4)
+  var results = [Result.fast; 6]
+  for edit result in results { result = Result.all[rng.below(kinds)] }
+  match rng.below(5) {
+    0 | 1 => :swim(results)
+    2 => :record(rng.below(6), results[0])
+    else => :scratch(rng.below(6))
+  }
+}
+
 test "long events that are full of ties agree with the model" {
   var rng = random.new(1)
   for _ in 0..3_000 {
-    var steps = List<Step>()
-    for _ in 0..12 {
-      kinds = 2 + rng.below(4)
-      var results = [Result.fast; 6]
-      for edit result in results { result = Result.all[rng.below(kinds)] }
-      steps.push(match rng.below(5) {
-        0 | 1 => :swim(results)
-        2 => :record(rng.below(6), results[0])
-        else => :scratch(rng.below(6))
-      })
-    }
-
-    run_event(1 + rng.below(4), steps)
+    setup = draw_setup(edit rng)
+    run_event(setup, List.filled_by(12, _ => draw_step(edit rng)))
   }
 }
