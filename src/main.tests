@@ -10,6 +10,7 @@ import ./clients {
   TestTeam,
 }
 import ./meet
+import ./meet_model
 
 with scenarios
 
@@ -409,6 +410,13 @@ test "whatever fails, a certified final is kept, and scores once" {
     expect finish_final(finals, 0).status() == 204 and finish_final(finals, 1).status() == 200
     expect finals.venue.scores() == ["1 otters 11"]
   })
+}
+
+// ## Whole meets
+
+test "a meet's replies agree with the slow model" (seed: u64) {
+  set_time_limit(3m)
+  with_server(() => meet_model.run_meet(seed))
 }
 
 // ## Every route at once

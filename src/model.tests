@@ -8,22 +8,22 @@ import ./race { Entrant, Outcome, Seconds, Time }
 import ./scoring
 
 // With few swimmers, lanes and times, most events have ties.
-type Who = Int where 0 <= it < 6
-type Lanes = Int where 1 <= it <= 4
-type Alternates = Int where 1 <= it <= 3
-type BestTime = Int where 1 <= it <= 3
-type Result = fast | middling | slow | disqualified | no_show
+pub type Who = Int where 0 <= it < 6
+pub type Lanes = Int where 1 <= it <= 4
+pub type Alternates = Int where 1 <= it <= 3
+pub type BestTime = Int where 1 <= it <= 3
+pub type Result = fast | middling | slow | disqualified | no_show
 
-type Step =
+pub type Step =
   | record(Who, Result?)
   | scratch(Who)
   | certify
   | swim([Result; 6])  // Records whichever results are missing, and certifies them.
 
-data Setup { lanes: Lanes, alternates: Alternates, best_times: [BestTime?; 6] }
+pub data Setup { lanes: Lanes, alternates: Alternates, best_times: [BestTime?; 6] }
 
-const everyone: List<Int> = [0, 1, 2, 3, 4, 5]
-const points: PointsTable = [9, 5, 2]
+pub const everyone: List<Int> = [0, 1, 2, 3, 4, 5]
+pub const points: PointsTable = [9, 5, 2]
 const unfinished = 3
 
 // The order in which a heat's lanes are filled, for pools of one to four lanes.
@@ -32,11 +32,11 @@ const lane_orders: List<List<Int>> = [[1], [1, 2], [2, 3, 1], [2, 3, 1, 4]]
 // Lower is better, and both ways of not finishing are equally bad.
 fn speed(result: Result) -> Int { min(Int(result), unfinished) }
 
-type Stage = prelims | swim_off | final | over
+pub type Stage = prelims | swim_off | final | over
 
 // `marks` has each contender's speed in the preliminaries, and then in each of their swim-offs.
 // `spots` has the heat and the lane of everyone who was seeded in the latest race.
-type Model {
+pub data Model {
   setup: Setup,
   stage: Stage = :prelims,
   racing: List<Int> = everyone,
@@ -47,7 +47,7 @@ type Model {
   swim_offs: Int = 0,
 }
 
-fn Model.new(setup: Setup) -> Model {
+pub fn Model.new(setup: Setup) -> Model {
   var model = Model { setup }
   model.seed()
   model
@@ -68,7 +68,7 @@ fn Model.seed(edit self) {
   }
 }
 
-fn Model.race_name(self) -> Text {
+pub fn Model.race_name(self) -> Text {
   if @stage is :swim_off { "swim-off-{@swim_offs + 1}" } else { @stage.name }
 }
 
@@ -80,13 +80,15 @@ fn Model.those(self, test: fn(Int, Int) -> Bool) -> List<Int> {
   })
 }
 
-fn Model.finalists(self) -> List<Int> { @those((ahead, level) => ahead + level <= @setup.lanes) }
+pub fn Model.finalists(self) -> List<Int> {
+  @those((ahead, level) => ahead + level <= @setup.lanes)
+}
 
-fn Model.tied(self) -> List<Int> {
+pub fn Model.tied(self) -> List<Int> {
   @those((ahead, level) => ahead < @setup.lanes < ahead + level)
 }
 
-fn Model.alternates(self) -> List<Int> {
+pub fn Model.alternates(self) -> List<Int> {
   @those((ahead, _) => @setup.lanes <= ahead < @setup.lanes + @setup.alternates)
 }
 
@@ -98,13 +100,13 @@ fn Model.line_up(edit self) {
 }
 
 // This and the next two return false if the step is refused.
-fn Model.record(edit self, who: Int, result: Result?) -> Bool {
+pub fn Model.record(edit self, who: Int, result: Result?) -> Bool {
   if @stage is :over or not @racing.has(who) { return false }
   if result is some(given) { @results[who] = given } else { _ = @results.swap_remove(who) }
   true
 }
 
-fn Model.certify(edit self) -> Bool {
+pub fn Model.certify(edit self) -> Bool {
   if @stage is :over or not @racing.all(who => @results.has(who)) { return false }
   if @stage is :final {
     @stage = :over
@@ -121,7 +123,7 @@ fn Model.certify(edit self) -> Bool {
   true
 }
 
-fn Model.scratch(edit self, who: Int) -> Bool {
+pub fn Model.scratch(edit self, who: Int) -> Bool {
   is_finalist = @stage is :final and @racing.has(who)
   if @stage is :over or @scratched.has(who) or (is_finalist and not @results.is_empty()) {
     return false
@@ -134,19 +136,26 @@ fn Model.scratch(edit self, who: Int) -> Bool {
   true
 }
 
-// Walks down the finish order, and returns the average of the places that have this swimmer's time.
-fn Model.points_of(self, who: Int) -> F64 {
-  own = speed(@results.get(who) else panic("every finalist has a result"))
-  if own == unfinished { return 0.0 }
+// Walks down the finish order, and returns the places that have this swimmer's time.
+pub fn Model.places_of(self, who: Int) -> List<Int> {
+  own = speed(@results.get(who) else panic("every swimmer has a result"))
+  if own == unfinished { return [] }
   var covered = List<Int>()
-  for place, other in @results.values().map(result => speed(result)).sorted() {
-    if other == own { covered.push(points.get(place) else 0) }
+  for i, other in @results.values().map(result => speed(result)).sorted() {
+    if other == own { covered.push(i + 1) }
   }
 
-  F64(covered.sum()) / F64(covered.size)
+  covered
 }
 
-fn outcome(result: Result) -> Outcome {
+// Returns a finalist's points in twelfths, which split evenly among up to four swimmers.
+pub fn Model.twelfths_of(self, who: Int) -> Int {
+  covered = @places_of(who)
+  if covered.is_empty() { return 0 }
+  12 * covered.sum(place => points.get(place - 1) else 0) / covered.size
+}
+
+pub fn outcome(result: Result) -> Outcome {
   match result {
     :fast | :middling | :slow => :finished(Seconds.units(3_000 + Int(result)))
     :disqualified => :disqualified
@@ -199,12 +208,12 @@ fn expect_same(real: Contest, model: Model) {
     expect model.spots.get(who) == (swim.heat, swim.lane)
     expect swim.outcome == model.results.get(who).map(result => outcome(result))
     if model.stage is :over {
-      expect F64(scoring.share(latest, swim, points)) / 27_720.0 == model.points_of(who)
+      expect 12 * scoring.share(latest, swim, points) == 27_720 * model.twelfths_of(who)
     }
   }
 }
 
-fn Setup.best_time(self, who: Int) -> Time? { Seconds.units(4_000 + try @best_times[who]) }
+pub fn Setup.best_time(self, who: Int) -> Time? { Seconds.units(4_000 + try @best_times[who]) }
 
 fn run_event(setup: Setup, steps: [Step]) {
   entrants = everyone.map(who => {
@@ -221,14 +230,14 @@ fn run_event(setup: Setup, steps: [Step]) {
 
 test "an event agrees with the model" (setup: Setup, steps: List<Step>) { run_event(setup, steps) }
 
-fn draw_setup(edit rng: random.Rng) -> Setup {
+pub fn draw_setup(edit rng: random.Rng) -> Setup {
   var best_times: [BestTime?; 6] = [none; 6]
   for edit time in best_times { time = BestTime.of(rng.below(4)) }
   Setup { lanes: 1 + rng.below(4), alternates: 1 + rng.below(3), best_times }
 }
 
 // A generated list seldom has a long run of swim-offs with scratches among them, but these do.
-fn draw_step(edit rng: random.Rng) -> Step {
+pub fn draw_step(edit rng: random.Rng) -> Step {
   kinds = 2 + rng.below(4)
   var results = [Result.fast; 6]
   for edit result in results { result = Result.all[rng.below(kinds)] }
