@@ -114,7 +114,7 @@ fn Contest.open_race(self, race_name: Str) -> Race {
 }
 
 // Returns the final, or a swim-off with this number if the final has to wait for one.
-fn next_race(contenders: [Contender], lanes: LaneCount, swim_off_number: Int) -> Race {
+pub fn next_race(contenders: [Contender], lanes: LaneCount, swim_off_number: Int) -> Race {
   claim if result.round is :final { is_fair_final(result.swims, contenders, lanes) }
 
   made = qualifying.cut(contenders, lanes)

@@ -133,8 +133,10 @@ pub State is saved_state.Stored {
     proved require kept_events
 
     referee_runs_races = events.all_changes(before.events, ((meet_id, _), was, now) => {
+      (earlier, later) = (contest_of(was), contest_of(now))
       before.role(meet_id, tx.user_id) == :referee
-        or adds_no_result(contest_of(was), contest_of(now))
+        or later == earlier
+        or is_one_scratch(earlier else return false, later else return false)
     })
 
     kept_races = tx.keeps_rule("only a referee seeds, records or certifies", referee_runs_races)
@@ -190,14 +192,26 @@ pub State is saved_state.Stored {
 
 fn contest_of(event: Private<Event>?) -> Contest? { contents(try event).contest }
 
-// Returns whether a change leaves the seeding of an event, and its results, to the referees. A
-// coach's scratch passes, though it may move lanes or call off a swim-off.
-fn adds_no_result(was: Contest?, now: Contest?) -> Bool {
-  (some(earlier), some(later)) = (was, now) else return was is none and now is none
-  earlier_swims = earlier.current?.swims else []
-  later_swims = later.current?.swims else []
-  later.certified == earlier.certified
-    and later_swims.all(swim => swim.outcome is none or earlier_swims.has(swim))
+// Returns whether a change does just what a scratch has to. The open race keeps its other lanes and
+// all its results, unless it's a swim-off that's no longer needed, or a final that hasn't started
+// and has lost the swimmer. The race that takes its place is then the one that is due.
+fn is_one_scratch(earlier: Contest, later: Contest) -> Bool {
+  swimmer = later.scratched.last() else return false
+  (some(was), some(now)) = (earlier.current, later.current) else return false
+  kept_swims = was.swims.filter(swim => swim.entrant.swimmer != swimmer or swim.outcome is not none)
+  may_be_replaced = match was.round {
+    :prelims => false
+    :swim_off(_) => now.round is :final
+    :final => was.swim_of(swimmer) is not none and was.swims.all(swim => swim.outcome is none)
+  }
+
+  later.scratched == earlier.scratched + [swimmer]
+    and later.contenders == earlier.contenders.filter(each => each.swimmer != swimmer)
+    and later.lanes == earlier.lanes
+    and later.certified == earlier.certified
+    and ((now.round == was.round and now.swims == kept_swims)
+      or (may_be_replaced
+        and now == contest.next_race(later.contenders, later.lanes, later.certified.size)))
 }
 
 fn may_scratch(state: State, meet_id: Str, member_id: Str, swimmer_id: Str) -> Bool {

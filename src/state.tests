@@ -49,6 +49,10 @@ fn enter(edit state: State, event: Str, team: Str, swimmer: Str) {
 
 // Returns whether the rules let `user_id` make this edit to a State that has the meet "m".
 fn is_allowed(user_id: Str, make_edit: fn(edit State)) -> Bool {
+  is_allowed_from(sample_state(), user_id, make_edit)
+}
+
+fn sample_state() -> State {
   var before = State {}
   before.meets.insert("m", Private("m", gala))
   before.roles.insert(("m", "host"), :host)
@@ -62,6 +66,10 @@ fn is_allowed(user_id: Str, make_edit: fn(edit State)) -> Bool {
   enter(edit before, "free", "otters", "ann")
   put_contest(edit before, "medley", seeded())
   put_contest(edit before, "breast", in_final(30.00))
+  before
+}
+
+fn is_allowed_from(before: State, user_id: Str, make_edit: fn(edit State)) -> Bool {
   var after = copy before, tx = saved_state.fake_tx(user_id, Moment.epoch())
   make_edit(edit after)
   saved_state.run_rules(before, after, edit tx)
@@ -122,6 +130,79 @@ fn may_scratch_from_final(user_id: Str, swimmer: Str) -> Bool {
 test "only their coach or a referee scratches a swimmer" {
   expect may_scratch_from_final("coach", "ann") and may_scratch_from_final("ref", "sam")
   expect not may_scratch_from_final("coach", "sam") and not may_scratch_from_final("host", "ann")
+}
+
+// Seeds these swimmers in two lanes. With no best times, they're seeded in this order.
+fn heats_of(swimmers: Str) -> Contest {
+  Contest(swimmers.words().map(swimmer => Entrant { swimmer, team: "otters", seed_time: none }), 2)
+}
+
+// Certifies preliminaries in which Ann, Cy, Di and Sam swim these times.
+fn after_prelims(times: [Time]) -> Contest {
+  var races = heats_of("ann cy di sam")
+  for i, swimmer in ["ann", "cy", "di", "sam"] {
+    races.record("prelims", swimmer, :finished(times[i]))
+  }
+
+  races.certify("prelims", "ref", Moment.epoch())
+  races
+}
+
+fn Contest.with_result(take self, race_name: Str, swimmer: Str) -> Contest {
+  var races = self
+  races.record(race_name, swimmer, :finished(30.00))
+  races
+}
+
+fn Contest.without(take self, swimmer: Str) -> Contest {
+  var races = self
+  races.scratch(swimmer)
+  races
+}
+
+fn may_change(user_id: Str, earlier: Contest, later: Contest) -> Bool {
+  var before = sample_state()
+  put_contest(edit before, "relay", earlier)
+  is_allowed_from(before, user_id, state => put_contest(edit state, "relay", later))
+}
+
+test "only a referee wipes a result, or moves or removes a swimmer" {
+  prelims = heats_of("ann cy sam")
+  for user in ["ref", "host", "coach", "outsider"] {
+    expect may_change(user, prelims.with_result("prelims", "sam"), prelims) == (user == "ref")
+    expect may_change(user, prelims, heats_of("sam cy ann")) == (user == "ref")
+    expect may_change(user, prelims, heats_of("ann cy")) == (user == "ref")
+  }
+}
+
+test "a coach's scratch from the preliminaries changes nothing else" {
+  prelims = heats_of("ann cy sam")
+  expect may_change("coach", prelims, prelims.without("ann"))
+  expect not may_change("coach", prelims, heats_of("ann sam cy").without("ann"))
+  expect not may_change("coach", prelims, heats_of("ann cy").without("ann"))
+  for swimmer in ["ann", "sam"] {
+    started = prelims.with_result("prelims", swimmer)
+    expect may_change("coach", started, started.without("ann"))
+    expect not may_change("coach", started, prelims.without("ann"))
+    expect not may_change("coach", prelims, started.without("ann"))
+  }
+}
+
+test "a coach's scratch replaces a swim-off only by ending its tie" {
+  three_tied = after_prelims([31.00, 31.00, 30.00, 31.00])
+  started = three_tied.with_result("swim-off-1", "sam")
+  expect may_change("coach", started, started.without("ann"))
+  expect not may_change("coach", started, three_tied.without("ann"))
+  expect may_change("coach", started.without("ann"), started.without("ann").without("cy"))
+}
+
+test "a coach's scratch replaces a final only if it hasn't started" {
+  final = after_prelims([30.00, 32.00, 33.00, 31.00])
+  started = final.with_result("final", "sam")
+  expect may_change("coach", final, final.without("ann"))
+  expect may_change("coach", started, started.without("di"))
+  expect not may_change("coach", started, final.without("ann"))
+  expect not may_change("coach", started, final.without("di"))
 }
 
 test "a certified race never changes" {
