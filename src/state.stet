@@ -108,8 +108,15 @@ pub State is saved_state.Stored {
     kept_roles = tx.keeps_rule("only a meet's host gives out its roles", host_gives_roles)
     proved require kept_roles
 
-    host_adds_teams = teams.all_changes(before.teams, ((meet_id, _), _, new_team) => {
-      before.role(meet_id, tx.user_id) == :host and new_team is not none
+    host_stays = roles.all_changes(before.roles, ((meet_id, _), was, now) => {
+      was != :host and (now != :host or not before.meets.has(meet_id))
+    })
+
+    kept_host = tx.keeps_rule("a meet keeps the host who made it, and has no other", host_stays)
+    proved require kept_host
+
+    host_adds_teams = teams.all_changes(before.teams, ((meet_id, _), was, _) => {
+      was is none and before.role(meet_id, tx.user_id) == :host
     })
 
     kept_teams = tx.keeps_rule("only the host adds a team, and it stays", host_adds_teams)
@@ -126,7 +133,8 @@ pub State is saved_state.Stored {
     proved require kept_swimmers
 
     host_adds_events = events.all_changes(before.events, ((meet_id, _), was, now) => {
-      now is not none and (was is not none or before.role(meet_id, tx.user_id) == :host)
+      earlier = was else return before.role(meet_id, tx.user_id) == :host
+      now is some(later) and contents(later).name == contents(earlier).name
     })
 
     kept_events = tx.keeps_rule("only the host adds an event, and it stays", host_adds_events)
@@ -145,11 +153,14 @@ pub State is saved_state.Stored {
     own_scratches = events.all_changes(before.events, ((meet_id, _), was, now) => {
       earlier = contest_of(was)?.scratched else []
       later = contest_of(now)?.scratched else []
-      later.all(id => earlier.has(id) or may_scratch(before, meet_id, tx.user_id, id))
+      earlier.all(id => later.has(id))
+        and later.all(id => earlier.has(id) or may_scratch(before, meet_id, tx.user_id, id))
     })
 
-    kept_scratches =
-      tx.keeps_rule("only their coach or a referee scratches a swimmer", own_scratches)
+    kept_scratches = tx.keeps_rule(
+      "only their coach or a referee scratches a swimmer, and for good",
+      own_scratches,
+    )
     proved require kept_scratches
 
     certified_is_fixed = events.all_changes(before.events, (_, was, now) => {

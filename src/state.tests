@@ -91,7 +91,15 @@ test "only a meet's host gives out its roles" {
   expect is_allowed("ref", state => state.roles.remove(("m", "ref")))
 }
 
+test "a meet keeps the host who made it, and has no other" {
+  expect not is_allowed("host", state => state.roles.remove(("m", "host")))
+  expect not is_allowed("host", state => state.roles.put(("m", "host"), :referee))
+  expect not is_allowed("host", state => state.roles.put(("m", "ann"), :host))
+}
+
 test "only the host adds a team, and it stays" {
+  renamed = Private("m", Team { name: "Eels" })
+  expect not is_allowed("host", state => state.teams.put(("m", "otters"), renamed))
   expect is_allowed("host", state => add_team(edit state, "seals"))
   expect not is_allowed("coach", state => add_team(edit state, "seals"))
   expect not is_allowed("host", state => state.teams.remove(("m", "otters")))
@@ -109,6 +117,10 @@ test "only the host adds an event, and it stays" {
   expect is_allowed("host", state => add_event(edit state, "sprint"))
   expect not is_allowed("ref", state => add_event(edit state, "sprint"))
   expect not is_allowed("host", state => state.events.remove(("m", "fly")))
+  renamed = Private("m", Event { name: "Sprint" })
+  for user in ["host", "ref", "outsider"] {
+    expect not is_allowed(user, state => state.events.put(("m", "fly"), renamed))
+  }
 }
 
 test "only a referee seeds, records or certifies" {
@@ -203,6 +215,11 @@ test "a coach's scratch replaces a final only if it hasn't started" {
   expect may_change("coach", started, started.without("di"))
   expect not may_change("coach", started, final.without("ann"))
   expect not may_change("coach", started, final.without("di"))
+}
+
+test "not even a referee can undo a scratch" {
+  prelims = heats_of("ann cy sam")
+  expect not may_change("ref", prelims.without("ann"), prelims)
 }
 
 test "a certified race never changes" {
