@@ -47,31 +47,32 @@ pub fn Race.beaten_by(self, swim: Swim) -> Int {
 pub fn seed(entrants: [Entrant], lanes: LaneCount) -> List<Swim> {
   claim is_permutation(result.map(swim => swim.entrant), entrants)
   claim every swim in result { swim.outcome is none }
-  claim every swim in result {
-    1 <= swim.lane <= lanes and 1 <= swim.heat and (swim.heat - 1) * lanes < entrants.size
-  }
-
-  claim every i, a in result {
-    every j, b in result {
-      if i != j and a.heat == b.heat { a.lane != b.lane }
-    }
-  }
-
-  claim every a in result {
-    every b in result {
-      if a.heat == b.heat and is_faster(a.entrant, b.entrant) {
-        off_center(a.lane, lanes) <= off_center(b.lane, lanes)
-      }
-    }
-  }
+  claim has_fair_lanes(result, lanes) and is_packed(result, lanes)
 
   fastest_first = entrants.sorted_by(entrant => entrant.seed_time?.units else Int.max_value())
   heats = entrants.size.ceil_div(lanes)
-  List.filled_by(entrants.size, rank => Swim {
+  swims = List.filled_by(entrants.size, rank => Swim {
     entrant: fastest_first[rank],
     heat: heats - rank % heats,
     lane: lane_for(rank / heats, lanes),
   })
+
+  prove every rank in 0..swims.size {
+    every lane in 1..=lanes {
+      if off_center(lane, lanes) < off_center(swims[rank].lane, lanes) {
+        is_taken(swims, swims[rank].heat, lane)
+      }
+    }
+  } by {
+    spec turn = turn_of(lane, lanes)
+    prove 0 <= turn < rank / heats
+    spec other = turn * heats + rank % heats
+    prove 0 <= other < rank
+    prove other / heats == turn and other % heats == rank % heats
+    prove swims[other].heat == swims[rank].heat and swims[other].lane == lane
+  }
+
+  swims
 }
 
 // Returns the lane for a swimmer who has `faster` others ahead of them in their heat. With eight
@@ -79,6 +80,44 @@ pub fn seed(entrants: [Entrant], lanes: LaneCount) -> List<Swim> {
 fn lane_for(faster: Int, lanes: LaneCount) -> Int {
   center = (lanes + 1) / 2
   if faster % 2 == 0 { center - faster / 2 } else { center + (faster + 1) / 2 }
+}
+
+// Undoes `lane_for`.
+spec fn turn_of(lane: Int, lanes: Int) -> Int {
+  center = (lanes + 1) / 2
+  if lane <= center { 2 * (center - lane) } else { 2 * (lane - center) - 1 }
+}
+
+// Everyone has a lane of the pool to themselves, and nobody is nearer the center than a faster
+// swimmer in their heat.
+pub spec fn has_fair_lanes(swims: [Swim], lanes: Int) -> Bool {
+  (every swim in swims { 1 <= swim.lane <= lanes and 1 <= swim.heat })
+    and (every i, a in swims {
+      every j, b in swims {
+        if i != j and a.heat == b.heat { a.lane != b.lane }
+      }
+    })
+    and every a in swims {
+      every b in swims {
+        if a.heat == b.heat and is_faster(a.entrant, b.entrant) {
+          off_center(a.lane, lanes) <= off_center(b.lane, lanes)
+        }
+      }
+    }
+}
+
+// There are as few heats as will hold the swimmers, and no empty lane is nearer the center than
+// one that's used in the same heat.
+pub spec fn is_packed(swims: [Swim], lanes: Int) -> Bool {
+  (every swim in swims { (swim.heat - 1) * lanes < swims.size }) and every swim in swims {
+    every lane in 1..=lanes {
+      if off_center(lane, lanes) < off_center(swim.lane, lanes) { is_taken(swims, swim.heat, lane) }
+    }
+  }
+}
+
+spec fn is_taken(swims: [Swim], heat: Int, lane: Int) -> Bool {
+  any swim in swims { swim.heat == heat and swim.lane == lane }
 }
 
 spec fn is_faster(a: Entrant, b: Entrant) -> Bool {
