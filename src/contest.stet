@@ -1,5 +1,7 @@
 // The races of one event, from when it's seeded: the preliminaries, any swim-offs, and the final.
 // Nothing here knows about HTTP or who may do what.
+part contest_terms
+
 import server/store
 import ./meet { LaneCount }
 import ./qualifying { Contender }
@@ -20,6 +22,17 @@ pub type Contest {
   claim every contender in @contenders { not @scratched.has(contender.swimmer) }
   claim if @current is some(open) and open.round is :final {
     is_fair_final(open.swims, @contenders, @lanes)
+  }
+  // A race is seeded afresh, or else it keeps its lanes and loses only those who scratched.
+  claim every method {
+    if @current is some(open) {
+      is_newly_seeded(open, @lanes)
+        or (old @current is some(earlier) and keeps_lanes(earlier, open, @scratched))
+    }
+  }
+  // This isn't a claim on each value, since it would be too slow to test whenever one is read.
+  claim every method {
+    if (old self).has_fair_heats() { @has_fair_heats() }
   }
 
 pub Contest is store.Row
@@ -45,6 +58,12 @@ fn is_fair_final(swims: [Swim], contenders: [Contender], lanes: LaneCount) -> Bo
 }
 
 pub fn Contest.new(entrants: [Entrant], lanes: LaneCount) -> Contest {
+  claim result.has_fair_heats() and result.lanes == lanes
+  claim result.current is some(open)
+    and open.round is :prelims
+    and is_newly_seeded(open, lanes)
+    and is_permutation(open.swims.map(swim => swim.entrant), entrants)
+
   Contest { lanes, current: Race { round: :prelims, swims: race.seed(entrants, lanes) } }
 }
 
@@ -116,6 +135,7 @@ fn Contest.open_race(self, race_name: Str) -> Race {
 // Returns the final, or a swim-off with this number if the final has to wait for one.
 pub fn next_race(contenders: [Contender], lanes: LaneCount, swim_off_number: Int) -> Race {
   claim if result.round is :final { is_fair_final(result.swims, contenders, lanes) }
+  claim is_newly_seeded(result, lanes)
 
   made = qualifying.cut(contenders, lanes)
   if made.tied.is_empty() {
