@@ -1,4 +1,6 @@
 // Who reaches the final, who has to swim off for it, and who waits as an alternate.
+part qualifying_proofs
+
 import ./meet { AlternateCount, LaneCount }
 import ./race { Entrant, Race, Time }
 
@@ -7,9 +9,27 @@ import ./race { Entrant, Race, Time }
 pub data Contender { swimmer: Text, team: Text, time: Time, lost_to: Int = 0 }
 
 pub fn is_ahead(a: Contender, b: Contender) -> Bool {
-  claim if a.time != b.time { result == (a.time < b.time) }
+  claim result == outranks(a, b)
 
   a.rank() < b.rank()
+}
+
+pub spec fn outranks(a: Contender, b: Contender) -> Bool {
+  a.time < b.time or (a.time == b.time and a.lost_to < b.lost_to)
+}
+
+pub spec fn count_ahead(contenders: [Contender], own: Contender) -> Int {
+  contenders.count(other => outranks(other, own))
+}
+
+// This counts the contender too.
+pub spec fn count_not_behind(contenders: [Contender], own: Contender) -> Int {
+  contenders.count(other => not outranks(own, other))
+}
+
+// There's a lane left for some of those who are level with this contender, but not for all.
+pub spec fn is_tied(contenders: [Contender], own: Contender, lanes: Int) -> Bool {
+  count_ahead(contenders, own) < lanes < count_not_behind(contenders, own)
 }
 
 fn Contender.rank(self) -> (Int, Int) { (@time.units, @lost_to) }
@@ -38,6 +58,8 @@ pub fn cut(contenders: [Contender], lanes: LaneCount) -> Cut {
     result.finalists.size < lanes < result.finalists.size + result.tied.size
   }
 
+  claim is_best_first(result.waiting)
+
   ranked = contenders.sorted_by(contender => contender.rank())
   if ranked.size <= lanes { return Cut { finalists: ranked, tied: [], waiting: [] } }
 
@@ -58,13 +80,46 @@ spec fn all_ahead(front: [Contender], back: [Contender]) -> Bool {
   }
 }
 
+spec fn is_best_first(contenders: [Contender]) -> Bool {
+  every j, later in contenders {
+    every i in 0..j { not outranks(later, contenders[i]) }
+  }
+}
+
 // Returns the first few who are waiting, and anyone who is level with the last of those. Whoever
 // loses the swim-off will be an alternate too, so that leaves room for them.
 pub fn Cut.alternates(self, lanes: LaneCount, wanted: AlternateCount) -> List<Contender> {
+  claim if is_best_first(@waiting) {
+    is_best_first(result) and every contender: Contender {
+      result.has(contender)
+        == (@waiting.has(contender)
+          and @finalists.size + @tied.size + count_ahead(@waiting, contender) < lanes + wanted)
+    }
+  }
+
+  proof counts_follow_order(@waiting)
   room = lanes + wanted - @finalists.size - @tied.size
   if room <= 0 { return [] }
   last = @waiting.get(room - 1) else return @waiting
   @waiting.filter(contender => not is_ahead(last, contender))
+}
+
+// A contender is a finalist, tied or an alternate by how many are ahead of them or level with them.
+pub proof fn cut_goes_by_counts(contenders: [Contender], lanes: LaneCount, wanted: AlternateCount) {
+  spec made = cut(contenders, lanes)
+  claim every each in contenders {
+    made.finalists.has(each) == (count_not_behind(contenders, each) <= lanes)
+  }
+
+  claim every each in contenders { made.tied.has(each) == is_tied(contenders, each, lanes) }
+  claim every each in contenders {
+    made.alternates(lanes, wanted).has(each)
+      == (lanes <= count_ahead(contenders, each) < lanes + wanted)
+  }
+
+  prove every each in contenders { is_counted(contenders, made, each) } by {
+    counts_by_part(contenders, made, each)
+  }
 }
 
 pub fn finishers(prelims: Race) -> List<Contender> {
