@@ -2,7 +2,7 @@
 part qualifying_proofs
 
 import ./meet { AlternateCount, LaneCount }
-import ./race { Entrant, Race, Time }
+import ./race { did_better, Entrant, Race, Swim, Time }
 
 // Someone who finished the preliminaries in `time`. `lost_to` counts the swimmers who have since
 // beaten them in swim-offs, so it orders those with equal times, and nobody else.
@@ -143,8 +143,63 @@ pub fn finishers(prelims: Race) -> List<Contender> {
 // Orders those who swam off by how they did. Those who tied again stay level, and so do those who
 // didn't finish, behind the rest.
 pub fn after_swim_off(contenders: [Contender], swim_off: Race) -> List<Contender> {
-  contenders.map(contender => match swim_off.swim_of(contender.swimmer) {
+  claim result.size == contenders.size
+  claim every i, each in contenders { result[i].entrant() == each.entrant() }
+
+  // A winner goes ahead of those they beat, and no other two contenders change their order.
+  claim if has_room_for_ties(contenders) and is_for_one_tie(swim_off, contenders) {
+    has_room_for_ties(result) and every i, a in contenders {
+      every j, b in contenders {
+        outranks(result[i], result[j])
+          == (outranks(a, b) or swim_off.puts_ahead(a.swimmer, b.swimmer))
+      }
+    }
+  }
+
+  ordered = contenders.map(contender => match swim_off.swim_of(contender.swimmer) {
     some(swim) => Contender { ..contender, lost_to: contender.lost_to + swim_off.beaten_by(swim) }
     none => contender
   })
+
+  proof if has_room_for_ties(contenders) and is_for_one_tie(swim_off, contenders) {
+    prove every i, each in contenders { is_moved(each, ordered[i], swim_off) }
+    swim_off_keeps_order(contenders, ordered, swim_off)
+    swim_off_keeps_room(contenders, ordered, swim_off)
+  }
+
+  ordered
+}
+
+pub spec fn are_level(a: Contender, b: Contender) -> Bool {
+  a.time == b.time and a.lost_to == b.lost_to
+}
+
+// Nobody is listed twice, and however a swim-off orders those who are level, `lost_to` has room for
+// them ahead of the next contender.
+pub spec fn has_room_for_ties(contenders: [Contender]) -> Bool {
+  contenders.all_distinct(each => each.swimmer)
+    and every own in contenders { has_room(contenders, own, count_level(contenders, own)) }
+}
+
+// The contenders who are in this race are all those of one level, and there's room to order them.
+pub spec fn is_for_one_tie(swim_off: Race, contenders: [Contender]) -> Bool {
+  swim_off.has_nobody_twice() and every own in contenders {
+    if swim_off.has_swimmer(own.swimmer) {
+      has_room(contenders, own, swim_off.swims.size) and every other in contenders {
+        swim_off.has_swimmer(other.swimmer) == are_level(own, other)
+      }
+    }
+  }
+}
+
+pub spec fn count_level(contenders: [Contender], own: Contender) -> Int {
+  contenders.count(other => are_level(other, own))
+}
+
+pub spec fn has_room(contenders: [Contender], own: Contender, places: Int) -> Bool {
+  every other in contenders {
+    if other.time == own.time and own.lost_to < other.lost_to {
+      own.lost_to + places <= other.lost_to
+    }
+  }
 }

@@ -1,4 +1,4 @@
-import ./race { Outcome, Seconds, Swim }
+import ./race { Outcome, Seconds }
 
 // The swimmers are named a, b, c and so on.
 fn field(seconds: [Int]) -> List<Contender> {

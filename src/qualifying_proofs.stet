@@ -80,3 +80,187 @@ proof fn count_splits(contenders: [Contender], made: Cut, test: fn(Contender) ->
   count_join(made.finalists + made.tied, made.waiting, test)
   count_join(made.finalists, made.tied, test)
 }
+
+spec fn is_moved(was: Contender, now: Contender, swim_off: Race) -> Bool {
+  now.swimmer == was.swimmer
+    and now.time == was.time
+    and (swim_off.has_swimmer(was.swimmer) or now.lost_to == was.lost_to)
+    and every swim in swim_off.swims {
+      if swim.entrant.swimmer == was.swimmer {
+        now.lost_to == was.lost_to + swim_off.count_better(swim)
+      }
+    }
+}
+
+spec fn are_moved(before: [Contender], after: [Contender], swim_off: Race) -> Bool {
+  after.size == before.size and every i, was in before { is_moved(was, after[i], swim_off) }
+}
+
+spec fn count_equal(swim_off: Race, own: Swim) -> Int {
+  swim_off.swims.count(other => not did_better(other, own) and not did_better(own, other))
+}
+
+// Those who did as well as `a` fill the places up to the next swimmer's.
+proof fn places_follow_results(swim_off: Race, a: Swim, b: Swim) {
+  require swim_off.swims.has(a)
+  claim count_equal(swim_off, a) >= 1
+  claim swim_off.count_better(a) + count_equal(swim_off, a) <= swim_off.swims.size
+  claim if did_better(a, b) {
+    swim_off.count_better(a) + count_equal(swim_off, a) <= swim_off.count_better(b)
+  } else {
+    swim_off.count_better(b) <= swim_off.count_better(a)
+  }
+}
+
+proof fn pair_keeps_order(before: [Contender], after: [Contender], swim_off: Race, i: Int, j: Int) {
+  require is_for_one_tie(swim_off, before), are_moved(before, after, swim_off)
+  require 0 <= i < before.size, 0 <= j < before.size
+  claim outranks(after[i], after[j])
+    == (outranks(before[i], before[j]) or swim_off.puts_ahead(before[i].swimmer, before[j].swimmer))
+
+  prove is_moved(before[i], after[i], swim_off) and is_moved(before[j], after[j], swim_off)
+
+  spec first = swim_off.swims.first_where(swim => swim.entrant.swimmer == before[i].swimmer)
+  spec second = swim_off.swims.first_where(swim => swim.entrant.swimmer == before[j].swimmer)
+  if first is some(a) {
+    places_follow_results(swim_off, a, a)
+    prove after[i].lost_to == before[i].lost_to + swim_off.count_better(a)
+    prove has_room(before, before[i], swim_off.swims.size)
+  }
+
+  if second is some(b) {
+    places_follow_results(swim_off, b, b)
+    prove after[j].lost_to == before[j].lost_to + swim_off.count_better(b)
+    prove has_room(before, before[j], swim_off.swims.size)
+  }
+
+  if first is some(a) and second is some(b) {
+    places_follow_results(swim_off, a, b)
+    prove are_level(before[i], before[j])
+    prove swim_off.puts_ahead(before[i].swimmer, before[j].swimmer) == did_better(a, b)
+  } else {
+    prove not swim_off.puts_ahead(before[i].swimmer, before[j].swimmer)
+    prove (first is none and second is none) or not are_level(before[i], before[j])
+  }
+}
+
+proof fn swim_off_keeps_order(before: [Contender], after: [Contender], swim_off: Race) {
+  require is_for_one_tie(swim_off, before), are_moved(before, after, swim_off)
+  claim every i, a in before {
+    every j, b in before {
+      outranks(after[i], after[j]) == (outranks(a, b) or swim_off.puts_ahead(a.swimmer, b.swimmer))
+    }
+  } by {
+    pair_keeps_order(before, after, swim_off, i, j)
+  }
+}
+
+// If each of some contenders has one of some swims, there are no more of them than of those.
+pub proof fn no_more_than_swims(
+  contenders: [Contender],
+  is_chosen: fn(Contender) -> Bool,
+  swims: [Swim],
+) {
+  require contenders.all_distinct(each => each.swimmer)
+  require every each in contenders {
+    if is_chosen(each) {
+      any swim in swims { swim.entrant.swimmer == each.swimmer }
+    }
+  }
+
+  claim contenders.count(is_chosen) <= swims.size
+
+  pigeonhole(
+    contenders.filter(is_chosen),
+    each => each.swimmer,
+    swims.map(swim => swim.entrant.swimmer),
+  )
+}
+
+proof fn swim_off_keeps_room(before: [Contender], after: [Contender], swim_off: Race) {
+  require has_room_for_ties(before), is_for_one_tie(swim_off, before)
+  require are_moved(before, after, swim_off)
+  claim has_room_for_ties(after)
+
+  prove after.all_distinct(each => each.swimmer)
+  prove every i, own in after { has_room(after, own, count_level(after, own)) } by {
+    if swim_off.swims.first_where(swim => swim.entrant.swimmer == own.swimmer) is some(swim) {
+      swimmer_keeps_room(before, after, swim_off, i, swim)
+    } else {
+      other_keeps_room(before, after, swim_off, i)
+    }
+  }
+}
+
+proof fn swimmer_keeps_room(
+  before: [Contender],
+  after: [Contender],
+  swim_off: Race,
+  i: Int,
+  own: Swim,
+) {
+  require is_for_one_tie(swim_off, before), are_moved(before, after, swim_off)
+  require after.all_distinct(each => each.swimmer), 0 <= i < before.size
+  require swim_off.swims.has(own), own.entrant.swimmer == before[i].swimmer
+  claim has_room(after, after[i], count_level(after, after[i]))
+
+  spec equals =
+    swim_off.swims.filter(swim => not did_better(swim, own) and not did_better(own, swim))
+  prove every j, other in after {
+    if are_level(other, after[i]) {
+      any swim in equals { swim.entrant.swimmer == other.swimmer }
+    }
+  } by {
+    pair_keeps_order(before, after, swim_off, i, j)
+    pair_keeps_order(before, after, swim_off, j, i)
+    prove are_level(before[i], before[j])
+    prove swim_off.has_swimmer(before[j].swimmer)
+    if swim_off.swims.first_where(swim => swim.entrant.swimmer == before[j].swimmer)
+        is some(theirs) {
+      prove not did_better(theirs, own) and not did_better(own, theirs)
+      prove equals.has(theirs)
+    }
+  }
+
+  spec moved = after[i]
+  no_more_than_swims(after, other => are_level(other, moved), equals)
+  prove count_level(after, after[i]) <= count_equal(swim_off, own)
+  prove after[i].lost_to == before[i].lost_to + swim_off.count_better(own)
+  prove has_room(before, before[i], swim_off.swims.size)
+  places_follow_results(swim_off, own, own)
+  prove every j, other in after {
+    if other.time == after[i].time and after[i].lost_to < other.lost_to {
+      after[i].lost_to + count_equal(swim_off, own) <= other.lost_to
+    }
+  } by {
+    prove is_moved(before[j], other, swim_off)
+    if swim_off.swims.first_where(swim => swim.entrant.swimmer == before[j].swimmer)
+        is some(theirs) {
+      prove are_level(before[i], before[j])
+      prove other.lost_to == before[j].lost_to + swim_off.count_better(theirs)
+      places_follow_results(swim_off, own, theirs)
+    } else {
+      prove other.lost_to == before[j].lost_to
+    }
+  }
+}
+
+proof fn other_keeps_room(before: [Contender], after: [Contender], swim_off: Race, i: Int) {
+  require has_room_for_ties(before), is_for_one_tie(swim_off, before)
+  require are_moved(before, after, swim_off), 0 <= i < before.size
+  require not swim_off.has_swimmer(before[i].swimmer)
+  claim has_room(after, after[i], count_level(after, after[i]))
+
+  prove every j, other in after {
+    are_level(other, after[i]) == are_level(before[j], before[i])
+      and outranks(after[i], other) == outranks(before[i], before[j])
+      and other.lost_to >= before[j].lost_to
+  } by {
+    pair_keeps_order(before, after, swim_off, i, j)
+    pair_keeps_order(before, after, swim_off, j, i)
+    prove is_moved(before[j], other, swim_off)
+  }
+
+  prove count_level(after, after[i]) == count_level(before, before[i])
+  prove has_room(before, before[i], count_level(before, before[i]))
+}

@@ -37,8 +37,35 @@ pub fn Race.swim_of(self, swimmer: Str) -> read Swim? {
 
 // Returns how many swimmers beat this one. Everyone who finished beat someone who didn't.
 pub fn Race.beaten_by(self, swim: Swim) -> Int {
+  claim result == @count_better(swim)
+
   own = swim.time() else return @swims.count(other => other.time() is not none)
   @swims.count(other => other.time() is some(theirs) and theirs < own)
+}
+
+pub spec fn did_better(a: Swim, b: Swim) -> Bool {
+  a.outcome is some(:finished(time)) and if b.outcome is some(:finished(other)) { time < other }
+}
+
+pub spec fn Race.count_better(self, swim: Swim) -> Int {
+  @swims.count(other => did_better(other, swim))
+}
+
+pub spec fn Race.has_swimmer(self, swimmer: Text) -> Bool {
+  any swim in @swims { swim.entrant.swimmer == swimmer }
+}
+
+pub spec fn Race.has_nobody_twice(self) -> Bool {
+  @swims.all_distinct(swim => swim.entrant.swimmer)
+}
+
+// Both swam in this race, and the first did better.
+pub spec fn Race.puts_ahead(self, winner: Text, loser: Text) -> Bool {
+  any a in @swims {
+    any b in @swims {
+      a.entrant.swimmer == winner and b.entrant.swimmer == loser and did_better(a, b)
+    }
+  }
 }
 
 // Deals the entrants into as few heats as will hold them, like cards: the fastest goes to the last
