@@ -1,6 +1,6 @@
 // The races of one event, from when it's seeded: the preliminaries, any swim-offs, and the final.
 // Nothing here knows about HTTP or who may do what.
-part contest_terms
+part contest_terms, contest_proofs
 
 import server/store
 import ./meet { LaneCount }
@@ -30,9 +30,12 @@ pub type Contest {
         or (old @current is some(earlier) and keeps_lanes(earlier, open, @scratched))
     }
   }
-  // This isn't a claim on each value, since it would be too slow to test whenever one is read.
+  // These aren't claims on each value, since they would be too slow to test whenever one is read.
   claim every method {
     if (old self).has_fair_heats() { @has_fair_heats() }
+  }
+  claim every method {
+    if (old self).follows_results() { @follows_results() }
   }
 
 pub Contest is store.Row
@@ -59,6 +62,7 @@ fn is_fair_final(swims: [Swim], contenders: [Contender], lanes: LaneCount) -> Bo
 
 pub fn Contest.new(entrants: [Entrant], lanes: LaneCount) -> Contest {
   claim result.has_fair_heats() and result.lanes == lanes
+  claim if entrants.all_distinct(entrant => entrant.swimmer) { result.follows_results() }
   claim result.current is some(open)
     and open.round is :prelims
     and is_newly_seeded(open, lanes)
@@ -90,6 +94,14 @@ pub fn Contest.certify(edit self, race_name: Str, referee: Str, at: Moment) {
   }
 
   @certified.push(Certified { race: done, referee, at })
+  proof if (old self).follows_results() {
+    match done.round {
+      :prelims => prelims_pick_contenders(@certified, @scratched, @contenders)
+      :swim_off(_) => swim_off_ranks_contenders(old self, @certified, @contenders)
+      :final => final_changes_no_rank(old @certified, @certified, @contenders)
+    }
+  }
+
   @current = if done.round is :final {
     none
   } else {
@@ -108,6 +120,7 @@ pub fn Contest.scratch(edit self, swimmer: Str) {
 
   @scratched.push(swimmer)
   @contenders.retain(each => each.swimmer != swimmer)
+  proof if (old self).follows_results() { scratch_keeps_ranks(old self, swimmer, @contenders) }
 
   // One scratch can end a tie for the last spot, but can't move it to other swimmers. So a
   // swim-off either goes on with the results that it has, or isn't needed any more.
@@ -116,6 +129,11 @@ pub fn Contest.scratch(edit self, swimmer: Str) {
     @current = next_race(@contenders, @lanes, @certified.size)
   } else {
     open.swims.retain(swim => swim.entrant.swimmer != swimmer or swim.outcome is not none)
+    proof if (old self).follows_results() {
+      scratch_leaves_race_due(old self, swimmer, @contenders, open)
+    }
+
+    proof if (old self).has_fair_heats() { scratch_keeps_layout(old self, swimmer, open) }
     @current = open
   }
 }
@@ -136,12 +154,23 @@ fn Contest.open_race(self, race_name: Str) -> Race {
 pub fn next_race(contenders: [Contender], lanes: LaneCount, swim_off_number: Int) -> Race {
   claim if result.round is :final { is_fair_final(result.swims, contenders, lanes) }
   claim is_newly_seeded(result, lanes)
+  claim if qualifying.has_room_for_ties(contenders) { is_due(result, contenders, lanes, []) }
 
   made = qualifying.cut(contenders, lanes)
-  if made.tied.is_empty() {
+  next = if made.tied.is_empty() {
     Race { round: :final, swims: race.seed(made.finalists.map(each => each.entrant()), lanes) }
   } else {
     swims = race.seed(made.tied.map(each => each.entrant()), lanes)
     Race { round: :swim_off(swim_off_number), swims }
   }
+
+  proof if qualifying.has_room_for_ties(contenders) {
+    if made.tied.is_empty() {
+      final_is_due(contenders, lanes, next)
+    } else {
+      swim_off_is_due(contenders, lanes, next)
+    }
+  }
+
+  next
 }

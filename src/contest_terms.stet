@@ -30,3 +30,96 @@ spec fn is_laid_out(kept: Race, lanes: Int, scratched: [Text]) -> Bool {
   race.has_fair_lanes(kept.swims, lanes)
     and if kept.round is :final or scratched.is_empty() { race.is_packed(kept.swims, lanes) }
 }
+
+// Who is in the running, their order and who swims next all follow from the certified results and
+// the scratches.
+pub spec fn Contest.follows_results(self) -> Bool {
+  prelims = @certified.first()
+    else return @contenders.is_empty()
+      and @current is some(open)
+      and open.round is :prelims
+      and open.has_nobody_twice()
+
+  latest = @current else @certified[@certified.size - 1].race
+  prelims.race.round is :prelims
+    and are_the_eligible(@contenders, prelims.race, @scratched)
+    and are_ranked_by(@contenders, @certified)
+    and qualifying.has_room_for_ties(@contenders)
+    and is_due(latest, @contenders, @lanes, @scratched)
+    and every i, done in @certified {
+      (done.race.round is :final) == (@current is none and i == @certified.size - 1)
+    }
+}
+
+// The contenders are those who finished the preliminaries and haven't scratched, with their times.
+spec fn are_the_eligible(contenders: [Contender], prelims: Race, scratched: [Text]) -> Bool {
+  opaque
+  (every each in contenders {
+    not scratched.has(each.swimmer)
+      and any swim in prelims.swims { qualifying.stands_for(each, swim) }
+  })
+    and every swim in prelims.swims {
+      if swim.outcome is some(:finished(_)) and not scratched.has(swim.entrant.swimmer) {
+        any each in contenders { qualifying.stands_for(each, swim) }
+      }
+    }
+}
+
+// `a` was faster in the preliminaries, or was as fast and then beat `b` in a certified swim-off.
+pub spec fn has_beaten(certified: [Certified], a: Contender, b: Contender) -> Bool {
+  a.time < b.time or (a.time == b.time and has_won_swim_off(certified, a.swimmer, b.swimmer))
+}
+
+spec fn has_won_swim_off(certified: [Certified], winner: Text, loser: Text) -> Bool {
+  any done in certified {
+    done.race.round is :swim_off(_) and done.race.puts_ahead(winner, loser)
+  }
+}
+
+spec fn are_ranked_by(contenders: [Contender], certified: [Certified]) -> Bool {
+  opaque
+  every a in contenders {
+    every b in contenders { qualifying.outranks(a, b) == has_beaten(certified, a, b) }
+  }
+}
+
+// This is the race that these contenders should swim next. One who has scratched from a swim-off
+// may still have a result in it.
+spec fn is_due(next: Race, contenders: [Contender], lanes: Int, scratched: [Text]) -> Bool {
+  match next.round {
+    :prelims => false
+    :swim_off(_) => is_due_swim_off(next, contenders, lanes) and every swim in next.swims {
+      is_contender(swim, contenders) or scratched.has(swim.entrant.swimmer)
+    }
+    :final => is_due_final(next, contenders, lanes)
+  }
+}
+
+spec fn is_contender(swim: Swim, contenders: [Contender]) -> Bool {
+  any each in contenders { each.entrant() == swim.entrant }
+}
+
+// There's a tie across the last spot, and the race has just those contenders who are in it.
+spec fn is_due_swim_off(swim_off: Race, contenders: [Contender], lanes: Int) -> Bool {
+  opaque
+  qualifying.is_for_one_tie(swim_off, contenders)
+    and (any each in contenders { qualifying.is_tied(contenders, each, lanes) })
+    and every each in contenders {
+      swim_off.has_swimmer(each.swimmer) == qualifying.is_tied(contenders, each, lanes)
+    }
+}
+
+// If a contender is left out, then the final is full, and everyone in it is ahead of them.
+spec fn is_due_final(final: Race, contenders: [Contender], lanes: Int) -> Bool {
+  opaque
+  final.has_nobody_twice()
+    and final.swims.size <= lanes
+    and (every swim in final.swims { is_contender(swim, contenders) })
+    and every left_out in contenders {
+      if not final.has_swimmer(left_out.swimmer) {
+        final.swims.size == lanes and every each in contenders {
+          if final.has_swimmer(each.swimmer) { qualifying.outranks(each, left_out) }
+        }
+      }
+    }
+}

@@ -124,10 +124,10 @@ pub proof fn cut_goes_by_counts(contenders: [Contender], lanes: LaneCount, wante
 
 pub fn finishers(prelims: Race) -> List<Contender> {
   claim every contender in result {
-    any swim in prelims.swims {
-      swim.entrant.swimmer == contender.swimmer and swim.outcome == :finished(contender.time)
-    }
+    contender.lost_to == 0 and any swim in prelims.swims { stands_for(contender, swim) }
   }
+
+  claim if prelims.has_nobody_twice() { result.all_distinct(each => each.swimmer) }
 
   claim every swim in prelims.swims {
     if swim.outcome is some(:finished(time)) {
@@ -138,6 +138,12 @@ pub fn finishers(prelims: Race) -> List<Contender> {
   prelims.swims.filter_map(swim => {
     Contender { swimmer: swim.entrant.swimmer, team: swim.entrant.team, time: try swim.time() }
   })
+}
+
+pub spec fn stands_for(contender: Contender, swim: Swim) -> Bool {
+  contender.swimmer == swim.entrant.swimmer
+    and contender.team == swim.entrant.team
+    and swim.outcome == :finished(contender.time)
 }
 
 // Orders those who swam off by how they did. Those who tied again stay level, and so do those who

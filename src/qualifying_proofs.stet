@@ -81,6 +81,63 @@ proof fn count_splits(contenders: [Contender], made: Cut, test: fn(Contender) ->
   count_join(made.finalists, made.tied, test)
 }
 
+pub proof fn tied_are_one_level(contenders: [Contender], lanes: LaneCount) {
+  spec made = cut(contenders, lanes)
+  claim every own in made.tied {
+    made.tied.size == count_level(contenders, own)
+      and every other in contenders { made.tied.has(other) == are_level(own, other) }
+  }
+
+  prove every each in contenders {
+    made.finalists.has(each) or made.tied.has(each) or made.waiting.has(each)
+  }
+
+  prove every own in made.tied { made.tied.size == count_level(contenders, own) } by {
+    count_splits(contenders, made, other => are_level(other, own))
+    prove count_level(made.finalists, own) == 0 and count_level(made.waiting, own) == 0
+    prove count_level(made.tied, own) == made.tied.size
+  }
+}
+
+pub proof fn counts_follow_rank(contenders: [Contender], a: Contender, b: Contender) {
+  claim if outranks(a, b) {
+    count_not_behind(contenders, a) <= count_ahead(contenders, b)
+  }
+
+  claim if are_level(a, b) {
+    count_ahead(contenders, a) == count_ahead(contenders, b)
+      and count_not_behind(contenders, a) == count_not_behind(contenders, b)
+  }
+}
+
+pub proof fn scratch_removes_one(before: [Contender], swimmer: Text, test: fn(Contender) -> Bool) {
+  require before.all_distinct(each => each.swimmer)
+  claim before.filter(each => each.swimmer != swimmer).count(test)
+    == before.count(test) - Int(before.any(each => each.swimmer == swimmer and test(each)))
+
+  if not before.is_empty() {
+    scratch_removes_one(before[..before.size - 1], swimmer, test)
+  }
+}
+
+pub proof fn tie_stays_put(
+  before: [Contender],
+  swimmer: Text,
+  lanes: Int,
+  was_tied: Contender,
+  other: Contender,
+) {
+  require before.all_distinct(each => each.swimmer), is_tied(before, was_tied, lanes)
+
+  spec after = before.filter(each => each.swimmer != swimmer)
+  claim if is_tied(after, other, lanes) { are_level(was_tied, other) }
+
+  scratch_removes_one(before, swimmer, each => outranks(each, was_tied))
+  scratch_removes_one(before, swimmer, each => not outranks(was_tied, each))
+  counts_follow_rank(after, was_tied, other)
+  counts_follow_rank(after, other, was_tied)
+}
+
 spec fn is_moved(was: Contender, now: Contender, swim_off: Race) -> Bool {
   now.swimmer == was.swimmer
     and now.time == was.time

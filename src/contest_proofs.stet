@@ -1,0 +1,274 @@
+// The lemmas behind the claims about a contest.
+part of contest
+
+spec fn is_made_of(seeded: Race, chosen: [Contender]) -> Bool {
+  is_permutation(seeded.swims.map(swim => swim.entrant), chosen.map(each => each.entrant()))
+}
+
+proof fn has_just_the_chosen(seeded: Race, chosen: [Contender], contenders: [Contender]) {
+  require is_made_of(seeded, chosen), every each in chosen { contenders.has(each) }
+  require chosen.all_distinct(each => each.swimmer), contenders.all_distinct(each => each.swimmer)
+  claim seeded.has_nobody_twice() and seeded.swims.size == chosen.size
+  claim every swim in seeded.swims { is_contender(swim, contenders) }
+  claim every each in contenders { seeded.has_swimmer(each.swimmer) == chosen.has(each) }
+
+  spec entrants = seeded.swims.map(swim => swim.entrant)
+  spec wanted = chosen.map(each => each.entrant())
+  permutation_distinct(entrants, wanted, entrant => entrant.swimmer)
+  prove every i, swim in seeded.swims { is_contender(swim, chosen) } by {
+    prove wanted.has(entrants[i])
+  }
+
+  prove every i, each in chosen { seeded.has_swimmer(each.swimmer) } by {
+    prove entrants.has(wanted[i])
+  }
+}
+
+proof fn cut_has_nobody_twice(contenders: [Contender], lanes: LaneCount) {
+  require contenders.all_distinct(each => each.swimmer)
+
+  spec made = qualifying.cut(contenders, lanes)
+  claim made.finalists.all_distinct(each => each.swimmer)
+  claim made.tied.all_distinct(each => each.swimmer)
+
+  spec joined = made.finalists + made.tied + made.waiting
+  permutation_distinct(joined, contenders, each => each.swimmer)
+  prove every i, each in made.finalists { joined[i] == each }
+  prove every i, each in made.tied { joined[made.finalists.size + i] == each }
+}
+
+proof fn final_is_due(contenders: [Contender], lanes: LaneCount, final: Race) {
+  spec made = qualifying.cut(contenders, lanes)
+
+  require contenders.all_distinct(each => each.swimmer)
+  require made.tied.is_empty(), is_made_of(final, made.finalists)
+
+  claim is_due_final(final, contenders, lanes)
+
+  cut_has_nobody_twice(contenders, lanes)
+  has_just_the_chosen(final, made.finalists, contenders)
+  prove every each in contenders { made.finalists.has(each) or made.waiting.has(each) }
+  prove made.finalists.size + made.waiting.size == contenders.size
+}
+
+proof fn swim_off_is_due(contenders: [Contender], lanes: LaneCount, swim_off: Race) {
+  spec made = qualifying.cut(contenders, lanes)
+
+  require qualifying.has_room_for_ties(contenders)
+  require not made.tied.is_empty(), is_made_of(swim_off, made.tied)
+
+  claim is_due_swim_off(swim_off, contenders, lanes)
+  claim every swim in swim_off.swims { is_contender(swim, contenders) }
+
+  cut_has_nobody_twice(contenders, lanes)
+  has_just_the_chosen(swim_off, made.tied, contenders)
+  qualifying.cut_goes_by_counts(contenders, lanes, 1)
+  qualifying.tied_are_one_level(contenders, lanes)
+  prove contenders.has(made.tied[0]) and qualifying.is_tied(contenders, made.tied[0], lanes)
+  prove qualifying.is_for_one_tie(swim_off, contenders)
+}
+
+// ## Certifying
+
+proof fn prelims_pick_contenders(
+  certified: [Certified],
+  scratched: [Text],
+  contenders: [Contender],
+) {
+  require certified.size == 1
+
+  spec prelims = certified[0].race
+
+  require prelims.round is :prelims, prelims.has_nobody_twice()
+  require contenders
+    == qualifying.finishers(prelims).filter(each => not scratched.has(each.swimmer))
+
+  claim are_the_eligible(contenders, prelims, scratched)
+  claim are_ranked_by(contenders, certified)
+  claim qualifying.has_room_for_ties(contenders)
+
+  prove every each in contenders { each.lost_to == 0 }
+}
+
+proof fn swim_off_ranks_contenders(was: Contest, certified: [Certified], after: [Contender]) {
+  require was.follows_results(), certified.size == was.certified.size + 1
+  require certified[..was.certified.size] == was.certified
+
+  spec swim_off = certified[was.certified.size].race
+
+  require was.current == swim_off, swim_off.round is :swim_off(_)
+  require after == qualifying.after_swim_off(was.contenders, swim_off)
+
+  claim are_the_eligible(after, certified[0].race, was.scratched)
+  claim are_ranked_by(after, certified)
+  claim qualifying.has_room_for_ties(after)
+
+  spec before = was.contenders
+  prove is_due_swim_off(swim_off, before, was.lanes)
+  prove qualifying.is_for_one_tie(swim_off, before)
+  prove are_the_eligible(before, certified[0].race, was.scratched)
+  prove every i, each in before {
+    after[i].swimmer == each.swimmer and after[i].team == each.team and after[i].time == each.time
+  }
+
+  still_eligible(before, after, certified[0].race, was.scratched)
+  prove every i, a in after {
+    every j, b in after { qualifying.outranks(a, b) == has_beaten(certified, a, b) }
+  } by {
+    one_more_race(was.certified, certified, a.swimmer, b.swimmer)
+    prove qualifying.outranks(before[i], before[j])
+      == has_beaten(was.certified, before[i], before[j])
+    prove if swim_off.puts_ahead(a.swimmer, b.swimmer) {
+      qualifying.are_level(before[i], before[j])
+    }
+  }
+}
+
+proof fn still_eligible(before: [Contender], after: [Contender], prelims: Race, scratched: [Text]) {
+  require are_the_eligible(before, prelims, scratched), after.size == before.size
+  require every i, each in before {
+    after[i].swimmer == each.swimmer and after[i].team == each.team and after[i].time == each.time
+  }
+
+  claim are_the_eligible(after, prelims, scratched)
+}
+
+proof fn one_more_race(earlier: [Certified], later: [Certified], winner: Text, loser: Text) {
+  require later.size == earlier.size + 1, later[..earlier.size] == earlier
+
+  spec added = later[earlier.size].race
+  claim has_won_swim_off(later, winner, loser)
+    == (has_won_swim_off(earlier, winner, loser)
+      or (added.round is :swim_off(_) and added.puts_ahead(winner, loser)))
+}
+
+proof fn final_changes_no_rank(earlier: [Certified], later: [Certified], contenders: [Contender]) {
+  require later.size == earlier.size + 1, later[..earlier.size] == earlier
+  require later[earlier.size].race.round is :final, are_ranked_by(contenders, earlier)
+  claim are_ranked_by(contenders, later)
+
+  prove every a in contenders {
+    every b in contenders { qualifying.outranks(a, b) == has_beaten(later, a, b) }
+  } by {
+    one_more_race(earlier, later, a.swimmer, b.swimmer)
+  }
+}
+
+// ## Scratching
+
+spec fn is_without(after: [Contender], before: [Contender], swimmer: Text) -> Bool {
+  after == before.filter(each => each.swimmer != swimmer)
+}
+
+spec fn leaves_lane_empty(earlier: Race, later: Race, swimmer: Text) -> Bool {
+  later.round == earlier.round
+    and later.swims
+      == earlier.swims.filter(swim => swim.entrant.swimmer != swimmer or swim.outcome is not none)
+    and not (earlier.round is :final and earlier.has_swimmer(swimmer))
+}
+
+proof fn scratch_keeps_layout(was: Contest, swimmer: Text, kept: Race) {
+  require was.has_fair_heats(), was.current is some(open) and leaves_lane_empty(open, kept, swimmer)
+  claim is_laid_out(kept, was.lanes, was.scratched + [swimmer])
+
+  if was.current is some(open) and open.round is :final { prove kept.swims == open.swims }
+}
+
+proof fn scratch_keeps_ranks(was: Contest, swimmer: Text, after: [Contender]) {
+  require was.follows_results(), is_without(after, was.contenders, swimmer)
+  claim if was.certified.first() is some(prelims) {
+    are_the_eligible(after, prelims.race, was.scratched + [swimmer])
+      and are_ranked_by(after, was.certified)
+      and qualifying.has_room_for_ties(after)
+  }
+
+  if was.certified.first() is some(prelims) {
+    prove are_the_eligible(was.contenders, prelims.race, was.scratched)
+    prove are_the_eligible(after, prelims.race, was.scratched + [swimmer])
+    prove are_ranked_by(after, was.certified)
+    prove every own in after {
+      qualifying.has_room(after, own, qualifying.count_level(after, own))
+    } by {
+      prove qualifying.count_level(after, own) <= qualifying.count_level(was.contenders, own)
+      prove qualifying.has_room(was.contenders, own, qualifying.count_level(was.contenders, own))
+    }
+  }
+}
+
+proof fn scratch_leaves_race_due(was: Contest, swimmer: Text, after: [Contender], kept: Race) {
+  require was.follows_results(), is_without(after, was.contenders, swimmer)
+  require was.current is some(open) and leaves_lane_empty(open, kept, swimmer)
+  require if kept.round is :swim_off(_) { not qualifying.cut(after, was.lanes).tied.is_empty() }
+  claim kept.has_nobody_twice()
+  claim was.certified.is_empty() or is_due(kept, after, was.lanes, was.scratched + [swimmer])
+
+  if was.current is some(open) {
+    prove open.has_nobody_twice()
+    prove kept.has_nobody_twice()
+    if open.round is :final {
+      prove kept.swims == open.swims
+      final_goes_on(open, was.contenders, after, was.lanes, swimmer)
+    } else if open.round is :swim_off(_) {
+      qualifying.cut_goes_by_counts(after, was.lanes, 1)
+      spec tied = qualifying.cut(after, was.lanes).tied[0]
+      prove after.has(tied)
+      swim_off_goes_on(open, kept, was.contenders, after, was.lanes, swimmer, tied)
+      prove every swim in kept.swims {
+        is_contender(swim, after) or (was.scratched + [swimmer]).has(swim.entrant.swimmer)
+      } by {
+        prove is_contender(swim, was.contenders) or was.scratched.has(swim.entrant.swimmer)
+      }
+    }
+  }
+}
+
+proof fn final_goes_on(
+  final: Race,
+  before: [Contender],
+  after: [Contender],
+  lanes: Int,
+  swimmer: Text,
+) {
+  require is_due_final(final, before, lanes), is_without(after, before, swimmer)
+  require not final.has_swimmer(swimmer)
+  claim is_due_final(final, after, lanes)
+
+  prove every swim in final.swims { is_contender(swim, after) }
+}
+
+// One scratch can't move a tie to other swimmers, so one that's left is the one that there was.
+proof fn swim_off_goes_on(
+  open: Race,
+  kept: Race,
+  before: [Contender],
+  after: [Contender],
+  lanes: Int,
+  swimmer: Text,
+  tied: Contender,
+) {
+  require before.all_distinct(each => each.swimmer), is_without(after, before, swimmer)
+  require is_due_swim_off(open, before, lanes), leaves_lane_empty(open, kept, swimmer)
+  require after.has(tied), qualifying.is_tied(after, tied, lanes)
+  claim is_due_swim_off(kept, after, lanes)
+
+  prove every each in after {
+    kept.has_swimmer(each.swimmer) == open.has_swimmer(each.swimmer)
+  }
+
+  prove kept.has_nobody_twice() and kept.swims.size <= open.swims.size
+  prove qualifying.is_for_one_tie(open, before)
+  prove qualifying.is_for_one_tie(kept, after)
+
+  if before.first_where(each => qualifying.is_tied(before, each, lanes)) is some(was_tied) {
+    prove open.has_swimmer(was_tied.swimmer)
+    qualifying.tie_stays_put(before, swimmer, lanes, was_tied, tied)
+    prove every each in after {
+      kept.has_swimmer(each.swimmer) == qualifying.is_tied(after, each, lanes)
+    } by {
+      qualifying.tie_stays_put(before, swimmer, lanes, was_tied, each)
+      qualifying.counts_follow_rank(after, each, tied)
+      qualifying.counts_follow_rank(after, tied, each)
+      prove open.has_swimmer(each.swimmer) == qualifying.are_level(was_tied, each)
+    }
+  }
+}
