@@ -30,6 +30,7 @@ pub type Contest {
         or (old @current is some(earlier) and keeps_lanes(earlier, open, @scratched))
     }
   }
+  claim every method { @lanes == old @lanes }
   // These aren't claims on each value, since they would be too slow to test whenever one is read.
   claim every method {
     if (old self).has_fair_heats() { @has_fair_heats() }
@@ -71,8 +72,52 @@ pub fn Contest.new(entrants: [Entrant], lanes: LaneCount) -> Contest {
   Contest { lanes, current: Race { round: :prelims, swims: race.seed(entrants, lanes) } }
 }
 
+// The harm that must never come to a swimmer who finished the preliminaries and hasn't scratched,
+// in a final that's open or certified. It looks only at certified results.
+pub proof fn nobody_is_passed_over(races: Contest, final: Race, own: Swim, rival: Swim) {
+  require races.follows_results()
+  require final.round is :final, races.current == final or races.certified_final() == final
+  require races.is_eligible(own), races.certified[0].race.swims.has(rival)
+
+  // I'm left out only if the final is full, and everyone in it has beaten me. So no tie is settled
+  // without a swim-off.
+  claim if not final.has_swimmer(own.entrant.swimmer) {
+    final.swims.size == races.lanes
+      and if final.has_swimmer(rival.entrant.swimmer) { races.has_qualified_ahead(rival, own) }
+  }
+
+  // Nobody whom I've beaten is in it unless I am, and nobody who isn't eligible is in it at all.
+  claim if final.has_swimmer(rival.entrant.swimmer) {
+    races.is_eligible(rival)
+      and if races.has_qualified_ahead(own, rival) { final.has_swimmer(own.entrant.swimmer) }
+  }
+
+  spec contenders = races.contenders
+  prove is_due_final(final, contenders, races.lanes)
+  prove are_the_eligible(contenders, races.certified[0].race, races.scratched)
+  if contenders.first_where(each => qualifying.stands_for(each, own)) is some(mine) {
+    if final.has_swimmer(rival.entrant.swimmer) {
+      prove any each in contenders { each.swimmer == rival.entrant.swimmer }
+      if contenders.first_where(each => each.swimmer == rival.entrant.swimmer) is some(theirs) {
+        prove qualifying.stands_for(theirs, rival)
+        prove qualifying.outranks(mine, theirs) == races.has_qualified_ahead(own, rival)
+        prove qualifying.outranks(theirs, mine) == races.has_qualified_ahead(rival, own)
+      }
+    }
+  }
+}
+
 // Sets or clears a swimmer's result.
 pub fn Contest.record(edit self, race_name: Str, swimmer: Str, outcome: Outcome?) {
+  claim succeeds
+    == (old @current is some(open) and open.name() == race_name and open.has_swimmer(swimmer))
+
+  claim identical(self, Contest { ..old self, current: @current })
+  claim if fails { identical(self, old self) }
+  claim if succeeds and (old self).follows_results() and old @current is some(earlier) {
+    @current is some(later) and has_one_new_outcome(earlier, later, swimmer, outcome)
+  }
+
   var changed = @open_race(race_name)
   edit swim =
     changed.swims.first_where(each => each.entrant.swimmer == swimmer) else fail Refusal.not_in_race
@@ -83,6 +128,17 @@ pub fn Contest.record(edit self, race_name: Str, swimmer: Str, outcome: Outcome?
 
 // Makes a race's results permanent, and seeds the race that follows it.
 pub fn Contest.certify(edit self, race_name: Str, referee: Str, at: Moment) {
+  claim succeeds
+    == (old @current is some(open)
+      and open.name() == race_name
+      and every swim in open.swims { swim.outcome is not none })
+
+  claim if fails { identical(self, old self) }
+  claim if succeeds and old @current is some(open) {
+    @certified == old @certified + [Certified { race: open, referee, at }]
+      and @scratched == old @scratched
+  }
+
   done = @open_race(race_name)
   if done.swims.any(swim => swim.outcome is none) { fail Refusal.missing_results }
 
@@ -111,6 +167,28 @@ pub fn Contest.certify(edit self, race_name: Str, referee: Str, at: Moment) {
 
 // Withdraws a swimmer from the rest of the event. Any result that they already have stands.
 pub fn Contest.scratch(edit self, swimmer: Str) {
+  claim succeeds
+    == (old @current is some(open)
+      and not (old @scratched).has(swimmer)
+      and not (is_in_final(open, swimmer) and any swim in open.swims { swim.outcome is not none }))
+
+  claim if fails { identical(self, old self) }
+  claim if succeeds {
+    @scratched == old @scratched + [swimmer] and @certified == old @certified
+  }
+
+  // If a finalist scratches, and one alternate has beaten all the others, then the final is seeded
+  // again with that alternate in their place.
+  claim every first in old @contenders {
+    if succeeds
+        and (old self).follows_results()
+        and old @current is some(earlier)
+        and is_in_final(earlier, swimmer)
+        and is_first_alternate(old self, earlier, first) {
+      @current is some(later) and takes_place_of(first, swimmer, earlier, later, @contenders)
+    }
+  }
+
   var open = @current else fail Refusal.certified
   if @scratched.has(swimmer) { fail Refusal.already_scratched }
   leaves_final = open.round is :final and open.swim_of(swimmer) is not none
@@ -126,7 +204,18 @@ pub fn Contest.scratch(edit self, swimmer: Str) {
   // swim-off either goes on with the results that it has, or isn't needed any more.
   ends_tie = open.round is :swim_off(_) and qualifying.cut(@contenders, @lanes).tied.is_empty()
   if leaves_final or ends_tie {
-    @current = next_race(@contenders, @lanes, @certified.size)
+    next = next_race(@contenders, @lanes, @certified.size)
+    prove every first in old @contenders {
+      if (old self).follows_results()
+          and leaves_final
+          and is_first_alternate(old self, open, first) {
+        takes_place_of(first, swimmer, open, next, @contenders)
+      }
+    } by {
+      alternate_moves_in(old self, open, swimmer, first, @contenders, next)
+    }
+
+    @current = next
   } else {
     open.swims.retain(swim => swim.entrant.swimmer != swimmer or swim.outcome is not none)
     proof if (old self).follows_results() {
@@ -140,6 +229,14 @@ pub fn Contest.scratch(edit self, swimmer: Str) {
 
 // Returns the only race that scores.
 pub fn Contest.certified_final(self) -> Race? {
+  claim if @follows_results() {
+    if @current is none {
+      result is some(final) and final.round is :final and @certified.last()?.race == final
+    } else {
+      result is none
+    }
+  }
+
   @certified.first_where(done => done.race.round is :final)?.race
 }
 

@@ -272,3 +272,99 @@ proof fn swim_off_goes_on(
     }
   }
 }
+
+// ## The first alternate
+
+proof fn final_counts_its_contenders(final: Race, contenders: [Contender], lanes: Int) {
+  require is_due_final(final, contenders, lanes), contenders.all_distinct(each => each.swimmer)
+  claim contenders.count(each => final.has_swimmer(each.swimmer)) == final.swims.size
+
+  qualifying.no_more_than_swims(contenders, each => final.has_swimmer(each.swimmer), final.swims)
+  spec finalists = contenders.filter(each => final.has_swimmer(each.swimmer))
+  spec ids = finalists.map(each => each.swimmer)
+  prove every swim in final.swims { ids.has(swim.entrant.swimmer) } by {
+    prove is_contender(swim, contenders)
+    prove is_contender(swim, finalists)
+  }
+
+  pigeonhole(final.swims, swim => swim.entrant.swimmer, ids)
+}
+
+// If as many contenders as there are lanes are ahead of all the rest, the next race is their final.
+proof fn clear_leaders_make_final(
+  contenders: [Contender],
+  leaders: [Contender],
+  lanes: Int,
+  next: Race,
+) {
+  require contenders.all_distinct(each => each.swimmer), is_due(next, contenders, lanes, [])
+  require contenders.count(each => leaders.has(each)) == lanes
+  require every a in contenders {
+    every b in contenders {
+      if leaders.has(a) and not leaders.has(b) { qualifying.outranks(a, b) }
+    }
+  }
+
+  claim next.round is :final
+  claim every each in contenders { next.has_swimmer(each.swimmer) == leaders.has(each) }
+
+  prove every own in contenders {
+    if leaders.has(own) {
+      qualifying.count_not_behind(contenders, own) <= lanes
+    } else {
+      qualifying.count_ahead(contenders, own) >= lanes
+    }
+  }
+
+  prove every own in contenders { not qualifying.is_tied(contenders, own, lanes) }
+  prove next.round is :final
+
+  final_counts_its_contenders(next, contenders, lanes)
+  prove every own in contenders { next.has_swimmer(own.swimmer) == leaders.has(own) } by {
+    prove qualifying.count_ahead(contenders, own) < qualifying.count_not_behind(contenders, own)
+    if next.has_swimmer(own.swimmer) {
+      prove every each in contenders {
+        if not qualifying.outranks(own, each) { next.has_swimmer(each.swimmer) }
+      }
+
+      prove qualifying.count_not_behind(contenders, own) <= next.swims.size
+    } else {
+      prove next.swims.size == lanes
+      prove every each in contenders {
+        if next.has_swimmer(each.swimmer) { qualifying.outranks(each, own) }
+      }
+
+      prove qualifying.count_ahead(contenders, own) >= next.swims.size
+    }
+  }
+}
+
+proof fn alternate_moves_in(
+  was: Contest,
+  final: Race,
+  swimmer: Text,
+  first: Contender,
+  after: [Contender],
+  next: Race,
+) {
+  require was.follows_results(), was.current == final, is_in_final(final, swimmer)
+  require was.contenders.has(first), is_first_alternate(was, final, first)
+  require is_without(after, was.contenders, swimmer), is_due(next, after, was.lanes, [])
+  claim takes_place_of(first, swimmer, final, next, after)
+
+  spec before = was.contenders
+  prove is_due_final(final, before, was.lanes) and are_ranked_by(before, was.certified)
+  prove final.swims.size == was.lanes
+  final_counts_its_contenders(final, before, was.lanes)
+  qualifying.scratch_removes_one(before, swimmer, each => final.has_swimmer(each.swimmer))
+  prove before.any(each => each.swimmer == swimmer and final.has_swimmer(each.swimmer))
+  prove after.count(each => final.has_swimmer(each.swimmer)) == was.lanes - 1
+  prove after.has(first) and after.all_distinct(each => each.swimmer)
+  prove after.count(each => each == first) == 1
+  spec leaders = after.filter(each => final.has_swimmer(each.swimmer) or each == first)
+  prove leaders.size == was.lanes
+  prove after.count(each => leaders.has(each)) == leaders.size
+  clear_leaders_make_final(after, leaders, was.lanes, next)
+  prove is_due_final(next, after, was.lanes)
+  prove not next.has_swimmer(swimmer)
+}

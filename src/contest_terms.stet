@@ -42,6 +42,7 @@ pub spec fn Contest.follows_results(self) -> Bool {
 
   latest = @current else @certified[@certified.size - 1].race
   prelims.race.round is :prelims
+    and prelims.race.has_nobody_twice()
     and are_the_eligible(@contenders, prelims.race, @scratched)
     and are_ranked_by(@contenders, @certified)
     and qualifying.has_room_for_ties(@contenders)
@@ -122,4 +123,51 @@ spec fn is_due_final(final: Race, contenders: [Contender], lanes: Int) -> Bool {
         }
       }
     }
+}
+
+spec fn has_one_new_outcome(earlier: Race, later: Race, swimmer: Text, outcome: Outcome?) -> Bool {
+  later.round == earlier.round
+    and later.swims.size == earlier.swims.size
+    and every i, swim in earlier.swims {
+      later.swims[i]
+        == if swim.entrant.swimmer == swimmer { Swim { ..swim, outcome } } else { swim }
+    }
+}
+
+spec fn is_in_final(open: Race, swimmer: Text) -> Bool {
+  open.round is :final and open.has_swimmer(swimmer)
+}
+
+spec fn is_first_alternate(races: Contest, final: Race, first: Contender) -> Bool {
+  not final.has_swimmer(first.swimmer) and every other in races.contenders {
+    final.has_swimmer(other.swimmer) or other == first or has_beaten(races.certified, first, other)
+  }
+}
+
+spec fn takes_place_of(
+  alternate: Contender,
+  scratched: Text,
+  earlier: Race,
+  later: Race,
+  contenders: [Contender],
+) -> Bool {
+  later.round is :final and not later.has_swimmer(scratched) and every each in contenders {
+    later.has_swimmer(each.swimmer) == (earlier.has_swimmer(each.swimmer) or each == alternate)
+  }
+}
+
+// This is a swim in the certified preliminaries, by someone who finished and hasn't scratched.
+pub spec fn Contest.is_eligible(self, swim: Swim) -> Bool {
+  @certified.first() is some(prelims)
+    and prelims.race.swims.has(swim)
+    and swim.outcome is some(:finished(_))
+    and not @scratched.has(swim.entrant.swimmer)
+}
+
+// Of two swims in the preliminaries, the first was faster, or as fast and by a swimmer who then
+// beat the other in a certified swim-off.
+pub spec fn Contest.has_qualified_ahead(self, a: Swim, b: Swim) -> Bool {
+  race.did_better(a, b)
+    or (a.outcome == b.outcome
+      and has_won_swim_off(@certified, a.entrant.swimmer, b.entrant.swimmer))
 }
