@@ -22,6 +22,7 @@ spec fn has_lane(kept: Race, swim: Swim) -> Bool {
 // Every race has fair lanes, whether it's open or certified. Only a scratch leaves a gap in a heat,
 // and never in a final.
 pub spec fn Contest.has_fair_heats(self) -> Bool {
+  opaque
   (every done in @certified { is_laid_out(done.race, @lanes, @scratched) })
     and if @current is some(open) { is_laid_out(open, @lanes, @scratched) }
 }
@@ -34,6 +35,7 @@ spec fn is_laid_out(kept: Race, lanes: Int, scratched: [Text]) -> Bool {
 // Who is in the running, their order and who swims next all follow from the certified results and
 // the scratches.
 pub spec fn Contest.follows_results(self) -> Bool {
+  opaque
   prelims = @certified.first()
     else return @contenders.is_empty()
       and @current is some(open)

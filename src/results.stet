@@ -40,11 +40,18 @@ fn seed(caller: SignedIn<Text>, request: Request, meet: Str, event: Str) -> Resp
 
 // Swimmers' ids are in the order that they were added, which settles equal best times.
 fn entrants_of(state: State, viewer: Viewer, event_id: Str) -> List<Entrant> {
+  claim if state.has_entries_on_own_teams() { result.all_distinct(entrant => entrant.swimmer) }
+
   rows = state.entries.all().under((viewer.meet_id(), event_id)).to_list()
   entrants = rows.map((((_, _, team, swimmer), entry)) => {
     Entrant { swimmer, team, seed_time: viewer.open(entry).best_time }
   })
 
+  prove every (key, _) in rows { key.0 == viewer.meet_id() and key.1 == event_id }
+  prove every (key, _) in rows { state.entries.row(key) is not none }
+  prove rows.all_distinct(row => row.0)
+  prove if state.has_entries_on_own_teams() { rows.all_distinct(row => row.0.3) }
+  prove if state.has_entries_on_own_teams() { entrants.all_distinct(entrant => entrant.swimmer) }
   entrants.sorted_by(entrant => entrant.swimmer[..])
 }
 
