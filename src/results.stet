@@ -8,7 +8,7 @@ import ./access { Viewer }
 import ./contest { Contest, Refusal }
 import ./event_view { Status }
 import ./race { Entrant, Outcome, Time }
-import ./state { database, State }
+import ./state { are_entrants_of, database, is_start_of, starts_from_entries, State }
 
 pub fn add_routes(edit router: http.Router<Text>) {
   router.write("POST /meets/:meet/events/:event/seed", seed)
@@ -27,20 +27,32 @@ fn seed(caller: SignedIn<Text>, request: Request, meet: Str, event: Str) -> Resp
       fail error.conflict("That event is already seeded.", code: "seeded")
     }
 
-    entrants = entrants_of(state, viewer, event)
-    if entrants.is_empty() {
-      fail error.conflict("Nobody has entered that event.", code: "no_entries")
-    }
-
-    row.contest = Contest(entrants, viewer.meet(state).lanes)
+    row.contest = new_contest(state, viewer, event)
     state.events.put((meet, event), Private(meet, row))
     http.json_of(200, event_view.of(state, viewer, event))
   })
 }
 
+fn new_contest(state: State, viewer: Viewer, event_id: Str) -> Contest {
+  claim if succeeds {
+    is_start_of(state.entries.contents(), (viewer.meet_id(), event_id), result)
+  }
+
+  entrants = entrants_of(state, viewer, event_id)
+  if entrants.is_empty() {
+    fail error.conflict("Nobody has entered that event.", code: "no_entries")
+  }
+
+  races = Contest(entrants, viewer.meet(state).lanes)
+  proof starts_from_entries(state.entries.contents(), (viewer.meet_id(), event_id), entrants, races)
+  races
+}
+
 // Swimmers' ids are in the order that they were added, which settles equal best times.
 fn entrants_of(state: State, viewer: Viewer, event_id: Str) -> List<Entrant> {
   claim if state.has_entries_on_own_teams() { result.all_distinct(entrant => entrant.swimmer) }
+  claim are_entrants_of(state.entries.contents(), (viewer.meet_id(), event_id), result)
+  claim every i in 1..result.size { result[i - 1].swimmer <= result[i].swimmer }
 
   rows = state.entries.all().under((viewer.meet_id(), event_id)).to_list()
   entrants = rows.map((((_, _, team, swimmer), entry)) => {

@@ -1,10 +1,12 @@
 // The stored data, and the rules that every change to it has to pass.
+part state_terms
+
 import server/private_rows { Private }
 import server/saved_state { Tx }
 import server/store
 import ./contest { Certified, Contest }
 import ./meet { EntryCounts, Meet, Name }
-import ./race { Time }
+import ./race { Entrant, Time }
 
 // A person has one role in a meet, so a coach never certifies their own swimmers' results.
 pub type Role = host | referee | coach(team: Text)
@@ -203,30 +205,7 @@ pub State is saved_state.Stored {
     if not tx.skips_proof {
       proved require if before.is_valid() { after.has_entries_on_own_teams() }
       proved require if before.is_valid() { after.has_fair_contests() }
-    }
-  }
-}
-
-pub spec fn State.is_valid(self) -> Bool { @has_entries_on_own_teams() and @has_fair_contests() }
-
-pub proof fn new_state_is_valid() { claim State {}.is_valid() }
-
-// So nobody is entered in one event twice.
-pub spec fn State.has_entries_on_own_teams(self) -> Bool {
-  every key: EntryKey {
-    if @entries.row(key) is not none {
-      @swimmers.row((key.0, key.3)) is some(swimmer) and contents(swimmer).team == key.2
-    }
-  }
-}
-
-spec fn State.has_fair_contests(self) -> Bool {
-  every key: (Text, Text) {
-    if contest_of(@events.row(key)) is some(races) {
-      races.has_fair_heats()
-        and races.follows_results()
-        and @meets.row(key.0) is some(settings)
-        and contents(settings).lanes == races.lanes
+      proved require seeds_the_entries(before, after)
     }
   }
 }

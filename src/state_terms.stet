@@ -1,0 +1,85 @@
+// What's proved of the stored data, though it's never tested as the server runs. A new server
+// starts out valid, and `State.rules` has every change prove that it stays so.
+part of state
+
+pub spec fn State.is_valid(self) -> Bool { @has_entries_on_own_teams() and @has_fair_contests() }
+
+pub proof fn new_state_is_valid() { claim State {}.is_valid() }
+
+// So nobody is entered in one event twice.
+pub spec fn State.has_entries_on_own_teams(self) -> Bool {
+  every key: EntryKey {
+    if @entries.row(key) is not none {
+      @swimmers.row((key.0, key.3)) is some(swimmer) and contents(swimmer).team == key.2
+    }
+  }
+}
+
+spec fn State.has_fair_contests(self) -> Bool {
+  every key: (Text, Text) {
+    if contest_of(@events.row(key)) is some(races) {
+      races.has_fair_heats()
+        and races.follows_results()
+        and @meets.row(key.0) is some(settings)
+        and contents(settings).lanes == races.lanes
+    }
+  }
+}
+
+// A contest begins with preliminaries that have just the event's entries.
+spec fn seeds_the_entries(before: State, after: State) -> Bool {
+  every key: (Text, Text) {
+    if contest_of(before.events.row(key)) is none
+        and contest_of(after.events.row(key)) is some(races) {
+      is_start_of(after.entries.contents(), key, races)
+    }
+  }
+}
+
+pub spec fn is_start_of(
+  entries: SpecMap<EntryKey, Private<Entry>>,
+  event: (Text, Text),
+  races: Contest,
+) -> Bool {
+  opaque
+  races.current is some(open)
+    and open.round is :prelims
+    and are_entrants_of(entries, event, open.swims.map(swim => swim.entrant))
+}
+
+// These are all of an event's entries and no others, each with its team and its best time.
+pub spec fn are_entrants_of(
+  entries: SpecMap<EntryKey, Private<Entry>>,
+  event: (Text, Text),
+  entrants: [Entrant],
+) -> Bool {
+  (every entrant in entrants {
+    entries.get((event.0, event.1, entrant.team, entrant.swimmer)) is some(entry)
+      and contents(entry).best_time == entrant.seed_time
+  })
+    and every key: EntryKey {
+      if (key.0, key.1) == event and entries.get(key) is not none {
+        any entrant in entrants { entrant.team == key.2 and entrant.swimmer == key.3 }
+      }
+    }
+}
+
+pub proof fn starts_from_entries(
+  entries: SpecMap<EntryKey, Private<Entry>>,
+  event: (Text, Text),
+  entrants: [Entrant],
+  races: Contest,
+) {
+  require are_entrants_of(entries, event, entrants)
+  require races.current is some(open)
+    and open.round is :prelims
+    and is_permutation(open.swims.map(swim => swim.entrant), entrants)
+
+  claim is_start_of(entries, event, races)
+
+  if races.current is some(open) {
+    spec seeded = open.swims.map(swim => swim.entrant)
+    prove every entrant in entrants { seeded.has(entrant) }
+    prove every entrant in seeded { entrants.has(entrant) }
+  }
+}
