@@ -40,6 +40,8 @@ pub fn awards(final: Race, points: PointsTable) -> List<Award> {
   claim result.sum(award => award.parts)
     == parts_for_first(final.swims.count(swim => swim.outcome is some(:finished(_))), points)
 
+  claim every team: Text { parts_of(result, team) == team_share(final, team, points) }
+
   // This limit is over the longest Time, so it takes in every finisher.
   proof shares_add_up(final.swims, 8_640_001, points)
   final.swims.map(swim => Award { team: swim.entrant.team, parts: share(final, swim, points) })
@@ -47,10 +49,7 @@ pub fn awards(final: Race, points: PointsTable) -> List<Award> {
 
 // Returns each team's parts, by its id. A team that has had nobody in a final is left out.
 pub fn totals(given: [Award]) -> Map<Text, Int> {
-  claim every team: Text {
-    (result.get(team) else 0)
-      == given.sum(award => if award.team == team { award.parts } else { 0 })
-  }
+  claim every team: Text { (result.get(team) else 0) == parts_of(given, team) }
 
   var parts = Map<Text, Int>()
   for award in given { parts.get_or_insert(award.team, 0) += award.parts }

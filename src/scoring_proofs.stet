@@ -32,6 +32,21 @@ spec fn share_under(limit: Int, swim: Swim, swims: [Swim], points: [PlacePoints]
   }
 }
 
+// What a team's swimmers score in one final.
+pub spec fn team_share(final: Race, team: Text, points: [PlacePoints]) -> Int {
+  final.swims.sum(swim => {
+    if swim.entrant.team == team and swim.outcome is some(:finished(time)) {
+      even_share(final.swims, time.units, points)
+    } else {
+      0
+    }
+  })
+}
+
+pub spec fn parts_of(given: [Award], team: Text) -> Int {
+  given.sum(award => if award.team == team { award.parts } else { 0 })
+}
+
 proof fn splits_evenly(swims: [Swim], time: Int, points: [PlacePoints]) {
   require swims.size <= 12
   claim even_share(swims, time, points) * finished_in(swims, time)

@@ -5,7 +5,7 @@ import server/private_rows { Private }
 import server/saved_state { Tx }
 import server/store
 import ./contest { Certified, Contest }
-import ./meet { EntryCounts, Meet, Name }
+import ./meet { EntryCounts, Meet, Name, PlacePoints }
 import ./race { Entrant, Time }
 
 // A person has one role in a meet, so a coach never certifies their own swimmers' results.

@@ -6,6 +6,14 @@ pub spec fn State.is_valid(self) -> Bool { @has_entries_on_own_teams() and @has_
 
 pub proof fn new_state_is_valid() { claim State {}.is_valid() }
 
+pub spec fn State.contest_at(self, event: (Text, Text)) -> Contest? {
+  contest_of(@events.row(event))
+}
+
+pub spec fn State.points_of(self, meet_id: Text) -> [PlacePoints] {
+  if @meets.row(meet_id) is some(settings) { contents(settings).points } else { [] }
+}
+
 // So nobody is entered in one event twice.
 pub spec fn State.has_entries_on_own_teams(self) -> Bool {
   every key: EntryKey {
