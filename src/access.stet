@@ -11,9 +11,11 @@ import ./state { Event, Role, State, Swimmer, Team }
 // or read a row themselves.
 pub check Viewer { reader: Reader, id: Text, role: Role }
 
+// An outsider's refusal is the same whether or not the meet exists, and whatever it holds.
 pub fn viewer_for(state: State, caller: http.SignedIn<Text>, meet_id: Str) -> Viewer {
   claim succeeds == (state.role(meet_id, caller.id) is not none)
   claim if succeeds { result.reader.owner == meet_id }
+  claim if fails refusal { identical(refusal, error.not_found()) }
 
   role = error.found(state.role(meet_id, caller.id))
   Viewer { reader: private_rows.read_as(meet_id), id: caller.id, role }
@@ -23,6 +25,7 @@ pub fn viewer_for(state: State, caller: http.SignedIn<Text>, meet_id: Str) -> Vi
 pub fn writer_for(state: State, tx: Tx, meet_id: Str) -> Viewer {
   claim succeeds == (state.role(meet_id, tx.user_id) is not none)
   claim if succeeds { result.reader.owner == meet_id }
+  claim if fails refusal { identical(refusal, error.not_found()) }
 
   role = error.found(state.role(meet_id, tx.user_id))
   Viewer { reader: private_rows.read_as(meet_id), id: tx.user_id, role }

@@ -485,18 +485,22 @@ test "no sequence of requests breaks a rule" (seed: request_search.Seed) {
 }
 
 // This tries combinations of ids, and there are too many for the two routes that take four. The
-// next test covers those, and the removal of a person, with real ids.
+// next two tests cover those with real ids.
 test "outsiders can't tell that a meet exists" {
   set_time_limit(5m)
   two_worlds.run(
     with_server,
     worlds => {
       (ann, bo) = (sign_up("ann"), sign_up("bo"))
-      _ = worlds.secretly(
+      made = worlds.secretly(
         owner: ann,
         outsiders: [bo, anonymous()],
         () => ann.post("/meets", json.encode(gala)),
       )
+
+      for outsider in [bo, anonymous()] {
+        _ = outsider.delete("/meets/{made.text_at("id")}/people/anyone")
+      }
     },
     except: [
       "PUT /meets/:meet/events/:event/races/:race/results/:swimmer",
@@ -516,6 +520,52 @@ test "an outsider's write gets the same reply whether or not the meet exists" {
       real = outsider.call(method, target, body)
       made_up = outsider.call(method, target.replace(path, "/meets/nothing"), body)
       expect real.status() == 404 and made_up.status() == 404 and real.body == made_up.body
+    }
+  })
+}
+
+// This scene has too many ids for their combinations to be tried, so it sends these writes itself.
+const scripted_writes: List<Str> = [
+  "PUT /meets/:meet/events/:event/races/:race/results/:swimmer",
+  "DELETE /meets/:meet/events/:event/races/:race/results/:swimmer",
+  "POST /meets/:meet/events/:event/races/:race/certify",
+  "PUT /meets/:meet/events/:event/entries/:swimmer",
+  "DELETE /meets/:meet/events/:event/entries/:swimmer",
+  "POST /meets/:meet/events/:event/entries/:swimmer/scratch",
+  "POST /meets/:meet/events/:event/seed",
+  "DELETE /meets/:meet/people/:person",
+]
+
+// The outsiders have each role in a meet of their own, and try the secret's ids there too.
+test "outsiders can't tell what has happened in a meet" {
+  set_time_limit(5m)
+  two_worlds.run(with_server, except: scripted_writes, worlds => {
+    (venue, other) = (open_meet("host", gala), open_meet("rival", gala))
+    (otters, seals) = (venue.add_team("otters"), other.add_team("seals"))
+    outsiders = [other.host, other.ref, seals.coach]
+    shown = worlds.secretly(owner: venue.host, outsiders, () => {
+      event = venue.add_event("free")
+      ann = otters.enter_new(event, "Ann", 31.00)
+      _ = venue.ref.post("{event}/seed", "")
+      venue.swim(event, "prelims", [ann], ["30"])
+    })
+
+    (ann, ref_id) = (shown.text_at("finalists.0.swimmer"), shown.text_at("races.0.certified_by"))
+    for outsider in outsiders {
+      for path in [venue.path, other.path] {
+        event = "{path}/events/{shown.text_at("id")}"
+        for race_name in ["prelims", "final"] {
+          _ = outsider.put("{event}/races/{race_name}/results/{ann}", `{"time":30}`)
+          _ = outsider.delete("{event}/races/{race_name}/results/{ann}")
+          _ = outsider.post("{event}/races/{race_name}/certify", "")
+        }
+
+        _ = outsider.put("{event}/entries/{ann}", "\{}")
+        _ = outsider.delete("{event}/entries/{ann}")
+        _ = scratch(outsider, event, ann)
+        _ = outsider.post("{event}/seed", "")
+        _ = outsider.delete("{path}/people/{ref_id}")
+      }
     }
   })
 }
