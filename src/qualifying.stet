@@ -36,6 +36,8 @@ fn Contender.rank(self) -> (Int, Int) { (@time.units, @lost_to) }
 
 // A swim-off and a final are seeded by the times in the preliminaries.
 pub fn Contender.entrant(self) -> Entrant {
+  claim result.swimmer == @swimmer and result.team == @team and result.seed_time == @time
+
   Entrant { swimmer: @swimmer, team: @team, seed_time: @time }
 }
 
