@@ -100,8 +100,6 @@ pub proof fn nobody_is_passed_over(races: Contest, final: Race, own: Swim, rival
       prove any each in contenders { each.swimmer == rival.entrant.swimmer }
       if contenders.first_where(each => each.swimmer == rival.entrant.swimmer) is some(theirs) {
         prove qualifying.stands_for(theirs, rival)
-        prove qualifying.outranks(mine, theirs) == races.has_qualified_ahead(own, rival)
-        prove qualifying.outranks(theirs, mine) == races.has_qualified_ahead(rival, own)
       }
     }
   }

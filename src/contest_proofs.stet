@@ -1,6 +1,8 @@
 // The lemmas behind the claims about a contest.
 part of contest
 
+// ## The next race
+
 spec fn is_made_of(seeded: Race, chosen: [Contender]) -> Bool {
   is_permutation(seeded.swims.map(swim => swim.entrant), chosen.map(each => each.entrant()))
 }
@@ -11,30 +13,6 @@ proof fn has_just_the_chosen(seeded: Race, chosen: [Contender], contenders: [Con
   claim seeded.has_nobody_twice() and seeded.swims.size == chosen.size
   claim every swim in seeded.swims { is_contender(swim, contenders) }
   claim every each in contenders { seeded.has_swimmer(each.swimmer) == chosen.has(each) }
-
-  spec entrants = seeded.swims.map(swim => swim.entrant)
-  spec wanted = chosen.map(each => each.entrant())
-  permutation_distinct(entrants, wanted, entrant => entrant.swimmer)
-  prove every i, swim in seeded.swims { is_contender(swim, chosen) } by {
-    prove wanted.has(entrants[i])
-  }
-
-  prove every i, each in chosen { seeded.has_swimmer(each.swimmer) } by {
-    prove entrants.has(wanted[i])
-  }
-}
-
-proof fn cut_has_nobody_twice(contenders: [Contender], lanes: LaneCount) {
-  require contenders.all_distinct(each => each.swimmer)
-
-  spec made = qualifying.cut(contenders, lanes)
-  claim made.finalists.all_distinct(each => each.swimmer)
-  claim made.tied.all_distinct(each => each.swimmer)
-
-  spec joined = made.finalists + made.tied + made.waiting
-  permutation_distinct(joined, contenders, each => each.swimmer)
-  prove every i, each in made.finalists { joined[i] == each }
-  prove every i, each in made.tied { joined[made.finalists.size + i] == each }
 }
 
 proof fn final_is_due(contenders: [Contender], lanes: LaneCount, final: Race) {
@@ -45,10 +23,7 @@ proof fn final_is_due(contenders: [Contender], lanes: LaneCount, final: Race) {
 
   claim is_due_final(final, contenders, lanes)
 
-  cut_has_nobody_twice(contenders, lanes)
   has_just_the_chosen(final, made.finalists, contenders)
-  prove every each in contenders { made.finalists.has(each) or made.waiting.has(each) }
-  prove made.finalists.size + made.waiting.size == contenders.size
 }
 
 proof fn swim_off_is_due(contenders: [Contender], lanes: LaneCount, swim_off: Race) {
@@ -60,11 +35,9 @@ proof fn swim_off_is_due(contenders: [Contender], lanes: LaneCount, swim_off: Ra
   claim is_due_swim_off(swim_off, contenders, lanes)
   claim every swim in swim_off.swims { is_contender(swim, contenders) }
 
-  cut_has_nobody_twice(contenders, lanes)
   has_just_the_chosen(swim_off, made.tied, contenders)
   qualifying.cut_goes_by_counts(contenders, lanes, 1)
   qualifying.tied_are_one_level(contenders, lanes)
-  prove contenders.has(made.tied[0]) and qualifying.is_tied(contenders, made.tied[0], lanes)
   prove qualifying.is_for_one_tie(swim_off, contenders)
 }
 
@@ -86,8 +59,6 @@ proof fn prelims_pick_contenders(
   claim are_the_eligible(contenders, prelims, scratched)
   claim are_ranked_by(contenders, certified)
   claim qualifying.has_room_for_ties(contenders)
-
-  prove every each in contenders { each.lost_to == 0 }
 }
 
 proof fn swim_off_ranks_contenders(was: Contest, certified: [Certified], after: [Contender]) {
@@ -105,32 +76,15 @@ proof fn swim_off_ranks_contenders(was: Contest, certified: [Certified], after: 
 
   spec before = was.contenders
   prove is_due_swim_off(swim_off, before, was.lanes)
-  prove qualifying.is_for_one_tie(swim_off, before)
   prove are_the_eligible(before, certified[0].race, was.scratched)
-  prove every i, each in before {
-    after[i].swimmer == each.swimmer and after[i].team == each.team and after[i].time == each.time
-  }
 
-  still_eligible(before, after, certified[0].race, was.scratched)
   prove every i, a in after {
     every j, b in after { qualifying.outranks(a, b) == has_beaten(certified, a, b) }
   } by {
     one_more_race(was.certified, certified, a.swimmer, b.swimmer)
     prove qualifying.outranks(before[i], before[j])
       == has_beaten(was.certified, before[i], before[j])
-    prove if swim_off.puts_ahead(a.swimmer, b.swimmer) {
-      qualifying.are_level(before[i], before[j])
-    }
   }
-}
-
-proof fn still_eligible(before: [Contender], after: [Contender], prelims: Race, scratched: [Text]) {
-  require are_the_eligible(before, prelims, scratched), after.size == before.size
-  require every i, each in before {
-    after[i].swimmer == each.swimmer and after[i].team == each.team and after[i].time == each.time
-  }
-
-  claim are_the_eligible(after, prelims, scratched)
 }
 
 proof fn one_more_race(earlier: [Certified], later: [Certified], winner: Text, loser: Text) {
@@ -146,12 +100,6 @@ proof fn final_changes_no_rank(earlier: [Certified], later: [Certified], contend
   require later.size == earlier.size + 1, later[..earlier.size] == earlier
   require later[earlier.size].race.round is :final, are_ranked_by(contenders, earlier)
   claim are_ranked_by(contenders, later)
-
-  prove every a in contenders {
-    every b in contenders { qualifying.outranks(a, b) == has_beaten(later, a, b) }
-  } by {
-    one_more_race(earlier, later, a.swimmer, b.swimmer)
-  }
 }
 
 // ## Scratching
@@ -170,8 +118,6 @@ spec fn leaves_lane_empty(earlier: Race, later: Race, swimmer: Text) -> Bool {
 proof fn scratch_keeps_layout(was: Contest, swimmer: Text, kept: Race) {
   require was.has_fair_heats(), was.current is some(open) and leaves_lane_empty(open, kept, swimmer)
   claim is_laid_out(kept, was.lanes, was.scratched + [swimmer])
-
-  if was.current is some(open) and open.round is :final { prove kept.swims == open.swims }
 }
 
 proof fn scratch_keeps_ranks(was: Contest, swimmer: Text, after: [Contender]) {
@@ -183,14 +129,11 @@ proof fn scratch_keeps_ranks(was: Contest, swimmer: Text, after: [Contender]) {
   }
 
   if was.certified.first() is some(prelims) {
-    prove are_the_eligible(was.contenders, prelims.race, was.scratched)
-    prove are_the_eligible(after, prelims.race, was.scratched + [swimmer])
     prove are_ranked_by(after, was.certified)
     prove every own in after {
       qualifying.has_room(after, own, qualifying.count_level(after, own))
     } by {
       prove qualifying.count_level(after, own) <= qualifying.count_level(was.contenders, own)
-      prove qualifying.has_room(was.contenders, own, qualifying.count_level(was.contenders, own))
     }
   }
 }
@@ -202,38 +145,16 @@ proof fn scratch_leaves_race_due(was: Contest, swimmer: Text, after: [Contender]
   claim kept.has_nobody_twice()
   claim was.certified.is_empty() or is_due(kept, after, was.lanes, was.scratched + [swimmer])
 
-  if was.current is some(open) {
-    prove open.has_nobody_twice()
-    prove kept.has_nobody_twice()
-    if open.round is :final {
-      prove kept.swims == open.swims
-      final_goes_on(open, was.contenders, after, was.lanes, swimmer)
-    } else if open.round is :swim_off(_) {
-      qualifying.cut_goes_by_counts(after, was.lanes, 1)
-      spec tied = qualifying.cut(after, was.lanes).tied[0]
-      prove after.has(tied)
-      swim_off_goes_on(open, kept, was.contenders, after, was.lanes, swimmer, tied)
-      prove every swim in kept.swims {
-        is_contender(swim, after) or (was.scratched + [swimmer]).has(swim.entrant.swimmer)
-      } by {
-        prove is_contender(swim, was.contenders) or was.scratched.has(swim.entrant.swimmer)
-      }
+  if was.current is some(open) and open.round is :swim_off(_) {
+    qualifying.cut_goes_by_counts(after, was.lanes, 1)
+    spec tied = qualifying.cut(after, was.lanes).tied[0]
+    swim_off_goes_on(open, kept, was.contenders, after, was.lanes, swimmer, tied)
+    prove every swim in kept.swims {
+      is_contender(swim, after) or (was.scratched + [swimmer]).has(swim.entrant.swimmer)
+    } by {
+      prove is_contender(swim, was.contenders) or was.scratched.has(swim.entrant.swimmer)
     }
   }
-}
-
-proof fn final_goes_on(
-  final: Race,
-  before: [Contender],
-  after: [Contender],
-  lanes: Int,
-  swimmer: Text,
-) {
-  require is_due_final(final, before, lanes), is_without(after, before, swimmer)
-  require not final.has_swimmer(swimmer)
-  claim is_due_final(final, after, lanes)
-
-  prove every swim in final.swims { is_contender(swim, after) }
 }
 
 // One scratch can't move a tie to other swimmers, so one that's left is the one that there was.
@@ -267,8 +188,6 @@ proof fn swim_off_goes_on(
     } by {
       qualifying.tie_stays_put(before, swimmer, lanes, was_tied, each)
       qualifying.counts_follow_rank(after, each, tied)
-      qualifying.counts_follow_rank(after, tied, each)
-      prove open.has_swimmer(each.swimmer) == qualifying.are_level(was_tied, each)
     }
   }
 }
@@ -282,10 +201,6 @@ proof fn final_counts_its_contenders(final: Race, contenders: [Contender], lanes
   qualifying.no_more_than_swims(contenders, each => final.has_swimmer(each.swimmer), final.swims)
   spec finalists = contenders.filter(each => final.has_swimmer(each.swimmer))
   spec ids = finalists.map(each => each.swimmer)
-  prove every swim in final.swims { ids.has(swim.entrant.swimmer) } by {
-    prove is_contender(swim, contenders)
-    prove is_contender(swim, finalists)
-  }
 
   pigeonhole(final.swims, swim => swim.entrant.swimmer, ids)
 }
@@ -308,34 +223,9 @@ proof fn clear_leaders_make_final(
   claim next.round is :final
   claim every each in contenders { next.has_swimmer(each.swimmer) == leaders.has(each) }
 
-  prove every own in contenders {
-    if leaders.has(own) {
-      qualifying.count_not_behind(contenders, own) <= lanes
-    } else {
-      qualifying.count_ahead(contenders, own) >= lanes
-    }
-  }
-
-  prove every own in contenders { not qualifying.is_tied(contenders, own, lanes) }
-  prove next.round is :final
-
   final_counts_its_contenders(next, contenders, lanes)
   prove every own in contenders { next.has_swimmer(own.swimmer) == leaders.has(own) } by {
     prove qualifying.count_ahead(contenders, own) < qualifying.count_not_behind(contenders, own)
-    if next.has_swimmer(own.swimmer) {
-      prove every each in contenders {
-        if not qualifying.outranks(own, each) { next.has_swimmer(each.swimmer) }
-      }
-
-      prove qualifying.count_not_behind(contenders, own) <= next.swims.size
-    } else {
-      prove next.swims.size == lanes
-      prove every each in contenders {
-        if next.has_swimmer(each.swimmer) { qualifying.outranks(each, own) }
-      }
-
-      prove qualifying.count_ahead(contenders, own) >= next.swims.size
-    }
   }
 }
 
@@ -354,17 +244,12 @@ proof fn alternate_moves_in(
 
   spec before = was.contenders
   prove is_due_final(final, before, was.lanes) and are_ranked_by(before, was.certified)
-  prove final.swims.size == was.lanes
   final_counts_its_contenders(final, before, was.lanes)
   qualifying.scratch_removes_one(before, swimmer, each => final.has_swimmer(each.swimmer))
-  prove before.any(each => each.swimmer == swimmer and final.has_swimmer(each.swimmer))
   prove after.count(each => final.has_swimmer(each.swimmer)) == was.lanes - 1
   prove after.has(first) and after.all_distinct(each => each.swimmer)
-  prove after.count(each => each == first) == 1
   spec leaders = after.filter(each => final.has_swimmer(each.swimmer) or each == first)
   prove leaders.size == was.lanes
   prove after.count(each => leaders.has(each)) == leaders.size
   clear_leaders_make_final(after, leaders, was.lanes, next)
-  prove is_due_final(next, after, was.lanes)
-  prove not next.has_swimmer(swimmer)
 }

@@ -170,8 +170,6 @@ pub fn after_swim_off(contenders: [Contender], swim_off: Race) -> List<Contender
   })
 
   proof if has_room_for_ties(contenders) and is_for_one_tie(swim_off, contenders) {
-    prove every i, each in contenders { is_moved(each, ordered[i], swim_off) }
-    swim_off_keeps_order(contenders, ordered, swim_off)
     swim_off_keeps_room(contenders, ordered, swim_off)
   }
 

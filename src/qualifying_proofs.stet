@@ -1,33 +1,17 @@
 // The lemmas behind the claims about qualifying.
 part of qualifying
 
+// ## The cut
+
 proof fn counts_follow_order(ranked: [Contender]) {
   claim if is_best_first(ranked) {
     every i, mark in ranked {
       every each in ranked { (count_ahead(ranked, each) <= i) == not outranks(mark, each) }
     }
   }
-
-  if is_best_first(ranked) {
-    prove every i, mark in ranked {
-      every each in ranked { (count_ahead(ranked, each) <= i) == not outranks(mark, each) }
-    } by {
-      count_at(ranked, i, each)
-    }
-  }
 }
 
-proof fn count_at(ranked: [Contender], at: Int, own: Contender) {
-  require is_best_first(ranked), 0 <= at < ranked.size
-  claim (count_ahead(ranked, own) <= at) == not outranks(ranked[at], own)
-
-  if outranks(ranked[at], own) {
-    prove count_ahead(ranked[..at + 1], own) == at + 1
-  } else {
-    prove count_ahead(ranked[at..], own) == 0
-  }
-}
-
+// Says what a contender's counts are, for whichever part of the cut they're in.
 spec fn is_counted(contenders: [Contender], made: Cut, own: Contender) -> Bool {
   ahead = count_ahead(contenders, own)
   not_behind = count_not_behind(contenders, own)
@@ -56,16 +40,11 @@ proof fn counts_by_part(contenders: [Contender], made: Cut, own: Contender) {
   prove made.finalists.has(own) or made.tied.has(own) or made.waiting.has(own)
   if made.finalists.has(own) {
     prove count_not_behind(made.tied, own) == 0 and count_not_behind(made.waiting, own) == 0
-    prove count_not_behind(contenders, own) <= made.finalists.size
   } else if made.tied.has(own) {
     prove count_ahead(made.finalists, own) == made.finalists.size
-    prove count_ahead(made.tied, own) == 0 and count_ahead(made.waiting, own) == 0
     prove count_not_behind(made.finalists, own) == made.finalists.size
-    prove count_not_behind(made.tied, own) == made.tied.size
-    prove count_not_behind(made.waiting, own) == 0
   } else {
     prove count_ahead(made.finalists, own) == made.finalists.size
-    prove count_ahead(made.tied, own) == made.tied.size
   }
 }
 
@@ -73,12 +52,6 @@ proof fn count_splits(contenders: [Contender], made: Cut, test: fn(Contender) ->
   require is_permutation(made.finalists + made.tied + made.waiting, contenders)
   claim contenders.count(test)
     == made.finalists.count(test) + made.tied.count(test) + made.waiting.count(test)
-
-  spec joined = made.finalists + made.tied + made.waiting
-  permutation_filter(joined, contenders, test)
-  permutation_size(joined.filter(test), contenders.filter(test))
-  count_join(made.finalists + made.tied, made.waiting, test)
-  count_join(made.finalists, made.tied, test)
 }
 
 pub proof fn tied_are_one_level(contenders: [Contender], lanes: LaneCount) {
@@ -98,6 +71,8 @@ pub proof fn tied_are_one_level(contenders: [Contender], lanes: LaneCount) {
     prove count_level(made.tied, own) == made.tied.size
   }
 }
+
+// ## A scratch
 
 pub proof fn counts_follow_rank(contenders: [Contender], a: Contender, b: Contender) {
   claim if outranks(a, b) {
@@ -138,6 +113,9 @@ pub proof fn tie_stays_put(
   counts_follow_rank(after, other, was_tied)
 }
 
+// ## A swim-off
+
+// `now` is `was`, moved back by the number who beat them in the swim-off.
 spec fn is_moved(was: Contender, now: Contender, swim_off: Race) -> Bool {
   now.swimmer == was.swimmer
     and now.time == was.time
@@ -175,40 +153,12 @@ proof fn pair_keeps_order(before: [Contender], after: [Contender], swim_off: Rac
   claim outranks(after[i], after[j])
     == (outranks(before[i], before[j]) or swim_off.puts_ahead(before[i].swimmer, before[j].swimmer))
 
-  prove is_moved(before[i], after[i], swim_off) and is_moved(before[j], after[j], swim_off)
-
   spec first = swim_off.swims.first_where(swim => swim.entrant.swimmer == before[i].swimmer)
   spec second = swim_off.swims.first_where(swim => swim.entrant.swimmer == before[j].swimmer)
-  if first is some(a) {
-    places_follow_results(swim_off, a, a)
-    prove after[i].lost_to == before[i].lost_to + swim_off.count_better(a)
-    prove has_room(before, before[i], swim_off.swims.size)
-  }
-
-  if second is some(b) {
-    places_follow_results(swim_off, b, b)
-    prove after[j].lost_to == before[j].lost_to + swim_off.count_better(b)
-    prove has_room(before, before[j], swim_off.swims.size)
-  }
 
   if first is some(a) and second is some(b) {
     places_follow_results(swim_off, a, b)
     prove are_level(before[i], before[j])
-    prove swim_off.puts_ahead(before[i].swimmer, before[j].swimmer) == did_better(a, b)
-  } else {
-    prove not swim_off.puts_ahead(before[i].swimmer, before[j].swimmer)
-    prove (first is none and second is none) or not are_level(before[i], before[j])
-  }
-}
-
-proof fn swim_off_keeps_order(before: [Contender], after: [Contender], swim_off: Race) {
-  require is_for_one_tie(swim_off, before), are_moved(before, after, swim_off)
-  claim every i, a in before {
-    every j, b in before {
-      outranks(after[i], after[j]) == (outranks(a, b) or swim_off.puts_ahead(a.swimmer, b.swimmer))
-    }
-  } by {
-    pair_keeps_order(before, after, swim_off, i, j)
   }
 }
 
@@ -239,7 +189,6 @@ proof fn swim_off_keeps_room(before: [Contender], after: [Contender], swim_off: 
   require are_moved(before, after, swim_off)
   claim has_room_for_ties(after)
 
-  prove after.all_distinct(each => each.swimmer)
   prove every i, own in after { has_room(after, own, count_level(after, own)) } by {
     if swim_off.swims.first_where(swim => swim.entrant.swimmer == own.swimmer) is some(swim) {
       swimmer_keeps_room(before, after, swim_off, i, swim)
@@ -270,34 +219,18 @@ proof fn swimmer_keeps_room(
   } by {
     pair_keeps_order(before, after, swim_off, i, j)
     pair_keeps_order(before, after, swim_off, j, i)
-    prove are_level(before[i], before[j])
-    prove swim_off.has_swimmer(before[j].swimmer)
-    if swim_off.swims.first_where(swim => swim.entrant.swimmer == before[j].swimmer)
-        is some(theirs) {
-      prove not did_better(theirs, own) and not did_better(own, theirs)
-      prove equals.has(theirs)
-    }
   }
 
   spec moved = after[i]
   no_more_than_swims(after, other => are_level(other, moved), equals)
-  prove count_level(after, after[i]) <= count_equal(swim_off, own)
-  prove after[i].lost_to == before[i].lost_to + swim_off.count_better(own)
-  prove has_room(before, before[i], swim_off.swims.size)
-  places_follow_results(swim_off, own, own)
   prove every j, other in after {
     if other.time == after[i].time and after[i].lost_to < other.lost_to {
       after[i].lost_to + count_equal(swim_off, own) <= other.lost_to
     }
   } by {
-    prove is_moved(before[j], other, swim_off)
     if swim_off.swims.first_where(swim => swim.entrant.swimmer == before[j].swimmer)
         is some(theirs) {
-      prove are_level(before[i], before[j])
-      prove other.lost_to == before[j].lost_to + swim_off.count_better(theirs)
       places_follow_results(swim_off, own, theirs)
-    } else {
-      prove other.lost_to == before[j].lost_to
     }
   }
 }
@@ -312,12 +245,5 @@ proof fn other_keeps_room(before: [Contender], after: [Contender], swim_off: Rac
     are_level(other, after[i]) == are_level(before[j], before[i])
       and outranks(after[i], other) == outranks(before[i], before[j])
       and other.lost_to >= before[j].lost_to
-  } by {
-    pair_keeps_order(before, after, swim_off, i, j)
-    pair_keeps_order(before, after, swim_off, j, i)
-    prove is_moved(before[j], other, swim_off)
   }
-
-  prove count_level(after, after[i]) == count_level(before, before[i])
-  prove has_room(before, before[i], count_level(before, before[i]))
 }

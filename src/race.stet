@@ -84,6 +84,7 @@ pub fn seed(entrants: [Entrant], lanes: LaneCount) -> List<Swim> {
     lane: lane_for(rank / heats, lanes),
   })
 
+  // A lane that is nearer the center went to an earlier swimmer in the same heat.
   prove every rank in 0..swims.size {
     every lane in 1..=lanes {
       if off_center(lane, lanes) < off_center(swims[rank].lane, lanes) {
@@ -94,8 +95,6 @@ pub fn seed(entrants: [Entrant], lanes: LaneCount) -> List<Swim> {
     spec turn = turn_of(lane, lanes)
     prove 0 <= turn < rank / heats
     spec other = turn * heats + rank % heats
-    prove 0 <= other < rank
-    prove other / heats == turn and other % heats == rank % heats
     prove swims[other].heat == swims[rank].heat and swims[other].lane == lane
   }
 

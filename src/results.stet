@@ -8,7 +8,7 @@ import ./access { Viewer }
 import ./contest { Contest, Refusal }
 import ./event_view { Status }
 import ./race { Entrant, Outcome, Time }
-import ./state { are_entrants_of, database, is_start_of, starts_from_entries, State }
+import ./state { are_entrants_of, database, is_start_of, State }
 
 pub fn add_routes(edit router: http.Router<Text>) {
   router.write("POST /meets/:meet/events/:event/seed", seed)
@@ -43,9 +43,7 @@ fn new_contest(state: State, viewer: Viewer, event_id: Str) -> Contest {
     fail error.conflict("Nobody has entered that event.", code: "no_entries")
   }
 
-  races = Contest(entrants, viewer.meet(state).lanes)
-  proof starts_from_entries(state.entries.contents(), (viewer.meet_id(), event_id), entrants, races)
-  races
+  Contest(entrants, viewer.meet(state).lanes)
 }
 
 // Swimmers' ids are in the order that they were added, which settles equal best times.

@@ -76,7 +76,6 @@ fn awards_of(state: State, viewer: Viewer) -> List<Award> {
     prove event.contest == state.contest_at(key)
     prove state.points_of(key.0) == points
     proof if state.is_valid() and event.contest is some(races) {
-      prove races.follows_results()
       prove every team: Text {
         earned_in(state, key, team)
           == if races.certified_final() is some(final) {

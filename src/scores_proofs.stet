@@ -30,13 +30,6 @@ proof fn only_one_final_scores(races: Contest, team: Text, points: [PlacePoints]
     } else {
       0
     }
-
-  if races.certified.last() is some(last) {
-    spec earlier = races.certified[..races.certified.size - 1]
-    prove every done in earlier { done.race.round is not :final }
-    prove earned_from(earlier, team, points) == 0
-    prove races.certified == earlier + [last]
-  }
 }
 
 proof fn lists_every_event(state: State, meet_id: Text, keys: [(Text, Text)], team: Text) {
@@ -49,8 +42,6 @@ proof fn lists_every_event(state: State, meet_id: Text, keys: [(Text, Text)], te
 
   spec all_keys = state.events.entries().map(row => row.0)
   prove all_keys.all_distinct(key => key)
-  prove every key in keys { all_keys.has(key) }
-  prove every key in all_keys { state.events.row(key) is not none }
   spec listed = event_keys(state, meet_id)
   prove listed.all_distinct(key => key)
   prove every key in keys { listed.has(key) }

@@ -71,23 +71,3 @@ pub spec fn are_entrants_of(
       }
     }
 }
-
-pub proof fn starts_from_entries(
-  entries: SpecMap<EntryKey, Private<Entry>>,
-  event: (Text, Text),
-  entrants: [Entrant],
-  races: Contest,
-) {
-  require are_entrants_of(entries, event, entrants)
-  require races.current is some(open)
-    and open.round is :prelims
-    and is_permutation(open.swims.map(swim => swim.entrant), entrants)
-
-  claim is_start_of(entries, event, races)
-
-  if races.current is some(open) {
-    spec seeded = open.swims.map(swim => swim.entrant)
-    prove every entrant in entrants { seeded.has(entrant) }
-    prove every entrant in seeded { entrants.has(entrant) }
-  }
-}
