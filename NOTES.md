@@ -13,10 +13,11 @@
 ## What must always hold
 
 1. Only my team's coaches enter my swimmers, only referees seed, record and certify, and nobody
-   outside the meet can see or change any of it.
+   outside the meet can see or change any of it. Another coach can't wipe my result or move my lane,
+   except as their swimmer's scratch requires.
 2. No swimmer and no team is ever over a cap.
 3. Every swimmer in a race has a lane to themselves, and nobody in my heat who is slower than me is
-   nearer the center.
+   nearer the center. Seeding leaves no empty lane nearer the center than mine.
 4. I'm never left out of the final for someone slower, and a tie for the last spot is settled by a
    swim-off. When a finalist scratches, the first eligible alternate gets the lane.
 5. Tied swimmers split the points for the places that they cover, a disqualified swimmer scores

@@ -100,35 +100,68 @@ can be 100 alternates, and points for 100 places, up to 10,000 each.
 
 For every route, and also checked at each write:
 
-- Only the host gives out roles and adds teams and events. Only a swimmer's own coach changes their
-  entries, and only that coach or a referee scratches them. Only a referee seeds an event, gives a
-  swimmer a result or certifies a race.
+- Only the host gives out roles and adds teams and events, and a meet keeps its host. Only a
+  swimmer's own coach changes their entries, and only that coach or a referee scratches them. No
+  scratch is undone.
+- Only a referee seeds an event, sets or clears a result, or certifies a race. A coach's scratch
+  moves nobody else and wipes no result, unless it replaces a final that hasn't started or a swim-off
+  that's no longer needed.
 - No entry takes a swimmer or a team over a cap, and entries don't change once an event is seeded.
-- A certified race never changes, and nor do a meet's settings.
+- A certified race never changes, and nor do a meet's settings or the names of its teams, swimmers
+  and events.
+
+For every event that any route stores:
+
+- Its preliminaries are seeded with just its entries, each once, with their best times and in the
+  meet's lanes. Later races are seeded by the times in the preliminaries.
+- In every race, open or certified, each swimmer has a lane of their own, and nobody is nearer the
+  center than a faster swimmer in their heat. A race is seeded in as few heats as will hold it, with
+  no empty lane nearer the center than a used one. That stays so in a final, and in other races
+  until somebody scratches.
+- Those in the running are just those who finished the preliminaries and haven't scratched. One has
+  *beaten* another by a faster time there, or by an equal time and a better result in a certified
+  swim-off.
+- A final has only swimmers who are in the running. If it leaves one of them out, it's full, and
+  everyone in it has beaten them. So a tie for the last spot waits on a swim-off, and its loser
+  never gets a lane ahead of its winner.
+- A swim-off is open only while a tie lies across the last spot. Of those in the running, it has
+  just the tied.
+- When a finalist scratches, and one alternate has beaten all the others, the final is seeded again
+  with that alternate in their place and the same other swimmers.
+- The finalists, the tied and the alternates are picked by how many have beaten each swimmer or are
+  level with them, for any number of alternates.
+- Each of a meet's teams has a total, which is exactly its swimmers' shares in that meet's certified
+  finals, with each final counted once.
 
 For any swimmers and times:
 
-- Seeding gives each swimmer one lane of their own, in as few heats as will hold them. Nobody is
-  nearer the center than a faster swimmer in their heat.
-- Those still in the running are split into finalists, the tied and the rest in order of time, and
-  are called tied only when equal swimmers lie across the last spot.
-- A final has only swimmers who are in the running, which nobody who scratched is. If it leaves one
-  of them out, it's full and has nobody slower.
 - Tied swimmers get equal shares of exactly the places that they cover. Someone who is disqualified
   or doesn't show scores nothing and takes no place. A final gives out exactly the points for as
-  many places as it has finishers, and adding them up by team loses none.
+  many places as it has finishers.
+- A result is accepted just when it names the open race and a swimmer in it, and a certification
+  just when it names the open race and every swimmer has a result. A scratch is accepted unless the
+  swimmer has already scratched, is in a final that has a result, or the event is over.
 
 Also, a meet's stored settings, teams, swimmers, entries and results can be opened only for someone
-who has a role in it.
+who has a role in it, and that check gives everyone else one and the same refusal.
+
+### Where the proofs stop
+
+- They're about what's stored and worked out. That a route passes on what it was sent, and that a
+  reply shows what was worked out, is only tested.
+- They start from an empty server, and take the store and sign-in on trust. The second list isn't
+  checked as the server runs, so it says nothing of data that was written in some other way.
+- They don't rule out a panic, which would fail one request and save nothing.
 
 ## What's only tested
 
-- Against a slow model of whole events: keeping track of who is in the running from race to race,
-  that a tie leads to a swim-off and how that orders its swimmers, the list of alternates, and when
-  a scratch or a result is refused.
-- On a simulated server: that fair requests succeed, what the replies show, that scores count each
-  certified final once, that the list of people stays inside its meet, requests that race, and
-  crashes and disk faults during certification.
+- Against a slow model, both directly and through the server with three teams and three events:
+  which heat each swimmer is dealt to, which side of the center they get, the order of equal times,
+  the names of the races, and the statuses, places, points, alternates and team places in replies.
+- On a simulated server: that fair requests succeed, each refusal's code, how points are rounded,
+  requests that race, and crashes and disk faults during certification.
+- That outsiders' replies are the same whether or not a meet exists and whatever has happened in it,
+  and that the list of people stays inside its meet. How long a reply takes isn't tested.
 - On the built program: an event with 1,000 swimmers, which then has to survive a kill.
 
-The quotas are checked at each write.
+The quotas aren't proved, but are checked at each write.
