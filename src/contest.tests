@@ -111,6 +111,17 @@ test "a scratch in the preliminaries leaves a lane empty, or a result that can't
   expect races.shown() == "final: c"
 }
 
+test "a swim-off doesn't wait for a scratched swimmer whose result is cleared" {
+  var races = after_prelims("a=30 b=31 c=32 d=32 e=32")
+  races.record("swim-off-1", "c", :finished(31.00))
+  races.scratch("c")
+  races.record("swim-off-1", "c", :disqualified)
+  expect races.shown() == "swim-off-1: e c d"
+  races.record("swim-off-1", "c", none)
+  races.swim("swim-off-1", "d=33 e=32")
+  expect races.shown() == "final: e a b"
+}
+
 test "once the final has a result, only those who aren't in it can scratch" {
   var races = after_prelims("a=30 b=31 c=32 d=33")
   races.record("final", "a", :finished(29.00))

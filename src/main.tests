@@ -318,6 +318,24 @@ test "a swimmer's coach or a referee scratches them, and an alternate moves in" 
   })
 }
 
+test "clearing the result of a swimmer who has scratched leaves their lane empty" {
+  with_server(() => {
+    venue = open_meet("host", gala)
+    (otters, free) = (venue.add_team("otters"), venue.add_event("free"))
+    ids = ["Ann", "Bo", "Cy"].map(name => otters.enter_new(free, name))
+    _ = venue.ref.post("{free}/seed", "")
+
+    // Bo's time is put down for Ann, who never swims.
+    _ = venue.record(free, "prelims", ids[0], "31")
+    expect scratch(otters.coach, free, ids[0]).status() == 200
+    expect venue.ref.delete("{free}/races/prelims/results/{ids[0]}").status() == 204
+
+    expect lanes(venue.host.get(free)) == ["1/1 Cy", "1/3 Bo"]
+    expect refusal(venue.record(free, "prelims", ids[0], "31")) == "404 not_in_race"
+    expect names(venue.swim(free, "prelims", ids[1..], ["31", "32"]), "finalists") == ["Bo", "Cy"]
+  })
+}
+
 test "two scratches at once bring in two different alternates" {
   with_server(() => {
     Finals { venue, otters, event, ids } = reach_final()
