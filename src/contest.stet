@@ -38,6 +38,9 @@ pub type Contest {
   claim every method {
     if (old self).follows_results() { @follows_results() }
   }
+  claim every method {
+    if (old self).waits_for_no_scratch() { @waits_for_no_scratch() }
+  }
 
 pub Contest is store.Row
 
@@ -62,7 +65,7 @@ fn is_fair_final(swims: [Swim], contenders: [Contender], lanes: LaneCount) -> Bo
 }
 
 pub fn Contest.new(entrants: [Entrant], lanes: LaneCount) -> Contest {
-  claim result.has_fair_heats() and result.lanes == lanes
+  claim result.has_fair_heats() and result.waits_for_no_scratch() and result.lanes == lanes
   claim if entrants.all_distinct(entrant => entrant.swimmer) { result.follows_results() }
   claim result.current is some(open)
     and open.round is :prelims

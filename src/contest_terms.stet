@@ -32,6 +32,16 @@ spec fn is_laid_out(kept: Race, lanes: Int, scratched: [Text]) -> Bool {
     and if kept.round is :final or scratched.is_empty() { race.is_packed(kept.swims, lanes) }
 }
 
+// No race is held up for a result from someone who has scratched.
+pub spec fn Contest.waits_for_no_scratch(self) -> Bool {
+  opaque
+  if @current is some(open) {
+    every swim in open.swims {
+      if swim.outcome is none { not @scratched.has(swim.entrant.swimmer) }
+    }
+  }
+}
+
 // Who is in the running, their order and who swims next all follow from the certified results and
 // the scratches.
 pub spec fn Contest.follows_results(self) -> Bool {

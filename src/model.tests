@@ -103,7 +103,13 @@ fn Model.line_up(edit self) {
 pub fn Model.record(edit self, who: Int, result: Result?) -> Bool {
   if @stage is :over or not @racing.has(who) { return false }
   if result is some(given) { @results[who] = given } else { _ = @results.swap_remove(who) }
+  @empty_lanes()
   true
+}
+
+// Someone who has scratched is in a race only for as long as they have a result in it.
+fn Model.empty_lanes(edit self) {
+  @racing = @racing.filter(who => @results.has(who) or not @scratched.has(who))
 }
 
 pub fn Model.certify(edit self) -> Bool {
@@ -131,7 +137,7 @@ pub fn Model.scratch(edit self, who: Int) -> Bool {
 
   @scratched.push(who)
   _ = @marks.swap_remove(who)
-  if not @results.has(who) { @racing.retain(other => other != who) }
+  @empty_lanes()
   if is_finalist or (@stage is :swim_off and @tied().is_empty()) { @line_up() }
   true
 }
@@ -241,9 +247,10 @@ pub fn draw_step(edit rng: random.Rng) -> Step {
   kinds = 2 + rng.below(4)
   var results = [Result.fast; 6]
   for edit result in results { result = Result.all[rng.below(kinds)] }
-  match rng.below(5) {
+  match rng.below(6) {
     0 | 1 => :swim(results)
     2 => :record(rng.below(6), results[0])
+    3 => :record(rng.below(6), none)
     else => :scratch(rng.below(6))
   }
 }

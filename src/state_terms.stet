@@ -28,6 +28,7 @@ spec fn State.has_fair_contests(self) -> Bool {
     if contest_of(@events.row(key)) is some(races) {
       races.has_fair_heats()
         and races.follows_results()
+        and races.waits_for_no_scratch()
         and @meets.row(key.0) is some(settings)
         and contents(settings).lanes == races.lanes
     }
