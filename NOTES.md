@@ -19,7 +19,8 @@
 3. Every swimmer in a race has a lane to themselves, and nobody in my heat who is slower than me is
    nearer the center. Seeding leaves no empty lane nearer the center than mine.
 4. I'm never left out of the final for someone slower, and a tie for the last spot is settled by a
-   swim-off. When a finalist scratches, the first eligible alternate gets the lane.
+   swim-off. When a finalist scratches, the first eligible alternate gets the lane. No race waits
+   for a swimmer who has scratched.
 5. Tied swimmers split the points for the places that they cover, a disqualified swimmer scores
    nothing and holds nobody back, and no point is made up or lost.
 6. A certified result never changes, and my team's total is exactly what its certified finals give.
@@ -37,7 +38,8 @@
   hangs on it. A scratch can end that.
 - A swim-off that a scratch makes needless is dropped, with any results that it had.
 - A scratch can't be undone, and the entry still counts toward the caps. A result that the swimmer
-  already has stands, but can't take them to the final.
+  already has stands, but can't take them to the final. A referee can still replace that result.
+  Clearing it empties their lane for good.
 - Everyone who is level with the last alternate is an alternate too.
 - Only finalists score, even if the host lists points for more places than there are lanes.
 - Teams with equal totals share a place.

@@ -52,7 +52,7 @@ An event's `stage` goes from `entries` through `prelims`, `swim_off` if it needs
    swim-off if its last spot is tied.
 5. **A finalist can scratch** until the final has a result. The first alternate moves in and the
    lanes are seeded again, after a swim-off if alternates are tied for that spot. A scratch from any
-   other race leaves the lane empty.
+   other race leaves the lane empty, once the swimmer has no result in it.
 6. **The certified final scores.** `points` is rounded to the hundredth, and `exact_points` is a
    fraction such as `"11/3"`. Totals and team places use the exact points.
 
@@ -118,6 +118,7 @@ For every event that any route stores:
   center than a faster swimmer in their heat. A race is seeded in as few heats as will hold it, with
   no empty lane nearer the center than a used one. That stays so in a final, and in other races
   until somebody scratches.
+- No race waits for a result from a swimmer who has scratched.
 - Those in the running are just those who finished the preliminaries and haven't scratched. One has
   *beaten* another by a faster time there, or by an equal time and a better result in a certified
   swim-off.

@@ -108,7 +108,8 @@ pub proof fn nobody_is_passed_over(races: Contest, final: Race, own: Swim, rival
   }
 }
 
-// Sets or clears a swimmer's result.
+// Sets or clears a swimmer's result. One who has scratched has their lane only for that result, so
+// clearing it leaves the lane empty.
 pub fn Contest.record(edit self, race_name: Str, swimmer: Str, outcome: Outcome?) {
   claim succeeds
     == (old @current is some(open) and open.name() == race_name and open.has_swimmer(swimmer))
@@ -116,14 +117,24 @@ pub fn Contest.record(edit self, race_name: Str, swimmer: Str, outcome: Outcome?
   claim identical(self, Contest { ..old self, current: @current })
   claim if fails { identical(self, old self) }
   claim if succeeds and (old self).follows_results() and old @current is some(earlier) {
-    @current is some(later) and has_one_new_outcome(earlier, later, swimmer, outcome)
+    @current is some(later)
+      and if outcome is none and @scratched.has(swimmer) {
+        has_one_less_swim(earlier, later, swimmer)
+      } else {
+        has_one_new_outcome(earlier, later, swimmer, outcome)
+      }
   }
 
   var changed = @open_race(race_name)
-  edit swim =
-    changed.swims.first_where(each => each.entrant.swimmer == swimmer) else fail Refusal.not_in_race
+  at = changed.swims.find_where(each => each.entrant.swimmer == swimmer)
+    else fail Refusal.not_in_race
+  if outcome is none and @scratched.has(swimmer) {
+    changed.swims.retain(each => each.entrant.swimmer != swimmer)
+    proof if (old self).follows_results() { clearing_leaves_race_due(old self, swimmer, changed) }
+  } else {
+    changed.swims[at].outcome = outcome
+  }
 
-  swim.outcome = outcome
   @current = changed
 }
 
@@ -252,6 +263,7 @@ fn Contest.open_race(self, race_name: Str) -> Race {
 pub fn next_race(contenders: [Contender], lanes: LaneCount, swim_off_number: Int) -> Race {
   claim if result.round is :final { is_fair_final(result.swims, contenders, lanes) }
   claim is_newly_seeded(result, lanes)
+  claim every swim in result.swims { is_contender(swim, contenders) }
   claim if qualifying.has_room_for_ties(contenders) { is_due(result, contenders, lanes, []) }
 
   made = qualifying.cut(contenders, lanes)

@@ -192,6 +192,30 @@ proof fn swim_off_goes_on(
   }
 }
 
+// Someone who has scratched isn't a contender, so the race is still due without them.
+proof fn clearing_leaves_race_due(was: Contest, swimmer: Text, kept: Race) {
+  require was.follows_results(), was.scratched.has(swimmer)
+  require was.current is some(open) and has_one_less_swim(open, kept, swimmer)
+  claim kept.has_nobody_twice()
+  claim was.certified.is_empty() or is_due(kept, was.contenders, was.lanes, was.scratched)
+
+  if was.current is some(open) and not was.certified.is_empty() {
+    prove every each in was.contenders {
+      kept.has_swimmer(each.swimmer) == open.has_swimmer(each.swimmer)
+    }
+
+    prove kept.has_nobody_twice() and kept.swims.size <= open.swims.size
+    if open.round is :swim_off(_) {
+      prove is_due_swim_off(open, was.contenders, was.lanes)
+      prove qualifying.is_for_one_tie(kept, was.contenders)
+      prove is_due_swim_off(kept, was.contenders, was.lanes)
+    } else {
+      prove is_due_final(open, was.contenders, was.lanes)
+      prove kept.swims == open.swims
+    }
+  }
+}
+
 // ## The first alternate
 
 proof fn final_counts_its_contenders(final: Race, contenders: [Contender], lanes: Int) {

@@ -146,6 +146,11 @@ spec fn has_one_new_outcome(earlier: Race, later: Race, swimmer: Text, outcome: 
     }
 }
 
+spec fn has_one_less_swim(earlier: Race, later: Race, swimmer: Text) -> Bool {
+  later.round == earlier.round
+    and later.swims == earlier.swims.filter(swim => swim.entrant.swimmer != swimmer)
+}
+
 spec fn is_in_final(open: Race, swimmer: Text) -> Bool {
   open.round is :final and open.has_swimmer(swimmer)
 }
