@@ -3,7 +3,7 @@ import json
 import tasks
 import server/access_test { Customer }
 import server/request_search
-import server/scenarios { Reply, anonymous }
+import server/scenarios { Reply, TestClient, anonymous }
 import server/two_worlds
 import ./clients {
   create_meet, gala, lanes, log_in, named, names, open_meet, refusal, scratch, sign_up, TestMeet,
@@ -427,6 +427,33 @@ test "whatever fails, a certified final is kept, and scores once" {
 
     expect finish_final(finals, 0).status() == 204 and finish_final(finals, 1).status() == 200
     expect finals.venue.scores() == ["1 otters 11"]
+  })
+}
+
+// ## Repeated writes
+
+// Sends a request twice under one idempotency key.
+fn post_twice(by: TestClient, path: Str, key: Str) {
+  sender = by.with_header("idempotency-key", key)
+  (first, second) = (sender.post(path, ""), sender.post(path, ""))
+  expect first.status() == 200 and second.status() == 200 and second.body == first.body
+}
+
+test "a write that shows a large event can be repeated, without a copy of it being stored" {
+  with_server(() => {
+    venue = open_meet("host", gala)
+    (otters, free) = (venue.add_team("otters"), venue.add_event("free"))
+    ids = List.filled_by(20, i => otters.enter_new(free, "Swimmer {i}"))
+    post_twice(venue.ref, "{free}/seed", "seed")
+    post_twice(otters.coach, "{free}/entries/{ids[0]}/scratch", "scratch")
+    for swimmer in ids[1..] { _ = venue.record(free, "prelims", swimmer, "30") }
+    post_twice(venue.ref, "{free}/races/prelims/certify", "certify")
+    expect scenarios.stored_rows().count(row => row.value.contains("Swimmer 19")) == 1
+
+    ref_id = venue.host.get("{venue.path}/people").text_at("people.1.id")
+    _ = venue.host.delete("{venue.path}/people/{ref_id}")
+    late = venue.ref.with_header("idempotency-key", "seed").post("{free}/seed", "")
+    expect not late.contains("Swimmer")
   })
 }
 
