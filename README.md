@@ -90,7 +90,8 @@ These paths follow `/meets/:meet`:
 | `POST /events/:event/entries/:swimmer/scratch` | the swimmer's coach, or a referee | Withdraws them from a seeded event |
 
 A refusal looks like `{"error": "events_per_swimmer", "message": "…"}`. A write that's repeated with
-the same `Idempotency-Key` header is done once.
+the same `Idempotency-Key` header within a day is done once. A repeat of a seeding, a certification
+or a scratch may show the event as it is by then.
 
 A host can have 1,000 meets. A meet can have 2,000 people, 500 teams and 500 events, a team 1,000
 swimmers, and an event 1,000 entries. A name can have 100 characters, and a time can be a day. There

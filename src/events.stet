@@ -43,7 +43,7 @@ fn list(caller: SignedIn<Text>, request: Request, meet: Str) -> EventsView {
   })
 }
 
-fn show(caller: SignedIn<Text>, request: Request, meet: Str, event: Str) -> EventView {
+pub fn show(caller: SignedIn<Text>, request: Request, meet: Str, event: Str) -> EventView {
   database.read(
     request,
     state => event_view.of(state, access.viewer_for(state, caller, meet), event),

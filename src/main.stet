@@ -56,6 +56,9 @@ fn main() {
 
   http_config = http.Config {
     max_body: 65_536,
+
+    // A reply that's kept for a repeat stays in memory for a day, and an event's can be huge.
+    max_kept_response: 2_000,
     logged_params: ["meet", "event", "race", "swimmer"],
   }
 

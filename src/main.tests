@@ -453,7 +453,28 @@ test "a write that shows a large event can be repeated, without a copy of it bei
     ref_id = venue.host.get("{venue.path}/people").text_at("people.1.id")
     _ = venue.host.delete("{venue.path}/people/{ref_id}")
     late = venue.ref.with_header("idempotency-key", "seed").post("{free}/seed", "")
-    expect not late.contains("Swimmer")
+    expect late.status() == 404
+  })
+}
+
+test "a meet with the longest settings is made once, and its repeat gets the same reply" {
+  with_server(() => {
+    most = Int.max_value()
+    longest = meet.Meet {
+      name: "\u{1}".repeat(100),
+      lanes: 12,
+      alternates: 100,
+      points: List.filled(100, 10_000),
+      caps: meet.Caps {
+        events_per_swimmer: most,
+        entries_per_team: most,
+        entries_per_team_per_event: most,
+      },
+    }
+
+    (host, body) = (sign_up("host").with_header("idempotency-key", "once"), json.encode(longest))
+    (first, second) = (host.post("/meets", body), host.post("/meets", body))
+    expect second.status() == 201 and second.body == first.body
   })
 }
 

@@ -7,6 +7,7 @@ import server/verbs { Verbs }
 import ./access { Viewer }
 import ./contest { Contest, Refusal }
 import ./event_view { Status }
+import ./events
 import ./race { Entrant, Outcome, Time }
 import ./state { are_entrants_of, database, is_start_of, State }
 
@@ -30,7 +31,9 @@ fn seed(caller: SignedIn<Text>, request: Request, meet: Str, event: Str) -> Resp
     row.contest = new_contest(state, viewer, event)
     state.events.put((meet, event), Private(meet, row))
     http.json_of(200, event_view.of(state, viewer, event))
-  })
+  }) catch failure {
+    answer_repeat(failure, caller, request, meet, event)
+  }
 }
 
 fn new_contest(state: State, viewer: Viewer, event_id: Str) -> Contest {
@@ -116,7 +119,9 @@ fn certify(caller: SignedIn<Text>, request: Request, meet: Str, event: Str, race
     viewer.require_referee()
     change_contest(edit state, viewer, event, races => races.certify(race, tx.user_id, tx.now))
     http.json_of(200, event_view.of(state, viewer, event))
-  })
+  }) catch failure {
+    answer_repeat(failure, caller, request, meet, event)
+  }
 }
 
 fn scratch(
@@ -133,7 +138,21 @@ fn scratch(
     if not state.entries.has((meet, event, team, swimmer)) { fail error.not_found() }
     change_contest(edit state, viewer, event, races => races.scratch(swimmer))
     http.json_of(200, event_view.of(state, viewer, event))
-  })
+  }) catch failure {
+    answer_repeat(failure, caller, request, meet, event)
+  }
+}
+
+// Most events are too large for their replies to be kept, so a repeat gets the event as it is now.
+fn answer_repeat(
+  failure: error.Error,
+  caller: SignedIn<Text>,
+  request: Request,
+  meet: Str,
+  event: Str,
+) -> Response {
+  if failure.client_code() != "already_done" { fail failure }
+  http.json_of(200, events.show(caller, request, meet, event))
 }
 
 fn change_contest(
