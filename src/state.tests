@@ -268,3 +268,33 @@ test "each quota can be filled, but not passed" {
   expect has_room_for("coach", 1_000 - 3, (state, id) => add_swimmer(edit state, "otters", id))
   expect has_room_for("host", 500 - 5, (state, id) => add_event(edit state, id))
 }
+
+// Forty swimmers tie in this many races, so they have as many swim-offs, counting the open one.
+fn after_ties(count: Int) -> Contest {
+  var races = heats_of(List.filled_by(40, i => "{i}").join(" "))
+  for _ in 0..count { races = races.swum(gap: 0) }
+  races
+}
+
+// Certifies the open race, with `gap` hundredths between each swimmer and the next.
+fn Contest.swum(take self, gap: Int) -> Contest {
+  var races = self
+  open = copy races.current else panic("the event isn't over")
+  for i, swim in open.swims {
+    races.record(open.name(), swim.entrant.swimmer, :finished(race.Seconds.units(3_000 + i * gap)))
+  }
+
+  races.certify(open.name(), "ref", Moment.epoch())
+  races
+}
+
+test "an event's swim-offs can fill their quota, but not pass it" {
+  expect may_change("ref", after_ties(49), after_ties(50))
+  expect not may_change("ref", after_ties(50), after_ties(51))
+}
+
+test "an event whose swim-offs are at their quota, or already past it, can still finish" {
+  tied = after_ties(each(50, 51))
+  final = tied.swum(gap: 1)
+  expect may_change("ref", tied, final) and may_change("ref", final, final.swum(gap: 1))
+}

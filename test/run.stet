@@ -1,5 +1,5 @@
 // Runs the largest event that's allowed through the built server, on real sockets and files. All of
-// its swimmers tie in the preliminaries, so its swim-off is as large as one can be too.
+// its swimmers tie twice, so its swim-offs are as large as they can be too.
 import exec
 import json { Json }
 import settings
@@ -90,7 +90,14 @@ fn main() {
 
   _ = ref.post("/meets/{meet}/events/{event}/seed", :empty)
   swim(ref, meet, event, "prelims", swimmers, gap: 0)
-  swim(ref, meet, event, "swim-off-1", swimmers, gap: 1)
+  swim(ref, meet, event, "swim-off-1", swimmers, gap: 0)
+
+  // There's no room for another swim-off, so this one is swum again until it settles the tie.
+  refusal = ""
+  swim(ref, meet, event, "swim-off-2", swimmers, gap: 0) catch e { refusal = e.code }
+  if refusal != "409" { panic("the event took too many swim-offs") }
+  swim(ref, meet, event, "swim-off-2", swimmers, gap: 1)
+
   _ = coach.post("/meets/{meet}/events/{event}/entries/{swimmers[0]}/scratch", :empty)
   swim(ref, meet, event, "final", swimmers[1..13], gap: 0)
 
