@@ -36,6 +36,8 @@
 - A swim-off with more swimmers than lanes is swum in heats, which are ranked together by time.
 - Swimmers who tie again in a swim-off, or who all fail to finish it, swim off again if a spot still
   hangs on it. A scratch can end that.
+- A certification or a scratch is refused if the swim-off that it needs would go over the quota. An
+  open swim-off can still be swum again, and its results replaced.
 - A swim-off that a scratch makes needless is dropped, with any results that it had.
 - A scratch can't be undone, and the entry still counts toward the caps. A result that the swimmer
   already has stands, but can't take them to the final. A referee can still replace that result.

@@ -95,7 +95,8 @@ or a scratch may show the event as it is by then.
 
 A host can have 1,000 meets. A meet can have 2,000 people, 500 teams and 500 events, a team 1,000
 swimmers, and an event 1,000 entries. A name can have 100 characters, and a time can be a day. There
-can be 100 alternates, and points for 100 places, up to 10,000 each.
+can be 100 alternates, and points for 100 places, up to 10,000 each. An event's swim-offs can have
+2,000 swims in all.
 
 ## What's proved
 

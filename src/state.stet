@@ -6,7 +6,7 @@ import server/saved_state { Tx }
 import server/store
 import ./contest { Certified, Contest }
 import ./meet { EntryCounts, Meet, Name, PlacePoints }
-import ./race { Entrant, Time }
+import ./race { Entrant, Race, Time }
 
 // A person has one role in a meet, so a coach never certifies their own swimmers' results.
 pub type Role = host | referee | coach(team: Text)
@@ -259,8 +259,8 @@ fn contents<T>(stored: Private<T>) -> read T {
   stored.read(private_rows.read_as(stored.owner)) else panic("an owner can read their row")
 }
 
-// These keep one member from filling the server, and keep a meet's replies to a size that can be
-// sent whole. An honest request can break one, so each has a message.
+// These keep a meet's rows and replies to a size that can be handled whole. An honest request can
+// break one, so each has a message.
 fn guard_quotas(before: State, after: State, edit tx: Tx) {
   few_meets = after.roles.count_by(it => it.host, tx.user_id) <= 1_000
   tx.guard_rule("meets for a host", few_meets, message: "You can host at most 1,000 meets.")
@@ -303,4 +303,26 @@ fn guard_quotas(before: State, after: State, edit tx: Tx) {
     few_entries,
     message: "An event can have at most 1,000 entries.",
   )
+
+  // An event that was saved with more than this can still finish.
+  few_swim_offs = after.events.all_changes(before.events, (_, was, now) => {
+    swims = swim_off_swims(now)
+    swims <= 2_000 or swims <= swim_off_swims(was)
+  })
+
+  tx.guard_rule(
+    "swims in an event's swim-offs",
+    few_swim_offs,
+    message: "An event's swim-offs can have at most 2,000 swims in all.",
+  )
+}
+
+fn swim_off_swims(event: Private<Event>?) -> Int {
+  races = contest_of(event) else return 0
+  in_open = if races.current is some(open) { size_if_swim_off(open) } else { 0 }
+  in_open + races.certified.sum(done => size_if_swim_off(done.race))
+}
+
+fn size_if_swim_off(swum: Race) -> Int {
+  if swum.round is :swim_off(_) { swum.swims.size } else { 0 }
 }

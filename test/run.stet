@@ -92,11 +92,11 @@ fn main() {
   swim(ref, meet, event, "prelims", swimmers, gap: 0)
   swim(ref, meet, event, "swim-off-1", swimmers, gap: 0)
 
-  // There's no room for another swim-off, so this one is swum again until it settles the tie.
+  // There's no room for another swim-off, so this one's results have to settle the tie.
   refusal = ""
   swim(ref, meet, event, "swim-off-2", swimmers, gap: 0) catch e { refusal = e.code }
   if refusal != "409" { panic("the event took too many swim-offs") }
-  swim(ref, meet, event, "swim-off-2", swimmers, gap: 1)
+  swim(ref, meet, event, "swim-off-2", swimmers[..14].reversed(), gap: -1)
 
   _ = coach.post("/meets/{meet}/events/{event}/entries/{swimmers[0]}/scratch", :empty)
   swim(ref, meet, event, "final", swimmers[1..13], gap: 0)
