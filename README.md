@@ -109,13 +109,15 @@ For every route, and also checked at each write:
   moves nobody else and wipes no result, unless it replaces a final that hasn't started or a swim-off
   that's no longer needed.
 - No entry takes a swimmer or a team over a cap, and entries don't change once an event is seeded.
+  A seeded event stays seeded.
 - A certified race never changes, and nor do a meet's settings or the names of its teams, swimmers
   and events.
 
 For every event that any route stores:
 
 - Its preliminaries are seeded with just its entries, each once, with their best times and in the
-  meet's lanes. Later races are seeded by the times in the preliminaries.
+  meet's lanes. After that they gain nobody, move nobody, and lose only those who scratch. Later
+  races are seeded by the times in the preliminaries.
 - In every race, open or certified, each swimmer has a lane of their own, and nobody is nearer the
   center than a faster swimmer in their heat. A race is seeded in as few heats as will hold it, with
   no empty lane nearer the center than a used one. That stays so in a final, and in other races

@@ -41,6 +41,9 @@ pub type Contest {
   claim every method {
     if (old self).waits_for_no_scratch() { @waits_for_no_scratch() }
   }
+  claim every method {
+    if (old self).follows_results() { keeps_prelims(old self, self) }
+  }
 
 pub Contest is store.Row
 

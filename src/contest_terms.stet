@@ -19,6 +19,16 @@ spec fn has_lane(kept: Race, swim: Swim) -> Bool {
   }
 }
 
+// The preliminaries gain nobody, move nobody, and lose only those who have scratched.
+pub spec fn keeps_prelims(earlier: Contest, later: Contest) -> Bool {
+  opaque
+  earlier.first_race() is some(was)
+    and later.first_race() is some(now)
+    and keeps_lanes(was, now, later.scratched)
+}
+
+spec fn Contest.first_race(self) -> Race? { @certified.first()?.race else @current }
+
 // Every race has fair lanes, whether it's open or certified. Only a scratch leaves a gap in a heat,
 // and never in a final.
 pub spec fn Contest.has_fair_heats(self) -> Bool {

@@ -165,6 +165,13 @@ pub State is saved_state.Stored {
     )
     proved require kept_scratches
 
+    stays_seeded = events.all_changes(before.events, (_, was, now) => {
+      contest_of(was) is none or contest_of(now) is not none
+    })
+
+    kept_seeded = tx.keeps_rule("a seeded event stays seeded", stays_seeded)
+    proved require kept_seeded
+
     certified_is_fixed = events.all_changes(before.events, (_, was, now) => {
       (earlier, later) = (certified_races(was), certified_races(now))
       earlier.size <= later.size and later[..earlier.size] == earlier
@@ -206,6 +213,7 @@ pub State is saved_state.Stored {
       proved require if before.is_valid() { after.has_entries_on_own_teams() }
       proved require if before.is_valid() { after.has_fair_contests() }
       proved require seeds_the_entries(before, after)
+      proved require if before.is_valid() { keeps_the_seeding(before, after) }
     }
   }
 }

@@ -222,6 +222,10 @@ test "not even a referee can undo a scratch" {
   expect not may_change("ref", prelims.without("ann"), prelims)
 }
 
+test "a seeded event stays seeded" {
+  expect not is_allowed("ref", state => add_event(edit state, "medley"))
+}
+
 test "a certified race never changes" {
   corrected = in_final(29.00)
   expect not is_allowed("ref", state => put_contest(edit state, "breast", corrected))

@@ -45,6 +45,16 @@ spec fn seeds_the_entries(before: State, after: State) -> Bool {
   }
 }
 
+// Not even a referee can undo a seeding, or replace it with another.
+spec fn keeps_the_seeding(before: State, after: State) -> Bool {
+  every key: (Text, Text) {
+    if before.contest_at(key) is some(earlier) {
+      after.contest_at(key) is some(later)
+        and (later == earlier or contest.keeps_prelims(earlier, later))
+    }
+  }
+}
+
 pub spec fn is_start_of(
   entries: SpecMap<EntryKey, Private<Entry>>,
   event: (Text, Text),
