@@ -48,6 +48,15 @@ pub data EntryIndexes { team: store.Index<(Text, Text)>, swimmer: store.Index<(T
 
 pub EntryIndexes is store.Indexes<EntryKey, Private<Entry>> {
   fn add_keys(edit self, key: EntryKey, _entry: Private<Entry>) {
+    // The route and the rule on caps both count with these, so a slip here would fool both.
+    claim every team: (Text, Text) {
+      @team.has(team) == ((old @team).has(team) or team == (key.0, key.2))
+    }
+
+    claim every swimmer: (Text, Text) {
+      @swimmer.has(swimmer) == ((old @swimmer).has(swimmer) or swimmer == (key.0, key.3))
+    }
+
     (meet_id, _, team_id, swimmer_id) = key
     @team.add((meet_id, team_id))
     @swimmer.add((meet_id, swimmer_id))
