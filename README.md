@@ -112,6 +112,7 @@ For every route, and also checked at each write:
   A seeded event stays seeded.
 - A certified race never changes, and nor do a meet's settings or the names of its teams, swimmers
   and events.
+- Each of a meet's rows, apart from its roles, is stored as private to that meet and no other.
 
 For every event that any route stores:
 

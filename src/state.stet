@@ -105,6 +105,15 @@ pub State is saved_state.Stored {
     // A new table won't compile until it's listed here.
     State { meets, roles, teams, swimmers, events, entries } = after
 
+    owned_by_meet = meets.all_changes(before.meets, (id, _, now) => is_owned_by(now, id))
+      and teams.all_changes(before.teams, (key, _, now) => is_owned_by(now, key.0))
+      and swimmers.all_changes(before.swimmers, (key, _, now) => is_owned_by(now, key.0))
+      and events.all_changes(before.events, (key, _, now) => is_owned_by(now, key.0))
+      and entries.all_changes(before.entries, (key, _, now) => is_owned_by(now, key.0))
+
+    kept_owners = tx.keeps_rule("a row is owned by the meet in its key", owned_by_meet)
+    proved require kept_owners
+
     settings_are_fixed = meets.all_old_rows(before.meets, _ => false)
     kept_settings = tx.keeps_rule("a meet's settings never change", settings_are_fixed)
     proved require kept_settings
@@ -225,6 +234,11 @@ pub State is saved_state.Stored {
       proved require if before.is_valid() { keeps_the_seeding(before, after) }
     }
   }
+}
+
+fn is_owned_by<T>(row: Private<T>?, meet_id: Str) -> Bool {
+  stored = row else return true
+  stored.owner == meet_id
 }
 
 fn contest_of(event: Private<Event>?) -> Contest? { contents(try event).contest }

@@ -76,6 +76,21 @@ fn is_allowed_from(before: State, user_id: Str, make_edit: fn(edit State)) -> Bo
   tx.broken_rule is none
 }
 
+test "a row is owned by the meet in its key" {
+  owner = each("m", "n")
+  (team, event) = (Private(owner, Team { name: "Eels" }), Private(owner, Event { name: "Sprint" }))
+  swimmer = Private(owner, Swimmer { team: "otters", name: "Bo" })
+  entry = Private(owner, Entry { best_time: 30.00 })
+  verdicts = [
+    is_allowed("host", state => state.teams.put(("m", "eels"), team)),
+    is_allowed("host", state => state.events.put(("m", "sprint"), event)),
+    is_allowed("coach", state => state.swimmers.put(("m", "bo"), swimmer)),
+    is_allowed("coach", state => state.entries.put(("m", "free", "otters", "ann"), entry)),
+  ]
+  expect verdicts == [owner == "m"; 4]
+  expect is_allowed("host", state => state.meets.put("n", Private(owner, gala))) == (owner == "n")
+}
+
 test "a meet's settings never change" {
   expect is_allowed("host", state => state.meets.insert("n", Private("n", gala)))
   wider = Private("m", Meet { ..gala, lanes: 8 })
