@@ -9,6 +9,20 @@
   stay an alternate, behind those who finished it.
 - **Does the list of alternates refill?** Here it does. When one moves into the final or scratches,
   the next swimmer joins the list, so no lane stays empty while someone could fill it.
+- **Should the fastest swimmers be spread across the heats?** Here they're dealt across all of them.
+  Many meets do that only for the last three heats, and group the rest by time.
+- **What makes two swimmers the same person?** Here only their id, so a coach who adds someone twice
+  doubles that person's cap. Refusing a repeated name would shut out real namesakes, so stopping it
+  would take a registration number.
+- **May a former coach referee the same meet?** Here the host can remove a coach and appoint them as
+  a referee, and they can then certify their old team's results. The meet could refuse that.
+- **Should a person have to accept a role?** Here any host can appoint any account by name. So a
+  stranger can put meets in someone's list, and by removing them again can make their retries of
+  earlier writes get 409 `already_done`. Invitations would stop both.
+- **Must the points fall from first place down?** Here any list is taken, even an empty or a rising
+  one, and a mistake in it means making a new meet.
+- **Who may host?** Here anyone can sign up and do so. The quotas bound each meet, but one account's
+  meets can still fill the server, and nothing is deleted. A public server would need approved hosts.
 
 ## What must always hold
 
@@ -45,7 +59,6 @@
 - Everyone who is level with the last alternate is an alternate too.
 - Only finalists score, even if the host lists points for more places than there are lanes.
 - Teams with equal totals share a place.
-- Two swimmers may have the same name. They count as two for the caps.
 - The host can't be removed or replaced. A coach or referee who is removed loses access at once, and
   what they entered or certified stays.
 - Accounts, meets, teams, swimmers and events can't be renamed or deleted.

@@ -165,7 +165,7 @@ who has a role in it, and that check gives everyone else one and the same refusa
   which heat each swimmer is dealt to, which side of the center they get, the order of equal times,
   the names of the races, and the statuses, places, points, alternates and team places in replies.
 - On a simulated server: that fair requests succeed, each refusal's code, how points are rounded,
-  requests that race, and crashes and disk faults during certification.
+  requests that race or are repeated, and crashes and disk faults during certification.
 - That outsiders' replies are the same whether or not a meet exists and whatever has happened in it,
   and that the list of people stays inside its meet. How long a reply takes isn't tested.
 - On the built program: an event with 1,000 swimmers, which then has to survive a kill.

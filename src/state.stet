@@ -8,7 +8,7 @@ import ./contest { Certified, Contest }
 import ./meet { EntryCounts, Meet, Name, PlacePoints }
 import ./race { Entrant, Race, Time }
 
-// A person has one role in a meet, so a coach never certifies their own swimmers' results.
+// A person has one role in a meet at a time, so nobody certifies results while they coach in it.
 pub type Role = host | referee | coach(team: Text)
 
 pub table Role.title(self) -> Str {
