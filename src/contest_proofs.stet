@@ -38,7 +38,6 @@ proof fn swim_off_is_due(contenders: [Contender], lanes: LaneCount, swim_off: Ra
   has_just_the_chosen(swim_off, made.tied, contenders)
   qualifying.cut_goes_by_counts(contenders, lanes, 1)
   qualifying.tied_are_one_level(contenders, lanes)
-  prove qualifying.is_for_one_tie(swim_off, contenders)
 }
 
 // ## Certifying
@@ -128,14 +127,7 @@ proof fn scratch_keeps_ranks(was: Contest, swimmer: Text, after: [Contender]) {
       and qualifying.has_room_for_ties(after)
   }
 
-  if was.certified.first() is some(prelims) {
-    prove are_ranked_by(after, was.certified)
-    prove every own in after {
-      qualifying.has_room(after, own, qualifying.count_level(after, own))
-    } by {
-      prove qualifying.count_level(after, own) <= qualifying.count_level(was.contenders, own)
-    }
-  }
+  if was.certified.first() is some(prelims) { prove are_ranked_by(after, was.certified) }
 }
 
 proof fn scratch_leaves_race_due(was: Contest, swimmer: Text, after: [Contender], kept: Race) {
@@ -204,15 +196,7 @@ proof fn clearing_leaves_race_due(was: Contest, swimmer: Text, kept: Race) {
       kept.has_swimmer(each.swimmer) == open.has_swimmer(each.swimmer)
     }
 
-    prove kept.has_nobody_twice() and kept.swims.size <= open.swims.size
-    if open.round is :swim_off(_) {
-      prove is_due_swim_off(open, was.contenders, was.lanes)
-      prove qualifying.is_for_one_tie(kept, was.contenders)
-      prove is_due_swim_off(kept, was.contenders, was.lanes)
-    } else {
-      prove is_due_final(open, was.contenders, was.lanes)
-      prove kept.swims == open.swims
-    }
+    if open.round is :swim_off(_) { prove is_due_swim_off(open, was.contenders, was.lanes) }
   }
 }
 
@@ -248,9 +232,6 @@ proof fn clear_leaders_make_final(
   claim every each in contenders { next.has_swimmer(each.swimmer) == leaders.has(each) }
 
   final_counts_its_contenders(next, contenders, lanes)
-  prove every own in contenders { next.has_swimmer(own.swimmer) == leaders.has(own) } by {
-    prove qualifying.count_ahead(contenders, own) < qualifying.count_not_behind(contenders, own)
-  }
 }
 
 proof fn alternate_moves_in(

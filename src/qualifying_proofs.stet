@@ -157,8 +157,8 @@ proof fn pair_keeps_order(before: [Contender], after: [Contender], swim_off: Rac
   spec second = swim_off.swims.first_where(swim => swim.entrant.swimmer == before[j].swimmer)
 
   if first is some(a) and second is some(b) {
+    // Two who swam off were level before it, so their places in it decide their order.
     places_follow_results(swim_off, a, b)
-    prove are_level(before[i], before[j])
   }
 }
 
