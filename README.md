@@ -46,8 +46,9 @@ An event's `stage` goes from `entries` through `prelims`, `swim_off` if it needs
 
 1. **Coaches enter swimmers** until a referee seeds the event. A time is a number of seconds, to the
    hundredth. A swimmer with no best time is seeded last.
-2. **Seeding** deals the swimmers across the heats, fastest first and starting with the last heat.
-   Each heat fills from the center: 4, 5, 3, 6, 2, 7, 1, 8.
+2. **Seeding** deals the fastest swimmers across the last three heats, starting with the last. The
+   rest fill any earlier heats in order, so heat 1 has the slowest. In five lanes or more, it takes
+   at least three of those. Each heat fills from the center: 4, 5, 3, 6, 2, 7, 1, 8.
 3. **A referee records each result,** and can correct it until they certify the race. Certifying
    needs a result for every lane, and is permanent. The races are named `prelims`, `swim-off-1`,
    `swim-off-2` and so on, and `final`.

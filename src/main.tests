@@ -259,6 +259,19 @@ test "certifying the preliminaries seeds the final, after a swim-off if its last
   })
 }
 
+test "a swim-off with more than three heats is seeded as the preliminaries were" {
+  with_server(() => {
+    venue = open_meet("host", meet.Meet { ..gala, lanes: 2 })
+    (otters, free) = (venue.add_team("otters"), venue.add_event("free"))
+    ids = "A B C D E F G H".words().map(name => otters.enter_new(free, name))
+    sheet: List<Text> = ["1/1 G", "1/2 H", "2/1 C", "2/2 F", "3/1 B", "3/2 E", "4/1 A", "4/2 D"]
+    expect lanes(venue.ref.post("{free}/seed", "")) == sheet
+
+    tied = venue.swim(free, "prelims", ids, ["30.00"; 8])
+    expect tied.text_at("races.1.name") == "swim-off-1" and lanes(tied) == sheet
+  })
+}
+
 test "only a swimmer who finished has a place, and the others are shown with the reason" {
   with_server(() => {
     venue = open_meet("host", gala)

@@ -2,7 +2,7 @@
 // model is written from SPEC.md and NOTES.md, and calls none of the real code.
 import random
 import ./contest { Contest }
-import ./meet { PointsTable }
+import ./meet { LaneCount, PointsTable }
 import ./qualifying
 import ./race { Entrant, Outcome, Seconds, Time }
 import ./scoring
@@ -26,8 +26,51 @@ pub const everyone: List<Int> = [0, 1, 2, 3, 4, 5]
 pub const points: PointsTable = [9, 5, 2]
 const unfinished = 3
 
-// The order in which a heat's lanes are filled, for pools of one to four lanes.
-const lane_orders: List<List<Int>> = [[1], [1, 2], [2, 3, 1], [2, 3, 1, 4]]
+// The order in which a heat's lanes are filled: from the middle out, where an even pool starts just
+// below its middle and an odd one goes up first.
+fn lane_order(lanes: Int) -> List<Int> {
+  List.filled_by(lanes, i => i + 1).sorted_by(lane => {
+    ((2 * lane - lanes - 1).abs(), if lanes % 2 == 0 { lane } else { -lane })
+  })
+}
+
+expect [1, 2, 3, 4].map(lanes => lane_order(lanes)) == [[1], [1, 2], [2, 3, 1], [2, 3, 1, 4]]
+
+// Returns the swimmers in each heat, from heat 1 on. They and `ranked` are fastest first.
+fn heats_of(ranked: [Int], lanes: Int) -> List<List<Int>> {
+  var heats = List<List<Int>>()
+  while heats.size * lanes < ranked.size { heats.push([]) }
+
+  var dealt = heats.size
+  var filling = heats.size - 3
+  for who in ranked {
+    if heats.last_items(3).any(heat => heat.size < lanes) {
+      heats[dealt - 1].push(who)
+      dealt = if dealt == 1 or dealt == heats.size - 2 { heats.size } else { dealt - 1 }
+    } else {
+      if heats[filling - 1].size == lanes { filling -= 1 }
+      heats[filling - 1].push(who)
+    }
+  }
+
+  if heats.size > 3 and lanes >= 5 and heats[0].size < 3 {
+    (others, slowest) = (ranked[..ranked.size - 3], ranked.last_items(3))
+    return [copy slowest] + heats_of(others, lanes)
+  }
+
+  heats
+}
+
+// Returns each swimmer's heat and lane.
+fn spots_of(ranked: [Int], lanes: Int) -> Map<Int, (Int, Int)> {
+  var spots = Map<Int, (Int, Int)>()
+  order = lane_order(lanes)
+  for i, heat in heats_of(ranked, lanes) {
+    for turn, who in heat { spots[who] = (i + 1, order[turn]) }
+  }
+
+  spots
+}
 
 // Lower is better, and both ways of not finishing are equally bad.
 fn speed(result: Result) -> Int { min(Int(result), unfinished) }
@@ -56,16 +99,7 @@ pub fn Model.new(setup: Setup) -> Model {
 // Nobody has a mark before the preliminaries, so best times alone order those.
 fn Model.seed(edit self) {
   by_entry = @racing.sorted_by(who => (@setup.best_times[who] else 99, who))
-  var heats = List<List<Int>>()
-  while heats.size * @setup.lanes < @racing.size { heats.push([]) }
-
-  @spots = Map()
-  var heat = heats.size
-  for who in by_entry.sorted_by(each => @marks.get(each) else []) {
-    @spots[who] = (heat, lane_orders[@setup.lanes - 1][heats[heat - 1].size])
-    heats[heat - 1].push(who)
-    heat = if heat == 1 { heats.size } else { heat - 1 }
-  }
+  @spots = spots_of(by_entry.sorted_by(each => @marks.get(each) else []), @setup.lanes)
 }
 
 pub fn Model.race_name(self) -> Text {
@@ -261,4 +295,29 @@ test "long events that are full of ties agree with the model" {
     setup = draw_setup(edit rng)
     run_event(setup, List.filled_by(12, _ => draw_step(edit rng)))
   }
+}
+
+fn expect_seeded(real: Contest, ranked: [Int]) {
+  open = real.current else panic("the event isn't over")
+  spots = Map.of(open.swims, swim => (number(swim.entrant.swimmer), (swim.heat, swim.lane)))
+  expect spots == spots_of(ranked, real.lanes)
+}
+
+// The model's events are too small to have many heats, so this tries seeding by itself.
+test "large preliminaries and their swim-offs are seeded as the model says" {
+  (lanes, size) = (LaneCount.of(each(1..=12)) else panic("it's in range"), each(13..=100))
+
+  // The best times are out of order, and some are equal or missing.
+  entrants = List.filled_by(size, who => {
+    seed_time = Time.of(Seconds.units(who * 7 % 31))
+    Entrant { swimmer: "{who}", team: "otters", seed_time }
+  })
+
+  ranked = List.filled_by(size, who => who).sorted_by(who => entrants[who].seed_time else 99)
+  var real = Contest(entrants, lanes)
+  expect_seeded(real, ranked)
+
+  for who in ranked { real.record("prelims", "{who}", :finished(30.00)) }
+  real.certify("prelims", "ref", Moment.epoch())
+  expect_seeded(real, ranked)
 }

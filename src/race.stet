@@ -68,8 +68,7 @@ pub spec fn Race.puts_ahead(self, winner: Text, loser: Text) -> Bool {
   }
 }
 
-// Deals the entrants into as few heats as will hold them, like cards: the fastest goes to the last
-// heat, the next to the one before, and so on around. Each heat fills from its center outward.
+// Seeds the entrants in as few heats as will hold them. Each heat fills from its center outward.
 // Those with equal times keep their order, and those with none come last.
 pub fn seed(entrants: [Entrant], lanes: LaneCount) -> List<Swim> {
   claim is_permutation(result.map(swim => swim.entrant), entrants)
@@ -77,11 +76,9 @@ pub fn seed(entrants: [Entrant], lanes: LaneCount) -> List<Swim> {
   claim has_fair_lanes(result, lanes) and is_packed(result, lanes)
 
   fastest_first = entrants.sorted_by(entrant => entrant.seed_time?.units else Int.max_value())
-  heats = entrants.size.ceil_div(lanes)
-  swims = List.filled_by(entrants.size, rank => Swim {
-    entrant: fastest_first[rank],
-    heat: heats - rank % heats,
-    lane: lane_for(rank / heats, lanes),
+  swims = List.filled_by(entrants.size, rank => {
+    spot = spot_for(rank, entrants.size, lanes)
+    Swim { entrant: fastest_first[rank], heat: spot.heat, lane: lane_for(spot.faster, lanes) }
   })
 
   // A lane that is nearer the center went to an earlier swimmer in the same heat.
@@ -93,12 +90,42 @@ pub fn seed(entrants: [Entrant], lanes: LaneCount) -> List<Swim> {
     }
   } by {
     spec turn = turn_of(lane, lanes)
-    prove 0 <= turn < rank / heats
-    spec other = turn * heats + rank % heats
+    spec own = spot_for(rank, entrants.size, lanes)
+    prove 0 <= turn < own.faster
+    spec heats = entrants.size.ceil_div(lanes)
+    spec stride = if own.heat + 3 > heats { min(heats, 3) } else { 1 }
+    spec other = rank - (own.faster - turn) * stride
     prove swims[other].heat == swims[rank].heat and swims[other].lane == lane
   }
 
   swims
+}
+
+const most_dealt_heats = 3
+
+// A swimmer's heat, and how many others are seeded ahead of them in it.
+data Spot { heat: Int, faster: Int }
+
+// The fastest, whose rank is 0, goes to the last heat, the next to the one before, and so on around
+// the last three heats, like cards. The rest fill the earlier heats in order, down to heat 1.
+fn spot_for(rank: Int, swimmers: Int, lanes: LaneCount) -> Spot {
+  require 0 <= rank < swimmers
+
+  heats = swimmers.ceil_div(lanes)
+  if heats <= most_dealt_heats {
+    return Spot { heat: heats - rank % heats, faster: rank / heats }
+  }
+
+  // In a pool of five lanes or more, heat 1 takes at least the slowest three.
+  left_over = swimmers - (heats - 1) * lanes
+  in_later_heats = swimmers - if lanes >= 5 { max(left_over, 3) } else { left_over }
+  if rank >= in_later_heats {
+    Spot { heat: 1, faster: rank - in_later_heats }
+  } else if rank < most_dealt_heats * lanes {
+    Spot { heat: heats - rank % most_dealt_heats, faster: rank / most_dealt_heats }
+  } else {
+    Spot { heat: heats - rank / lanes, faster: rank % lanes }
+  }
 }
 
 // Returns the lane for a swimmer who has `faster` others ahead of them in their heat. With eight

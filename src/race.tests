@@ -38,8 +38,36 @@ test "equal times keep their order, and a swimmer with no time comes last" {
   expect heat_sheet(seed(entrants, 4)) == "slow first second new"
 }
 
-test "heats differ in size by one at most" (size: u8, lanes: LaneCount) {
+// Returns each heat's swimmers from the center out, starting with the last heat.
+fn from_center(size: Int, lane_order: [Int]) -> Text {
+  lanes = LaneCount.of(lane_order.size) else panic("the pool has 1 to 12 lanes")
+  swims = seed(field(size), lanes)
+  heats = swims.sorted_by(swim => -swim.heat).chunks_by(swim => swim.heat).map(heat => {
+    used = lane_order.first_items(heat.size)
+    used
+      .map(lane => heat.first_where(swim => swim.lane == lane)?.entrant.swimmer else "-")
+      .join(" ")
+  })
+
+  heats.join(" | ")
+}
+
+const six = [3, 4, 2, 5, 1, 6]
+const full_three = "1 4 7 10 13 16 | 2 5 8 11 14 17 | 3 6 9 12 15 18"
+
+// Only the last three heats are dealt.
+expect from_center(13, six) == "1 4 7 10 13 | 2 5 8 11 | 3 6 9 12"
+expect from_center(28, six) == "{full_three} | 19 20 21 22 23 24 | 25 26 27 28"
+
+// Heat 1 takes the slowest three, but only in five lanes or more.
+expect from_center(31, six) == "{full_three} | 19 20 21 22 23 24 | 25 26 27 28 | 29 30 31"
+expect from_center(19, six) == "1 4 7 10 13 16 | 2 5 8 11 14 | 3 6 9 12 15 | 17 18 19"
+expect from_center(17, [3, 4, 2, 5, 1]) == "1 4 7 10 13 | 2 5 8 11 14 | 3 6 9 12 | 15 16 17"
+expect from_center(13, [2, 3, 1, 4]) == "1 4 7 10 | 2 5 8 11 | 3 6 9 12 | 13"
+
+test "the last three heats differ in size by one at most" (size: u8, lanes: LaneCount) {
   swims = seed(field(size), lanes)
   sizes = List.filled_by(Int(size).ceil_div(lanes), i => swims.count(swim => swim.heat == i + 1))
-  expect sizes.all(a => sizes.all(b => a <= b + 1))
+  dealt = sizes.last_items(3)
+  expect dealt.all(a => dealt.all(b => a <= b + 1))
 }
