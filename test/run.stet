@@ -5,52 +5,15 @@ import json { Json }
 import settings
 import unix
 import web
+import ./driver { put_time, sign_up, start, swim }
 
-data Login is Json { name: Text, password: Text }
-data Joined is Json { token: Text }
 data Made is Json { id: Text }
 
 const most_entries = 1_000
 
-// Starts the server, and waits until it says that it's ready.
-fn start() -> exec.Child {
-  program = settings.program("PROGRAM") else panic("PROGRAM isn't set")
-  options = exec.Start { output: :pipe, error: :inherit, overrides: exec.any_environment() }
-  :started(server) = exec.start(program, options) else panic("the server didn't start")
-  if Exec.stream(server, :output)?.next() is none { panic("the server didn't start") }
-  server
-}
-
-fn sign_up(url: Url, name: Str) -> web.Client {
-  var client = web.Client { site: web.site(url) }
-  login = Login { name, password: "a long password" }
-  token = client.post_json<Joined>("/join", json.encode(login)).token
-  client.auth = web.bearer_from_secret(copy token, url)
-  client
-}
-
 // Returns the id of what was added.
 fn add(client: web.Client, path: Url, name: Str) -> Text {
   client.post_json<Made>(path, json.object().put("name", name).finish()).id
-}
-
-fn put_time(client: web.Client, path: Url, field: Str, seconds: Int) {
-  body = json.object().put(field, seconds).finish()
-  _ = client.request(path, web.Request { method: "PUT", body: :json(body) })
-}
-
-// Gives the first of `swimmers` 30 seconds, and each of the others `gap` more than the last.
-fn swim(ref: web.Client, meet: Str, event: Str, race: Str, swimmers: [Text], gap: Int) {
-  for i, swimmer in swimmers {
-    put_time(
-      ref,
-      "/meets/{meet}/events/{event}/races/{race}/results/{swimmer}",
-      "time",
-      30 + i * gap,
-    )
-  }
-
-  _ = ref.post("/meets/{meet}/events/{event}/races/{race}/certify", :empty)
 }
 
 fn create_meet(host: web.Client) -> Text {

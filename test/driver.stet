@@ -1,0 +1,47 @@
+// What the scripts share: starting the built server, and the requests that they send it.
+import exec
+import json { Json }
+import settings
+import web
+
+data Login is Json { name: Text, password: Text }
+data Joined is Json { token: Text }
+
+// Starts the server, and waits until it says that it's ready.
+pub fn start() -> exec.Child {
+  program = settings.program("PROGRAM") else panic("PROGRAM isn't set")
+  options = exec.Start { output: :pipe, error: :inherit, overrides: exec.any_environment() }
+  :started(server) = exec.start(program, options) else panic("the server didn't start")
+  if Exec.stream(server, :output)?.next() is none { panic("the server didn't start") }
+  server
+}
+
+pub fn sign_up(url: Url, name: Str) -> web.Client { sign_in(url, "/join", name) }
+pub fn log_in(url: Url, name: Str) -> web.Client { sign_in(url, "/login", name) }
+
+fn sign_in(url: Url, path: Url, name: Str) -> web.Client {
+  var client = web.Client { site: web.site(url) }
+  login = Login { name, password: "{name} password" }
+  token = client.post_json<Joined>(path, json.encode(login)).token
+  client.auth = web.bearer_from_secret(copy token, url)
+  client
+}
+
+pub fn put_time(client: web.Client, path: Url, field: Str, seconds: Int) {
+  body = json.object().put(field, seconds).finish()
+  _ = client.request(path, web.Request { method: "PUT", body: :json(body) })
+}
+
+// Gives the first of `swimmers` 30 seconds, and each of the others `gap` more than the last.
+pub fn swim(ref: web.Client, meet: Str, event: Str, race: Str, swimmers: [Text], gap: Int) {
+  for i, swimmer in swimmers {
+    put_time(
+      ref,
+      "/meets/{meet}/events/{event}/races/{race}/results/{swimmer}",
+      "time",
+      30 + i * gap,
+    )
+  }
+
+  _ = ref.post("/meets/{meet}/events/{event}/races/{race}/certify", :empty)
+}

@@ -1,0 +1,52 @@
+// Runs a meet that was saved when every heat was dealt and any points were taken. It keeps its
+// heats, and scores by its rising list.
+import exec
+import io
+import json { Json }
+import settings
+import ./driver { log_in, start, swim }
+
+// The server of that time wrote these files, so today's can't make them again. The meet has four
+// lanes and the points [1, 5]. Its event is seeded with the swimmers "1" to "13", fastest first.
+const old_data = embed "old_data/"
+
+data ShownSwim { heat: Int, lane: Int, swimmer: Text, name: Text, exact_points: Text? = none }
+data ShownRace { swims: List<ShownSwim> }
+data ShownEvent is Json { stage: Text, races: List<ShownRace> }
+
+// Returns each heat's swimmers, from the lowest lane to the highest.
+fn ShownRace.heat_sheet(self) -> Text {
+  heats = @swims.chunks_by(each => each.heat)
+  heats.map(heat => heat.map(each => each.name).join(" ")).join(" | ")
+}
+
+fn first_id(reply: [u8], list: Str) -> Text { json.parse(reply).at(list).item(0).at("id").text() }
+
+fn main() {
+  url = settings.url("URL") else panic("URL isn't set")
+  io.make_folders("data")
+  for (name, contents) in old_data { io.save("data/{name}", contents) }
+  var server = start()
+  ref = log_in(url, "host-ref")
+  meet = first_id(ref.get("/meets").body, "meets")
+  event = first_id(ref.get("/meets/{meet}/events").body, "events")
+
+  prelims = json.decode<ShownEvent>(ref.get("/meets/{meet}/events/{event}").body).races[0]
+  if prelims.heat_sheet() != "12 4 8 | 11 3 7 | 10 2 6 | 9 1 5 13" { panic("the heats changed") }
+
+  // The slowest scratches, and the others finish as they were ranked.
+  ids = prelims.swims.sorted_by(each => each.name.to_int() else 0).map(each => each.swimmer)
+  _ = log_in(url, "otters").post("/meets/{meet}/events/{event}/entries/{ids[12]}/scratch", :empty)
+  swim(ref, meet, event, "prelims", ids[..12], gap: 1)
+  swim(ref, meet, event, "final", ids[..4], gap: 1)
+
+  done = json.decode<ShownEvent>(ref.get("/meets/{meet}/events/{event}").body)
+  if done.stage != "complete" { panic("the event didn't end") }
+  if done.races[0].swims != prelims.swims[..12] { panic("the scratch moved somebody") }
+  scored = done.races[1].swims.map(each => "{each.name}={each.exact_points else ""}").join(" ")
+  if scored != "3=0 1=1 2=5 4=0" { panic("the final didn't score by the saved list") }
+  scores = json.parse(ref.get("/meets/{meet}/scores").body)
+  if scores.at("teams").item(0).at("exact_points").text() != "6" { panic("the total is wrong") }
+
+  _ = exec.stop(server, :term, 10s)
+}
