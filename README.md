@@ -70,8 +70,9 @@ routes need. `POST /logout` ends it. `GET /healthz` needs none.
 `POST /meets` makes a meet, with the caller as its host. Its settings can't be changed afterward. It
 takes `name`, `lanes` (1 to 12), `points` (whole numbers, from first place down), `alternates` (2
 unless it's given) and `caps`: `events_per_swimmer`, `entries_per_team` and optionally
-`entries_per_team_per_event`. `GET /meets?limit=&from=` lists the caller's meets, and its `next` is
-the following page's `from`.
+`entries_per_team_per_event`. If a place is worth more than the one before it, the meet is refused
+with 400 and `"field": "points"`. `GET /meets?limit=&from=` lists the caller's meets, and its `next`
+is the following page's `from`.
 
 Each person has one role in a meet. All of them can read everything in it, and anyone else gets 404.
 These paths follow `/meets/:meet`:

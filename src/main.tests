@@ -47,6 +47,24 @@ test "anyone who is signed in can make a meet, if its settings make sense" {
   })
 }
 
+test "a new meet's points can stay level, but can't rise" {
+  with_server(() => {
+    (host, body) = (sign_up("host").with_header("idempotency-key", "once"), json.encode(gala))
+    for points in ["[9,6,7]", "[5,0,1]", "[1,5]", "[6,4,1,0,0,1]"] {
+      refused = host.post("/meets", body.replace("[6,4,1]", points))
+      expect refusal(refused) == "400 bad_request" and refused.text_at("field") == "points"
+    }
+
+    // Those saved nothing, and didn't use up the key.
+    expect host.get("/meets").int_at("meets.size") == 0
+    expect host.post("/meets", body).status() == 201
+    for points in ["[5,5,0,0]", "[7]", "[]"] {
+      made = log_in("host").post("/meets", body.replace("[6,4,1]", points))
+      expect made.status() == 201 and made.json_at("points") == points
+    }
+  })
+}
+
 test "a meet is seen only by those who have a role in it, for as long as they have it" {
   with_server(() => {
     (host, ref) = (sign_up("host"), sign_up("ref"))

@@ -14,6 +14,15 @@ pub type PlacePoints = Int where 0 <= it <= 10_000
 // The points for first place, then for second, and so on. Places past the end score nothing.
 pub type PointsTable = List<PlacePoints> where it.size <= 100
 
+// A new meet's points have to pass this. It isn't part of the type, since older meets' may not.
+pub fn never_rises(points: [PlacePoints]) -> Bool {
+  for i in 1..points.size {
+    if points[i] > points[i - 1] { return false }
+  }
+
+  true
+}
+
 pub data Caps is Json {
   events_per_swimmer: Cap,
   entries_per_team: Cap,

@@ -1,11 +1,12 @@
 // The routes that make and show meets.
+import error
 import format
 import json { Json }
 import server/http { Created, Reply, Request, Response, SignedIn }
 import server/private_rows { Private }
 import server/verbs { Verbs }
 import ./access { Viewer }
-import ./meet { Meet }
+import ./meet { Meet, never_rises }
 import ./state { database, State }
 
 pub fn add_routes(edit router: http.Router<Text>) {
@@ -19,6 +20,10 @@ data MeetView is Json { id: Text, meet: format.Flat<Meet> }
 
 fn create(caller: SignedIn<Text>, request: Request, new: Meet) -> Response {
   database.write(request, caller, (state, tx) => {
+    if not never_rises(new.points) {
+      fail error.with_field(error.bad_request("can't rise from one place to the next"), "points")
+    }
+
     id = tx.new_id()
     state.meets.insert(id, Private(id, new))
     state.roles.insert((id, tx.user_id), :host)

@@ -118,6 +118,13 @@ pub State is saved_state.Stored {
     kept_settings = tx.keeps_rule("a meet's settings never change", settings_are_fixed)
     proved require kept_settings
 
+    points_fall = meets.all_changes(before.meets, (_, _, now) => {
+      meet.never_rises(contents(now else return true).points)
+    })
+
+    kept_points = tx.keeps_rule("a new meet's points never rise", points_fall)
+    proved require kept_points
+
     host_gives_roles = roles.all_changes(before.roles, ((meet_id, member_id), _, new_role) => {
       is_own = member_id == tx.user_id
       before.role(meet_id, tx.user_id) == :host

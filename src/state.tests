@@ -98,6 +98,16 @@ test "a meet's settings never change" {
   expect not is_allowed("host", state => state.meets.remove("m"))
 }
 
+test "a new meet's points never rise" {
+  rising = Private("n", Meet { ..gala, points: [3, 5] })
+  expect not is_allowed("host", state => state.meets.insert("n", rising))
+
+  // One that's already saved holds nothing up.
+  var before = sample_state()
+  before.meets.insert("n", rising)
+  expect is_allowed_from(before, "host", state => state.meets.insert("o", Private("o", gala)))
+}
+
 test "only a meet's host gives out its roles" {
   expect is_allowed("host", state => state.roles.put(("m", "ann"), :referee))
   expect not is_allowed("ref", state => state.roles.put(("m", "ann"), :referee))
