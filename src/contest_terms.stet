@@ -4,6 +4,7 @@ part of contest
 spec fn is_newly_seeded(open: Race, lanes: Int) -> Bool {
   race.has_fair_lanes(open.swims, lanes)
     and race.is_packed(open.swims, lanes)
+    and race.has_slowest_first(open.swims)
     and every swim in open.swims { swim.outcome is none }
 }
 

@@ -16,6 +16,10 @@ pub type PointsTable = List<PlacePoints> where it.size <= 100
 
 // A new meet's points have to pass this. It isn't part of the type, since older meets' may not.
 pub fn never_rises(points: [PlacePoints]) -> Bool {
+  claim result == every j in 0..points.size {
+    every i in 0..j { points[i] >= points[j] }
+  }
+
   for i in 1..points.size {
     if points[i] > points[i - 1] { return false }
   }

@@ -74,12 +74,23 @@ pub fn seed(entrants: [Entrant], lanes: LaneCount) -> List<Swim> {
   claim is_permutation(result.map(swim => swim.entrant), entrants)
   claim every swim in result { swim.outcome is none }
   claim has_fair_lanes(result, lanes) and is_packed(result, lanes)
+  claim has_slowest_first(result)
 
   fastest_first = entrants.sorted_by(entrant => entrant.seed_time?.units else Int.max_value())
   swims = List.filled_by(entrants.size, rank => {
     spot = spot_for(rank, entrants.size, lanes)
     Swim { entrant: fastest_first[rank], heat: spot.heat, lane: lane_for(spot.faster, lanes) }
   })
+
+  prove every i in 0..swims.size {
+    every j in 0..swims.size {
+      if i < j and swims[i].heat == swims[j].heat {
+        turn_of(swims[i].lane, lanes) < turn_of(swims[j].lane, lanes)
+      }
+    }
+  } by {
+    heat_fills_by_rank(i, j, entrants.size, lanes)
+  }
 
   // A lane that is nearer the center went to an earlier swimmer in the same heat.
   prove every rank in 0..swims.size {
@@ -90,11 +101,9 @@ pub fn seed(entrants: [Entrant], lanes: LaneCount) -> List<Swim> {
     }
   } by {
     spec turn = turn_of(lane, lanes)
-    spec own = spot_for(rank, entrants.size, lanes)
-    prove 0 <= turn < own.faster
-    spec heats = entrants.size.ceil_div(lanes)
-    spec stride = if own.heat + 3 > heats { min(heats, 3) } else { 1 }
-    spec other = rank - (own.faster - turn) * stride
+    prove 0 <= turn < spot_for(rank, entrants.size, lanes).faster
+    spec other = heat_mate(rank, turn, entrants.size, lanes)
+    heat_has_no_gap(rank, turn, entrants.size, lanes)
     prove swims[other].heat == swims[rank].heat and swims[other].lane == lane
   }
 
@@ -110,6 +119,7 @@ data Spot { heat: Int, faster: Int }
 // the last three heats, like cards. The rest fill the earlier heats in order, down to heat 1.
 fn spot_for(rank: Int, swimmers: Int, lanes: LaneCount) -> Spot {
   require 0 <= rank < swimmers
+  claim 0 <= result.faster < lanes and 0 <= (result.heat - 1) * lanes < swimmers
 
   heats = swimmers.ceil_div(lanes)
   if heats <= most_dealt_heats {
@@ -125,6 +135,32 @@ fn spot_for(rank: Int, swimmers: Int, lanes: LaneCount) -> Spot {
     Spot { heat: heats - rank % most_dealt_heats, faster: rank / most_dealt_heats }
   } else {
     Spot { heat: heats - rank / lanes, faster: rank % lanes }
+  }
+}
+
+proof fn heat_fills_by_rank(rank: Int, later: Int, swimmers: Int, lanes: LaneCount) {
+  require 0 <= rank < later < swimmers
+
+  spec (a, b) = (spot_for(rank, swimmers, lanes), spot_for(later, swimmers, lanes))
+  claim if a.heat == b.heat { a.faster < b.faster } by { cases lanes }
+}
+
+// The rank of the swimmer who is in the same heat as `rank`, with `faster` others ahead of them.
+spec fn heat_mate(rank: Int, faster: Int, swimmers: Int, lanes: LaneCount) -> Int {
+  own = spot_for(rank, swimmers, lanes)
+  heats = swimmers.ceil_div(lanes)
+  stride = if own.heat + most_dealt_heats > heats { min(heats, most_dealt_heats) } else { 1 }
+  rank - (own.faster - faster) * stride
+}
+
+proof fn heat_has_no_gap(rank: Int, faster: Int, swimmers: Int, lanes: LaneCount) {
+  require 0 <= rank < swimmers, 0 <= faster < spot_for(rank, swimmers, lanes).faster
+
+  spec other = heat_mate(rank, faster, swimmers, lanes)
+  claim 0 <= other < rank
+      and spot_for(other, swimmers, lanes)
+        == Spot { ..spot_for(rank, swimmers, lanes), faster } by {
+    cases lanes
   }
 }
 
@@ -165,6 +201,17 @@ pub spec fn is_packed(swims: [Swim], lanes: Int) -> Bool {
   (every swim in swims { (swim.heat - 1) * lanes < swims.size }) and every swim in swims {
     every lane in 1..=lanes {
       if off_center(lane, lanes) < off_center(swim.lane, lanes) { is_taken(swims, swim.heat, lane) }
+    }
+  }
+}
+
+// Nobody in a heat before the last three is faster than anyone in a later heat.
+pub spec fn has_slowest_first(swims: [Swim]) -> Bool {
+  every early in swims {
+    if any last in swims { early.heat + 3 <= last.heat } {
+      every later in swims {
+        if early.heat < later.heat { not is_faster(early.entrant, later.entrant) }
+      }
     }
   }
 }

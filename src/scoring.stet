@@ -31,6 +31,22 @@ pub fn share(final: Race, swim: Swim, points: PointsTable) -> Int {
   covered * (parts_per_point / tied)
 }
 
+// With the points that a new meet may have, nobody scores more than someone who beat them, however
+// the ties fall and even if the list is shorter than the final.
+pub proof fn better_never_earns_less(final: Race, better: Swim, worse: Swim, points: PointsTable) {
+  require final.swims.size <= 12, final.swims.has(better), final.swims.has(worse)
+  require meet.never_rises(points), race.did_better(better, worse)
+  claim share(final, better, points) >= share(final, worse, points)
+
+  if better.outcome is some(:finished(time)) {
+    spec last_place = faster_than(final.swims, time.units + 1) - 1
+    share_is_at_least(final.swims, time.units, last_place, points)
+    if worse.outcome is some(:finished(other)) {
+      share_is_at_most(final.swims, other.units, last_place, points)
+    }
+  }
+}
+
 pub data Award { team: Text, parts: Int }
 
 pub fn awards(final: Race, points: PointsTable) -> List<Award> {

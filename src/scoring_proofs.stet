@@ -82,3 +82,46 @@ proof fn shares_add_up(swims: [Swim], limit: Int, points: [PlacePoints]) {
 proof fn counts_step(swims: [Swim], time: Int) {
   claim faster_than(swims, time + 1) == faster_than(swims, time) + finished_in(swims, time)
 }
+
+// ## Points that never rise
+
+// Places are counted from 0 here.
+spec fn parts_at(place: Int, points: [PlacePoints]) -> Int {
+  (points.get(place) else 0) * parts_per_point
+}
+
+// A run of places is worth at least as much each as any place from its last on, and at most as
+// much as any up to its first.
+proof fn run_is_bounded(from: Int, count: Int, place: Int, points: PointsTable) {
+  require meet.never_rises(points), from >= 0, count >= 0, place >= 0
+
+  spec run = parts_for_first(from + count, points) - parts_for_first(from, points)
+  claim if from + count <= place + 1 { run >= count * parts_at(place, points) }
+  claim if place <= from { run <= count * parts_at(place, points) }
+
+  if count > 0 {
+    run_is_bounded(from, count - 1, place, points)
+    prove parts_for_first(from + count, points)
+      == parts_for_first(from + count - 1, points) + parts_at(from + count - 1, points)
+  }
+}
+
+proof fn share_is_at_least(swims: [Swim], time: Int, place: Int, points: PointsTable) {
+  require meet.never_rises(points), swims.size <= 12, finished_in(swims, time) > 0
+  require faster_than(swims, time + 1) <= place + 1
+  claim even_share(swims, time, points) >= parts_at(place, points)
+
+  counts_step(swims, time)
+  splits_evenly(swims, time, points)
+  run_is_bounded(faster_than(swims, time), finished_in(swims, time), place, points)
+}
+
+proof fn share_is_at_most(swims: [Swim], time: Int, place: Int, points: PointsTable) {
+  require meet.never_rises(points), swims.size <= 12, finished_in(swims, time) > 0
+  require 0 <= place <= faster_than(swims, time)
+  claim even_share(swims, time, points) <= parts_at(place, points)
+
+  counts_step(swims, time)
+  splits_evenly(swims, time, points)
+  run_is_bounded(faster_than(swims, time), finished_in(swims, time), place, points)
+}
