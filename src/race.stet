@@ -82,14 +82,13 @@ pub fn seed(entrants: [Entrant], lanes: LaneCount) -> List<Swim> {
     Swim { entrant: fastest_first[rank], heat: spot.heat, lane: lane_for(spot.faster, lanes) }
   })
 
+  // Each heat takes its lanes in order of rank, so no two swimmers share one.
   prove every i in 0..swims.size {
     every j in 0..swims.size {
       if i < j and swims[i].heat == swims[j].heat {
         turn_of(swims[i].lane, lanes) < turn_of(swims[j].lane, lanes)
       }
     }
-  } by {
-    heat_fills_by_rank(i, j, entrants.size, lanes)
   }
 
   // A lane that is nearer the center went to an earlier swimmer in the same heat.
@@ -101,10 +100,7 @@ pub fn seed(entrants: [Entrant], lanes: LaneCount) -> List<Swim> {
     }
   } by {
     spec turn = turn_of(lane, lanes)
-    prove 0 <= turn < spot_for(rank, entrants.size, lanes).faster
-    spec other = heat_mate(rank, turn, entrants.size, lanes)
     heat_has_no_gap(rank, turn, entrants.size, lanes)
-    prove swims[other].heat == swims[rank].heat and swims[other].lane == lane
   }
 
   swims
@@ -138,13 +134,6 @@ fn spot_for(rank: Int, swimmers: Int, lanes: LaneCount) -> Spot {
   }
 }
 
-proof fn heat_fills_by_rank(rank: Int, later: Int, swimmers: Int, lanes: LaneCount) {
-  require 0 <= rank < later < swimmers
-
-  spec (a, b) = (spot_for(rank, swimmers, lanes), spot_for(later, swimmers, lanes))
-  claim if a.heat == b.heat { a.faster < b.faster } by { cases lanes }
-}
-
 // The rank of the swimmer who is in the same heat as `rank`, with `faster` others ahead of them.
 spec fn heat_mate(rank: Int, faster: Int, swimmers: Int, lanes: LaneCount) -> Int {
   own = spot_for(rank, swimmers, lanes)
@@ -158,10 +147,7 @@ proof fn heat_has_no_gap(rank: Int, faster: Int, swimmers: Int, lanes: LaneCount
 
   spec other = heat_mate(rank, faster, swimmers, lanes)
   claim 0 <= other < rank
-      and spot_for(other, swimmers, lanes)
-        == Spot { ..spot_for(rank, swimmers, lanes), faster } by {
-    cases lanes
-  }
+    and spot_for(other, swimmers, lanes) == Spot { ..spot_for(rank, swimmers, lanes), faster }
 }
 
 // Returns the lane for a swimmer who has `faster` others ahead of them in their heat. With eight

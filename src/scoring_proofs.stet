@@ -99,11 +99,7 @@ proof fn run_is_bounded(from: Int, count: Int, place: Int, points: PointsTable) 
   claim if from + count <= place + 1 { run >= count * parts_at(place, points) }
   claim if place <= from { run <= count * parts_at(place, points) }
 
-  if count > 0 {
-    run_is_bounded(from, count - 1, place, points)
-    prove parts_for_first(from + count, points)
-      == parts_for_first(from + count - 1, points) + parts_at(from + count - 1, points)
-  }
+  if count > 0 { run_is_bounded(from, count - 1, place, points) }
 }
 
 proof fn share_is_at_least(swims: [Swim], time: Int, place: Int, points: PointsTable) {
@@ -112,7 +108,6 @@ proof fn share_is_at_least(swims: [Swim], time: Int, place: Int, points: PointsT
   claim even_share(swims, time, points) >= parts_at(place, points)
 
   counts_step(swims, time)
-  splits_evenly(swims, time, points)
   run_is_bounded(faster_than(swims, time), finished_in(swims, time), place, points)
 }
 
@@ -122,6 +117,5 @@ proof fn share_is_at_most(swims: [Swim], time: Int, place: Int, points: PointsTa
   claim even_share(swims, time, points) <= parts_at(place, points)
 
   counts_step(swims, time)
-  splits_evenly(swims, time, points)
   run_is_bounded(faster_than(swims, time), finished_in(swims, time), place, points)
 }
