@@ -117,6 +117,7 @@ For every route, and also checked at each write:
   A seeded event stays seeded.
 - A certified race never changes, and nor do a meet's settings or the names of its teams, swimmers
   and events.
+- In a new meet's points, no place is worth more than an earlier one.
 - Each of a meet's rows, apart from its roles, is stored as private to that meet and no other.
 
 For every event that any route stores:
@@ -146,6 +147,10 @@ For every event that any route stores:
 
 For any swimmers and times:
 
+- When a race is seeded, nobody in a heat before its last three has a faster seed time than anyone
+  in a later heat.
+- If a meet's points never rise, nobody in a final scores more than someone who beat them, however
+  the ties fall.
 - Tied swimmers get equal shares of exactly the places that they cover. Someone who is disqualified
   or doesn't show scores nothing and takes no place. A final gives out exactly the points for as
   many places as it has finishers.
@@ -167,12 +172,15 @@ who has a role in it, and that check gives everyone else one and the same refusa
 ## What's only tested
 
 - Against a slow model, both directly and through the server with three teams and three events:
-  which heat each swimmer is dealt to, which side of the center they get, the order of equal times,
+  the heats of a small race, which side of the center each swimmer gets, the order of equal times,
   the names of the races, and the statuses, places, points, alternates and team places in replies.
+- Against that model, for preliminaries and swim-offs of 13 to 100 swimmers in every pool: exactly
+  which heat each swimmer gets, and when heat 1 takes the slowest three.
 - On a simulated server: that fair requests succeed, each refusal's code, how points are rounded,
   requests that race or are repeated, and crashes and disk faults during certification.
 - That outsiders' replies are the same whether or not a meet exists and whatever has happened in it,
   and that the list of people stays inside its meet. How long a reply takes isn't tested.
-- On the built program: an event with 1,000 swimmers, which then has to survive a kill.
+- On the built program: an event with 1,000 swimmers, which then has to survive a kill. And a meet
+  that was saved when every heat was dealt and points could rise, which has to keep both and finish.
 
 The quotas aren't proved, but are checked at each write.
