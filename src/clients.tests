@@ -1,7 +1,7 @@
 // What the scenario tests share: people who are signed in, and the requests that they send.
 import json
 import server/scenarios { Reply, TestClient, anonymous, as_user }
-import ./meet { Caps, Meet }
+import ./meet { Caps, Meet, PointsTable }
 import ./race { Seconds, Time }
 
 pub const gala = Meet {
@@ -58,9 +58,12 @@ pub fn TestTeam.add_swimmer(self, name: Str) -> Text {
 }
 
 // Returns the event's path.
-pub fn TestMeet.add_event(self, name: Str) -> Text {
-  "{@path}/events/{@host.post("{@path}/events", named(name)).text_at("id")}"
+pub fn TestMeet.add_event(self, name: Str, points: PointsTable? = none) -> Text {
+  body = json.encode(NewEvent { name, points })
+  "{@path}/events/{@host.post("{@path}/events", body).text_at("id")}"
 }
+
+data NewEvent is json.Json { name: Text, points: PointsTable? }
 
 pub fn TestTeam.enter(self, event: Str, swimmer: Str, best_time: Time? = none) -> Reply {
   @coach.put("{event}/entries/{swimmer}", json.encode(NewEntry { best_time }))

@@ -49,6 +49,7 @@ pub data ScratchView { swimmer: Text, name: Text }
 pub data EventView is Json {
   id: Text,
   name: Text,
+  points: PointsTable,
   stage: Stage,
   races: List<RaceView> = [],
   finalists: List<ContenderView> = [],
@@ -58,11 +59,11 @@ pub data EventView is Json {
 }
 
 pub fn of(state: State, viewer: Viewer, id: Str) -> EventView {
-  event = viewer.event(state, id)
-  var view = EventView { id, name: event.name, stage: stage(event) }
+  (event, settings) = (viewer.event(state, id), viewer.meet(state))
+  points = event.points(settings)
+  var view = EventView { id, name: event.name, points, stage: stage(event) }
   races = event.contest else return view
-  settings = viewer.meet(state)
-  view.races = races.certified.map(done => certified_view(state, viewer, done, settings.points))
+  view.races = races.certified.map(done => certified_view(state, viewer, done, points))
   if races.current is some(open) {
     swims = by_lane(open).map(swim => swim_view(state, viewer, swim))
     view.races.push(RaceView { name: open.name(), swims })

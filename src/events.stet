@@ -5,7 +5,8 @@ import server/private_rows { Private }
 import server/verbs { Verbs }
 import ./access
 import ./event_view { EventView, Stage }
-import ./meet { Name }
+import ./meet { Meet, Name, PointsTable }
+import ./meets
 import ./state { database, Event }
 
 pub fn add_routes(edit router: http.Router<Text>) {
@@ -14,29 +15,37 @@ pub fn add_routes(edit router: http.Router<Text>) {
   router.read("GET /meets/:meet/events/:event", show)
 }
 
-data NewEvent is Json { name: Name }
-data EventSummary is Json { id: Text, name: Text, stage: Stage }
+data NewEvent is Json { name: Name, points: PointsTable? }
+data EventSummary is Json { id: Text, name: Text, points: PointsTable, stage: Stage }
 data EventsView is Json { events: List<EventSummary> }
 
-fn summary(id: Str, event: Event) -> EventSummary {
-  EventSummary { id, name: event.name, stage: event_view.stage(event) }
+fn summary(id: Str, event: Event, settings: Meet) -> EventSummary {
+  EventSummary {
+    id,
+    name: event.name,
+    points: event.points(settings),
+    stage: event_view.stage(event),
+  }
 }
 
 fn add(caller: SignedIn<Text>, request: Request, meet: Str, new: NewEvent) -> Response {
   database.write(request, caller, (state, tx) => {
-    access.writer_for(state, tx, meet).require_host()
-    (id, event) = (tx.new_id(), Event { name: new.name })
+    viewer = access.writer_for(state, tx, meet)
+    viewer.require_host()
+    if new.points is some(points) { meets.check_points(points) }
+    (id, event) = (tx.new_id(), Event { name: new.name, own_points: new.points })
     state.events.insert((meet, id), Private(meet, event))
-    Created(summary(id, event)).respond()
+    Created(summary(id, event, viewer.meet(state))).respond()
   })
 }
 
 fn list(caller: SignedIn<Text>, request: Request, meet: Str) -> EventsView {
   database.read(request, state => {
     viewer = access.viewer_for(state, caller, meet)
+    settings = viewer.meet(state)
     var events = List<EventSummary>()
     for row in state.events.all().under(meet) {
-      events.push(summary(row.key().1, viewer.open(row.value())))
+      events.push(summary(row.key().1, viewer.open(row.value()), settings))
     }
 
     EventsView { events }

@@ -127,6 +127,40 @@ test "the host adds teams and coaches, and each coach adds their own swimmers" {
   })
 }
 
+// ## Events
+
+test "an event shows its own points, or else the meet's" {
+  with_server(() => {
+    venue = open_meet("host", gala)
+    events = "{venue.path}/events"
+    cases = [
+      (`{"name":"free"}`, "[6,4,1]"),
+      (`{"name":"fly","points":[8,8]}`, "[8,8]"),
+      (`{"name":"fun","points":[]}`, "[]"),
+    ]
+    for i, (body, points) in cases {
+      made = venue.host.post(events, body)
+      expect made.status() == 201 and made.json_at("points") == points
+      expect venue.ref.get(events).json_at("events.{i}.points") == points
+      expect venue.ref.get("{events}/{made.text_at("id")}").json_at("points") == points
+    }
+  })
+}
+
+test "an event's points are checked as a new meet's are" {
+  with_server(() => {
+    venue = open_meet("host", gala)
+    for points in ["[4,8]", "[5,0,1]", "[6,-4]", "[10001]", json.encode(List.filled(101, 1))] {
+      refused = venue.host.post("{venue.path}/events", "\{\"name\":\"fly\",\"points\":{points}}")
+      as_meet = venue.host.post("/meets", json.encode(gala).replace("[6,4,1]", points))
+      expect refused.status() == 400 and refused.body == as_meet.body
+      if points == "[4,8]" { expect refused.text_at("field") == "points" }
+    }
+
+    expect venue.host.get("{venue.path}/events").int_at("events.size") == 0
+  })
+}
+
 // ## Entries
 
 test "a coach enters their own swimmers, and can change a best time or withdraw the entry" {
@@ -417,7 +451,7 @@ test "team scores add up certified finals, with ties split and the disqualified 
 
     for swimmer in ids { _ = venue.record(free, "final", swimmer, "30") }
     expect venue.scores() == ["1 otters 0", "1 seals 0"]
-    expect not venue.host.get(free).body.contains("points")
+    expect not venue.host.get(free).json_at("races").contains("points")
 
     tie = venue.swim(free, "final", [], [])
     expect tie.text_at("stage") == "complete" and tie.json_at("races.1.swims.0.points") == "3.67"
@@ -430,6 +464,25 @@ test "team scores add up certified finals, with ties split and the disqualified 
     expect moved_up.text_at("races.1.swims.2.exact_points") == "0"
     expect venue.scores() == ["1 seals 34/3", "2 otters 29/3"]
     expect seals.coach.get("{venue.path}/scores").json_at("teams.0.points") == "11.33"
+  })
+}
+
+test "an event scores by its own points, and the others by the meet's" {
+  with_server(() => {
+    venue = open_meet("host", gala)
+    otters = venue.add_team("otters")
+    for (event, won) in [
+      (venue.add_event("fly", points: [20]), "20"),
+      (venue.add_event("free"), "6"),
+    ] {
+      ann = otters.enter_new(event, "Ann")
+      _ = venue.ref.post("{event}/seed", "")
+      _ = venue.swim(event, "prelims", [ann], ["30"])
+      expect venue.swim(event, "final", [ann], ["30"]).text_at("races.1.swims.0.exact_points")
+        == won
+    }
+
+    expect venue.scores() == ["1 otters 26"]
   })
 }
 

@@ -14,7 +14,7 @@ pub type PlacePoints = Int where 0 <= it <= 10_000
 // The points for first place, then for second, and so on. Places past the end score nothing.
 pub type PointsTable = List<PlacePoints> where it.size <= 100
 
-// A new meet's points have to pass this. It isn't part of the type, since older meets' may not.
+// A new list has to pass this. It isn't part of the type, since older meets' lists may not.
 pub fn never_rises(points: [PlacePoints]) -> Bool {
   claim result == every j in 0..points.size {
     every i in 0..j { points[i] >= points[j] }

@@ -6,7 +6,7 @@ import server/http { Created, Reply, Request, Response, SignedIn }
 import server/private_rows { Private }
 import server/verbs { Verbs }
 import ./access { Viewer }
-import ./meet { Meet, never_rises }
+import ./meet { Meet, never_rises, PointsTable }
 import ./state { database, State }
 
 pub fn add_routes(edit router: http.Router<Text>) {
@@ -20,15 +20,18 @@ data MeetView is Json { id: Text, meet: format.Flat<Meet> }
 
 fn create(caller: SignedIn<Text>, request: Request, new: Meet) -> Response {
   database.write(request, caller, (state, tx) => {
-    if not never_rises(new.points) {
-      fail error.with_field(error.bad_request("can't rise from one place to the next"), "points")
-    }
-
+    check_points(new.points)
     id = tx.new_id()
     state.meets.insert(id, Private(id, new))
     state.roles.insert((id, tx.user_id), :host)
     Created(MeetView { id, meet: format.Flat(new) }).respond()
   })
+}
+
+pub fn check_points(points: PointsTable) {
+  if not never_rises(points) {
+    fail error.with_field(error.bad_request("can't rise from one place to the next"), "points")
+  }
 }
 
 type PageSize = Int where 1 <= it <= 200

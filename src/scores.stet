@@ -61,7 +61,7 @@ fn awards_of(state: State, viewer: Viewer) -> List<Award> {
     }
   }
 
-  points = viewer.meet(state).points
+  settings = viewer.meet(state)
   keys = state.events.all().under(viewer.meet_id()).keys()
   var awards = List<Award>()
   for done, key in keys {
@@ -72,9 +72,10 @@ fn awards_of(state: State, viewer: Viewer) -> List<Award> {
     }
 
     event = viewer.open(state.events.get(key) else panic("its key was just listed"))
+    points = event.points(settings)
     prove key.0 == viewer.meet_id()
     prove event.contest == state.contest_at(key)
-    prove state.points_of(key.0) == points
+    prove state.points_of(key) == points
     proof if state.is_valid() and event.contest is some(races) {
       prove every team: Text {
         earned_in(state, key, team)

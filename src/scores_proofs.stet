@@ -13,7 +13,7 @@ spec fn event_keys(state: State, meet_id: Text) -> [(Text, Text)] {
 spec fn earned_in(state: State, event: (Text, Text), team: Text) -> Int {
   opaque
   races = state.contest_at(event) else return 0
-  earned_from(races.certified, team, state.points_of(event.0))
+  earned_from(races.certified, team, state.points_of(event))
 }
 
 spec fn earned_from(certified: [Certified], team: Text, points: [PlacePoints]) -> Int {

@@ -5,7 +5,7 @@ import server/private_rows { Private }
 import server/saved_state { Tx }
 import server/store
 import ./contest { Certified, Contest }
-import ./meet { EntryCounts, Meet, Name, PlacePoints }
+import ./meet { EntryCounts, Meet, Name, PlacePoints, PointsTable }
 import ./race { Entrant, Race, Time }
 
 // A person has one role in a meet at a time, so nobody certifies results while they coach in it.
@@ -38,7 +38,9 @@ pub SwimmerIndexes is store.Indexes<(Text, Text), Private<Swimmer>> {
 }
 
 // An event takes entries until it's seeded, which gives it a contest.
-pub data Event { name: Name, contest: Contest? = none }
+pub data Event { name: Name, own_points: PointsTable? = none, contest: Contest? = none }
+
+pub fn Event.points(self, settings: Meet) -> PointsTable { @own_points else settings.points }
 
 // The ids of the meet, the event, the team and the swimmer.
 pub type EntryKey = (Text, Text, Text, Text)
@@ -125,6 +127,13 @@ pub State is saved_state.Stored {
     kept_points = tx.keeps_rule("a new meet's points never rise", points_fall)
     proved require kept_points
 
+    own_points_fall = events.all_changes(before.events, (_, was, now) => {
+      was is not none or meet.never_rises(contents(now else return true).own_points else [])
+    })
+
+    kept_own_points = tx.keeps_rule("an event's own points never rise", own_points_fall)
+    proved require kept_own_points
+
     host_gives_roles = roles.all_changes(before.roles, ((meet_id, member_id), _, new_role) => {
       is_own = member_id == tx.user_id
       before.role(meet_id, tx.user_id) == :host
@@ -161,7 +170,7 @@ pub State is saved_state.Stored {
 
     host_adds_events = events.all_changes(before.events, ((meet_id, _), was, now) => {
       earlier = was else return before.role(meet_id, tx.user_id) == :host
-      now is some(later) and contents(later).name == contents(earlier).name
+      now is some(later) and has_same_settings(contents(earlier), contents(later))
     })
 
     kept_events = tx.keeps_rule("only the host adds an event, and it stays", host_adds_events)
@@ -246,6 +255,10 @@ pub State is saved_state.Stored {
 fn is_owned_by<T>(row: Private<T>?, meet_id: Str) -> Bool {
   stored = row else return true
   stored.owner == meet_id
+}
+
+fn has_same_settings(a: Event, b: Event) -> Bool {
+  a.name == b.name and a.own_points == b.own_points
 }
 
 fn contest_of(event: Private<Event>?) -> Contest? { contents(try event).contest }

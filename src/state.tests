@@ -108,6 +108,14 @@ test "a new meet's points never rise" {
   expect is_allowed_from(before, "host", state => state.meets.insert("o", Private("o", gala)))
 }
 
+test "an event's own points never rise, and never change" {
+  falling = Private("m", Event { name: "Event", own_points: [5, 3] })
+  rising = Private("m", Event { name: "Event", own_points: [3, 5] })
+  expect is_allowed("host", state => state.events.put(("m", "sprint"), falling))
+  expect not is_allowed("host", state => state.events.put(("m", "sprint"), rising))
+  expect not is_allowed("host", state => state.events.put(("m", "fly"), falling))
+}
+
 test "only a meet's host gives out its roles" {
   expect is_allowed("host", state => state.roles.put(("m", "ann"), :referee))
   expect not is_allowed("ref", state => state.roles.put(("m", "ann"), :referee))

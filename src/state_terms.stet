@@ -10,8 +10,9 @@ pub spec fn State.contest_at(self, event: (Text, Text)) -> Contest? {
   contest_of(@events.row(event))
 }
 
-pub spec fn State.points_of(self, meet_id: Text) -> [PlacePoints] {
-  if @meets.row(meet_id) is some(settings) { contents(settings).points } else { [] }
+pub spec fn State.points_of(self, event: (Text, Text)) -> [PlacePoints] {
+  if @events.row(event) is some(row) and contents(row).own_points is some(own) { return own }
+  if @meets.row(event.0) is some(settings) { contents(settings).points } else { [] }
 }
 
 // So nobody is entered in one event twice.
