@@ -95,17 +95,19 @@ fn by_lane(shown: Race) -> List<Swim> { shown.swims.sorted_by(swim => (swim.heat
 
 // Only certified results have places, and only a certified final has points.
 fn certified_view(state: State, viewer: Viewer, done: Certified, points: PointsTable) -> RaceView {
-  swims = by_lane(done.race).map(swim => {
+  shown = Race { ..done.race, swims: by_lane(done.race) }
+  var swims = shown.swims.map(swim => {
     var view = swim_view(state, viewer, swim)
-    if swim.time() is not none { view.place = 1 + done.race.beaten_by(swim) }
-    if done.race.round is :final {
-      parts = scoring.share(done.race, swim, points)
-      view.points = scoring.rounded(parts)
-      view.exact_points = scoring.exact(parts)
-    }
-
+    if swim.time() is not none { view.place = 1 + shown.beaten_by(swim) }
     view
   })
+
+  if shown.round is :final {
+    for i, parts in scoring.shares(shown, points) {
+      swims[i].points = scoring.rounded(parts)
+      swims[i].exact_points = scoring.exact(parts)
+    }
+  }
 
   RaceView { name: done.race.name(), certified_by: done.referee, certified_at: done.at, swims }
 }

@@ -243,12 +243,12 @@ fn expect_same(real: Contest, model: Model) {
   latest = real.current else real.certified_final() else panic("there's always a race")
   expect model.stage is :over or latest.name() == model.race_name()
   expect latest.swims.map(swim => number(swim.entrant.swimmer)).sorted() == model.racing
-  for swim in latest.swims {
+  for i, swim in latest.swims {
     who = number(swim.entrant.swimmer)
     expect model.spots.get(who) == (swim.heat, swim.lane)
     expect swim.outcome == model.results.get(who).map(result => outcome(result))
     if model.stage is :over {
-      expect 12 * scoring.share(latest, swim, points) == 27_720 * model.twelfths_of(who)
+      expect 12 * scoring.shares(latest, points)[i] == 27_720 * model.twelfths_of(who)
     }
   }
 }

@@ -2,46 +2,84 @@
 part scoring_proofs
 
 import ./meet { PlacePoints, PointsTable }
-import ./race { Race, Swim }
+import ./race { Race, Swim, Time }
 
-// Every number from 1 to 12 divides this, and no final has more swimmers than that.
+// Every number from 1 to `most_tied` divides this.
 pub const parts_per_point = 27_720
+const most_tied = 12
 
-// Returns the parts of a point that one of a final's swimmers scores.
-pub fn share(final: Race, swim: Swim, points: PointsTable) -> Int {
-  require final.swims.size <= 12, final.swims.has(swim)
-  claim if swim.outcome is not some(:finished(_)) { result == 0 }
+// Returns the finishers' times in hundredths, fastest first. A timed final can have 1,000, and team
+// scores add up every final, so places are looked up in these and not counted afresh.
+fn finish_times(final: Race) -> List<Int> {
+  claim are_times_of(result, final.swims)
 
-  // Together, those who are tied get exactly the points for the places that they cover.
-  claim if swim.outcome is some(:finished(time)) {
-    result == even_share(final.swims, time.units, points)
-      and result * finished_in(final.swims, time.units)
-        == covered_by(final.swims, time.units, points)
+  final.swims.filter_map(swim => swim.time()?.units).sorted()
+}
+
+// How many finished in one time, and the points for the places that they cover.
+data Tie { size: Int, points: Int }
+
+fn tie_at(times: [Int], time: Time, points: PointsTable) -> Tie {
+  claim every swims: [Swim] {
+    if are_times_of(times, swims) {
+      result.size == finished_in(swims, time.units)
+        and result.points * parts_per_point == covered_by(swims, time.units, points)
+    }
   }
 
-  time = swim.time() else return 0
-  ahead = final.beaten_by(swim)
-  tied = final.swims.count(other => other.time() == time)
-  prove ahead == faster_than(final.swims, time.units)
-  prove tied == finished_in(final.swims, time.units)
-  proof counts_step(final.swims, time.units)
-  proof splits_evenly(final.swims, time.units, points)
-  prove tied * (parts_per_point / tied) == parts_per_point by { cases tied }
-  covered = points.first_items(ahead + tied).sum() - points.first_items(ahead).sum()
-  covered * (parts_per_point / tied)
+  ahead = times.partition_point(other => other < time.units)
+  through = times.partition_point(other => other <= time.units)
+  covered = points[min(ahead, points.size)..min(through, points.size)]
+  Tie { size: through - ahead, points: covered.sum() }
+}
+
+// Returns false if more than twelve tie for a place that earns points.
+pub fn can_split(final: Race, points: PointsTable) -> Bool {
+  claim result == has_small_ties(final.swims, points)
+
+  times = finish_times(final)
+  final.swims.all(swim => {
+    tie = tie_at(times, swim.time() else return true, points)
+    tie.size <= most_tied or tie.points == 0
+  })
+}
+
+// Returns the parts of a point that each of a final's swimmers scores.
+pub fn shares(final: Race, points: PointsTable) -> List<Int> {
+  require can_split(final, points)
+  claim result.size == final.swims.size
+  claim every i, swim in final.swims {
+    if swim.outcome is not some(:finished(_)) { result[i] == 0 }
+  }
+
+  // Together, those who are tied get exactly the points for the places that they cover.
+  claim every i, swim in final.swims {
+    if swim.outcome is some(:finished(time)) {
+      result[i] == even_share(final.swims, time.units, points)
+        and result[i] * finished_in(final.swims, time.units)
+          == covered_by(final.swims, time.units, points)
+    }
+  }
+
+  times = finish_times(final)
+  final.swims.map(swim => {
+    tie = tie_at(times, swim.time() else return 0, points)
+    tie.points * parts_per_point / tie.size
+  })
 }
 
 // With the points that a new meet may have, nobody scores more than someone who beat them, however
 // the ties fall and even if the list is shorter than the final.
-pub proof fn better_never_earns_less(final: Race, better: Swim, worse: Swim, points: PointsTable) {
-  require final.swims.size <= 12, final.swims.has(better), final.swims.has(worse)
-  require meet.never_rises(points), race.did_better(better, worse)
-  claim share(final, better, points) >= share(final, worse, points)
+pub proof fn better_never_earns_less(final: Race, better: Int, worse: Int, points: PointsTable) {
+  require can_split(final, points), meet.never_rises(points)
+  require 0 <= better < final.swims.size, 0 <= worse < final.swims.size
+  require race.did_better(final.swims[better], final.swims[worse])
+  claim shares(final, points)[better] >= shares(final, points)[worse]
 
-  if better.outcome is some(:finished(time)) {
+  if final.swims[better].outcome is some(:finished(time)) {
     spec last_place = faster_than(final.swims, time.units + 1) - 1
     share_is_at_least(final.swims, time.units, last_place, points)
-    if worse.outcome is some(:finished(other)) {
+    if final.swims[worse].outcome is some(:finished(other)) {
       share_is_at_most(final.swims, other.units, last_place, points)
     }
   }
@@ -50,17 +88,17 @@ pub proof fn better_never_earns_less(final: Race, better: Swim, worse: Swim, poi
 pub data Award { team: Text, parts: Int }
 
 pub fn awards(final: Race, points: PointsTable) -> List<Award> {
-  require final.swims.size <= 12
-
   // No point is made up or lost: the finishers get those for as many places as they fill.
   claim result.sum(award => award.parts)
     == parts_for_first(final.swims.count(swim => swim.outcome is some(:finished(_))), points)
 
   claim every team: Text { parts_of(result, team) == team_share(final, team, points) }
 
+  parts = shares(final, points)
+
   // This limit is over the longest Time, so it takes in every finisher.
   proof shares_add_up(final.swims, 8_640_001, points)
-  final.swims.map(swim => Award { team: swim.entrant.team, parts: share(final, swim, points) })
+  List.filled_by(parts.size, i => Award { team: final.swims[i].entrant.team, parts: parts[i] })
 }
 
 // Returns each team's parts, by its id. A team that has had nobody in a final is left out.

@@ -1,7 +1,7 @@
 import ./race { Entrant, Outcome, Seconds }
 
-// Returns each swimmer's points, for results that are times in seconds or "dq".
-fn scored(results: Str, points: PointsTable) -> Text {
+// Each result is a time in seconds, or "dq".
+fn final_of(results: Str) -> Race {
   var swims = List<Swim>()
   for result in results.words() {
     outcome: Outcome = if Seconds.read(result) is some(time) {
@@ -14,7 +14,12 @@ fn scored(results: Str, points: PointsTable) -> Text {
     swims.push(Swim { entrant, heat: 1, lane: swims.size + 1, outcome })
   }
 
-  awards(Race { round: :final, swims }, points).map(award => exact(award.parts)).join(" ")
+  Race { round: :final, swims }
+}
+
+// Returns each swimmer's points.
+fn scored(results: Str, points: PointsTable) -> Text {
+  awards(final_of(results), points).map(award => exact(award.parts)).join(" ")
 }
 
 expect scored("31 30 30.01", [6, 4, 1]) == "1 6 4"
@@ -26,6 +31,16 @@ expect scored("30 30", []) == "0 0"
 expect scored("dq dq", [6, 4]) == "0 0"
 expect scored("30 ".repeat(11), [1]) == "1/11 ".repeat(11).trim()
 expect scored("30 ".repeat(12), List.filled(100, 10_000)) == "10000 ".repeat(12).trim()
+
+// Places go past twelve, and any number can tie for nothing.
+expect scored("30 ".repeat(12) + "31 32", List.filled(13, 2)) == "2 ".repeat(13) + "0"
+expect scored("30 ".repeat(13) + "29", [5, 0]) == "0 ".repeat(13) + "5"
+expect scored("dq ".repeat(13) + "29", [5, 3]) == "0 ".repeat(13) + "5"
+expect not can_split(final_of("30 ".repeat(13) + "29"), [5, 3])
+expect not can_split(final_of("30 ".repeat(13)), List.filled(13, 1))
+
+// An older meet's list can rise, so a tie may cover points that its first place doesn't earn.
+expect not can_split(final_of("30 ".repeat(13) + "29"), [5, 0, 1])
 
 expect rounded(parts_per_point * 11 / 3) == 3.67 and rounded(parts_per_point / 8) == 0.13
 

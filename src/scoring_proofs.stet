@@ -19,6 +19,21 @@ spec fn covered_by(swims: [Swim], time: Int, points: [PlacePoints]) -> Int {
     - parts_for_first(faster_than(swims, time), points)
 }
 
+spec fn are_times_of(times: [Int], swims: [Swim]) -> Bool {
+  times.is_sorted() and every limit: Int {
+    times.count(time => time < limit) == faster_than(swims, limit)
+  }
+}
+
+// At most twelve share any time whose places earn points.
+pub spec fn has_small_ties(swims: [Swim], points: [PlacePoints]) -> Bool {
+  every swim in swims {
+    if swim.outcome is some(:finished(time)) {
+      finished_in(swims, time.units) <= 12 or covered_by(swims, time.units, points) == 0
+    }
+  }
+}
+
 spec fn even_share(swims: [Swim], time: Int, points: [PlacePoints]) -> Int {
   covered_by(swims, time, points) / max(1, finished_in(swims, time))
 }
@@ -48,7 +63,7 @@ pub spec fn parts_of(given: [Award], team: Text) -> Int {
 }
 
 proof fn splits_evenly(swims: [Swim], time: Int, points: [PlacePoints]) {
-  require swims.size <= 12
+  require has_small_ties(swims, points)
   claim even_share(swims, time, points) * finished_in(swims, time)
       == covered_by(swims, time, points) by {
     counts_step(swims, time)
@@ -68,7 +83,7 @@ proof fn shares_step(some_swims: [Swim], swims: [Swim], time: Int, points: [Plac
 }
 
 proof fn shares_add_up(swims: [Swim], limit: Int, points: [PlacePoints]) {
-  require swims.size <= 12, limit >= 0
+  require has_small_ties(swims, points), limit >= 0
   claim swims.sum(swim => share_under(limit, swim, swims, points))
     == parts_for_first(faster_than(swims, limit), points)
 
@@ -103,7 +118,7 @@ proof fn run_is_bounded(from: Int, count: Int, place: Int, points: PointsTable) 
 }
 
 proof fn share_is_at_least(swims: [Swim], time: Int, place: Int, points: PointsTable) {
-  require meet.never_rises(points), swims.size <= 12, finished_in(swims, time) > 0
+  require meet.never_rises(points), finished_in(swims, time) > 0
   require faster_than(swims, time + 1) <= place + 1
   claim even_share(swims, time, points) >= parts_at(place, points)
 
@@ -112,7 +127,7 @@ proof fn share_is_at_least(swims: [Swim], time: Int, place: Int, points: PointsT
 }
 
 proof fn share_is_at_most(swims: [Swim], time: Int, place: Int, points: PointsTable) {
-  require meet.never_rises(points), swims.size <= 12, finished_in(swims, time) > 0
+  require meet.never_rises(points), finished_in(swims, time) > 0
   require 0 <= place <= faster_than(swims, time)
   claim even_share(swims, time, points) <= parts_at(place, points)
 
