@@ -1,7 +1,7 @@
 // What the scenario tests share: people who are signed in, and the requests that they send.
 import json
 import server/scenarios { Reply, TestClient, anonymous, as_user }
-import ./meet { Caps, Meet, PointsTable }
+import ./meet { Caps, Format, Meet, PointsTable }
 import ./race { Seconds, Time }
 
 pub const gala = Meet {
@@ -58,12 +58,17 @@ pub fn TestTeam.add_swimmer(self, name: Str) -> Text {
 }
 
 // Returns the event's path.
-pub fn TestMeet.add_event(self, name: Str, points: PointsTable? = none) -> Text {
-  body = json.encode(NewEvent { name, points })
+pub fn TestMeet.add_event(
+  self,
+  name: Str,
+  format: Format? = none,
+  points: PointsTable? = none,
+) -> Text {
+  body = json.encode(NewEvent { name, format, points })
   "{@path}/events/{@host.post("{@path}/events", body).text_at("id")}"
 }
 
-data NewEvent is json.Json { name: Text, points: PointsTable? }
+data NewEvent is json.Json { name: Text, format: Format?, points: PointsTable? }
 
 pub fn TestTeam.enter(self, event: Str, swimmer: Str, best_time: Time? = none) -> Reply {
   @coach.put("{event}/entries/{swimmer}", json.encode(NewEntry { best_time }))
@@ -123,3 +128,14 @@ pub fn TestMeet.scores(self) -> List<Text> {
     "{place} {name} {reply.text_at("teams.{i}.exact_points")}"
   })
 }
+
+// Returns the names, places and exact points in an event's first race, as in "Ann 2 17/3", from the
+// last heat to the first. Someone who didn't finish has "-" for a place.
+pub fn placings(event: Reply) -> List<Text> {
+  swims = json.decode<List<Placing>>(event.json_at("races.0.swims"))
+  swims.sorted_by(swim => -swim.heat).map(swim => {
+    "{swim.name} {swim.place.map(place => "{place}") else "-"} {swim.exact_points}"
+  })
+}
+
+data Placing is json.Json { heat: Int, name: Text, place: Int?, exact_points: Text }

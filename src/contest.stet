@@ -1,11 +1,12 @@
-// The races of one event, from when it's seeded: the preliminaries, any swim-offs, and the final.
-// Nothing here knows about HTTP or who may do what.
+// The races of one event, from when it's seeded: the preliminaries, any swim-offs and the final, or
+// else one timed final. Nothing here knows about HTTP or who may do what.
 part contest_terms, contest_proofs
 
 import server/store
-import ./meet { LaneCount }
+import ./meet { Format, LaneCount, PointsTable }
 import ./qualifying { Contender }
 import ./race { Entrant, Outcome, Race, Swim }
+import ./scoring
 
 pub data Certified { race: Race, referee: Text, at: Moment }
 
@@ -14,7 +15,7 @@ pub type Contest {
   pub readonly certified: List<Certified> = [],
   pub readonly current: Race?,  // This is none once the final is certified.
 
-  // Everyone who could still swim the final. It's empty until the preliminaries are certified.
+  // Everyone who could still swim the final. It's empty unless preliminaries are certified.
   pub readonly contenders: List<Contender> = [],
   pub readonly scratched: List<Text> = [],
 }
@@ -42,7 +43,7 @@ pub type Contest {
     if (old self).waits_for_no_scratch() { @waits_for_no_scratch() }
   }
   claim every method {
-    if (old self).follows_results() { keeps_prelims(old self, self) }
+    if (old self).follows_results() { keeps_first_race(old self, self) }
   }
 
 pub Contest is store.Row
@@ -54,6 +55,7 @@ pub type Refusal =
   | missing_results
   | already_scratched
   | final_started
+  | tie_too_large
 
 // A final fits in the pool, and has only contenders. If it leaves one out, then it's full, and has
 // nobody who was slower than them.
@@ -67,15 +69,25 @@ fn is_fair_final(swims: [Swim], contenders: [Contender], lanes: LaneCount) -> Bo
     })
 }
 
-pub fn Contest.new(entrants: [Entrant], lanes: LaneCount) -> Contest {
+pub fn Contest.new(
+  entrants: [Entrant],
+  lanes: LaneCount,
+  format: Format = :prelims_final,
+) -> Contest {
   claim result.has_fair_heats() and result.waits_for_no_scratch() and result.lanes == lanes
   claim if entrants.all_distinct(entrant => entrant.swimmer) { result.follows_results() }
   claim result.current is some(open)
-    and open.round is :prelims
+    and open.round == first_round(format)
     and is_newly_seeded(open, lanes)
     and is_permutation(open.swims.map(swim => swim.entrant), entrants)
 
-  Contest { lanes, current: Race { round: :prelims, swims: race.seed(entrants, lanes) } }
+  first = if format is :prelims_final {
+    Race { round: :prelims, swims: race.seed(entrants, lanes) }
+  } else {
+    Race { round: :timed_final, swims: race.seed(entrants, lanes, :by_rank) }
+  }
+
+  Contest { lanes, current: first }
 }
 
 // The harm that must never come to a swimmer who finished the preliminaries and hasn't scratched,
@@ -142,11 +154,12 @@ pub fn Contest.record(edit self, race_name: Str, swimmer: Str, outcome: Outcome?
 }
 
 // Makes a race's results permanent, and seeds the race that follows it.
-pub fn Contest.certify(edit self, race_name: Str, referee: Str, at: Moment) {
+pub fn Contest.certify(edit self, race_name: Str, referee: Str, at: Moment, points: PointsTable) {
   claim succeeds
     == (old @current is some(open)
       and open.name() == race_name
-      and every swim in open.swims { swim.outcome is not none })
+      and (every swim in open.swims { swim.outcome is not none })
+      and if open.round is :timed_final { scoring.has_small_ties(open.swims, points) })
 
   claim if fails { identical(self, old self) }
   claim if succeeds and old @current is some(open) {
@@ -156,12 +169,15 @@ pub fn Contest.certify(edit self, race_name: Str, referee: Str, at: Moment) {
 
   done = @open_race(race_name)
   if done.swims.any(swim => swim.outcome is none) { fail Refusal.missing_results }
+  if done.round is :timed_final and not scoring.can_split(done, points) {
+    fail Refusal.tie_too_large
+  }
 
   match done.round {
     :prelims =>
       @contenders = qualifying.finishers(done).filter(each => not @scratched.has(each.swimmer))
     :swim_off(_) => @contenders = qualifying.after_swim_off(@contenders, done)
-    :final => {}
+    :final | :timed_final => {}
   }
 
   @certified.push(Certified { race: done, referee, at })
@@ -170,10 +186,11 @@ pub fn Contest.certify(edit self, race_name: Str, referee: Str, at: Moment) {
       :prelims => prelims_pick_contenders(@certified, @scratched, @contenders)
       :swim_off(_) => swim_off_ranks_contenders(old self, @certified, @contenders)
       :final => final_changes_no_rank(old @certified, @certified, @contenders)
+      :timed_final => {}
     }
   }
 
-  @current = if done.round is :final {
+  @current = if done.round.is_scored() {
     none
   } else {
     next_race(@contenders, @lanes, @certified.size)
@@ -246,13 +263,13 @@ pub fn Contest.scratch(edit self, swimmer: Str) {
 pub fn Contest.certified_final(self) -> Race? {
   claim if @follows_results() {
     if @current is none {
-      result is some(final) and final.round is :final and @certified.last()?.race == final
+      result is some(final) and final.round.is_scored() and @certified.last()?.race == final
     } else {
       result is none
     }
   }
 
-  @certified.first_where(done => done.race.round is :final)?.race
+  @certified.first_where(done => done.race.round.is_scored())?.race
 }
 
 // A request names its race, so that one that comes late or twice can't land in the next race.

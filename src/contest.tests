@@ -13,7 +13,7 @@ fn Contest.swim(edit self, race_name: Str, results: Str) {
     @record(race_name, swimmer, outcome)
   }
 
-  @certify(race_name, "ref", Moment.epoch())
+  @certify(race_name, "ref", Moment.epoch(), [])
 }
 
 // Seeds the swimmers who are named in `results`, in three lanes.

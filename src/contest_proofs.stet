@@ -121,6 +121,7 @@ proof fn scratch_keeps_layout(was: Contest, swimmer: Text, kept: Race) {
 
 proof fn scratch_keeps_ranks(was: Contest, swimmer: Text, after: [Contender]) {
   require was.follows_results(), is_without(after, was.contenders, swimmer)
+  require was.current is not none
   claim if was.certified.first() is some(prelims) {
     are_the_eligible(after, prelims.race, was.scratched + [swimmer])
       and are_ranked_by(after, was.certified)

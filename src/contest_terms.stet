@@ -5,6 +5,7 @@ spec fn is_newly_seeded(open: Race, lanes: Int) -> Bool {
   race.has_fair_lanes(open.swims, lanes)
     and race.is_packed(open.swims, lanes)
     and race.has_slowest_first(open.swims)
+    and (if open.round is :timed_final { race.has_heats_by_rank(open.swims) })
     and every swim in open.swims { swim.outcome is none }
 }
 
@@ -20,18 +21,22 @@ spec fn has_lane(kept: Race, swim: Swim) -> Bool {
   }
 }
 
-// The preliminaries gain nobody, move nobody, and lose only those who have scratched.
-pub spec fn keeps_prelims(earlier: Contest, later: Contest) -> Bool {
+pub spec fn first_round(format: Format) -> race.Round {
+  if format is :prelims_final { :prelims } else { :timed_final }
+}
+
+// An event's first race gains nobody, moves nobody, and loses only those who have scratched.
+pub spec fn keeps_first_race(earlier: Contest, later: Contest) -> Bool {
   opaque
   earlier.first_race() is some(was)
     and later.first_race() is some(now)
     and keeps_lanes(was, now, later.scratched)
 }
 
-spec fn Contest.first_race(self) -> Race? { @certified.first()?.race else @current }
+pub spec fn Contest.first_race(self) -> Race? { @certified.first()?.race else @current }
 
 // Every race has fair lanes, whether it's open or certified. Only a scratch leaves a gap in a heat,
-// and never in a final.
+// and never in a final that follows preliminaries.
 pub spec fn Contest.has_fair_heats(self) -> Bool {
   opaque
   (every done in @certified { is_laid_out(done.race, @lanes, @scratched) })
@@ -40,7 +45,8 @@ pub spec fn Contest.has_fair_heats(self) -> Bool {
 
 spec fn is_laid_out(kept: Race, lanes: Int, scratched: [Text]) -> Bool {
   race.has_fair_lanes(kept.swims, lanes)
-    and if kept.round is :final or scratched.is_empty() { race.is_packed(kept.swims, lanes) }
+    and (if kept.round is :final or scratched.is_empty() { race.is_packed(kept.swims, lanes) })
+    and if kept.round is :timed_final { race.has_heats_by_rank(kept.swims) }
 }
 
 // No race is held up for a result from someone who has scratched.
@@ -57,21 +63,28 @@ pub spec fn Contest.waits_for_no_scratch(self) -> Bool {
 // the scratches.
 pub spec fn Contest.follows_results(self) -> Bool {
   opaque
-  prelims = @certified.first()
+  first = @certified.first()
     else return @contenders.is_empty()
       and @current is some(open)
-      and open.round is :prelims
+      and open.round is :prelims | :timed_final
       and open.has_nobody_twice()
 
+  if first.race.round is :timed_final {
+    return @contenders.is_empty()
+      and @current is none
+      and @certified.size == 1
+      and first.race.has_nobody_twice()
+  }
+
   latest = @current else @certified[@certified.size - 1].race
-  prelims.race.round is :prelims
-    and prelims.race.has_nobody_twice()
-    and are_the_eligible(@contenders, prelims.race, @scratched)
+  first.race.round is :prelims
+    and first.race.has_nobody_twice()
+    and are_the_eligible(@contenders, first.race, @scratched)
     and are_ranked_by(@contenders, @certified)
     and qualifying.has_room_for_ties(@contenders)
     and is_due(latest, @contenders, @lanes, @scratched)
     and every i, done in @certified {
-      (done.race.round is :final) == (@current is none and i == @certified.size - 1)
+      done.race.round.is_scored() == (@current is none and i == @certified.size - 1)
     }
 }
 
@@ -111,7 +124,7 @@ spec fn are_ranked_by(contenders: [Contender], certified: [Certified]) -> Bool {
 // may still have a result in it.
 spec fn is_due(next: Race, contenders: [Contender], lanes: Int, scratched: [Text]) -> Bool {
   match next.round {
-    :prelims => false
+    :prelims | :timed_final => false
     :swim_off(_) => is_due_swim_off(next, contenders, lanes) and every swim in next.swims {
       is_contender(swim, contenders) or scratched.has(swim.entrant.swimmer)
     }

@@ -2,7 +2,7 @@
 import json { Json }
 import ./access { Viewer }
 import ./contest { Certified }
-import ./meet { PointsTable }
+import ./meet { Format, PointsTable }
 import ./qualifying { Contender }
 import ./race { Race, Swim, Time }
 import ./scoring { Points }
@@ -15,7 +15,7 @@ pub fn stage(event: Event) -> Stage {
   match races.current?.round {
     some(:prelims) => :prelims
     some(:swim_off(_)) => :swim_off
-    some(:final) => :final
+    some(:final) | some(:timed_final) => :final
     none => :complete
   }
 }
@@ -49,6 +49,7 @@ pub data ScratchView { swimmer: Text, name: Text }
 pub data EventView is Json {
   id: Text,
   name: Text,
+  format: Format,
   points: PointsTable,
   stage: Stage,
   races: List<RaceView> = [],
@@ -61,7 +62,7 @@ pub data EventView is Json {
 pub fn of(state: State, viewer: Viewer, id: Str) -> EventView {
   (event, settings) = (viewer.event(state, id), viewer.meet(state))
   points = event.points(settings)
-  var view = EventView { id, name: event.name, points, stage: stage(event) }
+  var view = EventView { id, name: event.name, format: event.format, points, stage: stage(event) }
   races = event.contest else return view
   view.races = races.certified.map(done => certified_view(state, viewer, done, points))
   if races.current is some(open) {
@@ -102,7 +103,7 @@ fn certified_view(state: State, viewer: Viewer, done: Certified, points: PointsT
     view
   })
 
-  if shown.round is :final {
+  if shown.round.is_scored() {
     for i, parts in scoring.shares(shown, points) {
       swims[i].points = scoring.rounded(parts)
       swims[i].exact_points = scoring.exact(parts)

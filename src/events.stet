@@ -5,7 +5,7 @@ import server/private_rows { Private }
 import server/verbs { Verbs }
 import ./access
 import ./event_view { EventView, Stage }
-import ./meet { Meet, Name, PointsTable }
+import ./meet { Format, Meet, Name, PointsTable }
 import ./meets
 import ./state { database, Event }
 
@@ -15,14 +15,23 @@ pub fn add_routes(edit router: http.Router<Text>) {
   router.read("GET /meets/:meet/events/:event", show)
 }
 
-data NewEvent is Json { name: Name, points: PointsTable? }
-data EventSummary is Json { id: Text, name: Text, points: PointsTable, stage: Stage }
+data NewEvent is Json { name: Name, format: Format = :prelims_final, points: PointsTable? }
+
+data EventSummary is Json {
+  id: Text,
+  name: Text,
+  format: Format,
+  points: PointsTable,
+  stage: Stage,
+}
+
 data EventsView is Json { events: List<EventSummary> }
 
 fn summary(id: Str, event: Event, settings: Meet) -> EventSummary {
   EventSummary {
     id,
     name: event.name,
+    format: event.format,
     points: event.points(settings),
     stage: event_view.stage(event),
   }
@@ -33,7 +42,8 @@ fn add(caller: SignedIn<Text>, request: Request, meet: Str, new: NewEvent) -> Re
     viewer = access.writer_for(state, tx, meet)
     viewer.require_host()
     if new.points is some(points) { meets.check_points(points) }
-    (id, event) = (tx.new_id(), Event { name: new.name, own_points: new.points })
+    (id, event) =
+      (tx.new_id(), Event { name: new.name, format: new.format, own_points: new.points })
     state.events.insert((meet, id), Private(meet, event))
     Created(summary(id, event, viewer.meet(state))).respond()
   })

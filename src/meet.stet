@@ -27,6 +27,9 @@ pub fn never_rises(points: [PlacePoints]) -> Bool {
   true
 }
 
+// How an event is swum.
+pub type Format = prelims_final | timed_final
+
 pub data Caps is Json {
   events_per_swimmer: Cap,
   entries_per_team: Cap,

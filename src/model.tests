@@ -222,7 +222,7 @@ fn take_step(edit real: Contest, edit model: Model, step: Step) {
       expect is_accepted == model.scratch(who)
     }
     :certify => {
-      real.certify(name, "ref", Moment.epoch()) catch _ { is_accepted = false }
+      real.certify(name, "ref", Moment.epoch(), points) catch _ { is_accepted = false }
       expect is_accepted == model.certify()
     }
     :swim(results) => {
@@ -318,6 +318,6 @@ test "large preliminaries and their swim-offs are seeded as the model says" {
   expect_seeded(real, ranked)
 
   for who in ranked { real.record("prelims", "{who}", :finished(30.00)) }
-  real.certify("prelims", "ref", Moment.epoch())
+  real.certify("prelims", "ref", Moment.epoch(), points)
   expect_seeded(real, ranked)
 }

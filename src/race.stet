@@ -12,8 +12,10 @@ pub type Outcome = finished(Time) | disqualified | no_show
 // Heats and lanes are numbered from 1. `outcome` is none until a referee records it.
 pub data Swim { entrant: Entrant, heat: Int, lane: Int, outcome: Outcome? = none }
 
-// An event's swim-offs are numbered from 1.
-pub type Round = prelims | swim_off(Int) | final
+// An event's swim-offs are numbered from 1. A timed final is its event's only race.
+pub type Round = prelims | swim_off(Int) | final | timed_final
+
+pub fn Round.is_scored(self) -> Bool { self is :final | :timed_final }
 
 // Its heats are ranked together, by time.
 pub data Race { round: Round, swims: List<Swim> }
@@ -22,7 +24,7 @@ pub fn Race.name(self) -> Text {
   match @round {
     :prelims => "prelims"
     :swim_off(number) => "swim-off-{number}"
-    :final => "final"
+    :final | :timed_final => "final"
   }
 }
 
@@ -70,15 +72,16 @@ pub spec fn Race.puts_ahead(self, winner: Text, loser: Text) -> Bool {
 
 // Seeds the entrants in as few heats as will hold them. Each heat fills from its center outward.
 // Those with equal times keep their order, and those with none come last.
-pub fn seed(entrants: [Entrant], lanes: LaneCount) -> List<Swim> {
+pub fn seed(entrants: [Entrant], lanes: LaneCount, seeding: Seeding = :dealt) -> List<Swim> {
   claim is_permutation(result.map(swim => swim.entrant), entrants)
   claim every swim in result { swim.outcome is none }
   claim has_fair_lanes(result, lanes) and is_packed(result, lanes)
   claim has_slowest_first(result)
+  claim if seeding is :by_rank { has_heats_by_rank(result) }
 
   fastest_first = entrants.sorted_by(entrant => entrant.seed_time?.units else Int.max_value())
   swims = List.filled_by(entrants.size, rank => {
-    spot = spot_for(rank, entrants.size, lanes)
+    spot = spot_for(rank, entrants.size, lanes, seeding)
     Swim { entrant: fastest_first[rank], heat: spot.heat, lane: lane_for(spot.faster, lanes) }
   })
 
@@ -100,25 +103,29 @@ pub fn seed(entrants: [Entrant], lanes: LaneCount) -> List<Swim> {
     }
   } by {
     spec turn = turn_of(lane, lanes)
-    heat_has_no_gap(rank, turn, entrants.size, lanes)
+    heat_has_no_gap(rank, turn, entrants.size, lanes, seeding)
   }
 
   swims
 }
 
-const most_dealt_heats = 3
+// How many of the last heats the fastest swimmers are spread across.
+pub table Seeding | top_heats: Int {
+  dealt           | 3
+  by_rank         | 1
+}
 
 // A swimmer's heat, and how many others are seeded ahead of them in it.
 data Spot { heat: Int, faster: Int }
 
 // The fastest, whose rank is 0, goes to the last heat, the next to the one before, and so on around
-// the last three heats, like cards. The rest fill the earlier heats in order, down to heat 1.
-fn spot_for(rank: Int, swimmers: Int, lanes: LaneCount) -> Spot {
+// the top heats, like cards. The rest fill the earlier heats in order, down to heat 1.
+fn spot_for(rank: Int, swimmers: Int, lanes: LaneCount, seeding: Seeding) -> Spot {
   require 0 <= rank < swimmers
   claim 0 <= result.faster < lanes and 0 <= (result.heat - 1) * lanes < swimmers
 
-  heats = swimmers.ceil_div(lanes)
-  if heats <= most_dealt_heats {
+  (heats, top_heats) = (swimmers.ceil_div(lanes), seeding.top_heats)
+  if heats <= top_heats {
     return Spot { heat: heats - rank % heats, faster: rank / heats }
   }
 
@@ -127,27 +134,40 @@ fn spot_for(rank: Int, swimmers: Int, lanes: LaneCount) -> Spot {
   in_later_heats = swimmers - if lanes >= 5 { max(left_over, 3) } else { left_over }
   if rank >= in_later_heats {
     Spot { heat: 1, faster: rank - in_later_heats }
-  } else if rank < most_dealt_heats * lanes {
-    Spot { heat: heats - rank % most_dealt_heats, faster: rank / most_dealt_heats }
+  } else if rank < top_heats * lanes {
+    Spot { heat: heats - rank % top_heats, faster: rank / top_heats }
   } else {
     Spot { heat: heats - rank / lanes, faster: rank % lanes }
   }
 }
 
 // The rank of the swimmer who is in the same heat as `rank`, with `faster` others ahead of them.
-spec fn heat_mate(rank: Int, faster: Int, swimmers: Int, lanes: LaneCount) -> Int {
-  own = spot_for(rank, swimmers, lanes)
+spec fn heat_mate(
+  rank: Int,
+  faster: Int,
+  swimmers: Int,
+  lanes: LaneCount,
+  seeding: Seeding,
+) -> Int {
+  own = spot_for(rank, swimmers, lanes, seeding)
   heats = swimmers.ceil_div(lanes)
-  stride = if own.heat + most_dealt_heats > heats { min(heats, most_dealt_heats) } else { 1 }
+  stride = if own.heat + seeding.top_heats > heats { min(heats, seeding.top_heats) } else { 1 }
   rank - (own.faster - faster) * stride
 }
 
-proof fn heat_has_no_gap(rank: Int, faster: Int, swimmers: Int, lanes: LaneCount) {
-  require 0 <= rank < swimmers, 0 <= faster < spot_for(rank, swimmers, lanes).faster
+proof fn heat_has_no_gap(
+  rank: Int,
+  faster: Int,
+  swimmers: Int,
+  lanes: LaneCount,
+  seeding: Seeding,
+) {
+  require 0 <= rank < swimmers, 0 <= faster < spot_for(rank, swimmers, lanes, seeding).faster
 
-  spec other = heat_mate(rank, faster, swimmers, lanes)
+  spec other = heat_mate(rank, faster, swimmers, lanes, seeding)
   claim 0 <= other < rank
-    and spot_for(other, swimmers, lanes) == Spot { ..spot_for(rank, swimmers, lanes), faster }
+    and spot_for(other, swimmers, lanes, seeding)
+      == Spot { ..spot_for(rank, swimmers, lanes, seeding), faster }
 }
 
 // Returns the lane for a swimmer who has `faster` others ahead of them in their heat. With eight
@@ -198,6 +218,15 @@ pub spec fn has_slowest_first(swims: [Swim]) -> Bool {
       every later in swims {
         if early.heat < later.heat { not is_faster(early.entrant, later.entrant) }
       }
+    }
+  }
+}
+
+// Nobody is in an earlier heat than someone slower.
+pub spec fn has_heats_by_rank(swims: [Swim]) -> Bool {
+  every a in swims {
+    every b in swims {
+      if is_faster(a.entrant, b.entrant) { a.heat >= b.heat }
     }
   }
 }

@@ -39,9 +39,9 @@ test "equal times keep their order, and a swimmer with no time comes last" {
 }
 
 // Returns each heat's swimmers from the center out, starting with the last heat.
-fn from_center(size: Int, lane_order: [Int]) -> Text {
+fn from_center(size: Int, lane_order: [Int], seeding: Seeding = :dealt) -> Text {
   lanes = LaneCount.of(lane_order.size) else panic("the pool has 1 to 12 lanes")
-  swims = seed(field(size), lanes)
+  swims = seed(field(size), lanes, seeding)
   heats = swims.sorted_by(swim => -swim.heat).chunks_by(swim => swim.heat).map(heat => {
     used = lane_order.first_items(heat.size)
     used
@@ -64,6 +64,12 @@ expect from_center(31, six) == "{full_three} | 19 20 21 22 23 24 | 25 26 27 28 |
 expect from_center(19, six) == "1 4 7 10 13 16 | 2 5 8 11 14 | 3 6 9 12 15 | 17 18 19"
 expect from_center(17, [3, 4, 2, 5, 1]) == "1 4 7 10 13 | 2 5 8 11 14 | 3 6 9 12 | 15 16 17"
 expect from_center(13, [2, 3, 1, 4]) == "1 4 7 10 | 2 5 8 11 | 3 6 9 12 | 13"
+
+// A timed final deals no heats.
+expect from_center(13, six, :by_rank) == "1 2 3 4 5 6 | 7 8 9 10 | 11 12 13"
+expect from_center(7, six, :by_rank) == "1 2 3 4 | 5 6 7"
+expect from_center(2, six, :by_rank) == "1 2"
+expect from_center(5, [2, 3, 1, 4], :by_rank) == "1 2 3 4 | 5"
 
 test "the last three heats differ in size by one at most" (size: u8, lanes: LaneCount) {
   swims = seed(field(size), lanes)

@@ -8,6 +8,7 @@ import ./access { Viewer }
 import ./contest { Contest, Refusal }
 import ./event_view { Status }
 import ./events
+import ./meet { Format }
 import ./race { Entrant, Outcome, Time }
 import ./state { are_entrants_of, database, is_start_of, State }
 
@@ -28,7 +29,7 @@ fn seed(caller: SignedIn<Text>, request: Request, meet: Str, event: Str) -> Resp
       fail error.conflict("That event is already seeded.", code: "seeded")
     }
 
-    row.contest = new_contest(state, viewer, event)
+    row.contest = new_contest(state, viewer, event, row.format)
     state.events.put((meet, event), Private(meet, row))
     http.json_of(200, event_view.of(state, viewer, event))
   }) catch failure {
@@ -36,9 +37,9 @@ fn seed(caller: SignedIn<Text>, request: Request, meet: Str, event: Str) -> Resp
   }
 }
 
-fn new_contest(state: State, viewer: Viewer, event_id: Str) -> Contest {
+fn new_contest(state: State, viewer: Viewer, event_id: Str, format: Format) -> Contest {
   claim if succeeds {
-    is_start_of(state.entries.contents(), (viewer.meet_id(), event_id), result)
+    is_start_of(state.entries.contents(), (viewer.meet_id(), event_id), format, result)
   }
 
   entrants = entrants_of(state, viewer, event_id)
@@ -46,7 +47,7 @@ fn new_contest(state: State, viewer: Viewer, event_id: Str) -> Contest {
     fail error.conflict("Nobody has entered that event.", code: "no_entries")
   }
 
-  Contest(entrants, viewer.meet(state).lanes)
+  Contest(entrants, viewer.meet(state).lanes, format)
 }
 
 // Swimmers' ids are in the order that they were added, which settles equal best times.
@@ -117,7 +118,11 @@ fn certify(caller: SignedIn<Text>, request: Request, meet: Str, event: Str, race
   database.write(request, caller, (state, tx) => {
     viewer = access.writer_for(state, tx, meet)
     viewer.require_referee()
-    change_contest(edit state, viewer, event, races => races.certify(race, tx.user_id, tx.now))
+    points = viewer.event(state, event).points(viewer.meet(state))
+    change_contest(edit state, viewer, event, races => {
+      races.certify(race, tx.user_id, tx.now, points)
+    })
+
     http.json_of(200, event_view.of(state, viewer, event))
   }) catch failure {
     answer_repeat(failure, caller, request, meet, event)
@@ -177,5 +182,6 @@ fn explain(refusal: Refusal) -> error.Error {
     :missing_results => error.conflict("Every swimmer in the race needs a result first.", code)
     :already_scratched => error.conflict("That swimmer has already scratched.", code)
     :final_started => error.conflict("The final has a result, so its lanes are fixed.", code)
+    :tie_too_large => error.conflict("More than twelve are tied for a place that scores.", code)
   }
 }

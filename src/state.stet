@@ -5,7 +5,7 @@ import server/private_rows { Private }
 import server/saved_state { Tx }
 import server/store
 import ./contest { Certified, Contest }
-import ./meet { EntryCounts, Meet, Name, PlacePoints, PointsTable }
+import ./meet { EntryCounts, Format, Meet, Name, PlacePoints, PointsTable }
 import ./race { Entrant, Race, Time }
 
 // A person has one role in a meet at a time, so nobody certifies results while they coach in it.
@@ -38,7 +38,12 @@ pub SwimmerIndexes is store.Indexes<(Text, Text), Private<Swimmer>> {
 }
 
 // An event takes entries until it's seeded, which gives it a contest.
-pub data Event { name: Name, own_points: PointsTable? = none, contest: Contest? = none }
+pub data Event {
+  name: Name,
+  format: Format = :prelims_final,
+  own_points: PointsTable? = none,
+  contest: Contest? = none,
+}
 
 pub fn Event.points(self, settings: Meet) -> PointsTable { @own_points else settings.points }
 
@@ -258,7 +263,7 @@ fn is_owned_by<T>(row: Private<T>?, meet_id: Str) -> Bool {
 }
 
 fn has_same_settings(a: Event, b: Event) -> Bool {
-  a.name == b.name and a.own_points == b.own_points
+  a.name == b.name and a.format == b.format and a.own_points == b.own_points
 }
 
 fn contest_of(event: Private<Event>?) -> Contest? { contents(try event).contest }
@@ -271,7 +276,7 @@ fn is_one_scratch(earlier: Contest, later: Contest) -> Bool {
   (some(was), some(now)) = (earlier.current, later.current) else return false
   kept_swims = was.swims.filter(swim => swim.entrant.swimmer != swimmer or swim.outcome is not none)
   may_be_replaced = match was.round {
-    :prelims => false
+    :prelims | :timed_final => false
     :swim_off(_) => now.round is :final
     :final => was.swim_of(swimmer) is not none and was.swims.all(swim => swim.outcome is none)
   }

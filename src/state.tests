@@ -39,7 +39,7 @@ fn with_results(time: Time) -> Contest {
 
 fn in_final(time: Time) -> Contest {
   var races = with_results(time)
-  races.certify("prelims", "ref", Moment.epoch())
+  races.certify("prelims", "ref", Moment.epoch(), [])
   races
 }
 
@@ -116,6 +116,12 @@ test "an event's own points never rise, and never change" {
   expect not is_allowed("host", state => state.events.put(("m", "fly"), falling))
 }
 
+test "an event's format never changes" {
+  timed = Private("m", Event { name: "Event", format: :timed_final })
+  expect is_allowed("host", state => state.events.put(("m", "sprint"), timed))
+  expect not is_allowed("host", state => state.events.put(("m", "fly"), timed))
+}
+
 test "only a meet's host gives out its roles" {
   expect is_allowed("host", state => state.roles.put(("m", "ann"), :referee))
   expect not is_allowed("ref", state => state.roles.put(("m", "ann"), :referee))
@@ -189,7 +195,7 @@ fn after_prelims(times: [Time]) -> Contest {
     races.record("prelims", swimmer, :finished(times[i]))
   }
 
-  races.certify("prelims", "ref", Moment.epoch())
+  races.certify("prelims", "ref", Moment.epoch(), [])
   races
 }
 
@@ -231,6 +237,14 @@ test "a coach's scratch from the preliminaries changes nothing else" {
     expect not may_change("coach", started, prelims.without("ann"))
     expect not may_change("coach", prelims, started.without("ann"))
   }
+}
+
+test "a coach's scratch never seeds a timed final again" {
+  entrants =
+    ["ann", "cy", "sam"].map(swimmer => Entrant { swimmer, team: "otters", seed_time: none })
+  final = Contest(entrants, 2, :timed_final)
+  expect may_change("coach", final, final.without("ann"))
+  expect not may_change("coach", final, Contest(entrants[1..], 2, :timed_final).without("ann"))
 }
 
 test "a coach's scratch replaces a swim-off only by ending its tie" {
@@ -321,7 +335,7 @@ fn Contest.swum(take self, gap: Int) -> Contest {
     races.record(open.name(), swim.entrant.swimmer, :finished(race.Seconds.units(3_000 + i * gap)))
   }
 
-  races.certify(open.name(), "ref", Moment.epoch())
+  races.certify(open.name(), "ref", Moment.epoch(), [])
   races
 }
 

@@ -36,12 +36,13 @@ spec fn State.has_fair_contests(self) -> Bool {
   }
 }
 
-// A contest begins with preliminaries that have just the event's entries.
+// A contest begins with the race that its event's format calls for, which has just its entries.
 spec fn seeds_the_entries(before: State, after: State) -> Bool {
   every key: (Text, Text) {
     if contest_of(before.events.row(key)) is none
-        and contest_of(after.events.row(key)) is some(races) {
-      is_start_of(after.entries.contents(), key, races)
+        and after.events.row(key) is some(row)
+        and contents(row).contest is some(races) {
+      is_start_of(after.entries.contents(), key, contents(row).format, races)
     }
   }
 }
@@ -51,7 +52,7 @@ spec fn keeps_the_seeding(before: State, after: State) -> Bool {
   every key: (Text, Text) {
     if before.contest_at(key) is some(earlier) {
       after.contest_at(key) is some(later)
-        and (later == earlier or contest.keeps_prelims(earlier, later))
+        and (later == earlier or contest.keeps_first_race(earlier, later))
     }
   }
 }
@@ -59,11 +60,12 @@ spec fn keeps_the_seeding(before: State, after: State) -> Bool {
 pub spec fn is_start_of(
   entries: SpecMap<EntryKey, Private<Entry>>,
   event: (Text, Text),
+  format: Format,
   races: Contest,
 ) -> Bool {
   opaque
   races.current is some(open)
-    and open.round is :prelims
+    and open.round == contest.first_round(format)
     and are_entrants_of(entries, event, open.swims.map(swim => swim.entrant))
 }
 
