@@ -1,10 +1,10 @@
-// Runs a drawn meet through the server, with three teams and three events that take turns until
+// Runs a drawn meet through the server, with three teams and four events that take turns until
 // all are complete. Each has a slow model, which is compared with the replies after every step.
 import json { Json }
 import random
 import server/scenarios { Reply }
 import ./clients { gala, open_meet, scratch, TestMeet, TestTeam }
-import ./meet { Meet }
+import ./meet { Format, Meet }
 import ./model { everyone, Model, Result, Setup, Step }
 import ./race { Seconds }
 
@@ -43,9 +43,9 @@ const team_names: List<Text> = ["otters", "seals", "eels"]
 // The teams take turns, so that their order isn't that of their swimmers.
 fn team_of(who: Int) -> Int { (who + 1) % 3 }
 
-fn fraction(twelfths: Int) -> Text {
-  common = twelfths.gcd(12)
-  if common == 12 { "{twelfths / 12}" } else { "{twelfths / common}/{12 / common}" }
+fn fraction(sixtieths: Int) -> Text {
+  common = sixtieths.gcd(60)
+  if common == 60 { "{sixtieths / 60}" } else { "{sixtieths / common}/{60 / common}" }
 }
 
 fn World.expected_race(self, state: Model, is_certified: Bool) -> ShownRace {
@@ -59,7 +59,7 @@ fn World.expected_race(self, state: Model, is_certified: Bool) -> ShownRace {
 
     if is_certified {
       swim.place = state.places_of(who).min()
-      if state.stage is :final { swim.exact_points = fraction(state.twelfths_of(who)) }
+      if state.stage is :final { swim.exact_points = fraction(state.sixtieths_of(who)) }
     }
 
     swim
@@ -86,17 +86,17 @@ fn World.expect_event(self, event: Event) {
 }
 
 fn World.expect_scores(self, events: [Event]) {
-  var twelfths = [0; 3]
+  var sixtieths = [0; 3]
   for event in events {
     if event.model.stage is not :over { continue }
-    for who in event.model.racing { twelfths[team_of(who)] += event.model.twelfths_of(who) }
+    for who in event.model.racing { sixtieths[team_of(who)] += event.model.sixtieths_of(who) }
   }
 
-  best_first = [0, 1, 2].sorted_by(team => -twelfths[team])
+  best_first = [0, 1, 2].sorted_by(team => -sixtieths[team])
   expected = best_first.map(team => {
-    ahead = best_first.find_where(other => twelfths[other] == twelfths[team])
+    ahead = best_first.find_where(other => sixtieths[other] == sixtieths[team])
       else panic("it's level with itself")
-    "{ahead + 1} {team_names[team]} {fraction(twelfths[team])}"
+    "{ahead + 1} {team_names[team]} {fraction(sixtieths[team])}"
   })
 
   expect @venue.scores() == expected
@@ -137,14 +137,15 @@ fn World.take_step(self, edit event: Event, step: Step) {
   }
 }
 
-fn World.seed_event(self, setup: Setup) -> Event {
-  path = @venue.add_event("free")
+fn World.seed_event(self, setup: Setup, format: Format) -> Event {
+  own_points = if format is :prelims_final { none } else { some(model.timed_points) }
+  path = @venue.add_event("free", format, own_points)
   for who in reverse everyone {
     expect @teams[team_of(who)].enter(path, @swimmers[who], setup.best_time(who)).status() == 201
   }
 
   expect @venue.ref.post("{path}/seed", "").status() == 200
-  Event { path, model: Model(setup) }
+  Event { path, model: Model(setup, format) }
 }
 
 pub fn run_meet(seed: u64) {
@@ -154,8 +155,9 @@ pub fn run_meet(seed: u64) {
   teams = team_names.map(name => venue.add_team(name))
   swimmers = everyone.map(who => teams[team_of(who)].add_swimmer("{who}"))
   world = World { venue, teams, swimmers }
-  var events = List.filled_by(3, _ => {
-    world.seed_event(Setup { ..model.draw_setup(edit rng), lanes, alternates })
+  formats: List<Format> = [:prelims_final, :prelims_final, :prelims_final, :timed_final]
+  var events = formats.map(format => {
+    world.seed_event(Setup { ..model.draw_setup(edit rng), lanes, alternates }, format)
   })
 
   while events.any(event => event.model.stage is not :over) {

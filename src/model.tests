@@ -2,7 +2,7 @@
 // model is written from SPEC.md and NOTES.md, and calls none of the real code.
 import random
 import ./contest { Contest }
-import ./meet { LaneCount, PointsTable }
+import ./meet { Format, LaneCount, PointsTable }
 import ./qualifying
 import ./race { Entrant, Outcome, Seconds, Time }
 import ./scoring
@@ -24,6 +24,7 @@ pub data Setup { lanes: Lanes, alternates: Alternates, best_times: [BestTime?; 6
 
 pub const everyone: List<Int> = [0, 1, 2, 3, 4, 5]
 pub const points: PointsTable = [9, 5, 2]
+pub const timed_points: PointsTable = [9, 7, 4, 4, 1]
 const unfinished = 3
 
 // The order in which a heat's lanes are filled: from the middle out, where an even pool starts just
@@ -61,11 +62,22 @@ fn heats_of(ranked: [Int], lanes: Int) -> List<List<Int>> {
   heats
 }
 
+// The same for a timed final, where the fastest fill the last heat, and so on.
+fn timed_heats_of(ranked: [Int], lanes: Int) -> List<List<Int>> {
+  if ranked.size <= lanes { return [copy ranked] }
+  if lanes >= 5 and ranked.size - lanes < 3 {
+    return [copy ranked.last_items(3), copy ranked[..ranked.size - 3]]
+  }
+
+  timed_heats_of(ranked[lanes..], lanes) + [copy ranked[..lanes]]
+}
+
 // Returns each swimmer's heat and lane.
-fn spots_of(ranked: [Int], lanes: Int) -> Map<Int, (Int, Int)> {
+fn spots_of(ranked: [Int], lanes: Int, is_timed: Bool) -> Map<Int, (Int, Int)> {
   var spots = Map<Int, (Int, Int)>()
   order = lane_order(lanes)
-  for i, heat in heats_of(ranked, lanes) {
+  heats = if is_timed { timed_heats_of(ranked, lanes) } else { heats_of(ranked, lanes) }
+  for i, heat in heats {
     for turn, who in heat { spots[who] = (i + 1, order[turn]) }
   }
 
@@ -81,7 +93,8 @@ pub type Stage = prelims | swim_off | final | over
 // `spots` has the heat and the lane of everyone who was seeded in the latest race.
 pub data Model {
   setup: Setup,
-  stage: Stage = :prelims,
+  is_timed: Bool,
+  stage: Stage,
   racing: List<Int> = everyone,
   spots: Map<Int, (Int, Int)> = Map(),
   results: Map<Int, Result> = Map(),
@@ -90,8 +103,9 @@ pub data Model {
   swim_offs: Int = 0,
 }
 
-pub fn Model.new(setup: Setup) -> Model {
-  var model = Model { setup }
+pub fn Model.new(setup: Setup, format: Format) -> Model {
+  is_timed = format is not :prelims_final
+  var model = Model { setup, is_timed, stage: if is_timed { :final } else { :prelims } }
   model.seed()
   model
 }
@@ -99,7 +113,7 @@ pub fn Model.new(setup: Setup) -> Model {
 // Nobody has a mark before the preliminaries, so best times alone order those.
 fn Model.seed(edit self) {
   by_entry = @racing.sorted_by(who => (@setup.best_times[who] else 99, who))
-  @spots = spots_of(by_entry.sorted_by(each => @marks.get(each) else []), @setup.lanes)
+  @spots = spots_of(by_entry.sorted_by(each => @marks.get(each) else []), @setup.lanes, @is_timed)
 }
 
 pub fn Model.race_name(self) -> Text {
@@ -164,7 +178,7 @@ pub fn Model.certify(edit self) -> Bool {
 }
 
 pub fn Model.scratch(edit self, who: Int) -> Bool {
-  is_finalist = @stage is :final and @racing.has(who)
+  is_finalist = not @is_timed and @stage is :final and @racing.has(who)
   if @stage is :over or @scratched.has(who) or (is_finalist and not @results.is_empty()) {
     return false
   }
@@ -188,11 +202,15 @@ pub fn Model.places_of(self, who: Int) -> List<Int> {
   covered
 }
 
-// Returns a finalist's points in twelfths, which split evenly among up to four swimmers.
-pub fn Model.twelfths_of(self, who: Int) -> Int {
+fn Model.points(self) -> PointsTable {
+  if @is_timed { timed_points } else { points }
+}
+
+// Returns a finalist's points in sixtieths, which split evenly among up to six swimmers.
+pub fn Model.sixtieths_of(self, who: Int) -> Int {
   covered = @places_of(who)
   if covered.is_empty() { return 0 }
-  12 * covered.sum(place => points.get(place - 1) else 0) / covered.size
+  60 * covered.sum(place => @points().get(place - 1) else 0) / covered.size
 }
 
 pub fn outcome(result: Result) -> Outcome {
@@ -222,7 +240,7 @@ fn take_step(edit real: Contest, edit model: Model, step: Step) {
       expect is_accepted == model.scratch(who)
     }
     :certify => {
-      real.certify(name, "ref", Moment.epoch(), points) catch _ { is_accepted = false }
+      real.certify(name, "ref", Moment.epoch(), model.points()) catch _ { is_accepted = false }
       expect is_accepted == model.certify()
     }
     :swim(results) => {
@@ -248,7 +266,7 @@ fn expect_same(real: Contest, model: Model) {
     expect model.spots.get(who) == (swim.heat, swim.lane)
     expect swim.outcome == model.results.get(who).map(result => outcome(result))
     if model.stage is :over {
-      expect 12 * scoring.shares(latest, points)[i] == 27_720 * model.twelfths_of(who)
+      expect 60 * scoring.shares(latest, model.points())[i] == 27_720 * model.sixtieths_of(who)
     }
   }
 }
@@ -260,11 +278,13 @@ fn run_event(setup: Setup, steps: [Step]) {
     Entrant { swimmer: "{who}", team: "otters", seed_time: setup.best_time(who) }
   })
 
-  var real = Contest(entrants, setup.lanes), model = Model(setup)
-  expect_same(real, model)
-  for step in steps {
-    take_step(edit real, edit model, step)
+  for format in [Format.prelims_final, Format.timed_final] {
+    var real = Contest(entrants, setup.lanes, format), model = Model(setup, format)
     expect_same(real, model)
+    for step in steps {
+      take_step(edit real, edit model, step)
+      expect_same(real, model)
+    }
   }
 }
 
@@ -297,27 +317,39 @@ test "long events that are full of ties agree with the model" {
   }
 }
 
-fn expect_seeded(real: Contest, ranked: [Int]) {
+fn expect_seeded(real: Contest, ranked: [Int], is_timed: Bool = false) {
   open = real.current else panic("the event isn't over")
   spots = Map.of(open.swims, swim => (number(swim.entrant.swimmer), (swim.heat, swim.lane)))
-  expect spots == spots_of(ranked, real.lanes)
+  expect spots == spots_of(ranked, real.lanes, is_timed)
+}
+
+// The best times are out of order, and some are equal or missing.
+fn large_field(size: Int) -> List<Entrant> {
+  List.filled_by(size, who => {
+    seed_time = Time.of(Seconds.units(who * 7 % 31))
+    Entrant { swimmer: "{who}", team: "otters", seed_time }
+  })
+}
+
+fn ranks_of(entrants: [Entrant]) -> List<Int> {
+  List.filled_by(entrants.size, who => who).sorted_by(who => entrants[who].seed_time else 99)
 }
 
 // The model's events are too small to have many heats, so this tries seeding by itself.
 test "large preliminaries and their swim-offs are seeded as the model says" {
   (lanes, size) = (LaneCount.of(each(1..=12)) else panic("it's in range"), each(13..=100))
-
-  // The best times are out of order, and some are equal or missing.
-  entrants = List.filled_by(size, who => {
-    seed_time = Time.of(Seconds.units(who * 7 % 31))
-    Entrant { swimmer: "{who}", team: "otters", seed_time }
-  })
-
-  ranked = List.filled_by(size, who => who).sorted_by(who => entrants[who].seed_time else 99)
+  entrants = large_field(size)
+  ranked = ranks_of(entrants)
   var real = Contest(entrants, lanes)
   expect_seeded(real, ranked)
 
   for who in ranked { real.record("prelims", "{who}", :finished(30.00)) }
   real.certify("prelims", "ref", Moment.epoch(), points)
   expect_seeded(real, ranked)
+}
+
+test "timed finals in every pool are seeded as the model says" {
+  lanes = LaneCount.of(each(1..=12)) else panic("it's in range")
+  entrants = large_field(each(1..=100))
+  expect_seeded(Contest(entrants, lanes, :timed_final), ranks_of(entrants), is_timed: true)
 }
