@@ -5,7 +5,7 @@ import server/http
 import server/private_rows { Private, Reader }
 import server/saved_state { Tx }
 import ./meet { Meet }
-import ./state { Event, Role, State, Swimmer, Team }
+import ./state { Event, Role, Squad, State, Swimmer, Team }
 
 // Someone who has a role in one meet. The fields are private, so that handlers can't test the role
 // or read a row themselves.
@@ -51,6 +51,17 @@ pub fn Viewer.swimmer(self, state: State, id: Str) -> Swimmer {
 
 pub fn Viewer.event(self, state: State, id: Str) -> Event {
   @open(error.found(state.events.get((@meet_id(), id))))
+}
+
+pub fn Viewer.find_squad(self, state: State, event_id: Str, id: Str) -> Squad? {
+  @open(try state.squads.get((@meet_id(), event_id, id)))
+}
+
+// Returns the id of the viewer's team, and refuses anyone who isn't a coach.
+pub fn Viewer.coached_team(self) -> Text {
+  :coach(team_id) =
+    @role else fail error.forbidden("Only a team's coach can do that.", code: "not_their_coach")
+  team_id
 }
 
 pub fn Viewer.require_host(self) {

@@ -139,3 +139,24 @@ pub fn placings(event: Reply) -> List<Text> {
 }
 
 data Placing is json.Json { heat: Int, name: Text, place: Int?, exact_points: Text }
+
+data NewSquad is json.Json { name: Text, legs: List<Text>, best_time: Time? }
+
+pub fn squad_body(name: Str, legs: [Text], best_time: Time? = none) -> Text {
+  json.encode(NewSquad { name, legs, best_time })
+}
+
+pub fn TestTeam.post_squad(
+  self,
+  event: Str,
+  name: Str,
+  legs: [Text],
+  best_time: Time? = none,
+) -> Reply {
+  @coach.post("{event}/squads", squad_body(name, legs, best_time))
+}
+
+// Returns the ids of new swimmers, whose names are the words of `swimmers`.
+pub fn TestTeam.add_swimmers(self, swimmers: Str) -> List<Text> {
+  swimmers.words().map(name => @add_swimmer(name))
+}

@@ -5,8 +5,9 @@ import server/http { Request, Response, SignedIn }
 import server/private_rows { Private }
 import server/verbs { Verbs }
 import ./access { Viewer }
+import ./meet { CapKind }
 import ./race { Time }
-import ./state { database, Entry, EntryKey, State }
+import ./state { database, Entry, EntryKey, Event, State }
 
 pub fn add_routes(edit router: http.Router<Text>) {
   router.write("PUT /meets/:meet/events/:event/entries/:swimmer", enter)
@@ -35,11 +36,23 @@ fn entry_view(state: State, viewer: Viewer, swimmer_id: Str, entry: Entry) -> En
 fn key_to_change(state: State, viewer: Viewer, event_id: Str, swimmer_id: Str) -> EntryKey {
   team_id = viewer.swimmer(state, swimmer_id).team
   viewer.require_coach_of(team_id)
-  if viewer.event(state, event_id).contest is not none {
-    fail error.conflict("Entries closed when that event was seeded.", code: "seeded")
+  event = viewer.event(state, event_id)
+  if event.format is :relay {
+    fail error.conflict("A relay takes only squads.", code: "wrong_format")
   }
 
+  require_unseeded(event)
   (viewer.meet_id(), event_id, team_id, swimmer_id)
+}
+
+pub fn require_unseeded(event: Event) {
+  if event.contest is not none {
+    fail error.conflict("Entries closed when that event was seeded.", code: "seeded")
+  }
+}
+
+pub fn over_cap(cap: CapKind) -> error.Error {
+  error.conflict("That entry would go over the cap on {cap}.", code: "{cap}")
 }
 
 // For a swimmer who is already entered, this only changes their best time.
@@ -56,7 +69,7 @@ fn enter(
     key = key_to_change(state, viewer, event, swimmer)
     is_new = not state.entries.has(key)
     if is_new and viewer.meet(state).caps.first_full(state.entry_counts(key)) is some(cap) {
-      fail error.conflict("That entry would go over the cap on {cap}.", code: "{cap}")
+      fail over_cap(cap)
     }
 
     entry = Entry { best_time: new.best_time }

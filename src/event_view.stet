@@ -6,7 +6,7 @@ import ./meet { Format, PointsTable }
 import ./qualifying { Contender }
 import ./race { Race, Swim, Time }
 import ./scoring { Points }
-import ./state { Event, State }
+import ./state { Event, Squad, State }
 
 pub type Stage = entries | prelims | swim_off | final | complete
 
@@ -21,6 +21,12 @@ pub fn stage(event: Event) -> Stage {
 }
 
 pub type Status = finished | disqualified | no_show
+
+pub data LegView { swimmer: Text, name: Text }
+
+pub fn leg_views(state: State, viewer: Viewer, squad: Squad) -> List<LegView> {
+  squad.legs.map(swimmer => LegView { swimmer, name: viewer.swimmer(state, swimmer).name })
+}
 
 pub data SwimView {
   heat: Int,

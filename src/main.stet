@@ -21,6 +21,7 @@ import ./meets
 import ./people
 import ./results
 import ./scores
+import ./squads
 import ./state { database }
 import ./teams
 
@@ -39,6 +40,7 @@ fn add_routes(edit router: http.Router<Text>) {
   teams.add_routes(edit router)
   events.add_routes(edit router)
   entries.add_routes(edit router)
+  squads.add_routes(edit router)
   results.add_routes(edit router)
   scores.add_routes(edit router)
   router.health("/healthz", () => true)
@@ -59,7 +61,7 @@ fn main() {
 
     // A reply that's kept for a repeat stays in memory for a day, and an event's can be huge.
     max_kept_response: 2_000,
-    logged_params: ["meet", "event", "race", "swimmer"],
+    logged_params: ["meet", "event", "race", "swimmer", "squad"],
   }
 
   // Check the settings first, since opening the data may upgrade it, and that can't be undone.

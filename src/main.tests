@@ -590,6 +590,9 @@ fn set_up_customer(name: Str) -> Customer {
   _ = team.coach.delete("{free}/entries/{bo}")
   _ = host.delete("{path}/people/{gone_id}")
 
+  medley = venue.add_event("{name} medley", :relay)
+  _ = team.post_squad(medley, "{name} A", [ann])
+
   // Three swimmers tie for two lanes, so the event goes through every stage.
   _ = ref.post("{fly}/seed", "")
   _ = scratch(ref, fly, di)
@@ -608,6 +611,7 @@ fn set_up_customer(name: Str) -> Customer {
   for_coaches = [
     "POST /meets/:meet/teams/:team/swimmers",
     "PUT DELETE /meets/:meet/events/:event/entries/:swimmer",
+    "POST /meets/:meet/events/:event/squads",
   ]
   for_referees = ["POST /meets/:meet/events/:event/seed", "/meets/:meet/events/:event/races/*"]
   Customer {

@@ -27,8 +27,8 @@ pub fn never_rises(points: [PlacePoints]) -> Bool {
   true
 }
 
-// How an event is swum.
-pub type Format = prelims_final | timed_final
+// How an event is swum. A relay is a timed final between squads.
+pub type Format = prelims_final | timed_final | relay
 
 pub data Caps is Json {
   events_per_swimmer: Cap,
@@ -44,7 +44,7 @@ pub data Meet is Json {
   caps: Caps,
 }
 
-// How many entries one swimmer and their team have.
+// How many entries one swimmer and their team have, counting legs and squads.
 pub data EntryCounts { swimmer: Int, team: Int, team_in_event: Int }
 
 pub type CapKind = events_per_swimmer | entries_per_team | entries_per_team_per_event

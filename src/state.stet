@@ -37,7 +37,7 @@ pub SwimmerIndexes is store.Indexes<(Text, Text), Private<Swimmer>> {
   }
 }
 
-// An event takes entries until it's seeded, which gives it a contest.
+// An event takes entries or squads until it's seeded, which gives it a contest.
 pub data Event {
   name: Name,
   format: Format = :prelims_final,
@@ -70,6 +70,40 @@ pub EntryIndexes is store.Indexes<EntryKey, Private<Entry>> {
   }
 }
 
+// The ids of the meet, the event and the squad.
+pub type SquadKey = (Text, Text, Text)
+
+pub const legs_in_relay = 4
+
+// Swimmers' ids, in the order that they swim.
+pub type Legs = List<Text>
+  where it.size <= legs_in_relay and every j in 0..it.size {
+    every i in 0..j { it[i] != it[j] }
+  }, "can have four swimmers at most, each once"
+
+pub data Squad { team: Text, name: Name, legs: Legs, best_time: Time? }
+
+// Each key is a meet's id, then for some an event's, and then a team's or a swimmer's.
+pub data SquadIndexes {
+  team: store.Index<(Text, Text)>,
+  team_in_event: store.Index<(Text, Text, Text)>,
+  swimmer: store.Index<(Text, Text)>,
+  swimmer_in_event: store.Index<(Text, Text, Text)>,
+}
+
+pub SquadIndexes is store.Indexes<SquadKey, Private<Squad>> {
+  fn add_keys(edit self, key: SquadKey, stored: Private<Squad>) {
+    (meet_id, event_id, _) = key
+    squad = stored.read_for_index(@team)
+    @team.add((meet_id, squad.team))
+    @team_in_event.add((meet_id, event_id, squad.team))
+    for swimmer_id in squad.legs {
+      @swimmer.add((meet_id, swimmer_id))
+      @swimmer_in_event.add((meet_id, event_id, swimmer_id))
+    }
+  }
+}
+
 // Every key begins with a meet's id, and that id is the owner of each `Private` row.
 pub type State {
   pub meets: store.Table<Text, Private<Meet>> = store.Table(),
@@ -84,6 +118,7 @@ pub type State {
   pub events: store.Table<(Text, Text), Private<Event>> = store.Table(),
 
   pub entries: store.Table<EntryKey, Private<Entry>, store.InMemory, EntryIndexes> = store.Table(),
+  pub squads: store.Table<SquadKey, Private<Squad>, store.InMemory, SquadIndexes> = store.Table(),
 }
 
 pub State is store.Tables
@@ -98,11 +133,24 @@ pub fn State.role(self, meet_id: Str, member_id: Str) -> Role? {
 
 pub fn State.entry_counts(self, key: EntryKey) -> EntryCounts {
   (meet_id, event_id, team_id, swimmer_id) = key
+  swimmer = @event_count(meet_id, swimmer_id)
+  EntryCounts { ..@team_counts(meet_id, event_id, team_id), swimmer }
+}
+
+// Returns the counts for an entry that has no swimmer, such as an empty squad.
+pub fn State.team_counts(self, meet_id: Str, event_id: Str, team_id: Str) -> EntryCounts {
   EntryCounts {
-    swimmer: @entries.count_by(it => it.swimmer, (meet_id, swimmer_id)),
-    team: @entries.count_by(it => it.team, (meet_id, team_id)),
-    team_in_event: @entries.count_under((meet_id, event_id, team_id)),
+    swimmer: 0,
+    team: @entries.count_by(it => it.team, (meet_id, team_id))
+      + @squads.count_by(it => it.team, (meet_id, team_id)),
+    team_in_event: @entries.count_under((meet_id, event_id, team_id))
+      + @squads.count_by(it => it.team_in_event, (meet_id, event_id, team_id)),
   }
+}
+
+pub fn State.event_count(self, meet_id: Str, swimmer_id: Str) -> Int {
+  @entries.count_by(it => it.swimmer, (meet_id, swimmer_id))
+    + @squads.count_by(it => it.swimmer, (meet_id, swimmer_id))
 }
 
 pub State is saved_state.Stored {
@@ -110,13 +158,14 @@ pub State is saved_state.Stored {
 
   fn rules(before: State, after: State, edit tx: Tx) {
     // A new table won't compile until it's listed here.
-    State { meets, roles, teams, swimmers, events, entries } = after
+    State { meets, roles, teams, swimmers, events, entries, squads } = after
 
     owned_by_meet = meets.all_changes(before.meets, (id, _, now) => is_owned_by(now, id))
       and teams.all_changes(before.teams, (key, _, now) => is_owned_by(now, key.0))
       and swimmers.all_changes(before.swimmers, (key, _, now) => is_owned_by(now, key.0))
       and events.all_changes(before.events, (key, _, now) => is_owned_by(now, key.0))
       and entries.all_changes(before.entries, (key, _, now) => is_owned_by(now, key.0))
+      and squads.all_changes(before.squads, (key, _, now) => is_owned_by(now, key.0))
 
     kept_owners = tx.keeps_rule("a row is owned by the meet in its key", owned_by_meet)
     proved require kept_owners
@@ -238,12 +287,62 @@ pub State is saved_state.Stored {
     kept_entries = tx.keeps_rule("only a swimmer's own coach changes their entries", coach_enters)
     proved require kept_entries
 
-    within_caps = entries.all_changes(before.entries, (key, was, _) => {
-      was is not none or is_within_caps(after, key)
-    })
+    within_caps = entries.all_changes(
+      before.entries,
+      ((meet_id, event_id, team_id, swimmer_id), was, _) => {
+        was is not none
+          or (is_swimmer_within_cap(after, meet_id, swimmer_id)
+            and is_team_within_caps(after, meet_id, event_id, team_id))
+      },
+    )
 
     kept_caps = tx.keeps_rule("no entry takes a swimmer or a team over a cap", within_caps)
     proved require kept_caps
+
+    fits_format = entries.all_changes(
+      before.entries,
+      (key, _, _) => not is_relay(after, key.0, key.1),
+    ) and squads.all_changes(before.squads, (key, _, _) => is_relay(after, key.0, key.1))
+
+    kept_format = tx.keeps_rule("only a relay has squads, and it has no entries", fits_format)
+    proved require kept_format
+
+    coach_lists_squads = squads.all_changes(before.squads, ((meet_id, _, _), was, now) => {
+      may_list(before, meet_id, tx.user_id, was) and may_list(before, meet_id, tx.user_id, now)
+    })
+
+    kept_squads = tx.keeps_rule("only a team's coach changes its squads", coach_lists_squads)
+    proved require kept_squads
+
+    legs_are_own = squads.all_changes(before.squads, ((meet_id, _, _), _, now) => {
+      squad = contents(now else return true)
+      squad.legs.all(
+        id => swimmers.get((meet_id, id)) is some(swimmer) and contents(swimmer).team == squad.team
+      )
+    })
+
+    kept_own_legs = tx.keeps_rule("nobody holds a leg for another team", legs_are_own)
+    proved require kept_own_legs
+
+    one_leg_each = squads.all_changes(before.squads, ((meet_id, event_id, _), was, now) => {
+      legs_of(now).all(id => {
+        legs_of(was).has(id)
+          or squads.count_by(it => it.swimmer_in_event, (meet_id, event_id, id)) <= 1
+      })
+    })
+
+    kept_one_leg = tx.keeps_rule("nobody holds two legs in one event", one_leg_each)
+    proved require kept_one_leg
+
+    squads_within_caps = squads.all_changes(before.squads, ((meet_id, event_id, _), was, now) => {
+      squad = contents(now else return true)
+      (was is not none or is_team_within_caps(after, meet_id, event_id, squad.team))
+        and squad.legs.all(id => legs_of(was).has(id) or is_swimmer_within_cap(after, meet_id, id))
+    })
+
+    kept_squad_caps =
+      tx.keeps_rule("no squad takes a swimmer or a team over a cap", squads_within_caps)
+    proved require kept_squad_caps
 
     guard_quotas(before, after, edit tx)
 
@@ -300,14 +399,31 @@ fn certified_races(event: Private<Event>?) -> List<Certified> {
   contest_of(event)?.certified else []
 }
 
-// This counts for itself, so that a slip in `State.entry_counts` isn't in the rule too.
-fn is_within_caps(state: State, key: EntryKey) -> Bool {
-  (meet_id, event_id, team_id, swimmer_id) = key
+fn is_relay(state: State, meet_id: Str, event_id: Str) -> Bool {
+  state.events.get((meet_id, event_id)) is some(event) and contents(event).format is :relay
+}
+
+fn may_list(state: State, meet_id: Str, member_id: Str, squad: Private<Squad>?) -> Bool {
+  state.role(meet_id, member_id) == :coach(contents(squad else return true).team)
+}
+
+fn legs_of(squad: Private<Squad>?) -> Legs { contents(squad else return []).legs }
+
+// This and the next count for themselves, so that a slip in the routes' counts isn't in the rules.
+fn is_swimmer_within_cap(state: State, meet_id: Str, swimmer_id: Str) -> Bool {
   caps = contents(state.meets.get(meet_id) else return false).caps
-  team_in_event = state.entries.count_under((meet_id, event_id, team_id))
-  state.entries.count_by(it => it.swimmer, (meet_id, swimmer_id)) <= caps.events_per_swimmer
-    and state.entries.count_by(it => it.team, (meet_id, team_id)) <= caps.entries_per_team
-    and team_in_event <= (caps.entries_per_team_per_event else team_in_event)
+  entries = state.entries.count_by(it => it.swimmer, (meet_id, swimmer_id))
+  legs = state.squads.count_by(it => it.swimmer, (meet_id, swimmer_id))
+  entries + legs <= caps.events_per_swimmer
+}
+
+fn is_team_within_caps(state: State, meet_id: Str, event_id: Str, team_id: Str) -> Bool {
+  caps = contents(state.meets.get(meet_id) else return false).caps
+  in_meet = state.entries.count_by(it => it.team, (meet_id, team_id))
+    + state.squads.count_by(it => it.team, (meet_id, team_id))
+  in_event = state.entries.count_under((meet_id, event_id, team_id))
+    + state.squads.count_by(it => it.team_in_event, (meet_id, event_id, team_id))
+  in_meet <= caps.entries_per_team and in_event <= (caps.entries_per_team_per_event else in_event)
 }
 
 // The rules read any meet's rows. main.stet keeps other code from calling this.
@@ -358,6 +474,16 @@ fn guard_quotas(before: State, after: State, edit tx: Tx) {
     "entries in an event",
     few_entries,
     message: "An event can have at most 1,000 entries.",
+  )
+
+  few_squads = after.squads.all_changes(before.squads, ((meet_id, event_id, _), _, _) => {
+    after.squads.count_under((meet_id, event_id)) <= 1_000
+  })
+
+  tx.guard_rule(
+    "squads in an event",
+    few_squads,
+    message: "An event can have at most 1,000 squads.",
   )
 
   // An event that was saved with more than this can still finish.

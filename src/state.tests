@@ -306,6 +306,73 @@ test "no entry takes a swimmer or a team over a cap" {
   expect not may_enter([("back", "ann"), ("free", "cy"), ("fly", "di")])
 }
 
+fn put_squad(edit state: State, event: Str, id: Str, legs: Legs, team: Str = "otters") {
+  state.squads.put(("m", event, id), Private("m", Squad {
+    team,
+    name: "Squad",
+    legs,
+    best_time: none,
+  }))
+}
+
+// The sample, with the relays "x" and "y". In "x", the Otters' squad "a" has Cy.
+fn with_relays() -> State {
+  var state = sample_state()
+  for id in ["x", "y"] {
+    state.events.put(("m", id), Private("m", Event { name: "Event", format: :relay }))
+  }
+
+  put_squad(edit state, "x", "a", ["cy"])
+  put_squad(edit state, "x", "s", [], "seals")
+  state
+}
+
+fn coach_may(make_edit: fn(edit State)) -> Bool {
+  is_allowed_from(with_relays(), "coach", make_edit)
+}
+
+test "a squad is owned by the meet in its key" {
+  owner = each("m", "n")
+  squad = Private(owner, Squad { team: "otters", name: "Squad", legs: [], best_time: none })
+  expect coach_may(state => state.squads.put(("m", "y", "b"), squad)) == (owner == "m")
+}
+
+test "only a relay has squads, and it has no entries" {
+  expect not coach_may(state => put_squad(edit state, "back", "b", []))
+  expect not coach_may(state => put_squad(edit state, "nothing", "b", []))
+  expect not coach_may(state => enter(edit state, "y", "otters", "di"))
+}
+
+test "only a team's coach changes its squads" {
+  expect coach_may(state => state.squads.remove(("m", "x", "a")))
+  expect not coach_may(state => state.squads.remove(("m", "x", "s")))
+  expect not coach_may(state => put_squad(edit state, "x", "s", []))
+  expect not coach_may(state => put_squad(edit state, "y", "b", [], "seals"))
+  expect not is_allowed_from(with_relays(), "ref", state => put_squad(edit state, "x", "a", []))
+}
+
+test "nobody holds two legs in one event, or a leg for another team" {
+  expect coach_may(state => put_squad(edit state, "y", "b", ["cy", "di"]))
+  expect not coach_may(state => put_squad(edit state, "x", "b", ["di", "cy"]))
+  expect not coach_may(state => put_squad(edit state, "x", "a", ["cy", "sam"]))
+  expect not coach_may(state => put_squad(edit state, "x", "a", ["cy", "nobody"]))
+}
+
+test "legs and squads count toward the caps" {
+  var before = with_relays()
+  put_squad(edit before, "y", "b", ["ann"])
+  expect is_allowed_from(before, "coach", state => put_squad(edit state, "x", "a", ["di"]))
+  expect not is_allowed_from(before, "coach", state => put_squad(edit state, "x", "a", ["ann"]))
+  expect not is_allowed_from(before, "coach", state => put_squad(edit state, "x", "c", []))
+  expect not is_allowed_from(before, "coach", state => enter(edit state, "back", "otters", "di"))
+
+  before.squads.remove(("m", "x", "a"))
+  expect not is_allowed_from(before, "coach", state => enter(edit state, "back", "otters", "ann"))
+  before.entries.remove(("m", "free", "otters", "ann"))
+  put_squad(edit before, "y", "c", [])
+  expect not is_allowed_from(before, "coach", state => put_squad(edit state, "y", "d", []))
+}
+
 // Returns whether the rules let `user_id` add `room` rows, and no more.
 fn has_room_for(user_id: Str, room: Int, add_row: fn(edit State, Text)) -> Bool {
   is_allowed(user_id, state => for i in 0..room { add_row(edit state, "new {i}") })

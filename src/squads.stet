@@ -1,0 +1,86 @@
+// The routes by which coaches enter their squads in relays.
+import error
+import json { Json }
+import server/http { Created, Reply, Request, Response, SignedIn }
+import server/private_rows { Private }
+import server/verbs { Verbs }
+import ./access { Viewer }
+import ./entries { over_cap, require_unseeded }
+import ./event_view { LegView }
+import ./meet { Name }
+import ./race { Time }
+import ./state { database, Event, Legs, Squad, State }
+
+pub fn add_routes(edit router: http.Router<Text>) {
+  router.write("POST /meets/:meet/events/:event/squads", add)
+  router.read("GET /meets/:meet/events/:event/squads", list)
+}
+
+data NewSquad is Json { name: Name, legs: Legs, best_time: Time? }
+
+fn NewSquad.of_team(self, team: Str) -> Squad {
+  Squad { team, name: @name, legs: @legs, best_time: @best_time }
+}
+
+data SquadView { id: Text, team: Text, name: Text, legs: List<LegView>, best_time: Time? }
+SquadView is Json { writes_null = true }
+
+data SquadsView is Json { squads: List<SquadView> }
+
+fn squad_view(state: State, viewer: Viewer, id: Str, squad: Squad) -> SquadView {
+  legs = event_view.leg_views(state, viewer, squad)
+  SquadView { id, team: squad.team, name: squad.name, legs, best_time: squad.best_time }
+}
+
+fn relay(state: State, viewer: Viewer, event_id: Str) -> Event {
+  event = viewer.event(state, event_id)
+  if event.format is not :relay {
+    fail error.conflict("Only a relay takes squads.", code: "wrong_format")
+  }
+
+  event
+}
+
+// Refuses legs that the viewer can't give a squad. Those that it has now are already counted.
+fn check_legs(state: State, viewer: Viewer, event_id: Str, legs: Legs, listed: Legs) {
+  for id in legs { viewer.require_coach_of(viewer.swimmer(state, id).team) }
+
+  (meet_id, caps) = (viewer.meet_id(), viewer.meet(state).caps)
+  joining = legs.filter(id => not listed.has(id))
+  if joining.any(
+    id => state.squads.count_by(it => it.swimmer_in_event, (meet_id, event_id, id)) > 0
+  ) {
+    fail error.conflict("One of those swimmers is in another squad.", code: "in_another_squad")
+  }
+
+  if joining.any(id => state.event_count(meet_id, id) >= caps.events_per_swimmer) {
+    fail over_cap(:events_per_swimmer)
+  }
+}
+
+fn add(caller: SignedIn<Text>, request: Request, meet: Str, event: Str, new: NewSquad) -> Response {
+  database.write(request, caller, (state, tx) => {
+    viewer = access.writer_for(state, tx, meet)
+    team = viewer.coached_team()
+    require_unseeded(relay(state, viewer, event))
+    check_legs(state, viewer, event, new.legs, listed: [])
+    if viewer.meet(state).caps.first_full(state.team_counts(meet, event, team)) is some(cap) {
+      fail over_cap(cap)
+    }
+
+    (id, squad) = (tx.new_id(), new.of_team(team))
+    state.squads.insert((meet, event, id), Private(meet, squad))
+    Created(squad_view(state, viewer, id, squad)).respond()
+  })
+}
+
+// Squads' ids are in the order that they were entered.
+fn list(caller: SignedIn<Text>, request: Request, meet: Str, event: Str) -> SquadsView {
+  database.read(request, state => {
+    viewer = access.viewer_for(state, caller, meet)
+    _ = viewer.event(state, event)
+    rows = state.squads.all().under((meet, event)).to_list()
+    squads = rows.map(((key, squad)) => squad_view(state, viewer, key.2, viewer.open(squad)))
+    SquadsView { squads }
+  })
+}
