@@ -160,3 +160,25 @@ pub fn TestTeam.post_squad(
 pub fn TestTeam.add_swimmers(self, swimmers: Str) -> List<Text> {
   swimmers.words().map(name => @add_swimmer(name))
 }
+
+// Enters a squad, and returns its id.
+pub fn TestTeam.add_squad(
+  self,
+  event: Str,
+  name: Str,
+  legs: [Text],
+  best_time: Time? = none,
+) -> Text {
+  @post_squad(event, name, legs, best_time).text_at("id")
+}
+
+pub fn TestTeam.put_squad(
+  self,
+  event: Str,
+  id: Str,
+  name: Str,
+  legs: [Text],
+  best_time: Time? = none,
+) -> Reply {
+  @coach.put("{event}/squads/{id}", squad_body(name, legs, best_time))
+}

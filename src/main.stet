@@ -59,8 +59,9 @@ fn main() {
   http_config = http.Config {
     max_body: 65_536,
 
-    // A reply that's kept for a repeat stays in memory for a day, and an event's can be huge.
-    max_kept_response: 2_000,
+    // A reply that's kept for a repeat stays in memory for a day, and an event's can be huge. This
+    // has room for any squad's, since a repeat has no other way to learn a new squad's id.
+    max_kept_response: 4_000,
     logged_params: ["meet", "event", "race", "swimmer", "squad"],
   }
 

@@ -527,12 +527,12 @@ test "a write that shows a large event can be repeated, without a copy of it bei
   with_server(() => {
     venue = open_meet("host", gala)
     (otters, free) = (venue.add_team("otters"), venue.add_event("free"))
-    ids = List.filled_by(20, i => otters.enter_new(free, "Swimmer {i}"))
+    ids = List.filled_by(40, i => otters.enter_new(free, "Swimmer {i}"))
     post_twice(venue.ref, "{free}/seed", "seed")
     post_twice(otters.coach, "{free}/entries/{ids[0]}/scratch", "scratch")
     for swimmer in ids[1..] { _ = venue.record(free, "prelims", swimmer, "30") }
     post_twice(venue.ref, "{free}/races/prelims/certify", "certify")
-    expect scenarios.stored_rows().count(row => row.value.contains("Swimmer 19")) == 1
+    expect scenarios.stored_rows().count(row => row.value.contains("Swimmer 39")) == 1
 
     ref_id = venue.host.get("{venue.path}/people").text_at("people.1.id")
     _ = venue.host.delete("{venue.path}/people/{ref_id}")
@@ -574,7 +574,8 @@ test "a meet's replies agree with the slow model" (seed: u64) {
 // A customer is a meet and its people. The tests below find each route by themselves, and copy
 // the requests here for those that they can't make up.
 fn set_up_customer(name: Str) -> Customer {
-  venue = open_meet(name, meet.Meet { ..gala, name, lanes: 2, caps: tight_caps })
+  caps = meet.Caps { ..tight_caps, entries_per_team: 5 }
+  venue = open_meet(name, meet.Meet { ..gala, name, lanes: 2, caps })
   (path, host, ref) = (venue.path, venue.host, venue.ref)
   spare = sign_up("{name}-spare")
   spare_id = host.post("{path}/referees", named("{name}-spare")).text_at("id")
@@ -591,7 +592,12 @@ fn set_up_customer(name: Str) -> Customer {
   _ = host.delete("{path}/people/{gone_id}")
 
   medley = venue.add_event("{name} medley", :relay)
-  _ = team.post_squad(medley, "{name} A", [ann])
+  legs = ["Ed", "Flo", "Gus", "Hal"].map(leg => team.add_swimmer("{name} {leg}"))
+  _ = team.add_squad(medley, "{name} A", legs[..2])
+  spare_squad = team.add_squad(medley, "{name} B", legs[2..])
+  _ = team.put_squad(medley, spare_squad, "{name} B", [legs[3], bo])
+  _ = team.coach.delete("{medley}/squads/{spare_squad}")
+  _ = ref.get("{medley}/squads")
 
   // Three swimmers tie for two lanes, so the event goes through every stage.
   _ = ref.post("{fly}/seed", "")
@@ -612,6 +618,7 @@ fn set_up_customer(name: Str) -> Customer {
     "POST /meets/:meet/teams/:team/swimmers",
     "PUT DELETE /meets/:meet/events/:event/entries/:swimmer",
     "POST /meets/:meet/events/:event/squads",
+    "PUT DELETE /meets/:meet/events/:event/squads/:squad",
   ]
   for_referees = ["POST /meets/:meet/events/:event/seed", "/meets/:meet/events/:event/races/*"]
   Customer {
@@ -687,6 +694,9 @@ const scripted_writes: List<Str> = [
   "DELETE /meets/:meet/events/:event/entries/:swimmer",
   "POST /meets/:meet/events/:event/entries/:swimmer/scratch",
   "POST /meets/:meet/events/:event/seed",
+  "POST /meets/:meet/events/:event/squads",
+  "PUT /meets/:meet/events/:event/squads/:squad",
+  "DELETE /meets/:meet/events/:event/squads/:squad",
   "DELETE /meets/:meet/people/:person",
 ]
 
@@ -720,6 +730,26 @@ test "outsiders can't tell what has happened in a meet" {
         _ = outsider.post("{event}/seed", "")
         _ = outsider.delete("{path}/people/{ref_id}")
       }
+    }
+  })
+}
+
+test "outsiders can't tell what squads a meet has" {
+  set_time_limit(5m)
+  two_worlds.run(with_server, except: scripted_writes, worlds => {
+    (venue, other) = (open_meet("host", gala), open_meet("rival", gala))
+    (otters, seals) = (venue.add_team("otters"), other.add_team("seals"))
+    (medley, own) = (venue.add_event("medley", :relay), other.add_event("medley", :relay))
+    outsiders = [seals.coach]
+    made = worlds.secretly(owner: venue.host, outsiders, () => {
+      otters.post_squad(medley, "A", [otters.add_swimmer("Ann")])
+    })
+
+    (squad, ann) = (made.text_at("id"), made.text_at("legs.0.swimmer"))
+    for event in [medley, own] {
+      _ = seals.post_squad(event, "B", [ann])
+      _ = seals.put_squad(event, squad, "B", [])
+      _ = seals.coach.delete("{event}/squads/{squad}")
     }
   })
 }

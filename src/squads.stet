@@ -13,6 +13,8 @@ import ./state { database, Event, Legs, Squad, State }
 
 pub fn add_routes(edit router: http.Router<Text>) {
   router.write("POST /meets/:meet/events/:event/squads", add)
+  router.write("PUT /meets/:meet/events/:event/squads/:squad", change)
+  router.write("DELETE /meets/:meet/events/:event/squads/:squad", withdraw)
   router.read("GET /meets/:meet/events/:event/squads", list)
 }
 
@@ -71,6 +73,49 @@ fn add(caller: SignedIn<Text>, request: Request, meet: Str, event: Str, new: New
     (id, squad) = (tx.new_id(), new.of_team(team))
     state.squads.insert((meet, event, id), Private(meet, squad))
     Created(squad_view(state, viewer, id, squad)).respond()
+  })
+}
+
+// Returns a relay and one of its squads, if the viewer coaches that squad's team.
+fn own_squad(state: State, viewer: Viewer, event_id: Str, id: Str) -> (Event, Squad) {
+  _ = viewer.coached_team()
+  event = relay(state, viewer, event_id)
+  squad = error.found(viewer.find_squad(state, event_id, id))
+  viewer.require_coach_of(squad.team)
+  (event, squad)
+}
+
+fn change(
+  caller: SignedIn<Text>,
+  request: Request,
+  meet: Str,
+  event: Str,
+  squad: Str,
+  new: NewSquad,
+) -> Response {
+  database.write(request, caller, (state, tx) => {
+    viewer = access.writer_for(state, tx, meet)
+    (row, earlier) = own_squad(state, viewer, event, squad)
+    require_unseeded(row)
+    check_legs(state, viewer, event, new.legs, listed: earlier.legs)
+    later = new.of_team(earlier.team)
+    state.squads.put((meet, event, squad), Private(meet, later))
+    http.json_of(200, squad_view(state, viewer, squad, later))
+  })
+}
+
+fn withdraw(
+  caller: SignedIn<Text>,
+  request: Request,
+  meet: Str,
+  event: Str,
+  squad: Str,
+) -> Response {
+  database.write(request, caller, (state, tx) => {
+    (row, _) = own_squad(state, access.writer_for(state, tx, meet), event, squad)
+    require_unseeded(row)
+    state.squads.remove((meet, event, squad))
+    http.empty(204)
   })
 }
 

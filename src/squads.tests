@@ -1,7 +1,7 @@
 // Relays, on the real server.
 import tasks
 import server/scenarios
-import ./clients { gala, names, open_meet, refusal, squad_body, TestMeet, TestTeam }
+import ./clients { gala, names, open_meet, refusal, sign_up, squad_body, TestMeet, TestTeam }
 import ./main
 import ./meet { Caps, Meet }
 
@@ -71,10 +71,84 @@ test "only a relay has squads, and it has no entries" {
   })
 }
 
+test "a coach replaces a squad's name, legs and best time, or withdraws it" {
+  with_server(() => {
+    Relay { venue, otters, event, ids, .. } = open_relay()
+    (a, b) = (otters.add_squad(event, "A", ids[..2], 120.00), otters.add_squad(event, "B", []))
+    changed = otters.put_squad(event, a, "C", [ids[2], ids[0]])
+    expect changed.status() == 200 and changed.text_at("id") == a and changed.text_at("name") == "C"
+    expect names(changed, "legs") == ["Di", "Ann"] and changed.json_at("best_time") == "null"
+    expect venue.ref.get("{event}/squads").json_at("squads.0") == changed.body
+
+    expect otters.put_squad(event, b, "B", [ids[1], ids[1]]).text_at("field") == "legs"
+    expect refusal(otters.put_squad(event, b, "B", ids[..2])) == "409 in_another_squad"
+    expect otters.coach.delete("{event}/squads/{a}").status() == 204
+    expect otters.coach.delete("{event}/squads/{a}").status() == 404
+    expect otters.put_squad(event, a, "A", []).status() == 404
+    expect otters.put_squad(event, b, "B", ids[..2]).status() == 200
+    expect names(venue.ref.get("{event}/squads"), "squads") == ["B"]
+  })
+}
+
+test "only its own team's coach changes a squad, and an outsider can't tell that it's there" {
+  with_server(() => {
+    Relay { venue, otters, seals, event, ids } = open_relay()
+    (a, body) = (otters.add_squad(event, "A", ids[..4]), squad_body("B", []))
+    listed = venue.ref.get("{event}/squads").body
+    expect otters.put_squad(event, a, "A", [seals.add_swimmer("Sam")]).status() == 403
+    for other in [venue.host, venue.ref, seals.coach] {
+      expect refusal(other.put("{event}/squads/{a}", body)) == "403 not_their_coach"
+      expect refusal(other.delete("{event}/squads/{a}")) == "403 not_their_coach"
+    }
+
+    outsider = sign_up("outsider")
+    requests = [("GET", "", ""), ("POST", "", body), ("PUT", "/{a}", body), ("DELETE", "/{a}", "")]
+    for (method, rest, sent) in requests {
+      real = outsider.call(method, "{event}/squads{rest}", sent)
+      made_up = outsider.call(method, "/meets/no/events/no/squads{rest}", sent)
+      expect real.status() == 404 and made_up.status() == 404 and real.body == made_up.body
+    }
+
+    expect venue.ref.get("{event}/squads").body == listed
+  })
+}
+
+test "a squad with the longest names is made once, and its repeat gets the same reply" {
+  with_server(() => {
+    Relay { venue, otters, event, .. } = open_relay()
+    name = "\u{1}".repeat(100)
+    body = squad_body(name, List.filled_by(4, _ => otters.add_swimmer(name)), 86_400.00)
+    coach = otters.coach.with_header("idempotency-key", "once")
+    (first, second) = (coach.post("{event}/squads", body), coach.post("{event}/squads", body))
+    expect second.status() == 201 and second.body == first.body
+    expect venue.ref.get("{event}/squads").int_at("squads.size") == 1
+  })
+}
+
 const tight_caps = Caps {
   events_per_swimmer: 2,
   entries_per_team: 4,
   entries_per_team_per_event: 2,
+}
+
+test "a leg counts toward its swimmer's cap while it's listed, and a squad toward its team's" {
+  with_server(() => {
+    Relay { venue, otters, event: x, ids, .. } = open_relay(tight_caps)
+    (y, ann) = (venue.add_event("free relay", :relay), ids[0])
+    expect otters.enter(venue.add_event("free"), ann).status() == 201
+    a = otters.add_squad(x, "A", ids[..4])
+    expect refusal(otters.post_squad(y, "C", [ann])) == "409 events_per_swimmer"
+    expect refusal(otters.enter(venue.add_event("fly"), ann)) == "409 events_per_swimmer"
+    expect otters.put_squad(x, a, "A", ids[..4].reversed()).status() == 200
+
+    expect otters.post_squad(x, "B", []).status() == 201
+    expect refusal(otters.post_squad(x, "C", [])) == "409 entries_per_team_per_event"
+    expect otters.put_squad(x, a, "A", ids[1..4]).status() == 200
+    expect otters.post_squad(y, "C", [ann]).status() == 201
+    expect refusal(otters.post_squad(y, "D", [])) == "409 entries_per_team"
+    expect refusal(otters.enter(venue.add_event("back"), ids[7])) == "409 entries_per_team"
+    expect refusal(otters.put_squad(x, a, "A", ids[..4])) == "409 events_per_swimmer"
+  })
 }
 
 test "squads and entries that are sent at once can't share a swimmer or pass a cap together" {
