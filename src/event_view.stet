@@ -1,4 +1,5 @@
 // How an event is shown: its heat sheets, its results and who has qualified.
+import format
 import json { Json }
 import ./access { Viewer }
 import ./contest { Certified }
@@ -28,11 +29,29 @@ pub fn leg_views(state: State, viewer: Viewer, squad: Squad) -> List<LegView> {
   squad.legs.map(swimmer => LegView { swimmer, name: viewer.swimmer(state, swimmer).name })
 }
 
+// This has `swimmer`, or else `squad` and `legs`.
+pub data EntrantView {
+  swimmer: Text? = none,
+  squad: Text? = none,
+  name: Text,
+  legs: List<LegView>? = none,
+}
+
+fn entrant_view(state: State, viewer: Viewer, event_id: Str, id: Str) -> EntrantView {
+  match viewer.find_squad(state, event_id, id) {
+    some(squad) => EntrantView {
+      squad: id,
+      name: squad.name,
+      legs: leg_views(state, viewer, squad),
+    }
+    none => EntrantView { swimmer: id, name: viewer.swimmer(state, id).name }
+  }
+}
+
 pub data SwimView {
   heat: Int,
   lane: Int,
-  swimmer: Text,
-  name: Text,
+  entrant: format.Flat<EntrantView>,
   team: Text,
   seed_time: Time?,
   status: Status?,
@@ -50,7 +69,6 @@ pub data RaceView {
 }
 
 pub data ContenderView { swimmer: Text, name: Text, team: Text, time: Time }
-pub data ScratchView { swimmer: Text, name: Text }
 
 pub data EventView is Json {
   id: Text,
@@ -62,7 +80,7 @@ pub data EventView is Json {
   finalists: List<ContenderView> = [],
   tied: List<ContenderView> = [],
   alternates: List<ContenderView> = [],
-  scratched: List<ScratchView> = [],
+  scratched: List<EntrantView> = [],
 }
 
 pub fn of(state: State, viewer: Viewer, id: Str) -> EventView {
@@ -70,9 +88,9 @@ pub fn of(state: State, viewer: Viewer, id: Str) -> EventView {
   points = event.points(settings)
   var view = EventView { id, name: event.name, format: event.format, points, stage: stage(event) }
   races = event.contest else return view
-  view.races = races.certified.map(done => certified_view(state, viewer, done, points))
+  view.races = races.certified.map(done => certified_view(state, viewer, id, done, points))
   if races.current is some(open) {
-    swims = by_lane(open).map(swim => swim_view(state, viewer, swim))
+    swims = by_lane(open).map(swim => swim_view(state, viewer, id, swim))
     view.races.push(RaceView { name: open.name(), swims })
   }
 
@@ -81,11 +99,7 @@ pub fn of(state: State, viewer: Viewer, id: Str) -> EventView {
   view.finalists = contender_views(state, viewer, cut.finalists)
   view.tied = contender_views(state, viewer, cut.tied)
   view.alternates = contender_views(state, viewer, alternates)
-  view.scratched = races.scratched.map(swimmer => ScratchView {
-    swimmer,
-    name: viewer.swimmer(state, swimmer).name,
-  })
-
+  view.scratched = races.scratched.map(each => entrant_view(state, viewer, id, each))
   view
 }
 
@@ -101,10 +115,16 @@ fn contender_views(state: State, viewer: Viewer, contenders: [Contender]) -> Lis
 fn by_lane(shown: Race) -> List<Swim> { shown.swims.sorted_by(swim => (swim.heat, swim.lane)) }
 
 // Only certified results have places, and only a certified final has points.
-fn certified_view(state: State, viewer: Viewer, done: Certified, points: PointsTable) -> RaceView {
+fn certified_view(
+  state: State,
+  viewer: Viewer,
+  event_id: Str,
+  done: Certified,
+  points: PointsTable,
+) -> RaceView {
   shown = Race { ..done.race, swims: by_lane(done.race) }
   var swims = shown.swims.map(swim => {
-    var view = swim_view(state, viewer, swim)
+    var view = swim_view(state, viewer, event_id, swim)
     if swim.time() is not none { view.place = 1 + shown.beaten_by(swim) }
     view
   })
@@ -119,12 +139,11 @@ fn certified_view(state: State, viewer: Viewer, done: Certified, points: PointsT
   RaceView { name: done.race.name(), certified_by: done.referee, certified_at: done.at, swims }
 }
 
-fn swim_view(state: State, viewer: Viewer, swim: Swim) -> SwimView {
+fn swim_view(state: State, viewer: Viewer, event_id: Str, swim: Swim) -> SwimView {
   SwimView {
     heat: swim.heat,
     lane: swim.lane,
-    swimmer: swim.entrant.swimmer,
-    name: viewer.swimmer(state, swim.entrant.swimmer).name,
+    entrant: format.Flat(entrant_view(state, viewer, event_id, swim.entrant.swimmer)),
     team: swim.entrant.team,
     seed_time: swim.entrant.seed_time,
     status: swim.outcome.map(outcome => status_of(outcome)),

@@ -4,7 +4,7 @@ import ./meet { LaneCount }
 pub type Seconds = Decimal(2)
 pub type Time = Seconds where 0.01 <= it <= 86_400
 
-// `swimmer` and `team` are ids.
+// `swimmer` and `team` are ids. In a relay, a squad takes the place of a swimmer throughout.
 pub data Entrant { swimmer: Text, team: Text, seed_time: Time? }
 
 pub type Outcome = finished(Time) | disqualified | no_show
@@ -55,6 +55,12 @@ pub spec fn Race.count_better(self, swim: Swim) -> Int {
 
 pub spec fn Race.has_swimmer(self, swimmer: Text) -> Bool {
   any swim in @swims { swim.entrant.swimmer == swimmer }
+}
+
+pub spec fn Race.has_time(self, swimmer: Text) -> Bool {
+  any swim in @swims {
+    swim.entrant.swimmer == swimmer and swim.outcome is some(:finished(_))
+  }
 }
 
 pub spec fn Race.has_nobody_twice(self) -> Bool {

@@ -10,7 +10,7 @@ import ./event_view { Status }
 import ./events
 import ./meet { Format }
 import ./race { Entrant, Outcome, Time }
-import ./state { are_entrants_of, database, is_start_of, State }
+import ./state { are_entrants_of, are_squads_of, database, is_start_of, legs_in_relay, State }
 
 pub fn add_routes(edit router: http.Router<Text>) {
   router.write("POST /meets/:meet/events/:event/seed", seed)
@@ -39,10 +39,21 @@ fn seed(caller: SignedIn<Text>, request: Request, meet: Str, event: Str) -> Resp
 
 fn new_contest(state: State, viewer: Viewer, event_id: Str, format: Format) -> Contest {
   claim if succeeds {
-    is_start_of(state.entries.contents(), (viewer.meet_id(), event_id), format, result)
+    is_start_of(
+      state.entries.contents(),
+      state.squads.contents(),
+      (viewer.meet_id(), event_id),
+      format,
+      result,
+    )
   }
 
-  entrants = entrants_of(state, viewer, event_id)
+  entrants = if format is :relay {
+    squads_of(state, viewer, event_id)
+  } else {
+    entrants_of(state, viewer, event_id)
+  }
+
   if entrants.is_empty() {
     fail error.conflict("Nobody has entered that event.", code: "no_entries")
   }
@@ -67,6 +78,18 @@ fn entrants_of(state: State, viewer: Viewer, event_id: Str) -> List<Entrant> {
   prove if state.has_entries_on_own_teams() { rows.all_distinct(row => row.0.3) }
   prove if state.has_entries_on_own_teams() { entrants.all_distinct(entrant => entrant.swimmer) }
   entrants.sorted_by(entrant => entrant.swimmer[..])
+}
+
+// Squads' ids are in the order that they were entered, which settles equal best times.
+fn squads_of(state: State, viewer: Viewer, event_id: Str) -> List<Entrant> {
+  claim result.all_distinct(entrant => entrant.swimmer)
+  claim are_squads_of(state.squads.contents(), (viewer.meet_id(), event_id), result)
+
+  rows = state.squads.all().under((viewer.meet_id(), event_id)).to_list()
+  rows.map((((_, _, id), stored)) => {
+    squad = viewer.open(stored)
+    Entrant { swimmer: id, team: squad.team, seed_time: squad.best_time }
+  })
 }
 
 data NewResult is Json { status: Status = :finished, time: Time? }
@@ -94,6 +117,14 @@ fn record(
     viewer = access.writer_for(state, tx, meet)
     viewer.require_referee()
     change_contest(edit state, viewer, event, races => races.record(race, swimmer, outcome))
+
+    // This undoes the change. It comes last so that a wrong race or lane gets its own refusal.
+    if outcome is :finished(_)
+        and viewer.find_squad(state, event, swimmer) is some(squad)
+        and squad.legs.size < legs_in_relay {
+      fail error.conflict("A squad needs four legs to have a time.", code: "legs_missing")
+    }
+
     http.empty(204)
   })
 }
@@ -138,9 +169,11 @@ fn scratch(
 ) -> Response {
   database.write(request, caller, (state, tx) => {
     viewer = access.writer_for(state, tx, meet)
-    team = viewer.swimmer(state, swimmer).team
+    squad = viewer.find_squad(state, event, swimmer)
+    team = squad?.team else viewer.swimmer(state, swimmer).team
     viewer.require_referee_or_coach_of(team)
-    if not state.entries.has((meet, event, team, swimmer)) { fail error.not_found() }
+    is_entered = squad is not none or state.entries.has((meet, event, team, swimmer))
+    if not is_entered { fail error.not_found() }
     change_contest(edit state, viewer, event, races => races.scratch(swimmer))
     http.json_of(200, event_view.of(state, viewer, event))
   }) catch failure {

@@ -1,7 +1,10 @@
 // Relays, on the real server.
 import tasks
 import server/scenarios
-import ./clients { gala, names, open_meet, refusal, sign_up, squad_body, TestMeet, TestTeam }
+import ./clients {
+  gala, lanes, names, open_meet, placings, refusal, scratch, sign_up, squad_body, TestMeet,
+  TestTeam,
+}
 import ./main
 import ./meet { Caps, Meet }
 
@@ -165,5 +168,74 @@ test "squads and entries that are sent at once can't share a swimmer or pass a c
     }))
 
     expect statuses.sorted() == [201, 409, 409]
+  })
+}
+
+// ## Swimming a relay
+
+test "a relay is a timed final between squads, whose points go to their teams once" {
+  with_server(() => {
+    Relay { venue, otters, seals, event, ids } = open_relay()
+    expect refusal(venue.ref.post("{event}/seed", "")) == "409 no_entries"
+    squads = [
+      otters.add_squad(event, "Otters A", ids[..4], 120.00),
+      seals.add_squad(event, "Seals A", seals.add_swimmers("Sam Tia Uma Val"), 118.50),
+      otters.add_squad(event, "Otters B", ids[4..], 120.00),
+      seals.add_squad(event, "Seals B", []),
+    ]
+    seeded = venue.ref.post("{event}/seed", "")
+    expect seeded.text_at("format") == "relay" and seeded.text_at("stage") == "final"
+    expect lanes(seeded) == ["1/2 Otters B", "1/3 Seals A", "1/4 Otters A", "1/5 Seals B"]
+    expect seeded.text_at("races.0.swims.0.squad") == squads[2]
+    expect names(seeded, "races.0.swims.0.legs") == ["Bo", "Flo", "Gus", "Hal"]
+    expect seeded.text_at("races.0.swims.0.legs.0.swimmer") == ids[4]
+    expect seeded.json_at("races.0.swims.3.legs") == "[]"
+    expect not seeded.json_at("races.0.swims.3").contains("swimmer")
+
+    expect refusal(venue.record(event, "final", ids[0], "119")) == "404 not_in_race"
+    expect refusal(venue.record(event, "final", squads[3], "130")) == "409 legs_missing"
+    expect venue.host.get(event).body == seeded.body
+    done = venue.swim(event, "final", squads, ["119", "119", "125", "no_show"])
+    expect placings(done) == ["Otters B 3 2", "Seals A 1 6", "Otters A 1 6", "Seals B - 0"]
+    expect venue.scores() == ["1 otters 8", "2 seals 6"]
+    expect refusal(venue.record(event, "final", squads[3], "130")) == "409 certified"
+  })
+}
+
+test "a squad with three legs can be disqualified, but can't have a time" {
+  with_server(() => {
+    Relay { venue, otters, event, ids, .. } = open_relay()
+    a = otters.add_squad(event, "A", ids[..3])
+    _ = venue.ref.post("{event}/seed", "")
+    expect venue.record(event, "final", a, "disqualified").status() == 204
+    expect refusal(venue.record(event, "final", a, "119")) == "409 legs_missing"
+    expect venue.host.get(event).text_at("races.0.swims.0.status") == "disqualified"
+  })
+}
+
+test "a seeded squad can be scratched but not withdrawn, and still counts toward the caps" {
+  with_server(() => {
+    Relay { venue, otters, seals, event, ids } =
+      open_relay(Caps { events_per_swimmer: 1, entries_per_team: 2 })
+    (a, b) = (otters.add_squad(event, "A", ids[..2]), otters.add_squad(event, "B", []))
+    expect refusal(scratch(otters.coach, event, a)) == "409 not_seeded"
+    _ = venue.ref.post("{event}/seed", "")
+    expect refusal(seals.post_squad(event, "C", [])) == "409 seeded"
+    expect refusal(otters.coach.delete("{event}/squads/{a}")) == "409 seeded"
+    for other in [venue.host, seals.coach] {
+      expect refusal(scratch(other, event, a)) == "403 not_their_coach"
+    }
+
+    expect scratch(otters.coach, event, ids[0]).status() == 404
+    shown = scratch(otters.coach, event, a)
+    expect lanes(shown) == ["1/4 B"] and names(shown, "scratched") == ["A"]
+    expect shown.text_at("scratched.0.squad") == a
+      and names(shown, "scratched.0.legs") == ["Ann", "Cy"]
+    expect not scratch(venue.ref, event, b).json_at("scratched.1").contains("swimmer")
+
+    free = venue.add_event("free")
+    expect refusal(otters.enter(free, ids[0])) == "409 events_per_swimmer"
+    expect refusal(otters.enter(free, ids[7])) == "409 entries_per_team"
+    expect venue.swim(event, "final", [], []).text_at("stage") == "complete"
   })
 }

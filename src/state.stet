@@ -240,11 +240,11 @@ pub State is saved_state.Stored {
     kept_races = tx.keeps_rule("only a referee seeds, records or certifies", referee_runs_races)
     proved require kept_races
 
-    own_scratches = events.all_changes(before.events, ((meet_id, _), was, now) => {
+    own_scratches = events.all_changes(before.events, (key, was, now) => {
       earlier = contest_of(was)?.scratched else []
       later = contest_of(now)?.scratched else []
       earlier.all(id => later.has(id))
-        and later.all(id => earlier.has(id) or may_scratch(before, meet_id, tx.user_id, id))
+        and later.all(id => earlier.has(id) or may_scratch(before, key, tx.user_id, id))
     })
 
     kept_scratches = tx.keeps_rule(
@@ -334,6 +334,13 @@ pub State is saved_state.Stored {
     kept_one_leg = tx.keeps_rule("nobody holds two legs in one event", one_leg_each)
     proved require kept_one_leg
 
+    squads_close = squads.all_changes(before.squads, ((meet_id, event_id, _), _, _) => {
+      contest_of(events.get((meet_id, event_id))) is none
+    })
+
+    kept_closed = tx.keeps_rule("squads close when their relay is seeded", squads_close)
+    proved require kept_closed
+
     squads_within_caps = squads.all_changes(before.squads, ((meet_id, event_id, _), was, now) => {
       squad = contents(now else return true)
       (was is not none or is_team_within_caps(after, meet_id, event_id, squad.team))
@@ -350,6 +357,7 @@ pub State is saved_state.Stored {
     if not tx.skips_proof {
       proved require if before.is_valid() { after.has_entries_on_own_teams() }
       proved require if before.is_valid() { after.has_fair_contests() }
+      proved require if before.is_valid() { after.has_full_squads() }
       proved require seeds_the_entries(before, after)
       proved require if before.is_valid() { keeps_the_seeding(before, after) }
     }
@@ -389,8 +397,13 @@ fn is_one_scratch(earlier: Contest, later: Contest) -> Bool {
         and now == contest.next_race(later.contenders, later.lanes, later.certified.size)))
 }
 
-fn may_scratch(state: State, meet_id: Str, member_id: Str, swimmer_id: Str) -> Bool {
-  team_id = contents(state.swimmers.get((meet_id, swimmer_id)) else return false).team
+fn may_scratch(state: State, event: (Text, Text), member_id: Str, id: Str) -> Bool {
+  (meet_id, event_id) = event
+  team_id = match state.squads.get((meet_id, event_id, id)) {
+    some(squad) => contents(squad).team
+    none => contents(state.swimmers.get((meet_id, id)) else return false).team
+  }
+
   role = state.role(meet_id, member_id)
   role == :referee or role == :coach(team_id)
 }

@@ -358,6 +358,46 @@ test "nobody holds two legs in one event, or a leg for another team" {
   expect not coach_may(state => put_squad(edit state, "x", "a", ["cy", "nobody"]))
 }
 
+// The sample with relays, where "x" has this contest.
+fn with_relay_at(races: Contest) -> State {
+  var state = with_relays()
+  put_relay(edit state, races)
+  state
+}
+
+fn put_relay(edit state: State, races: Contest) {
+  state.events.put(("m", "x"), Private("m", Event {
+    name: "Event",
+    format: :relay,
+    contest: races,
+  }))
+}
+
+fn seeded_relay() -> Contest {
+  a = Entrant { swimmer: "a", team: "otters", seed_time: none }
+  Contest([a, Entrant { swimmer: "s", team: "seals", seed_time: none }], 2, :relay)
+}
+
+test "only its coach or a referee scratches a squad" {
+  before = with_relay_at(seeded_relay())
+  for (user, squad) in [("coach", "a"), ("ref", "s"), ("coach", "s"), ("host", "a")] {
+    after = seeded_relay().without(squad)
+    expect is_allowed_from(before, user, state => put_relay(edit state, after))
+      == (user == "ref" or (user, squad) == ("coach", "a"))
+  }
+}
+
+test "seeding closes new squads and withdrawals, and fixes names and best times" {
+  before = with_relay_at(seeded_relay())
+  expect not is_allowed_from(before, "coach", state => put_squad(edit state, "x", "b", []))
+  expect not is_allowed_from(before, "coach", state => state.squads.remove(("m", "x", "a")))
+  squad = Squad { team: "otters", name: "Squad", legs: ["cy"], best_time: none }
+  for changed in [Squad { ..squad, name: "Other" }, Squad { ..squad, best_time: 99.00 }] {
+    row = Private("m", changed)
+    expect not is_allowed_from(before, "coach", state => state.squads.put(("m", "x", "a"), row))
+  }
+}
+
 test "legs and squads count toward the caps" {
   var before = with_relays()
   put_squad(edit before, "y", "b", ["ann"])

@@ -2,7 +2,9 @@
 // starts out valid, and `State.rules` has every change prove that it stays so.
 part of state
 
-pub spec fn State.is_valid(self) -> Bool { @has_entries_on_own_teams() and @has_fair_contests() }
+pub spec fn State.is_valid(self) -> Bool {
+  @has_entries_on_own_teams() and @has_fair_contests() and @has_full_squads()
+}
 
 pub proof fn new_state_is_valid() { claim State {}.is_valid() }
 
@@ -36,13 +38,31 @@ spec fn State.has_fair_contests(self) -> Bool {
   }
 }
 
-// A contest begins with the race that its event's format calls for, which has just its entries.
+// Every squad that has a time has four legs.
+spec fn State.has_full_squads(self) -> Bool {
+  every key: SquadKey {
+    if @squads.row(key) is some(squad)
+        and @contest_at((key.0, key.1)) is some(races)
+        and races.first_race() is some(final)
+        and final.has_time(key.2) {
+      contents(squad).legs.size == 4
+    }
+  }
+}
+
+// A contest begins with the race that its format calls for, which has just its entries or squads.
 spec fn seeds_the_entries(before: State, after: State) -> Bool {
   every key: (Text, Text) {
     if contest_of(before.events.row(key)) is none
         and after.events.row(key) is some(row)
         and contents(row).contest is some(races) {
-      is_start_of(after.entries.contents(), key, contents(row).format, races)
+      is_start_of(
+        after.entries.contents(),
+        after.squads.contents(),
+        key,
+        contents(row).format,
+        races,
+      )
     }
   }
 }
@@ -59,6 +79,7 @@ spec fn keeps_the_seeding(before: State, after: State) -> Bool {
 
 pub spec fn is_start_of(
   entries: SpecMap<EntryKey, Private<Entry>>,
+  squads: SpecMap<SquadKey, Private<Squad>>,
   event: (Text, Text),
   format: Format,
   races: Contest,
@@ -66,7 +87,11 @@ pub spec fn is_start_of(
   opaque
   races.current is some(open)
     and open.round == contest.first_round(format)
-    and are_entrants_of(entries, event, open.swims.map(swim => swim.entrant))
+    and if format is :relay {
+      are_squads_of(squads, event, open.swims.map(swim => swim.entrant))
+    } else {
+      are_entrants_of(entries, event, open.swims.map(swim => swim.entrant))
+    }
 }
 
 // These are all of an event's entries and no others, each with its team and its best time.
@@ -82,6 +107,24 @@ pub spec fn are_entrants_of(
     and every key: EntryKey {
       if (key.0, key.1) == event and entries.get(key) is not none {
         any entrant in entrants { entrant.team == key.2 and entrant.swimmer == key.3 }
+      }
+    }
+}
+
+// The same for a relay's squads.
+pub spec fn are_squads_of(
+  squads: SpecMap<SquadKey, Private<Squad>>,
+  event: (Text, Text),
+  entrants: [Entrant],
+) -> Bool {
+  (every entrant in entrants {
+    squads.get((event.0, event.1, entrant.swimmer)) is some(squad)
+      and contents(squad).team == entrant.team
+      and contents(squad).best_time == entrant.seed_time
+  })
+    and every key: SquadKey {
+      if (key.0, key.1) == event and squads.get(key) is not none {
+        any entrant in entrants { entrant.swimmer == key.2 }
       }
     }
 }
