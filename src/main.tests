@@ -593,11 +593,14 @@ fn set_up_customer(name: Str) -> Customer {
 
   medley = venue.add_event("{name} medley", :relay)
   legs = ["Ed", "Flo", "Gus", "Hal"].map(leg => team.add_swimmer("{name} {leg}"))
-  _ = team.add_squad(medley, "{name} A", legs[..2])
+  squad = team.add_squad(medley, "{name} A", legs[..2])
   spare_squad = team.add_squad(medley, "{name} B", legs[2..])
   _ = team.put_squad(medley, spare_squad, "{name} B", [legs[3], bo])
   _ = team.coach.delete("{medley}/squads/{spare_squad}")
   _ = ref.get("{medley}/squads")
+  _ = ref.post("{medley}/seed", "")
+  _ = team.put_squad(medley, squad, "{name} A", legs)
+  _ = venue.record(medley, "final", squad, "119")
 
   // Three swimmers tie for two lanes, so the event goes through every stage.
   _ = ref.post("{fly}/seed", "")

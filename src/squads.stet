@@ -5,6 +5,7 @@ import server/http { Created, Reply, Request, Response, SignedIn }
 import server/private_rows { Private }
 import server/verbs { Verbs }
 import ./access { Viewer }
+import ./contest { Contest }
 import ./entries { over_cap, require_unseeded }
 import ./event_view { LegView }
 import ./meet { Name }
@@ -85,6 +86,21 @@ fn own_squad(state: State, viewer: Viewer, event_id: Str, id: Str) -> (Event, Sq
   (event, squad)
 }
 
+// Coaches settle legs at the poolside, so those can change until the squad has swum.
+fn check_late_change(races: Contest, id: Str, earlier: Squad, later: Squad) {
+  open = races.current else fail error.conflict(
+    "That race is certified, so its squads can't change.",
+    code: "certified",
+  )
+  if open.swim_of(id)?.outcome is not none {
+    fail error.conflict("That squad has a result, so it can't change.", code: "has_result")
+  }
+
+  if later.name != earlier.name or later.best_time != earlier.best_time {
+    fail error.conflict("That relay is seeded, so only a squad's legs can change.", code: "seeded")
+  }
+}
+
 fn change(
   caller: SignedIn<Text>,
   request: Request,
@@ -96,9 +112,9 @@ fn change(
   database.write(request, caller, (state, tx) => {
     viewer = access.writer_for(state, tx, meet)
     (row, earlier) = own_squad(state, viewer, event, squad)
-    require_unseeded(row)
-    check_legs(state, viewer, event, new.legs, listed: earlier.legs)
     later = new.of_team(earlier.team)
+    if row.contest is some(races) { check_late_change(races, squad, earlier, later) }
+    check_legs(state, viewer, event, later.legs, listed: earlier.legs)
     state.squads.put((meet, event, squad), Private(meet, later))
     http.json_of(200, squad_view(state, viewer, squad, later))
   })

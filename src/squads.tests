@@ -7,6 +7,7 @@ import ./clients {
 }
 import ./main
 import ./meet { Caps, Meet }
+import ./race { Time }
 
 with scenarios
 
@@ -237,5 +238,64 @@ test "a seeded squad can be scratched but not withdrawn, and still counts toward
     expect refusal(otters.enter(free, ids[0])) == "409 events_per_swimmer"
     expect refusal(otters.enter(free, ids[7])) == "409 entries_per_team"
     expect venue.swim(event, "final", [], []).text_at("stage") == "complete"
+  })
+}
+
+// ## Changing legs at the poolside
+
+test "legs can change after seeding, until the squad has a result or the race is certified" {
+  with_server(() => {
+    Relay { venue, otters, event, ids, .. } = open_relay()
+    a = otters.add_squad(event, "A", ids[..4], 120.00)
+    b = otters.add_squad(event, "B", ids[4..])
+    expect lanes(venue.ref.post("{event}/seed", "")) == ["1/3 A", "1/4 B"]
+    changes: List<(Str, Time?)> = [("A", 119.00), ("A", none), ("C", 120.00)]
+    for (name, best_time) in changes {
+      expect refusal(otters.put_squad(event, a, name, ids[..4], best_time)) == "409 seeded"
+    }
+
+    // Ann is ill, and Bo takes her place.
+    with_bo = [ids[4], ids[1], ids[2], ids[3]]
+    expect refusal(otters.put_squad(event, a, "A", with_bo, 120.00)) == "409 in_another_squad"
+    expect scratch(otters.coach, event, b).status() == 200
+    expect refusal(otters.put_squad(event, a, "A", with_bo, 120.00)) == "409 in_another_squad"
+    expect otters.put_squad(event, b, "B", []).status() == 200
+    expect otters.put_squad(event, a, "A", with_bo, 120.00).status() == 200
+    shown = venue.host.get(event)
+    expect lanes(shown) == ["1/3 A"] and names(shown, "scratched.0.legs").is_empty()
+    expect names(shown, "races.0.swims.0.legs") == ["Bo", "Cy", "Di", "Ed"]
+
+    expect venue.record(event, "final", a, each("119", "disqualified")).status() == 204
+    expect refusal(otters.put_squad(event, a, "A", ids[..4], 120.00)) == "409 has_result"
+    expect venue.ref.delete("{event}/races/final/results/{a}").status() == 204
+    expect otters.put_squad(event, a, "A", ids[..4], 120.00).status() == 200
+
+    done = venue.swim(event, "final", [a], ["119"])
+    expect refusal(otters.put_squad(event, a, "A", with_bo, 120.00)) == "409 certified"
+    expect refusal(otters.put_squad(event, b, "B", [ids[7]])) == "409 certified"
+    expect venue.host.get(event).body == done.body
+  })
+}
+
+test "a time that races with a change of legs never goes to a short squad" {
+  with_server(() => {
+    Relay { venue, otters, event, ids, .. } = open_relay()
+    a = otters.add_squad(event, "A", ids[..4])
+    _ = venue.ref.post("{event}/seed", "")
+    replies = simulate(only: [], () => tasks.map_index(2, i => {
+      if i == 0 {
+        venue.record(event, "final", a, "119")
+      } else {
+        otters.put_squad(event, a, "A", ids[..3])
+      }
+    }))
+
+    shown = venue.host.get(event)
+    legs = shown.int_at("races.0.swims.0.legs.size")
+    if shown.body.contains(`"status":"finished"`) {
+      expect legs == 4 and replies[0].status() == 204 and refusal(replies[1]) == "409 has_result"
+    } else {
+      expect legs == 3 and refusal(replies[0]) == "409 legs_missing" and replies[1].status() == 200
+    }
   })
 }

@@ -334,12 +334,22 @@ pub State is saved_state.Stored {
     kept_one_leg = tx.keeps_rule("nobody holds two legs in one event", one_leg_each)
     proved require kept_one_leg
 
-    squads_close = squads.all_changes(before.squads, ((meet_id, event_id, _), _, _) => {
-      contest_of(events.get((meet_id, event_id))) is none
+    squads_close = squads.all_changes(before.squads, ((meet_id, event_id, _), was, now) => {
+      if contest_of(events.get((meet_id, event_id))) is none { return true }
+      (earlier, later) = (contents(was else return false), contents(now else return false))
+      later == Squad { ..earlier, legs: later.legs }
     })
 
-    kept_closed = tx.keeps_rule("squads close when their relay is seeded", squads_close)
+    kept_closed = tx.keeps_rule("once a relay is seeded, only its legs change", squads_close)
     proved require kept_closed
+
+    swum_is_fixed = squads.all_changes(before.squads, ((meet_id, event_id, squad_id), _, _) => {
+      races = contest_of(events.get((meet_id, event_id))) else return true
+      races.current is some(open) and open.swim_of(squad_id)?.outcome is none
+    })
+
+    kept_swum = tx.keeps_rule("a result or a certified race fixes a squad", swum_is_fixed)
+    proved require kept_swum
 
     squads_within_caps = squads.all_changes(before.squads, ((meet_id, event_id, _), was, now) => {
       squad = contents(now else return true)

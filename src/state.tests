@@ -398,6 +398,17 @@ test "seeding closes new squads and withdrawals, and fixes names and best times"
   }
 }
 
+fn may_change_legs(races: Contest) -> Bool {
+  is_allowed_from(with_relay_at(races), "coach", state => put_squad(edit state, "x", "a", ["di"]))
+}
+
+test "a squad's legs can change until it has a result, or its race is certified" {
+  rival_swam = seeded_relay().with_result("final", "s")
+  expect may_change_legs(rival_swam) and may_change_legs(rival_swam.without("a"))
+  expect not may_change_legs(rival_swam.with_result("final", "a"))
+  expect not may_change_legs(rival_swam.without("a").swum(gap: 1))
+}
+
 test "legs and squads count toward the caps" {
   var before = with_relays()
   put_squad(edit before, "y", "b", ["ann"])
