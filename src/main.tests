@@ -574,7 +574,7 @@ test "a meet's replies agree with the slow model" (seed: u64) {
 // A customer is a meet and its people. The tests below find each route by themselves, and copy
 // the requests here for those that they can't make up.
 fn set_up_customer(name: Str) -> Customer {
-  caps = meet.Caps { ..tight_caps, entries_per_team: 5 }
+  caps = meet.Caps { ..tight_caps, entries_per_team: 6 }
   venue = open_meet(name, meet.Meet { ..gala, name, lanes: 2, caps })
   (path, host, ref) = (venue.path, venue.host, venue.ref)
   spare = sign_up("{name}-spare")
@@ -591,16 +591,20 @@ fn set_up_customer(name: Str) -> Customer {
   _ = team.coach.delete("{free}/entries/{bo}")
   _ = host.delete("{path}/people/{gone_id}")
 
+  // One relay stays open to squads, and the other is under way.
   medley = venue.add_event("{name} medley", :relay)
   legs = ["Ed", "Flo", "Gus", "Hal"].map(leg => team.add_swimmer("{name} {leg}"))
-  squad = team.add_squad(medley, "{name} A", legs[..2])
+  _ = team.add_squad(medley, "{name} A", legs[..1])
   spare_squad = team.add_squad(medley, "{name} B", legs[2..])
   _ = team.put_squad(medley, spare_squad, "{name} B", [legs[3], bo])
   _ = team.coach.delete("{medley}/squads/{spare_squad}")
   _ = ref.get("{medley}/squads")
-  _ = ref.post("{medley}/seed", "")
-  _ = team.put_squad(medley, squad, "{name} A", legs)
-  _ = venue.record(medley, "final", squad, "119")
+
+  sprint = venue.add_event("{name} sprint", :relay)
+  squad = team.add_squad(sprint, "{name} C", [])
+  _ = ref.post("{sprint}/seed", "")
+  _ = team.put_squad(sprint, squad, "{name} C", legs)
+  _ = venue.record(sprint, "final", squad, "119")
 
   // Three swimmers tie for two lanes, so the event goes through every stage.
   _ = ref.post("{fly}/seed", "")

@@ -1,4 +1,4 @@
-// Runs a drawn meet through the server, with three teams and four events that take turns until
+// Runs a drawn meet through the server, with three teams and five events that take turns until
 // all are complete. Each has a slow model, which is compared with the replies after every step.
 import json { Json }
 import random
@@ -8,7 +8,8 @@ import ./meet { Format, Meet }
 import ./model { everyone, Model, Result, Setup, Step }
 import ./race { Seconds }
 
-// The parts of an event's reply that are compared. A swimmer's name is their number in the model.
+// The parts of an event's reply that are compared. A swimmer's or a squad's name is its number in
+// the model.
 data ShownSwim {
   heat: Int,
   lane: Int,
@@ -32,8 +33,9 @@ data ShownEvent is Json {
   scratched: List<Named>,
 }
 
-// `certified` is how the model says that the certified races should be shown.
-data Event { path: Text, model: Model, certified: List<ShownRace> = [] }
+// `ids` has each swimmer's or squad's id, by its number. `certified` is how the model says that the
+// certified races should be shown.
+data Event { path: Text, ids: List<Text>, model: Model, certified: List<ShownRace> = [] }
 
 // `swimmers` has each one's id, by their number.
 data World { venue: TestMeet, teams: List<TestTeam>, swimmers: List<Text> }
@@ -103,7 +105,7 @@ fn World.expect_scores(self, events: [Event]) {
 }
 
 fn World.record(self, event: Event, who: Int, result: Result?) -> Reply {
-  (race_name, swimmer) = (event.model.race_name(), @swimmers[who])
+  (race_name, swimmer) = (event.model.race_name(), event.ids[who])
   given = result else return @venue.ref.delete("{event.path}/races/{race_name}/results/{swimmer}")
   text = if model.outcome(given) is :finished(time) { "{time}" } else { given.name }
   @venue.record(event.path, race_name, swimmer, text)
@@ -116,7 +118,7 @@ fn World.take_step(self, edit event: Event, step: Step) {
       expect reply.status() == if event.model.record(who, result) { 204 } else { 404 }
     }
     :scratch(who) => {
-      reply = scratch(@teams[team_of(who)].coach, event.path, @swimmers[who])
+      reply = scratch(@teams[team_of(who)].coach, event.path, event.ids[who])
       expect reply.status() == if event.model.scratch(who) { 200 } else { 409 }
     }
     :certify => {
@@ -137,15 +139,32 @@ fn World.take_step(self, edit event: Event, step: Step) {
   }
 }
 
+fn World.enter_swimmers(self, event: Str, setup: Setup) -> List<Text> {
+  for who in reverse everyone {
+    expect @teams[team_of(who)].enter(event, @swimmers[who], setup.best_time(who)).status() == 201
+  }
+
+  @swimmers
+}
+
+fn World.enter_squads(self, event: Str, setup: Setup) -> List<Text> {
+  everyone.map(who => {
+    team = @teams[team_of(who)]
+    team.add_squad(
+      event,
+      "{who}",
+      [@swimmers[who]] + team.add_swimmers("b c d"),
+      setup.best_time(who),
+    )
+  })
+}
+
 fn World.seed_event(self, setup: Setup, format: Format) -> Event {
   own_points = if format is :prelims_final { none } else { some(model.timed_points) }
   path = @venue.add_event("free", format, own_points)
-  for who in reverse everyone {
-    expect @teams[team_of(who)].enter(path, @swimmers[who], setup.best_time(who)).status() == 201
-  }
-
+  ids = if format is :relay { @enter_squads(path, setup) } else { @enter_swimmers(path, setup) }
   expect @venue.ref.post("{path}/seed", "").status() == 200
-  Event { path, model: Model(setup, format) }
+  Event { path, ids, model: Model(setup, format) }
 }
 
 pub fn run_meet(seed: u64) {
@@ -155,7 +174,7 @@ pub fn run_meet(seed: u64) {
   teams = team_names.map(name => venue.add_team(name))
   swimmers = everyone.map(who => teams[team_of(who)].add_swimmer("{who}"))
   world = World { venue, teams, swimmers }
-  formats: List<Format> = [:prelims_final, :prelims_final, :prelims_final, :timed_final]
+  formats: List<Format> = [:prelims_final, :prelims_final, :prelims_final, :timed_final, :relay]
   var events = formats.map(format => {
     world.seed_event(Setup { ..model.draw_setup(edit rng), lanes, alternates }, format)
   })
