@@ -594,9 +594,9 @@ fn set_up_customer(name: Str) -> Customer {
   // One relay stays open to squads, and the other is under way.
   medley = venue.add_event("{name} medley", :relay)
   legs = ["Ed", "Flo", "Gus", "Hal"].map(leg => team.add_swimmer("{name} {leg}"))
-  _ = team.add_squad(medley, "{name} A", legs[..1])
-  spare_squad = team.add_squad(medley, "{name} B", legs[2..])
-  _ = team.put_squad(medley, spare_squad, "{name} B", [legs[3], bo])
+  open_squad = team.add_squad(medley, "{name} A", [])
+  spare_squad = team.add_squad(medley, "{name} B", legs[2..], 120.00)
+  _ = team.put_squad(medley, open_squad, "{name} A", legs[..2], 120.00)
   _ = team.coach.delete("{medley}/squads/{spare_squad}")
   _ = ref.get("{medley}/squads")
 
@@ -605,6 +605,7 @@ fn set_up_customer(name: Str) -> Customer {
   _ = ref.post("{sprint}/seed", "")
   _ = team.put_squad(sprint, squad, "{name} C", legs)
   _ = venue.record(sprint, "final", squad, "119")
+  _ = ref.delete("{sprint}/races/final/results/{squad}")
 
   // Three swimmers tie for two lanes, so the event goes through every stage.
   _ = ref.post("{fly}/seed", "")

@@ -45,3 +45,16 @@ pub fn swim(ref: web.Client, meet: Str, event: Str, race: Str, swimmers: [Text],
 
   _ = ref.post("/meets/{meet}/events/{event}/races/{race}/certify", :empty)
 }
+
+// Returns the id of what was added.
+pub fn add(client: web.Client, path: Url, body: Str) -> Text {
+  client.post_json<Made>(path, body).id
+}
+
+data Made is Json { id: Text }
+
+pub fn named(name: Str) -> Text { json.object().put("name", name).finish() }
+
+pub fn squad_body(name: Str, legs: [Text]) -> Text {
+  json.object().put("name", name).put("legs", legs).finish()
+}

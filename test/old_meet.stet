@@ -4,7 +4,7 @@ import exec
 import io
 import json { Json }
 import settings
-import ./driver { log_in, start, swim }
+import ./driver { add, log_in, put_time, start, swim }
 
 // The server of that time wrote these files, so today's can't make them again. The meet has four
 // lanes and the points [1, 5]. Its event is seeded with the swimmers "1" to "13", fastest first.
@@ -36,7 +36,8 @@ fn main() {
 
   // The slowest scratches, and the others finish as they were ranked.
   ids = prelims.swims.sorted_by(each => each.name.to_int() else 0).map(each => each.swimmer)
-  _ = log_in(url, "otters").post("/meets/{meet}/events/{event}/entries/{ids[12]}/scratch", :empty)
+  otters = log_in(url, "otters")
+  _ = otters.post("/meets/{meet}/events/{event}/entries/{ids[12]}/scratch", :empty)
   swim(ref, meet, event, "prelims", ids[..12], gap: 1)
   swim(ref, meet, event, "final", ids[..4], gap: 1)
 
@@ -47,6 +48,19 @@ fn main() {
   if scored != "3=0 1=1 2=5 4=0" { panic("the final didn't score by the saved list") }
   scores = json.parse(ref.get("/meets/{meet}/scores").body)
   if scores.at("teams").item(0).at("exact_points").text() != "6" { panic("the total is wrong") }
+
+  // A new event takes the meet's list too.
+  timed = add(log_in(url, "host"), "/meets/{meet}/events", `{"name":"fly","format":"timed_final"}`)
+  for id in ids[..2] {
+    put_time(otters, "/meets/{meet}/events/{timed}/entries/{id}", "best_time", 30)
+  }
+
+  _ = ref.post("/meets/{meet}/events/{timed}/seed", :empty)
+  swim(ref, meet, timed, "final", ids[..2], gap: 1)
+  final = json.decode<ShownEvent>(ref.get("/meets/{meet}/events/{timed}").body).races[0]
+  if final.swims.map(each => each.exact_points else "").join(" ") != "1 5" {
+    panic("the timed final didn't score by the saved list")
+  }
 
   _ = exec.stop(server, :term, 10s)
 }

@@ -1,25 +1,18 @@
 // Runs the largest event that's allowed through the built server, on real sockets and files. All of
 // its swimmers tie twice, so its swim-offs are as large as they can be too.
 import exec
-import json { Json }
+import json
 import settings
 import unix
 import web
-import ./driver { put_time, sign_up, start, swim }
-
-data Made is Json { id: Text }
+import ./driver { add, named, put_time, sign_up, start, swim }
 
 const most_entries = 1_000
-
-// Returns the id of what was added.
-fn add(client: web.Client, path: Url, name: Str) -> Text {
-  client.post_json<Made>(path, json.object().put("name", name).finish()).id
-}
 
 fn create_meet(host: web.Client) -> Text {
   caps = json.object().put("events_per_swimmer", 2).put("entries_per_team", 9_999)
   meet = json.object().put("name", "Gala").put("lanes", 12).put("points", [7, 4])
-  host.post_json<Made>("/meets", meet.object("caps", caps).finish()).id
+  add(host, "/meets", meet.object("caps", caps).finish())
 }
 
 fn main() {
@@ -27,23 +20,23 @@ fn main() {
   var server = start()
   (host, ref, coach) = (sign_up(url, "host"), sign_up(url, "ref"), sign_up(url, "coach"))
   meet = create_meet(host)
-  team = add(host, "/meets/{meet}/teams", "Otters")
-  event = add(host, "/meets/{meet}/events", "50 free")
-  _ = add(host, "/meets/{meet}/referees", "ref")
-  _ = add(host, "/meets/{meet}/teams/{team}/coaches", "coach")
+  team = add(host, "/meets/{meet}/teams", named("Otters"))
+  event = add(host, "/meets/{meet}/events", named("50 free"))
+  _ = add(host, "/meets/{meet}/referees", named("ref"))
+  _ = add(host, "/meets/{meet}/teams/{team}/coaches", named("coach"))
 
   var swimmers = List<Text>()
   for _ in 0..most_entries {
-    swimmer = add(coach, "/meets/{meet}/teams/{team}/swimmers", "🏊".repeat(100))
+    swimmer = add(coach, "/meets/{meet}/teams/{team}/swimmers", named("🏊".repeat(100)))
     put_time(coach, "/meets/{meet}/events/{event}/entries/{swimmer}", "best_time", 30)
     swimmers.push(swimmer)
   }
 
   // Another team can't add one more.
   rival = sign_up(url, "rival")
-  rivals = add(host, "/meets/{meet}/teams", "Seals")
-  _ = add(host, "/meets/{meet}/teams/{rivals}/coaches", "rival")
-  extra = add(rival, "/meets/{meet}/teams/{rivals}/swimmers", "Sam")
+  rivals = add(host, "/meets/{meet}/teams", named("Seals"))
+  _ = add(host, "/meets/{meet}/teams/{rivals}/coaches", named("rival"))
+  extra = add(rival, "/meets/{meet}/teams/{rivals}/swimmers", named("Sam"))
   var refusal = ""
   put_time(rival, "/meets/{meet}/events/{event}/entries/{extra}", "best_time", 30) catch e {
     refusal = e.code
