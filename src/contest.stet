@@ -3,7 +3,7 @@
 part contest_terms, contest_proofs
 
 import server/store
-import ./meet { Format, LaneCount, PointsTable }
+import ./meet { Format, LaneCount, PlacePoints, PointsTable }
 import ./qualifying { Contender }
 import ./race { Entrant, Outcome, Race, Swim }
 import ./scoring
@@ -81,6 +81,8 @@ pub fn Contest.new(
     and is_newly_seeded(open, lanes)
     and is_permutation(open.swims.map(swim => swim.entrant), entrants)
 
+  claim result.certified.is_empty() and every id: Text { not result.has_time(id) }
+
   first = if format is :prelims_final {
     Race { round: :prelims, swims: race.seed(entrants, lanes) }
   } else {
@@ -140,6 +142,12 @@ pub fn Contest.record(edit self, race_name: Str, swimmer: Str, outcome: Outcome?
       }
   }
 
+  claim every id: Text {
+    if @has_time(id) {
+      (old self).has_time(id) or (id == swimmer and outcome is some(:finished(_)))
+    }
+  }
+
   var changed = @open_race(race_name)
   at = changed.swims.find_where(each => each.entrant.swimmer == swimmer)
     else fail Refusal.not_in_race
@@ -166,6 +174,12 @@ pub fn Contest.certify(edit self, race_name: Str, referee: Str, at: Moment, poin
     @certified == old @certified + [Certified { race: open, referee, at }]
       and @scratched == old @scratched
   }
+
+  claim every id: Text {
+    if @has_time(id) { (old self).has_time(id) }
+  }
+
+  claim if can_score(old @certified, points) { can_score(@certified, points) }
 
   done = @open_race(race_name)
   if done.swims.any(swim => swim.outcome is none) { fail Refusal.missing_results }
@@ -207,6 +221,10 @@ pub fn Contest.scratch(edit self, swimmer: Str) {
   claim if fails { identical(self, old self) }
   claim if succeeds {
     @scratched == old @scratched + [swimmer] and @certified == old @certified
+  }
+
+  claim every id: Text {
+    if @has_time(id) { (old self).has_time(id) }
   }
 
   // If a finalist scratches, and one alternate has beaten all the others, then the final is seeded

@@ -33,7 +33,23 @@ pub spec fn keeps_first_race(earlier: Contest, later: Contest) -> Bool {
     and keeps_lanes(was, now, later.scratched)
 }
 
-pub spec fn Contest.first_race(self) -> Race? { @certified.first()?.race else @current }
+spec fn Contest.first_race(self) -> Race? { @certified.first()?.race else @current }
+
+// This swimmer or squad has a time in a timed final, whether it's open or certified.
+pub spec fn Contest.has_time(self, swimmer: Text) -> Bool {
+  opaque
+  @first_race() is some(final) and final.round is :timed_final and any swim in final.swims {
+    swim.entrant.swimmer == swimmer and swim.outcome is some(:finished(_))
+  }
+}
+
+// If a timed final is certified, its ties can be split exactly.
+pub spec fn can_score(certified: [Certified], points: [PlacePoints]) -> Bool {
+  opaque
+  every done in certified {
+    if done.race.round is :timed_final { scoring.has_small_ties(done.race.swims, points) }
+  }
+}
 
 // Every race has fair lanes, whether it's open or certified. Only a scratch leaves a gap in a heat,
 // and never in a final that follows preliminaries.

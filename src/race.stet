@@ -57,12 +57,6 @@ pub spec fn Race.has_swimmer(self, swimmer: Text) -> Bool {
   any swim in @swims { swim.entrant.swimmer == swimmer }
 }
 
-pub spec fn Race.has_time(self, swimmer: Text) -> Bool {
-  any swim in @swims {
-    swim.entrant.swimmer == swimmer and swim.outcome is some(:finished(_))
-  }
-}
-
 pub spec fn Race.has_nobody_twice(self) -> Bool {
   @swims.all_distinct(swim => swim.entrant.swimmer)
 }

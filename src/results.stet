@@ -160,6 +160,17 @@ fn certify(caller: SignedIn<Text>, request: Request, meet: Str, event: Str, race
   }
 }
 
+// Refuses a scratch unless `id` is a squad or a swimmer in the event, whom the viewer may scratch.
+fn check_scratch(state: State, viewer: Viewer, event_id: Str, id: Str) {
+  if viewer.find_squad(state, event_id, id) is some(squad) {
+    return viewer.require_referee_or_coach_of(squad.team)
+  }
+
+  team = viewer.swimmer(state, id).team
+  viewer.require_referee_or_coach_of(team)
+  if not state.entries.has((viewer.meet_id(), event_id, team, id)) { fail error.not_found() }
+}
+
 fn scratch(
   caller: SignedIn<Text>,
   request: Request,
@@ -169,11 +180,7 @@ fn scratch(
 ) -> Response {
   database.write(request, caller, (state, tx) => {
     viewer = access.writer_for(state, tx, meet)
-    squad = viewer.find_squad(state, event, swimmer)
-    team = squad?.team else viewer.swimmer(state, swimmer).team
-    viewer.require_referee_or_coach_of(team)
-    is_entered = squad is not none or state.entries.has((meet, event, team, swimmer))
-    if not is_entered { fail error.not_found() }
+    check_scratch(state, viewer, event, swimmer)
     change_contest(edit state, viewer, event, races => races.scratch(swimmer))
     http.json_of(200, event_view.of(state, viewer, event))
   }) catch failure {

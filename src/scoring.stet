@@ -25,12 +25,26 @@ fn tie_at(times: [Int], time: Time, points: PointsTable) -> Tie {
       result.size == finished_in(swims, time.units)
         and result.points * parts_per_point == covered_by(swims, time.units, points)
     }
+  } by {
+    counts_step(swims, time.units)
   }
 
-  ahead = times.partition_point(other => other < time.units)
-  through = times.partition_point(other => other <= time.units)
+  (ahead, through) = (count_under(times, time.units), count_under(times, time.units + 1))
   covered = points[min(ahead, points.size)..min(through, points.size)]
   Tie { size: through - ahead, points: covered.sum() }
+}
+
+fn count_under(times: [Int], limit: Int) -> Int {
+  claim if times.is_sorted() { result == times.count(time => time < limit) }
+
+  at = times.partition_point(time => time < limit)
+  proof if times.is_sorted() {
+    prove times[..at].count(time => time < limit) == at
+    prove times[at..].count(time => time < limit) == 0
+    count_join(times[..at], times[at..], time => time < limit)
+  }
+
+  at
 }
 
 // Returns false if more than twelve tie for a place that earns points.
@@ -61,6 +75,15 @@ pub fn shares(final: Race, points: PointsTable) -> List<Int> {
     }
   }
 
+  prove every swim in final.swims {
+    if swim.outcome is some(:finished(time)) {
+      even_share(final.swims, time.units, points) * finished_in(final.swims, time.units)
+        == covered_by(final.swims, time.units, points)
+    }
+  } by {
+    if swim.outcome is some(:finished(time)) { splits_evenly(final.swims, time.units, points) }
+  }
+
   times = finish_times(final)
   final.swims.map(swim => {
     tie = tie_at(times, swim.time() else return 0, points)
@@ -82,6 +105,28 @@ pub proof fn better_never_earns_less(final: Race, better: Int, worse: Int, point
     if final.swims[worse].outcome is some(:finished(other)) {
       share_is_at_most(final.swims, other.units, last_place, points)
     }
+  }
+}
+
+// However the same results are spread over heats and lanes, each earns the same place and points.
+pub proof fn heats_change_no_score(a: Race, b: Race, i: Int, j: Int, points: PointsTable) {
+  require can_split(a, points), can_split(b, points)
+  require is_permutation(a.swims.map(swim => swim.outcome), b.swims.map(swim => swim.outcome))
+  require 0 <= i < a.swims.size, 0 <= j < b.swims.size, a.swims[i].outcome == b.swims[j].outcome
+  claim a.beaten_by(a.swims[i]) == b.beaten_by(b.swims[j])
+  claim shares(a, points)[i] == shares(b, points)[j]
+
+  if a.swims[i].outcome is some(:finished(time)) {
+    same_results_count_alike(a.swims, b.swims, time.units)
+    same_results_count_alike(a.swims, b.swims, time.units + 1)
+    counts_step(a.swims, time.units)
+    counts_step(b.swims, time.units)
+    prove a.count_better(a.swims[i]) == faster_than(a.swims, time.units)
+    prove b.count_better(b.swims[j]) == faster_than(b.swims, time.units)
+  } else {
+    same_results_count_alike(a.swims, b.swims, 8_640_001)
+    prove a.count_better(a.swims[i]) == faster_than(a.swims, 8_640_001)
+    prove b.count_better(b.swims[j]) == faster_than(b.swims, 8_640_001)
   }
 }
 

@@ -98,6 +98,18 @@ proof fn counts_step(swims: [Swim], time: Int) {
   claim faster_than(swims, time + 1) == faster_than(swims, time) + finished_in(swims, time)
 }
 
+proof fn same_results_count_alike(a: [Swim], b: [Swim], limit: Int) {
+  require is_permutation(a.map(swim => swim.outcome), b.map(swim => swim.outcome))
+  claim faster_than(a, limit) == faster_than(b, limit)
+
+  prove a
+      .map(swim => swim.outcome)
+      .count(outcome => outcome is some(:finished(time)) and time.units < limit)
+    == b
+      .map(swim => swim.outcome)
+      .count(outcome => outcome is some(:finished(time)) and time.units < limit)
+}
+
 // ## Points that never rise
 
 // Places are counted from 0 here.

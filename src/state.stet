@@ -93,6 +93,27 @@ pub data SquadIndexes {
 
 pub SquadIndexes is store.Indexes<SquadKey, Private<Squad>> {
   fn add_keys(edit self, key: SquadKey, stored: Private<Squad>) {
+    spec listed = stored.read_for_index(old @team)
+    claim every team: (Text, Text) {
+      @team.has(team) == ((old @team).has(team) or team == (key.0, listed.team))
+    }
+
+    claim every team: (Text, Text, Text) {
+      @team_in_event.has(team)
+        == ((old @team_in_event).has(team) or team == (key.0, key.1, listed.team))
+    }
+
+    claim every swimmer: (Text, Text) {
+      @swimmer.has(swimmer)
+        == ((old @swimmer).has(swimmer) or (swimmer.0 == key.0 and listed.legs.has(swimmer.1)))
+    }
+
+    claim every leg: (Text, Text, Text) {
+      @swimmer_in_event.has(leg)
+        == ((old @swimmer_in_event).has(leg)
+          or ((leg.0, leg.1) == (key.0, key.1) and listed.legs.has(leg.2)))
+    }
+
     (meet_id, event_id, _) = key
     squad = stored.read_for_index(@team)
     @team.add((meet_id, squad.team))
@@ -352,14 +373,19 @@ pub State is saved_state.Stored {
     proved require kept_swum
 
     squads_within_caps = squads.all_changes(before.squads, ((meet_id, event_id, _), was, now) => {
-      squad = contents(now else return true)
-      (was is not none or is_team_within_caps(after, meet_id, event_id, squad.team))
-        and squad.legs.all(id => legs_of(was).has(id) or is_swimmer_within_cap(after, meet_id, id))
+      team_id = contents(now else return true).team
+      was is not none or is_team_within_caps(after, meet_id, event_id, team_id)
     })
 
-    kept_squad_caps =
-      tx.keeps_rule("no squad takes a swimmer or a team over a cap", squads_within_caps)
+    kept_squad_caps = tx.keeps_rule("no squad takes a team over a cap", squads_within_caps)
     proved require kept_squad_caps
+
+    legs_within_caps = squads.all_changes(before.squads, ((meet_id, _, _), was, now) => {
+      legs_of(now).all(id => legs_of(was).has(id) or is_swimmer_within_cap(after, meet_id, id))
+    })
+
+    kept_leg_caps = tx.keeps_rule("no leg takes a swimmer over their cap", legs_within_caps)
+    proved require kept_leg_caps
 
     guard_quotas(before, after, edit tx)
 
@@ -368,6 +394,7 @@ pub State is saved_state.Stored {
       proved require if before.is_valid() { after.has_entries_on_own_teams() }
       proved require if before.is_valid() { after.has_fair_contests() }
       proved require if before.is_valid() { after.has_full_squads() }
+      proved require if before.is_valid() { after.can_score_finals() }
       proved require seeds_the_entries(before, after)
       proved require if before.is_valid() { keeps_the_seeding(before, after) }
     }

@@ -3,7 +3,10 @@
 part of state
 
 pub spec fn State.is_valid(self) -> Bool {
-  @has_entries_on_own_teams() and @has_fair_contests() and @has_full_squads()
+  @has_entries_on_own_teams()
+    and @has_fair_contests()
+    and @has_full_squads()
+    and @can_score_finals()
 }
 
 pub proof fn new_state_is_valid() { claim State {}.is_valid() }
@@ -43,10 +46,16 @@ spec fn State.has_full_squads(self) -> Bool {
   every key: SquadKey {
     if @squads.row(key) is some(squad)
         and @contest_at((key.0, key.1)) is some(races)
-        and races.first_race() is some(final)
-        and final.has_time(key.2) {
+        and races.has_time(key.2) {
       contents(squad).legs.size == 4
     }
+  }
+}
+
+// No certified tie is too large to split by its event's points, which would spoil the team scores.
+spec fn State.can_score_finals(self) -> Bool {
+  every key: (Text, Text) {
+    if @contest_at(key) is some(races) { contest.can_score(races.certified, @points_of(key)) }
   }
 }
 
