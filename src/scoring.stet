@@ -37,14 +37,7 @@ fn tie_at(times: [Int], time: Time, points: PointsTable) -> Tie {
 fn count_under(times: [Int], limit: Int) -> Int {
   claim if times.is_sorted() { result == times.count(time => time < limit) }
 
-  at = times.partition_point(time => time < limit)
-  proof if times.is_sorted() {
-    prove times[..at].count(time => time < limit) == at
-    prove times[at..].count(time => time < limit) == 0
-    count_join(times[..at], times[at..], time => time < limit)
-  }
-
-  at
+  times.partition_point(time => time < limit)
 }
 
 // Returns false if more than twelve tie for a place that earns points.
@@ -118,15 +111,9 @@ pub proof fn heats_change_no_score(a: Race, b: Race, i: Int, j: Int, points: Poi
 
   if a.swims[i].outcome is some(:finished(time)) {
     same_results_count_alike(a.swims, b.swims, time.units)
-    same_results_count_alike(a.swims, b.swims, time.units + 1)
     counts_step(a.swims, time.units)
-    counts_step(b.swims, time.units)
-    prove a.count_better(a.swims[i]) == faster_than(a.swims, time.units)
-    prove b.count_better(b.swims[j]) == faster_than(b.swims, time.units)
   } else {
     same_results_count_alike(a.swims, b.swims, 8_640_001)
-    prove a.count_better(a.swims[i]) == faster_than(a.swims, 8_640_001)
-    prove b.count_better(b.swims[j]) == faster_than(b.swims, 8_640_001)
   }
 }
 

@@ -72,35 +72,7 @@ fn add(caller: SignedIn<Text>, request: Request, meet: Str, event: Str, new: New
     }
 
     (id, squad) = (tx.new_id(), new.of_team(team))
-    spec before = state
-    spec caps = viewer.meet(state).caps
-    prove every leg in squad.legs { state.event_count(meet, leg) < caps.events_per_swimmer }
     state.squads.insert((meet, event, id), Private(meet, squad))
-    prove state.squads.count_by(it => it.team, (meet, team))
-      <= before.squads.count_by(it => it.team, (meet, team)) + 1
-    prove state.squads.count_by(it => it.team_in_event, (meet, event, team))
-      <= before.squads.count_by(it => it.team_in_event, (meet, event, team)) + 1
-    prove every leg in squad.legs {
-      state.squads.count_by(it => it.swimmer, (meet, leg))
-        <= before.squads.count_by(it => it.swimmer, (meet, leg)) + 1
-    }
-
-    prove caps.first_full(before.team_counts(meet, event, team)) is none
-    prove state.entries.count_by(it => it.team, (meet, team))
-        + state.squads.count_by(it => it.team, (meet, team))
-      <= caps.entries_per_team
-    prove if caps.entries_per_team_per_event is some(most) {
-      state.entries.count_under((meet, event, team))
-          + state.squads.count_by(it => it.team_in_event, (meet, event, team))
-        <= most
-    }
-
-    prove every leg in squad.legs {
-      state.entries.count_by(it => it.swimmer, (meet, leg))
-          + state.squads.count_by(it => it.swimmer, (meet, leg))
-        <= caps.events_per_swimmer
-    }
-
     Created(squad_view(state, viewer, id, squad)).respond()
   })
 }

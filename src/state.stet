@@ -93,6 +93,7 @@ pub data SquadIndexes {
 
 pub SquadIndexes is store.Indexes<SquadKey, Private<Squad>> {
   fn add_keys(edit self, key: SquadKey, stored: Private<Squad>) {
+    // As with entries, the routes and the rules both count with these.
     spec listed = stored.read_for_index(old @team)
     claim every team: (Text, Text) {
       @team.has(team) == ((old @team).has(team) or team == (key.0, listed.team))
