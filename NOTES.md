@@ -65,14 +65,14 @@ None.
 - Everyone who is level with the last alternate is an alternate too.
 - After preliminaries, only finalists score, even if more places have points than there are lanes.
 - A tie of more than twelve is refused if any of the places that it covers earns points.
-- `legs` has to be sent, even if it's empty. A `PUT` that leaves out `best_time` removes it, so after
-  seeding it has to repeat the squad's name and best time.
+- `legs` has to be sent, even if it's empty. A `PUT` that leaves out `best_time` removes it, so
+  after seeding it has to repeat the squad's name and best time.
 - Where several refusals fit a squad's `PUT`, `certified` comes first, then `has_result`, then
   `seeded`. They apply even if it would change nothing. A late new squad or withdrawal always gets
   `seeded`.
 - Any write to the squads of an individual event, or to the entries of a relay, gets `wrong_format`.
   Reading them gives an empty list.
-- A scratched squad's swimmers can't join another squad of that relay until they're taken out of it.
+- A scratched squad's swimmers can't join another squad of that relay until they're taken out.
 - Teams with equal totals share a place.
 - The host can't be removed or replaced. A coach or referee who is removed loses access at once, and
   what they entered or certified stays.

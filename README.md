@@ -41,8 +41,11 @@ call $coach GET $meet/scores
 
 ## How an event runs
 
-An event's `stage` goes from `entries` through `prelims`, `swim_off` if it needs one, and `final`, to
-`complete`.
+An event's `format` is `prelims_final` unless the host asks for `timed_final` or `relay`. It scores
+by the meet's `points` unless it has its own. Neither can be changed.
+
+With `prelims_final`, its `stage` goes from `entries` through `prelims`,
+`swim_off` if it needs one, and `final`, to `complete`.
 
 1. **Coaches enter swimmers** until a referee seeds the event. A time is a number of seconds, to the
    hundredth. A swimmer with no best time is seeded last.
@@ -60,7 +63,25 @@ An event's `stage` goes from `entries` through `prelims`, `swim_off` if it needs
 6. **The certified final scores.** `points` is rounded to the hundredth, and `exact_points` is a
    fraction such as `"11/3"`. Totals and team places use the exact points.
 
-There are no relays, and no corrections after certification.
+There are no corrections after certification.
+
+**A timed final** has one race, `final`, and no finalists, swim-offs or alternates. The fastest fill
+the last heat, the next fastest the one before, and so on. In five lanes or more, with several
+heats, heat 1 takes at least the slowest three. Places go by time across all heats, and every listed
+place scores. If more than twelve tie for a place that earns points, certifying gets 409
+`tie_too_large`. Until it's certified, a scratch moves nobody, and a recorded result still scores.
+
+**A relay** is a timed final between squads, and a team can enter several.
+
+- A squad has a `name`, up to four `legs` (its team's swimmers, in swimming order) and optionally a
+  `best_time`. Equal best times are seeded in the order entered. Its points go to its team once.
+- Its id replaces a swimmer's in the paths for results and scratches. In races and `scratched`, it
+  has `squad` and `legs` in place of `swimmer`. Each leg in a reply has `swimmer` and `name`.
+- A swimmer can be in one squad of an event (409 `in_another_squad`), and that counts as one of
+  their events. A squad counts as one of its team's entries, even when it's empty or scratched.
+- After seeding, only its legs can change (409 `seeded`). Those are fixed while it has a result
+  (`has_result`), and once the race is certified (`certified`). A time needs four (`legs_missing`).
+- A squad in an individual event, or an individual entry in a relay, gets 409 `wrong_format`.
 
 ## Routes
 
@@ -81,15 +102,18 @@ These paths follow `/meets/:meet`:
 |-|-|-|
 | `GET` with nothing more | anyone in the meet | The settings |
 | `GET /people`, `/teams`, `/teams/:team/swimmers`, `/events` | anyone in the meet | Lists |
-| `GET /events/:event/entries` | anyone in the meet | The entries |
+| `GET /events/:event/entries`, `/events/:event/squads` | anyone in the meet | The entries, or a relay's squads |
 | `GET /events/:event` | anyone in the meet | Heats, lanes, results, finalists, alternates and scratches |
 | `GET /scores` | anyone in the meet | The teams, in order of their totals |
-| `POST /teams`, `/events` | host | `{"name": …}` |
+| `POST /teams` | host | `{"name": …}` |
+| `POST /events` | host | `{"name": …}`, and optionally `format` and `points`, which are checked as a meet's are |
 | `POST /referees`, `/teams/:team/coaches` | host | `{"name": …}`, the name of their account |
 | `DELETE /people/:person` | host, or that person | Ends their role |
 | `POST /teams/:team/swimmers` | the team's coach | `{"name": …}` |
 | `PUT /events/:event/entries/:swimmer` | the swimmer's coach | `{"best_time": 62.34}` or `{}`. `DELETE` withdraws it |
-| `POST /events/:event/seed` | referee | Closes entries and seeds the preliminaries |
+| `POST /events/:event/squads` | a coach, for their team | `{"name": …, "legs": [ids], "best_time": 118.5}` |
+| `PUT /events/:event/squads/:squad` | the squad's coach | Replaces those three fields. `DELETE` withdraws it |
+| `POST /events/:event/seed` | referee | Closes entries and seeds the first race |
 | `PUT /events/:event/races/:race/results/:swimmer` | referee | `{"time": 61.8}`, `{"status": "disqualified"}` or `{"status": "no_show"}`. `DELETE` clears it |
 | `POST /events/:event/races/:race/certify` | referee | Certifies the race |
 | `POST /events/:event/entries/:swimmer/scratch` | the swimmer's coach, or a referee | Withdraws them from a seeded event |
@@ -99,37 +123,48 @@ the same `Idempotency-Key` header within a day is done once. A repeat of a seedi
 or a scratch may show the event as it is by then.
 
 A host can have 1,000 meets. A meet can have 2,000 people, 500 teams and 500 events, a team 1,000
-swimmers, and an event 1,000 entries. A name can have 100 characters, and a time can be a day. There
-can be 100 alternates, and points for 100 places, up to 10,000 each. An event's swim-offs can have
-2,000 swims in all.
+swimmers, and an event 1,000 entries or squads. A name can have 100 characters, and a time can be a
+day. There can be 100 alternates, and points for 100 places, up to 10,000 each. An event's swim-offs
+can have 2,000 swims in all.
 
 ## What's proved
 
 For every route, and also checked at each write:
 
 - Only the host gives out roles and adds teams and events, and a meet keeps its host. Only a
-  swimmer's own coach changes their entries, and only that coach or a referee scratches them. No
-  scratch is undone.
+  team's own coach changes its entries and squads, and only that coach or a referee scratches them.
+  No scratch is undone.
 - Only a referee seeds an event, sets or clears a result, or certifies a race. A coach's scratch
-  moves nobody else and wipes no result, unless it replaces a final that hasn't started or a swim-off
-  that's no longer needed.
-- No entry takes a swimmer or a team over a cap, and entries don't change once an event is seeded.
-  A seeded event stays seeded.
-- A certified race never changes, and nor do a meet's settings or the names of its teams, swimmers
-  and events.
-- In a new meet's points, no place is worth more than an earlier one.
+  moves nobody else and wipes no result, unless it replaces a swim-off that's no longer needed, or a
+  final that follows preliminaries and hasn't started.
+- No entry, squad or leg takes a swimmer or a team over a cap. Once an event is seeded, it stays
+  seeded, and nothing about its entries or squads changes but their legs.
+- Only a relay has squads, and it has no entries. Nobody is in two squads of one event, or holds a
+  leg for another team. A squad doesn't change while it has a result, or once its race is certified.
+- A certified race never changes, and nor do a meet's settings, an event's format and points, or the
+  names of teams, swimmers and events.
+- In a new meet's points or an event's own, no place is worth more than an earlier one.
 - Each of a meet's rows, apart from its roles, is stored as private to that meet and no other.
 
 For every event that any route stores:
 
-- Its preliminaries are seeded with just its entries, each once, with their best times and in the
-  meet's lanes. After that they gain nobody, move nobody, and lose only those who scratch. Later
-  races are seeded by the times in the preliminaries.
+- Its first race is the one that its format calls for, and is seeded with just its entries or
+  squads, each once, with their teams and best times and in the meet's lanes. After that it gains
+  nobody, moves nobody, and loses only those who scratch. Later races are seeded by the times in the
+  preliminaries.
+- In a timed final or a relay, nobody is in an earlier heat than someone with a slower best time,
+  and no certified tie of more than twelve covers a place that earns points.
+- Every squad with a time has four legs.
 - In every race, open or certified, each swimmer has a lane of their own, and nobody is nearer the
   center than a faster swimmer in their heat. A race is seeded in as few heats as will hold it, with
-  no empty lane nearer the center than a used one. That stays so in a final, and in other races
-  until somebody scratches.
+  no empty lane nearer the center than a used one. That stays so in a final that follows
+  preliminaries, and in other races until somebody scratches.
 - No race waits for a result from a swimmer who has scratched.
+- Each of a meet's teams has a total, which is exactly its swimmers' and squads' shares in that
+  meet's certified finals, with each final counted once and by its event's points.
+
+For those of them that have preliminaries:
+
 - Those in the running are just those who finished the preliminaries and haven't scratched. One has
   *beaten* another by a faster time there, or by an equal time and a better result in a certified
   swim-off.
@@ -142,45 +177,50 @@ For every event that any route stores:
   with that alternate in their place and the same other swimmers.
 - The finalists, the tied and the alternates are picked by how many have beaten each swimmer or are
   level with them, for any number of alternates.
-- Each of a meet's teams has a total, which is exactly its swimmers' shares in that meet's certified
-  finals, with each final counted once.
 
 For any swimmers and times:
 
 - When a race is seeded, nobody in a heat before its last three has a faster seed time than anyone
   in a later heat.
-- If a meet's points never rise, nobody in a final scores more than someone who beat them, however
+- If an event's points never rise, nobody in a final scores more than someone who beat them, however
   the ties fall.
+- The same results earn the same places and points, however they're spread over heats and lanes.
 - Tied swimmers get equal shares of exactly the places that they cover. Someone who is disqualified
   or doesn't show scores nothing and takes no place. A final gives out exactly the points for as
   many places as it has finishers.
 - A result is accepted just when it names the open race and a swimmer in it, and a certification
-  just when it names the open race and every swimmer has a result. A scratch is accepted unless the
-  swimmer has already scratched, is in a final that has a result, or the event is over.
+  just when it names the open race and every swimmer has a result, unless a tie is too large. A
+  scratch is accepted unless the swimmer has already scratched, the event is over, or they qualified
+  for a final that has a result. A squad's time also needs its four legs.
 
-Also, a meet's stored settings, teams, swimmers, entries and results can be opened only for someone
-who has a role in it, and that check gives everyone else one and the same refusal.
+Also, a meet's stored settings, teams, swimmers, entries, squads and results can be opened only for
+someone who has a role in it, and that check gives everyone else one and the same refusal.
 
 ### Where the proofs stop
 
 - They're about what's stored and worked out. That a route passes on what it was sent, and that a
   reply shows what was worked out, is only tested.
-- They start from an empty server, and take the store and sign-in on trust. The second list isn't
-  checked as the server runs, so it says nothing of data that was written in some other way.
+- They start from an empty server, and take the store and sign-in on trust. The lists about events
+  aren't checked as the server runs, so they say nothing of data that was written in some other way.
 - They don't rule out a panic, which would fail one request and save nothing.
 
 ## What's only tested
 
-- Against a slow model, both directly and through the server with three teams and three events:
-  the heats of a small race, which side of the center each swimmer gets, the order of equal times,
-  the names of the races, and the statuses, places, points, alternates and team places in replies.
-- Against that model, for preliminaries and swim-offs of 13 to 100 swimmers in every pool: exactly
-  which heat each swimmer gets, and when heat 1 takes the slowest three.
+- Against a slow model, both directly and through the server with three teams and five events
+  in all three formats: the heats of a small race, which side of the center each swimmer gets, the
+  order of equal times, the names of the races, and the statuses, places, points, alternates and
+  team places in replies.
+- Against that model, for preliminaries and swim-offs of 13 to 100 swimmers and timed finals of 1
+  to 100, in every pool: exactly which heat each swimmer gets, and when heat 1 takes the slowest
+  three.
 - On a simulated server: that fair requests succeed, each refusal's code, how points are rounded,
-  requests that race or are repeated, and crashes and disk faults during certification.
+  the legs that replies show, requests that race or are repeated, and crashes and disk faults during
+  certification.
 - That outsiders' replies are the same whether or not a meet exists and whatever has happened in it,
   and that the list of people stays inside its meet. How long a reply takes isn't tested.
-- On the built program: an event with 1,000 swimmers, which then has to survive a kill. And a meet
-  that was saved when every heat was dealt and points could rise, which has to keep both and finish.
+- On the built program: an event with 1,000 swimmers and a relay with 1,000 squads, which then have
+  to survive a kill. A meet that was saved when every heat was dealt and points could rise, which
+  has to keep both and finish. And one from before there were formats, which gains a relay.
 
-The quotas aren't proved, but are checked at each write.
+The quotas aren't proved, but are checked at each write. So is the rule that a squad lists at most
+four swimmers, each once.
