@@ -18,7 +18,11 @@ spec fn earned_in(state: State, event: (Text, Text), team: Text) -> Int {
 
 spec fn earned_from(certified: [Certified], team: Text, points: [PlacePoints]) -> Int {
   certified.sum(done => {
-    if done.race.round.is_scored() { scoring.team_share(done.race, team, points) } else { 0 }
+    if done.race.round is :final | :timed_final {
+      scoring.team_share(done.race, team, points)
+    } else {
+      0
+    }
   })
 }
 
