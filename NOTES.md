@@ -2,14 +2,18 @@
 
 ## Open questions about the spec
 
-None.
+- **Should a host be able to lower a cap below what's already entered?** The ticket on caps lets
+  them go down at any stage, and removes no entry. That would leave someone over a cap, against
+  rule 2. So the rule is kept, and just those changes get 409. A cap can come down as far as the
+  highest count, and further once coaches withdraw entries. Seeded entries can't be withdrawn, so
+  they set a floor. To let existing entries stay over a new cap, rule 2 would have to change.
 
 ## What must always hold
 
 1. Only my team's coaches enter my swimmers and squads, only referees seed, record and certify, and
    nobody outside the meet can see or change any of it. Another coach can't wipe my result or move
    my lane, except as their swimmer's scratch requires.
-2. No swimmer and no team is ever over a cap, counting legs and squads.
+2. No swimmer and no team is ever over a cap, counting legs and squads, even when the caps change.
 3. Every swimmer in a race has a lane to themselves, and nobody in my heat who is slower than me is
    nearer the center. Seeding uses as few heats as will hold the race, and leaves no empty lane
    nearer the center than mine.
@@ -29,10 +33,15 @@ None.
    legs, and those in a certified race never change.
 10. In a timed final or a relay, nobody is seeded in an earlier heat than someone slower, and
     nobody's heat affects their place or points.
+11. Only a meet's host changes its caps. Its name, lanes, alternates and points never change.
+12. Changing the caps never adds, removes or alters an entry, a squad, a leg, a lane, a result or a
+    score.
 
 ## Other rules
 
 - `entries_per_team` covers the whole meet. The cap for each event is optional.
+- New caps have to hold every entry, squad and leg, even those that are scratched or already swum.
+  If several are too low, the refusal names `events_per_swimmer` first, then `entries_per_team`.
 - A swimmer is known by their id alone, so namesakes are allowed, and each has their own cap.
 - Anyone with an account may host.
 - A role needs no invitation: the host can appoint any account by its name.
