@@ -44,6 +44,8 @@ pub fn open_meet(name: Str, settings: Meet) -> TestMeet {
   TestMeet { path, host, ref }
 }
 
+pub fn TestMeet.put_caps(self, caps: Caps) -> Reply { @host.put("{@path}/caps", json.encode(caps)) }
+
 // The coach's account has the team's name.
 pub fn TestMeet.add_team(self, name: Str) -> TestTeam {
   coach = sign_up(name)

@@ -590,6 +590,7 @@ fn set_up_customer(name: Str) -> Customer {
   _ = team.enter(free, bo, 30.00)
   _ = team.coach.delete("{free}/entries/{bo}")
   _ = host.delete("{path}/people/{gone_id}")
+  _ = venue.put_caps(meet.Caps { ..caps, entries_per_team: 7 })
 
   // One relay stays open to squads, and the other is under way.
   medley = venue.add_event("{name} medley", :relay)
@@ -617,6 +618,7 @@ fn set_up_customer(name: Str) -> Customer {
   for swimmer in [ann, bo] { _ = venue.record(fly, "final", swimmer, "30") }
 
   for_host = [
+    "PUT /meets/:meet/caps",
     "POST /meets/:meet/referees",
     "POST /meets/:meet/teams",
     "POST /meets/:meet/events",

@@ -1,5 +1,5 @@
-// What the host decides about a meet. None of it changes once the meet is made, so entries that
-// were within the caps stay within them, and a certified final keeps its points.
+// What the host decides about a meet. Only the caps can change once it's made, so a race keeps its
+// lanes, and a certified final its points.
 import json { Json }
 import unicode
 

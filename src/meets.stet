@@ -1,4 +1,4 @@
-// The routes that make and show meets.
+// The routes that make and show meets, and change their caps.
 import error
 import format
 import json { Json }
@@ -6,7 +6,7 @@ import server/http { Created, Reply, Request, Response, SignedIn }
 import server/private_rows { Private }
 import server/verbs { Verbs }
 import ./access { Viewer }
-import ./meet { Meet, never_rises, PointsTable }
+import ./meet { Caps, Meet, never_rises, PointsTable }
 import ./state { database, State }
 
 pub fn add_routes(edit router: http.Router<Text>) {
@@ -14,6 +14,9 @@ pub fn add_routes(edit router: http.Router<Text>) {
   router.write("POST /meets", create)
   router.read("GET /meets", list)
   router.read("GET /meets/:meet", show)
+
+  // Lowering the caps counts everyone's entries, which takes about a second in the largest meet.
+  router.with(http.Options { cpu: 10s }, group => group.write("PUT /meets/:meet/caps", change_caps))
 }
 
 data MeetView is Json { id: Text, meet: format.Flat<Meet> }
@@ -32,6 +35,20 @@ pub fn check_points(points: PointsTable) {
   if not never_rises(points) {
     fail error.with_field(error.bad_request("can't rise from one place to the next"), "points")
   }
+}
+
+fn change_caps(caller: SignedIn<Text>, request: Request, meet: Str, caps: Caps) -> Response {
+  database.write(request, caller, (state, tx) => {
+    viewer = access.writer_for(state, tx, meet)
+    viewer.require_host()
+    settings = viewer.meet(state)
+    if state.first_too_low(meet, settings.caps, caps) is some(cap) {
+      fail error.conflict("Somebody would already be over that cap on {cap}.", code: "{cap}")
+    }
+
+    state.meets.put(meet, Private(meet, Meet { ..settings, caps }))
+    http.json_of(200, meet_view(state, viewer))
+  })
 }
 
 type PageSize = Int where 1 <= it <= 200

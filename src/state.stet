@@ -5,7 +5,7 @@ import server/private_rows { Private }
 import server/saved_state { Tx }
 import server/store
 import ./contest { Certified, Contest }
-import ./meet { EntryCounts, Format, Meet, Name, PlacePoints, PointsTable }
+import ./meet { CapKind, Caps, EntryCounts, Format, Meet, Name, PlacePoints, PointsTable }
 import ./race { Entrant, Race, Time }
 
 // A person has one role in a meet at a time, so nobody certifies results while they coach in it.
@@ -163,16 +163,51 @@ pub fn State.entry_counts(self, key: EntryKey) -> EntryCounts {
 pub fn State.team_counts(self, meet_id: Str, event_id: Str, team_id: Str) -> EntryCounts {
   EntryCounts {
     swimmer: 0,
-    team: @entries.count_by(it => it.team, (meet_id, team_id))
-      + @squads.count_by(it => it.team, (meet_id, team_id)),
-    team_in_event: @entries.count_under((meet_id, event_id, team_id))
-      + @squads.count_by(it => it.team_in_event, (meet_id, event_id, team_id)),
+    team: @count_in_meet(meet_id, team_id),
+    team_in_event: @count_in_event(meet_id, event_id, team_id),
   }
+}
+
+fn State.count_in_meet(self, meet_id: Str, team_id: Str) -> Int {
+  @entries.count_by(it => it.team, (meet_id, team_id))
+    + @squads.count_by(it => it.team, (meet_id, team_id))
+}
+
+fn State.count_in_event(self, meet_id: Str, event_id: Str, team_id: Str) -> Int {
+  @entries.count_under((meet_id, event_id, team_id))
+    + @squads.count_by(it => it.team_in_event, (meet_id, event_id, team_id))
 }
 
 pub fn State.event_count(self, meet_id: Str, swimmer_id: Str) -> Int {
   @entries.count_by(it => it.swimmer, (meet_id, swimmer_id))
     + @squads.count_by(it => it.swimmer, (meet_id, swimmer_id))
+}
+
+// Returns one of the `later` caps that somebody is already over, or none if everyone fits. They
+// all fit the `earlier` ones, so only a cap that comes down needs any counting.
+pub fn State.first_too_low(self, meet_id: Str, earlier: Caps, later: Caps) -> CapKind? {
+  if later.events_per_swimmer < earlier.events_per_swimmer {
+    swimmers = @swimmers.all().under(meet_id).keys()
+    if swimmers.any(((_, id)) => @event_count(meet_id, id) > later.events_per_swimmer) {
+      return :events_per_swimmer
+    }
+  }
+
+  teams = @teams.all().under(meet_id).keys()
+  if later.entries_per_team < earlier.entries_per_team
+      and teams.any(((_, id)) => @count_in_meet(meet_id, id) > later.entries_per_team) {
+    return :entries_per_team
+  }
+
+  most = try later.entries_per_team_per_event
+  if earlier.entries_per_team_per_event is some(was) and most >= was { return none }
+  for (_, event_id) in @events.all().under(meet_id).keys() {
+    if teams.any(((_, id)) => @count_in_event(meet_id, event_id, id) > most) {
+      return :entries_per_team_per_event
+    }
+  }
+
+  none
 }
 
 pub State is saved_state.Stored {
@@ -192,12 +227,25 @@ pub State is saved_state.Stored {
     kept_owners = tx.keeps_rule("a row is owned by the meet in its key", owned_by_meet)
     proved require kept_owners
 
-    settings_are_fixed = meets.all_old_rows(before.meets, _ => false)
-    kept_settings = tx.keeps_rule("a meet's settings never change", settings_are_fixed)
+    host_changes_caps = meets.all_changes(before.meets, (meet_id, was, now) => {
+      (earlier, later) = (contents(was else return true), contents(now else return false))
+      before.role(meet_id, tx.user_id) == :host and later == Meet { ..earlier, caps: later.caps }
+    })
+
+    kept_settings =
+      tx.keeps_rule("only a meet's caps change, and only by its host", host_changes_caps)
     proved require kept_settings
 
-    points_fall = meets.all_changes(before.meets, (_, _, now) => {
-      meet.never_rises(contents(now else return true).points)
+    caps_change_alone = meets.all_old_rows(before.meets, _ => false)
+      or (events.all_changes(before.events, (_, _, _) => false)
+        and entries.all_changes(before.entries, (_, _, _) => false)
+        and squads.all_changes(before.squads, (_, _, _) => false))
+
+    kept_alone = tx.keeps_rule("new caps change no event, entry or squad", caps_change_alone)
+    proved require kept_alone
+
+    points_fall = meets.all_changes(before.meets, (_, was, now) => {
+      was is not none or meet.never_rises(contents(now else return true).points)
     })
 
     kept_points = tx.keeps_rule("a new meet's points never rise", points_fall)

@@ -91,11 +91,50 @@ test "a row is owned by the meet in its key" {
   expect is_allowed("host", state => state.meets.put("n", Private(owner, gala))) == (owner == "n")
 }
 
-test "a meet's settings never change" {
+test "a meet's settings never change, apart from its caps" {
   expect is_allowed("host", state => state.meets.insert("n", Private("n", gala)))
-  wider = Private("m", Meet { ..gala, lanes: 8 })
-  expect not is_allowed("host", state => state.meets.put("m", wider))
+  changed = [
+    Meet { ..gala, name: "Other" },
+    Meet { ..gala, lanes: 8 },
+    Meet { ..gala, alternates: 3 },
+    Meet { ..gala, points: [5] },
+  ]
+  for settings in changed {
+    expect not is_allowed("host", state => state.meets.put("m", Private("m", settings)))
+  }
+
   expect not is_allowed("host", state => state.meets.remove("m"))
+}
+
+fn raise_caps(edit state: State, id: Str, settings: Meet = gala) {
+  caps = Caps { events_per_swimmer: 9, entries_per_team: 9 }
+  state.meets.put(id, Private(id, Meet { ..settings, caps }))
+}
+
+test "only a meet's host changes its caps" {
+  for user in ["host", "ref", "coach", "outsider"] {
+    expect is_allowed(user, state => raise_caps(edit state, "m")) == (user == "host")
+  }
+}
+
+// The coach and the referee could make each of these edits alone, and each hosts the meet "n".
+test "new caps change no event, entry or squad" {
+  (user, table_name) = each(("ref", "events"), ("coach", "entries"), ("coach", "squads"))
+  var before = with_relays()
+  before.meets.insert("n", Private("n", gala))
+  before.roles.insert(("n", user), :host)
+  for has_new_caps in [false, true] {
+    verdict = is_allowed_from(before, user, state => {
+      if has_new_caps { raise_caps(edit state, "n") }
+      match table_name {
+        "events" => put_contest(edit state, "medley", with_results(30.00))
+        "entries" => state.entries.remove(("m", "free", "otters", "ann"))
+        else => state.squads.remove(("m", "x", "a"))
+      }
+    })
+
+    expect verdict == not has_new_caps
+  }
 }
 
 test "a new meet's points never rise" {
@@ -105,6 +144,8 @@ test "a new meet's points never rise" {
   // One that's already saved holds nothing up.
   var before = sample_state()
   before.meets.insert("n", rising)
+  before.roles.insert(("n", "host"), :host)
+  expect is_allowed_from(before, "host", state => raise_caps(edit state, "n", contents(rising)))
   expect is_allowed_from(before, "host", state => state.meets.insert("o", Private("o", gala)))
 }
 

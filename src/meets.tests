@@ -1,0 +1,184 @@
+// Changing a meet's caps, on the real server.
+import server/scenarios
+import ./clients { create_meet, gala, open_meet, refusal, scratch, sign_up, TestMeet }
+import ./main
+
+with scenarios
+
+fn with_server(scenario: fn()) { scenarios.run(main.main, scenario) }
+
+fn caps_of(swimmer: Int, team: Int, team_in_event: meet.Cap? = none) -> Caps {
+  Caps {
+    events_per_swimmer: swimmer,
+    entries_per_team: team,
+    entries_per_team_per_event: team_in_event,
+  }
+}
+
+fn open_with(caps: Caps) -> TestMeet { open_meet("host", Meet { ..gala, caps }) }
+
+fn shown_caps(venue: TestMeet) -> Caps {
+  json.decode<Caps>(venue.ref.get(venue.path).json_at("caps"))
+}
+
+// ## Caps that everyone fits
+
+test "a higher cap on events lets a refused squad in, once it's sent again" {
+  with_server(() => {
+    venue = open_with(caps_of(2, 10))
+    otters = venue.add_team("otters")
+    ann = otters.enter_new(venue.add_event("free"), "Ann")
+    expect otters.enter(venue.add_event("back"), ann).status() == 201
+    relay = venue.add_event("medley", :relay)
+    expect refusal(otters.post_squad(relay, "A", [ann])) == "409 events_per_swimmer"
+
+    earlier = venue.host.get(venue.path).body
+    changed = venue.put_caps(caps_of(3, 10))
+    expect changed.status() == 200
+    expect changed.body == earlier.replace(`"events_per_swimmer":2`, `"events_per_swimmer":3`)
+    expect changed.int_at("caps.events_per_swimmer") == 3
+    expect otters.coach.get(venue.path).body == changed.body
+    expect otters.coach.get("/meets").json_at("meets.0") == changed.body
+    expect venue.host.get("{relay}/squads").int_at("squads.size") == 0
+
+    expect otters.post_squad(relay, "A", [ann]).status() == 201
+    expect refusal(otters.enter(venue.add_event("fly"), ann)) == "409 events_per_swimmer"
+  })
+}
+
+test "a higher cap on a team's entries makes room for just that many more squads" {
+  with_server(() => {
+    venue = open_with(caps_of(3, 2))
+    (otters, relay) = (venue.add_team("otters"), venue.add_event("medley", :relay))
+    _ = otters.enter_new(venue.add_event("free"), "Ann")
+    expect otters.post_squad(relay, "A", []).status() == 201
+    expect refusal(otters.post_squad(relay, "B", [])) == "409 entries_per_team"
+
+    expect venue.put_caps(caps_of(3, 3)).status() == 200
+    expect otters.post_squad(relay, "B", []).status() == 201
+    expect refusal(otters.post_squad(relay, "C", [])) == "409 entries_per_team"
+  })
+}
+
+test "caps can come down, and the one for each event can be added and removed" {
+  with_server(() => {
+    venue = open_with(caps_of(5, 40))
+    (otters, x, y) = (venue.add_team("otters"), venue.add_event("X"), venue.add_event("Y"))
+    (ann, bo, cy) = (otters.enter_new(x, "Ann"), otters.add_swimmer("Bo"), otters.add_swimmer("Cy"))
+    expect venue.put_caps(caps_of(2, 3, 2)).status() == 200
+    expect otters.enter(x, bo).status() == 201
+    expect refusal(otters.enter(x, cy)) == "409 entries_per_team_per_event"
+
+    without = each(
+      `{"events_per_swimmer":2,"entries_per_team":3}`,
+      `{"events_per_swimmer":2,"entries_per_team":3,"entries_per_team_per_event":null}`,
+    )
+    expect venue.host.put("{venue.path}/caps", without).status() == 200
+    expect not venue.host.get(venue.path).body.contains("entries_per_team_per_event")
+    expect otters.enter(x, cy).status() == 201
+    expect refusal(otters.enter(y, ann)) == "409 entries_per_team"
+  })
+}
+
+test "new caps leave events, scores and the host's other meets as they were" {
+  with_server(() => {
+    venue = open_with(caps_of(2, 4, 2))
+    other = create_meet(venue.host, Meet { ..gala, caps: caps_of(2, 4, 2) })
+    (otters, free, fly) =
+      (venue.add_team("otters"), venue.add_event("free"), venue.add_event("fly"))
+    ids = ["Ann", "Bo"].map(name => otters.enter_new(free, name))
+    for id in ids { _ = otters.enter(fly, id) }
+    for event in [free, fly] { _ = venue.ref.post("{event}/seed", "") }
+    for race_name in ["prelims", "final"] { _ = venue.swim(free, race_name, ids, ["30", "31"]) }
+    expect venue.record(fly, "prelims", ids[0], "30").status() == 204
+
+    paths = [free, fly, "{free}/entries", "{fly}/entries", "{venue.path}/scores", other]
+    earlier = paths.map(path => venue.host.get(path).body)
+    expect venue.put_caps(caps_of(3, 9, 5)).status() == 200
+    expect paths.map(path => venue.host.get(path).body) == earlier
+
+    expect refusal(otters.enter(fly, otters.add_swimmer("Cy"))) == "409 seeded"
+    expect venue.swim(fly, "prelims", ids[1..], ["31"]).status() == 200
+    expect venue.swim(fly, "final", ids, ["30", "31"]).text_at("stage") == "complete"
+    expect venue.scores() == ["1 otters 20"]
+  })
+}
+
+// ## Refusals
+
+test "only the host changes the caps, which are checked as a new meet's are" {
+  with_server(() => {
+    venue = open_meet("host", gala)
+    (path, settings) = ("{venue.path}/caps", venue.host.get(venue.path).body)
+    refused = [
+      (venue.add_team("otters").coach, "403 not_host"),
+      (venue.ref, "403 not_host"),
+      (sign_up("outsider"), "404 not_found"),
+    ]
+    for (sender, expected) in refused {
+      expect refusal(sender.put(path, json.encode(caps_of(3, 10)))) == expected
+      expect venue.host.get(venue.path).body == settings
+    }
+
+    mistakes = [
+      (`{"events_per_swimmer":0,"entries_per_team":10}`, "events_per_swimmer"),
+      (`{"events_per_swimmer":3,"entries_per_team":-1}`, "entries_per_team"),
+      (
+        `{"events_per_swimmer":3,"entries_per_team":10,"entries_per_team_per_event":0}`,
+        "entries_per_team_per_event",
+      ),
+      (`{"events_per_swimmer":3}`, "entries_per_team"),
+      (`{"events_per_swimmer":3,"entries_per_team":10,"lanes":8}`, "lanes"),
+    ]
+    for (body, field) in mistakes {
+      reply = venue.host.put(path, body)
+      expect reply.status() == 400 and reply.text_at("field") == field
+      expect venue.host.get(venue.path).body == settings
+    }
+
+    same = venue.put_caps(gala.caps)
+    expect same.status() == 200 and same.body == settings
+  })
+}
+
+test "a cap comes down as far as what's entered, and further once that's withdrawn" {
+  with_server(() => {
+    venue = open_meet("host", gala)
+    (_, otters) = (venue.add_team("seals"), venue.add_team("otters"))
+    (free, relay) = (venue.add_event("free"), venue.add_event("medley", :relay))
+    ann = otters.enter_new(free, "Ann")
+    (a, _) = (otters.add_squad(relay, "A", [ann]), otters.add_squad(relay, "B", []))
+    too_low = [
+      (caps_of(1, 2, 1), "409 events_per_swimmer"),
+      (caps_of(2, 2, 1), "409 entries_per_team"),
+      (caps_of(99, 999, 1), "409 entries_per_team_per_event"),
+    ]
+    for current in [gala.caps, caps_of(2, 3, 2)] {
+      expect venue.put_caps(current).status() == 200
+      for (caps, expected) in too_low {
+        expect refusal(venue.put_caps(caps)) == expected and shown_caps(venue) == current
+      }
+    }
+
+    expect otters.coach.delete("{relay}/squads/{a}").status() == 204
+    expect venue.put_caps(caps_of(1, 2, 1)).status() == 200
+  })
+}
+
+test "an entry that's scratched or swum holds the caps up, but one in another meet doesn't" {
+  with_server(() => {
+    (venue, other) = (open_meet("host", gala), open_meet("rival", gala))
+    (otters, free) = (venue.add_team("otters"), venue.add_event("free", :timed_final))
+    (ann, bo) = (otters.enter_new(free, "Ann"), otters.enter_new(free, "Bo"))
+    expect otters.enter(venue.add_event("fly"), ann).status() == 201
+    _ = venue.ref.post("{free}/seed", "")
+    expect scratch(otters.coach, free, ann).status() == 200
+    expect venue.swim(free, "final", [bo], ["30"]).text_at("stage") == "complete"
+
+    expect refusal(venue.put_caps(caps_of(1, 3, 2))) == "409 events_per_swimmer"
+    expect refusal(venue.put_caps(caps_of(2, 2, 2))) == "409 entries_per_team"
+    expect refusal(venue.put_caps(caps_of(2, 3, 1))) == "409 entries_per_team_per_event"
+    expect venue.put_caps(caps_of(2, 3, 2)).status() == 200
+    expect other.put_caps(caps_of(1, 1, 1)).status() == 200
+  })
+}
