@@ -1,4 +1,6 @@
 // Changing a meet's caps, on the real server.
+import random
+import tasks
 import server/scenarios
 import ./clients { create_meet, gala, open_meet, refusal, scratch, sign_up, TestMeet }
 import ./main
@@ -180,5 +182,89 @@ test "an entry that's scratched or swum holds the caps up, but one in another me
     expect refusal(venue.put_caps(caps_of(2, 3, 1))) == "409 entries_per_team_per_event"
     expect venue.put_caps(caps_of(2, 3, 2)).status() == 200
     expect other.put_caps(caps_of(1, 1, 1)).status() == 200
+  })
+}
+
+test "an entry that races with a lower cap never ends up over it" {
+  with_server(() => {
+    venue = open_with(caps_of(2, 9))
+    (otters, fly) = (venue.add_team("otters"), venue.add_event("fly"))
+    (ann, relay) =
+      (otters.enter_new(venue.add_event("free"), "Ann"), venue.add_event("4x50", :relay))
+    replies = simulate(only: [], () => tasks.map_index(3, i => match i {
+      0 => venue.put_caps(caps_of(1, 9))
+      1 => otters.enter(fly, ann)
+      else => otters.post_squad(relay, "A", [ann])
+    }))
+
+    added = venue.ref.get("{fly}/entries").int_at("entries.size")
+      + venue.ref.get("{relay}/squads").int_at("squads.size")
+    statuses = replies.map(reply => reply.status())
+    if shown_caps(venue) == caps_of(1, 9) {
+      expect added == 0 and statuses == [200, 409, 409]
+    } else {
+      expect added == 1 and statuses[0] == 409 and statuses.sorted() == [201, 409, 409]
+    }
+  })
+}
+
+// ## Against a slow model
+
+// An entry, or a squad with one leg or none. `path` is where it's withdrawn.
+data Listed { event: Int, team: Int, swimmer: Text?, path: Text = "" }
+
+// Returns whether nobody is over a cap, by comparing everything that's listed with everything else.
+fn all_fit(listed: [Listed], caps: Caps) -> Bool {
+  listed.all(one => {
+    own = listed.count(other => other.swimmer is not none and other.swimmer == one.swimmer)
+    teammates = listed.filter(other => other.team == one.team)
+    in_event = teammates.count(other => other.event == one.event)
+    own <= caps.events_per_swimmer
+      and teammates.size <= caps.entries_per_team
+      and in_event <= (caps.entries_per_team_per_event else in_event)
+  })
+}
+
+test "new caps, entries and squads are accepted just when they leave nobody over a cap" (
+  seed: u64,
+) {
+  set_time_limit(3m)
+  with_server(() => {
+    var rng = random.new(seed), caps = gala.caps, listed = List<Listed>()
+    venue = open_with(caps)
+    teams = ["otters", "seals"].map(name => venue.add_team(name))
+    swimmers = teams.map(team => team.add_swimmers("A B C"))
+    events = [venue.add_event("free"), venue.add_event("fly"), venue.add_event("medley", :relay)]
+    for _ in 0..40 {
+      step = rng.below(6)
+      if step < 2 {
+        wanted = caps_of(1 + rng.below(3), 1 + rng.below(7), meet.Cap.of(rng.below(4)))
+        fits = all_fit(listed, wanted)
+        expect venue.put_caps(wanted).status() == if fits { 200 } else { 409 }
+        if fits { caps = wanted }
+        expect shown_caps(venue) == caps
+      } else if step == 2 and not listed.is_empty() {
+        gone = listed.remove(rng.below(listed.size))
+        expect teams[gone.team].coach.delete(gone.path).status() == 204
+      } else {
+        (event, team) = (rng.below(3), rng.below(2))
+        (id, is_relay) = (swimmers[team][rng.below(3)], event == 2)
+        is_in = listed.any(one => one.event == event and one.swimmer == some(id))
+        if is_in and not is_relay { continue }
+        var new = Listed { event, team, swimmer: if is_in { none } else { some(id) } }
+        reply = if is_relay {
+          teams[team].post_squad(events[event], "A", if is_in { [] } else { [id] })
+        } else {
+          teams[team].enter(events[event], id)
+        }
+
+        fits = all_fit(listed + [new], caps)
+        expect reply.status() == if fits { 201 } else { 409 }
+        if not fits { continue }
+        new.path = events[event]
+          + if is_relay { "/squads/{reply.text_at("id")}" } else { "/entries/{id}" }
+        listed.push(new)
+      }
+    }
   })
 }
