@@ -32,6 +32,10 @@ pub fn put_time(client: web.Client, path: Url, field: Str, seconds: Int) {
   _ = client.request(path, web.Request { method: "PUT", body: :json(body) })
 }
 
+pub fn put_caps(host: web.Client, meet: Str, caps: Str) {
+  _ = host.request("/meets/{meet}/caps", web.Request { method: "PUT", body: :json(caps) })
+}
+
 // Gives the first of `swimmers` 30 seconds, and each of the others `gap` more than the last.
 pub fn swim(ref: web.Client, meet: Str, event: Str, race: Str, swimmers: [Text], gap: Int) {
   for i, swimmer in swimmers {

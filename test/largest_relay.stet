@@ -4,7 +4,7 @@ import exec
 import json
 import settings
 import web
-import ./driver { add, named, put_time, sign_up, squad_body, start, swim }
+import ./driver { add, named, put_caps, put_time, sign_up, squad_body, start, swim }
 
 const long_name = "🏊".repeat(100)
 
@@ -12,9 +12,15 @@ const long_name = "🏊".repeat(100)
 const squads_per_team = 250
 
 fn create_meet(host: web.Client) -> Text {
-  caps = json.object().put("events_per_swimmer", 1).put("entries_per_team", 9_999)
+  caps = json.object().put("events_per_swimmer", 2).put("entries_per_team", 9_999)
   meet = json.object().put("name", "Gala").put("lanes", 12).put("points", List.filled(100, 10_000))
   add(host, "/meets", meet.object("caps", caps).finish())
+}
+
+// Brings the other two caps down to just what the full relay needs.
+fn tighten_caps(host: web.Client, meet: Str, per_event: Int) {
+  caps = json.object().put("events_per_swimmer", 1).put("entries_per_team", squads_per_team)
+  put_caps(host, meet, caps.put("entries_per_team_per_event", per_event).finish())
 }
 
 fn main() {
@@ -48,6 +54,11 @@ fn main() {
   if listed.at("squads").items().map(squad => squad.at("id").text()) != squads {
     panic("the squads aren't in the order entered")
   }
+
+  refusal = ""
+  tighten_caps(host, meet, per_event: squads_per_team - 1) catch e { refusal = e.code }
+  if refusal != "409" { panic("a team was left over a cap") }
+  tighten_caps(host, meet, per_event: squads_per_team)
 
   // They all tie at first. Then nine ties of twelve cover the places that score.
   _ = ref.post("/meets/{meet}/events/{event}/seed", :empty)

@@ -1,10 +1,10 @@
 // Runs a meet that was saved when every heat was dealt and any points were taken. It keeps its
-// heats, and scores by its rising list.
+// heats, scores by its rising list, and can have new caps.
 import exec
 import io
 import json { Json }
 import settings
-import ./driver { add, log_in, put_time, start, swim }
+import ./driver { add, log_in, put_caps, put_time, start, swim }
 
 // The server of that time wrote these files, so today's can't make them again. The meet has four
 // lanes and the points [1, 5]. Its event is seeded with the swimmers "1" to "13", fastest first.
@@ -50,7 +50,8 @@ fn main() {
   if scores.at("teams").item(0).at("exact_points").text() != "6" { panic("the total is wrong") }
 
   // A new event takes the meet's list too.
-  timed = add(log_in(url, "host"), "/meets/{meet}/events", `{"name":"fly","format":"timed_final"}`)
+  host = log_in(url, "host")
+  timed = add(host, "/meets/{meet}/events", `{"name":"fly","format":"timed_final"}`)
   for id in ids[..2] {
     put_time(otters, "/meets/{meet}/events/{timed}/entries/{id}", "best_time", 30)
   }
@@ -61,6 +62,17 @@ fn main() {
   if final.swims.map(each => each.exact_points else "").join(" ") != "1 5" {
     panic("the timed final didn't score by the saved list")
   }
+
+  // Higher caps change nothing else, and are really on the disk.
+  caps = `{"events_per_swimmer":50,"entries_per_team":500}`
+  totals = ref.get("/meets/{meet}/scores").body
+  put_caps(host, meet, caps)
+  _ = exec.stop(server, :kill, 0s)
+  server = start()
+  shown = json.parse(ref.get("/meets/{meet}").body)
+  if shown.at("caps").json() != caps { panic("the new caps were lost") }
+  if shown.at("points").decode<List<Int>>() != [1, 5] { panic("the points changed") }
+  if ref.get("/meets/{meet}/scores").body != totals { panic("the scores changed") }
 
   _ = exec.stop(server, :term, 10s)
 }
