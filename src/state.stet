@@ -186,6 +186,17 @@ pub fn State.event_count(self, meet_id: Str, swimmer_id: Str) -> Int {
 // Returns one of the `later` caps that somebody is already over, or none if everyone fits. They
 // all fit the `earlier` ones, so only a cap that comes down needs any counting.
 pub fn State.first_too_low(self, meet_id: Str, earlier: Caps, later: Caps) -> CapKind? {
+  claim if result is some(cap) {
+    comes_down(cap, earlier, later) and not @fits_cap(meet_id, later, cap)
+  }
+
+  claim every cap: CapKind {
+    if result is none and comes_down(cap, earlier, later) { @fits_cap(meet_id, later, cap) }
+  }
+
+  // So the caps that weren't counted hold everyone too.
+  claim if result is none and @fits_caps(meet_id, earlier) { @fits_caps(meet_id, later) }
+
   if later.events_per_swimmer < earlier.events_per_swimmer {
     swimmers = @swimmers.all().under(meet_id).keys()
     if swimmers.any(((_, id)) => @event_count(meet_id, id) > later.events_per_swimmer) {
@@ -243,6 +254,14 @@ pub State is saved_state.Stored {
 
     kept_alone = tx.keeps_rule("new caps change no event, entry or squad", caps_change_alone)
     proved require kept_alone
+
+    new_caps_fit = meets.all_changes(before.meets, (meet_id, was, now) => {
+      (earlier, later) = (contents(was else return true), contents(now else return true))
+      after.first_too_low(meet_id, earlier.caps, later.caps) is none
+    })
+
+    kept_new_caps = tx.keeps_rule("new caps leave nobody over them", new_caps_fit)
+    proved require kept_new_caps
 
     points_fall = meets.all_changes(before.meets, (_, was, now) => {
       was is not none or meet.never_rises(contents(now else return true).points)

@@ -465,6 +465,25 @@ test "legs and squads count toward the caps" {
   expect not is_allowed_from(before, "coach", state => put_squad(edit state, "y", "d", []))
 }
 
+fn may_set_caps(before: State, caps: Caps) -> Bool {
+  row = Private("m", Meet { ..gala, caps })
+  is_allowed_from(before, "host", state => state.meets.put("m", row))
+}
+
+test "new caps leave nobody over them" {
+  var before = with_relays()
+  expect may_set_caps(before, Caps {
+    events_per_swimmer: 1,
+    entries_per_team: 2,
+    entries_per_team_per_event: 1,
+  })
+
+  put_squad(edit before, "x", "b", ["ann"])
+  expect not may_set_caps(before, Caps { ..gala.caps, events_per_swimmer: 1 })
+  expect not may_set_caps(before, Caps { ..gala.caps, entries_per_team: 2 })
+  expect not may_set_caps(before, Caps { ..gala.caps, entries_per_team_per_event: 1 })
+}
+
 // Returns whether the rules let `user_id` add `room` rows, and no more.
 fn has_room_for(user_id: Str, room: Int, add_row: fn(edit State, Text)) -> Bool {
   is_allowed(user_id, state => for i in 0..room { add_row(edit state, "new {i}") })

@@ -59,6 +59,53 @@ spec fn State.can_score_finals(self) -> Bool {
   }
 }
 
+pub spec fn comes_down(cap: CapKind, earlier: Caps, later: Caps) -> Bool {
+  match cap {
+    :events_per_swimmer => later.events_per_swimmer < earlier.events_per_swimmer
+    :entries_per_team => later.entries_per_team < earlier.entries_per_team
+    :entries_per_team_per_event => later.entries_per_team_per_event is some(most)
+      and if earlier.entries_per_team_per_event is some(was) { most < was }
+  }
+}
+
+pub spec fn State.fits_caps(self, meet_id: Text, caps: Caps) -> Bool {
+  @fits_cap(meet_id, caps, :events_per_swimmer)
+    and @fits_cap(meet_id, caps, :entries_per_team)
+    and @fits_cap(meet_id, caps, :entries_per_team_per_event)
+}
+
+// None of a meet's swimmers or teams is over this one of `caps`, counting legs and squads.
+pub spec fn State.fits_cap(self, meet_id: Text, caps: Caps, cap: CapKind) -> Bool {
+  match cap {
+    :events_per_swimmer => every key: (Text, Text) {
+      if key.0 == meet_id and @swimmers.row(key) is not none {
+        counted(@entries.rows_with(it => it.swimmer, key))
+            + counted(@squads.rows_with(it => it.swimmer, key))
+          <= caps.events_per_swimmer
+      }
+    }
+    :entries_per_team => every key: (Text, Text) {
+      if key.0 == meet_id and @teams.row(key) is not none {
+        counted(@entries.rows_with(it => it.team, key))
+            + counted(@squads.rows_with(it => it.team, key))
+          <= caps.entries_per_team
+      }
+    }
+    :entries_per_team_per_event => every key: (Text, Text, Text) {
+      if key.0 == meet_id
+          and @events.row((meet_id, key.1)) is not none
+          and @teams.row((meet_id, key.2)) is not none
+          and caps.entries_per_team_per_event is some(most) {
+        @entries.count_in(:under(key)) + counted(@squads.rows_with(it => it.team_in_event, key))
+          <= most
+      }
+    }
+  }
+}
+
+// The store stops counting at a number of rows that the quotas put far out of reach.
+spec fn counted<K: Key, V>(rows: SpecMap<K, V>) -> Int { min(rows.size(), 1 << 50) }
+
 // A contest begins with the race that its format calls for, which has just its entries or squads.
 spec fn seeds_the_entries(before: State, after: State) -> Bool {
   every key: (Text, Text) {
