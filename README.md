@@ -88,7 +88,7 @@ place scores. If more than twelve tie for a place that earns points, certifying 
 `POST /join` and `POST /login` take a `name` and a `password`, and return the `token` that other
 routes need. `POST /logout` ends it. `GET /healthz` needs none.
 
-`POST /meets` makes a meet, with the caller as its host. Its settings can't be changed afterward. It
+`POST /meets` makes a meet, with the caller as its host. Only its caps can be changed afterward. It
 takes `name`, `lanes` (1 to 12), `points` (whole numbers, from first place down), `alternates` (2
 unless it's given) and `caps`: `events_per_swimmer`, `entries_per_team` and optionally
 `entries_per_team_per_event`. If a place is worth more than the one before it, the meet is refused
@@ -105,6 +105,7 @@ These paths follow `/meets/:meet`:
 | `GET /events/:event/entries`, `/events/:event/squads` | anyone in the meet | The entries, or a relay's squads |
 | `GET /events/:event` | anyone in the meet | Heats, lanes, results, finalists, alternates and scratches |
 | `GET /scores` | anyone in the meet | The teams, in order of their totals |
+| `PUT /caps` | host | What a new meet's `caps` holds. Replaces all three, and returns the settings |
 | `POST /teams` | host | `{"name": …}` |
 | `POST /events` | host | `{"name": …}`, and optionally `format` and `points`, which are checked as a meet's are |
 | `POST /referees`, `/teams/:team/coaches` | host | `{"name": …}`, the name of their account |
@@ -117,6 +118,12 @@ These paths follow `/meets/:meet`:
 | `PUT /events/:event/races/:race/results/:swimmer` | referee | `{"time": 61.8}`, `{"status": "disqualified"}` or `{"status": "no_show"}`. `DELETE` clears it |
 | `POST /events/:event/races/:race/certify` | referee | Certifies the race |
 | `POST /events/:event/entries/:swimmer/scratch` | the swimmer's coach, or a referee | Withdraws them from a seeded event |
+
+Caps can go up or down at any stage, and apply from the next request. Leaving out
+`entries_per_team_per_event`, or sending null, removes it. Nothing that's entered is ever dropped,
+so a cap that a swimmer or a team would already be over gets 409, with that cap's name as its
+`error`. Other writes wait while a lower cap is checked, which takes two or three seconds in a meet
+with 500,000 swimmers.
 
 A refusal looks like `{"error": "events_per_swimmer", "message": "…"}`. A write that's repeated with
 the same `Idempotency-Key` header within a day is done once. A repeat of a seeding, a certification
@@ -139,10 +146,13 @@ For every route, and also checked at each write:
   final that follows preliminaries and hasn't started.
 - No entry, squad or leg takes a swimmer or a team over a cap. Once an event is seeded, it stays
   seeded, and nothing about its entries or squads changes but their legs.
+- Only a meet's host changes its caps, and that changes no event, entry or squad, so no leg, lane,
+  result or score. If all of a meet's swimmers and teams were within the old caps, they're within
+  the new ones.
 - Only a relay has squads, and it has no entries. Nobody is in two squads of one event, or holds a
   leg for another team. A squad doesn't change while it has a result, or once its race is certified.
-- A certified race never changes, and nor do a meet's settings, an event's format and points, or the
-  names of teams, swimmers and events.
+- A certified race never changes, and nor do a meet's name, lanes, alternates and points, an event's
+  format and points, or the names of teams, swimmers and events.
 - In a new meet's points or an event's own, no place is worth more than an earlier one.
 - Each of a meet's rows, apart from its roles, is stored as private to that meet and no other.
 
@@ -194,7 +204,8 @@ For any swimmers and times:
   for a final that has a result. A squad's time also needs its four legs.
 
 Also, a meet's stored settings, teams, swimmers, entries, squads and results can be opened only for
-someone who has a role in it, and that check gives everyone else one and the same refusal.
+someone who has a role in it, and that check gives everyone else one and the same refusal. And the
+check on new caps finds one too low only if a swimmer or a team really would be over it.
 
 ### Where the proofs stop
 
@@ -213,6 +224,8 @@ someone who has a role in it, and that check gives everyone else one and the sam
 - Against that model, for preliminaries and swim-offs of 13 to 100 swimmers and timed finals of 1
   to 100, in every pool: exactly which heat each swimmer gets, and when heat 1 takes the slowest
   three.
+- Against a second model, with caps that keep changing: which entries, squads and new caps are
+  accepted.
 - On a simulated server: that fair requests succeed, each refusal's code, how points are rounded,
   the legs that replies show, requests that race or are repeated, and crashes and disk faults during
   certification.
@@ -220,7 +233,8 @@ someone who has a role in it, and that check gives everyone else one and the sam
   and that the list of people stays inside its meet. How long a reply takes isn't tested.
 - On the built program: an event with 1,000 swimmers and a relay with 1,000 squads, which then have
   to survive a kill. A meet that was saved when every heat was dealt and points could rise, which
-  has to keep both and finish. And one from before there were formats, which gains a relay.
+  has to keep both, finish and take new caps. And one from before there were formats, which gains a
+  relay.
 
 The quotas aren't proved, but are checked at each write. So is the rule that a squad lists at most
 four swimmers, each once.

@@ -15,7 +15,7 @@ pub fn add_routes(edit router: http.Router<Text>) {
   router.read("GET /meets", list)
   router.read("GET /meets/:meet", show)
 
-  // Lowering the caps counts everyone's entries, which takes about two seconds in the largest meet.
+  // Lowering the caps counts everyone's entries, which takes a few seconds in the largest meet.
   router.with(http.Options { cpu: 10s }, group => group.write("PUT /meets/:meet/caps", change_caps))
 }
 
