@@ -146,47 +146,45 @@ For every route, and also checked at each write:
   final that follows preliminaries and hasn't started.
 - No entry, squad or leg takes a swimmer or a team over a cap. Once an event is seeded, it stays
   seeded, and nothing about its entries or squads changes but their legs.
-- Only a meet's host changes its caps, and that changes no event, entry or squad, so no leg, lane,
-  result or score. If all of a meet's swimmers and teams were within the old caps, they're within
-  the new ones.
+- Only a meet's host changes its caps. That alters no entry, squad, leg, lane, result or score, and
+  if everyone was within the old caps, they're within the new ones.
 - Only a relay has squads, and it has no entries. Nobody is in two squads of one event, or holds a
   leg for another team. A squad doesn't change while it has a result, or once its race is certified.
 - A certified race never changes, and nor do a meet's name, lanes, alternates and points, an event's
   format and points, or the names of teams, swimmers and events.
 - In a new meet's points or an event's own, no place is worth more than an earlier one.
-- Each of a meet's rows, apart from its roles, is stored as private to that meet and no other.
 
 For every event that any route stores:
 
-- Its first race is the one that its format calls for, and is seeded with just its entries or
-  squads, each once, with their teams and best times and in the meet's lanes. After that it gains
-  nobody, moves nobody, and loses only those who scratch. Later races are seeded by the times in the
-  preliminaries.
+- Its first race is the one that its format calls for. Each entry or squad is seeded in it once,
+  with its own team and best time, and nobody else is. After that the race gains nobody, moves
+  nobody, and loses only those who scratch. Later races are seeded by preliminary times.
 - In a timed final or a relay, nobody is in an earlier heat than someone with a slower best time,
   and no certified tie of more than twelve covers a place that earns points.
 - Every squad with a time has four legs.
-- In every race, open or certified, each swimmer has a lane of their own, and nobody is nearer the
-  center than a faster swimmer in their heat. A race is seeded in as few heats as will hold it, with
-  no empty lane nearer the center than a used one. That stays so in a final that follows
-  preliminaries, and in other races until somebody scratches.
+- In every race, each swimmer has one of the meet's lanes to themselves, and nobody is nearer the
+  center than someone in their heat with a faster seed time.
+- A race is seeded in as few heats as will hold it, with no empty lane nearer the center than a used
+  one. Only a scratch can leave such a gap, and never in a final that follows preliminaries.
 - No race waits for a result from a swimmer who has scratched.
 - Each of a meet's teams has a total, which is exactly its swimmers' and squads' shares in that
   meet's certified finals, with each final counted once and by its event's points.
 
-For those of them that have preliminaries:
+For every stored event that has preliminaries:
 
-- Those in the running are just those who finished the preliminaries and haven't scratched. One has
+- A swimmer is *in the running* if they finished the preliminaries and haven't scratched. One has
   *beaten* another by a faster time there, or by an equal time and a better result in a certified
   swim-off.
 - A final has only swimmers who are in the running. If it leaves one of them out, it's full, and
   everyone in it has beaten them. So a tie for the last spot waits on a swim-off, and its loser
   never gets a lane ahead of its winner.
-- A swim-off is open only while a tie lies across the last spot. Of those in the running, it has
-  just the tied.
+- A swim-off is open only while the last spot is tied. It has everyone in that tie, and nobody else
+  who is in the running.
 - When a finalist scratches, and one alternate has beaten all the others, the final is seeded again
   with that alternate in their place and the same other swimmers.
-- The finalists, the tied and the alternates are picked by how many have beaten each swimmer or are
-  level with them, for any number of alternates.
+- Among those in the running, you're a finalist if there are lanes for you and everyone you haven't
+  beaten. You're an alternate if those who have beaten you are enough to fill the lanes, but not the
+  alternates' spots as well.
 
 For any swimmers and times:
 
@@ -198,21 +196,28 @@ For any swimmers and times:
 - Tied swimmers get equal shares of exactly the places that they cover. Someone who is disqualified
   or doesn't show scores nothing and takes no place. A final gives out exactly the points for as
   many places as it has finishers.
-- A result is accepted just when it names the open race and a swimmer in it, and a certification
-  just when it names the open race and every swimmer has a result, unless a tie is too large. A
-  scratch is accepted unless the swimmer has already scratched, the event is over, or they qualified
-  for a final that has a result. A squad's time also needs its four legs.
 
-Also, a meet's stored settings, teams, swimmers, entries, squads and results can be opened only for
-someone who has a role in it, and that check gives everyone else one and the same refusal. And the
-check on new caps finds one too low only if a swimmer or a team really would be over it.
+For the checks that routes make:
+
+- An open race takes a result for anyone who has a lane in it, and for nobody else.
+- It can be certified once everyone in it has a result, and no sooner. The exception is a tie of
+  more than twelve for a place that earns points.
+- It takes a scratch unless the swimmer has already scratched, or has qualified for a final that has
+  a result. An event that's over takes none.
+- A new cap is found too low only if a swimmer or a team really would be over it.
+- A meet's settings, times and results, and the names of its teams, swimmers, events and squads, can
+  be read only for someone who has a role in it. That check gives everyone else the same refusal.
 
 ### Where the proofs stop
 
 - They're about what's stored and worked out. That a route passes on what it was sent, and that a
   reply shows what was worked out, is only tested.
-- They start from an empty server, and take the store and sign-in on trust. The lists about events
-  aren't checked as the server runs, so they say nothing of data that was written in some other way.
+- They don't promise that a fair request succeeds, which is only tested. One that passes the checks
+  above can still be refused, as a certification or a scratch is by the quota on swim-offs.
+- They don't keep outsiders from a meet's list of people, or from the ids that say who is on which
+  team and in which event. That no route shows them those is only tested.
+- They start from an empty server, and take the store and sign-in on trust. The two lists about
+  stored events aren't checked as the server runs, so they don't cover what an older version saved.
 - They don't rule out a panic, which would fail one request and save nothing.
 
 ## What's only tested
