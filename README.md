@@ -199,7 +199,8 @@ For any swimmers and times:
 
 For the checks that routes make:
 
-- An open race takes a result for anyone who has a lane in it, and for nobody else.
+- An open race takes a result for anyone who has a lane in it, and for nobody else. A squad's time
+  also needs its four legs.
 - It can be certified once everyone in it has a result, and no sooner. The exception is a tie of
   more than twelve for a place that earns points.
 - It takes a scratch unless the swimmer has already scratched, or has qualified for a final that has
