@@ -1,5 +1,54 @@
 # Reviews
 
+## 2027-01-06, second review, at 0462cf0
+
+### Bug: someone who signs up with an email address can never be a coach or a referee
+
+**Input,** with `call`, `$host`, `$meet` and `$team` from README.md's example:
+
+```sh
+curl -s 127.0.0.1:8080/join --json '{"name": "ravi@example.com", "password": "a long password"}'
+curl -s 127.0.0.1:8080/join --json '{"name": "cleo@example.com", "password": "a long password"}'
+call $host POST $meet/referees '{"name": "ravi@example.com"}'
+call $host POST $team/coaches '{"name": "cleo@example.com"}'
+```
+
+**The right answer** is 201 for both appointments, since both accounts were made. NOTES.md says
+that "the host can appoint any account by its name".
+
+**What it did.** Both sign-ups get 200 and a token. Both appointments get 422 `no_such_member`,
+"Nobody has signed up with that name." Yet such an account can log in and host its own meet, and
+signing up again gets 409 `taken`. No route cures it, so they need another account, and no reply
+says so. `Coach@Otters`, `coach @ otters` and `coach@` fail in the same way, but `@cleo` works.
+
+### What else was tried, on the built server, with no bug found
+
+- Some twenty odd account names, a logout across a kill, a coach who moves to another team, and
+  bodies with a repeated field, a byte order mark, trailing text or deep nesting.
+- One idempotency key with another body, path or caller, and repeats of the largest squad's reply.
+  Paging through 1,000 meets while leaving the last one on each page.
+- 400 rounds of three callers at once: certifying against a correction and a clearing, and two
+  scratches against a final's first result. Each ended as some order of the three would.
+- A meet with 500 teams of 1,000 swimmers, and 500 seeded events of 1,000. It takes 490 MB, restarts
+  in 4 s and lowers its caps in 3 s. Then 112 of its timed finals were swum through 38 kills. No
+  result was lost, and the totals matched a separate sum and took 0.05 s. It had no relays.
+- Writes that fail at a limit on file size. They get 507, save nothing, and work once it's lifted.
+- 300 events at every stage, saved by the first version (4c01b5c). Each reads the same and finishes.
+
+Listening on anything but loopback still wasn't tried, nor was a session's expiry.
+
+### For the owner to decide
+
+Each of these follows from NOTES.md, but could hurt someone. The first review's five still stand.
+
+1. **Should a role need its holder's consent?** A stranger added a coach to 999 meets, which put her
+   real one on page 20 of her list. Adding and removing her also spoils her repeats in other meets.
+   A repeated new squad then gets 409 `already_done` without its id, though it isn't entered twice.
+2. **Should a former coach referee their old team?** A coach entered Ann, was removed and was made a
+   referee. She then seeded the event, recorded Ann's time and certified it.
+3. **Should the host be able to remove a swimmer who was added twice?** With one event per swimmer,
+   Ann's second entry gets 409, but a second "Ann" on her team gets 201. Neither can be deleted.
+
 ## 2027-01-06, at 576c520
 
 **No bug found.**
