@@ -1,0 +1,53 @@
+// Appointing people by the names of their accounts, on the real server.
+import json
+import random
+import server/scenarios { anonymous, as_user }
+import ./clients { gala, named, names, open_meet, refusal, TestTeam }
+import ./main
+
+with scenarios
+
+fn with_server(scenario: fn()) { scenarios.run(main.main, scenario) }
+
+// `path` is "/join" or "/login". This sends JSON, so that any name arrives as it's written.
+fn sign_in(path: Str, name: Str) -> scenarios.Reply {
+  anonymous().post(path, json.object().put("name", name).put("password", "a long one").finish())
+}
+
+test "someone whose name is an email address, or has an @, can referee or coach" {
+  with_server(() => {
+    venue = open_meet("host", gala)
+    (referees, free) = ("{venue.path}/referees", venue.add_event("free"))
+    id = venue.host.post("{venue.path}/teams", named("Otters")).text_at("id")
+    path = "{venue.path}/teams/{id}"
+    accounts: List<Text> = ["ravi@example.com", "Coach@Otters", "coach @ otters", "coach@"]
+    people = accounts.map(name => as_user(name).with_login(sign_in("/join", name)))
+
+    expect venue.host.post(referees, named("RAVI@example.com")).status() == 201
+    for name in accounts[1..] {
+      expect venue.host.post("{path}/coaches", named(name)).status() == 201
+    }
+
+    expect names(venue.host.get("{venue.path}/people"), "people")[2..] == accounts
+    _ = TestTeam { id, path, coach: people[1] }.enter_new(free, "Ann")
+    expect people[0].post("{free}/seed", "").status() == 200
+    expect refusal(venue.host.post(referees, named("ravi@example.com"))) == "409 has_role"
+    expect refusal(venue.host.post(referees, named("nobody@example.com"))) == "422 no_such_member"
+  })
+}
+
+const name_parts: List<Text> = ["ann", "Bo", "@", "@otters.org", ".", "+", " ", "/", "É", "ß", "李"]
+
+test "any account that can log in can be appointed by its name" (seed: u64) {
+  with_server(() => {
+    var rng = random.new(seed)
+    venue = open_meet("host", gala)
+    for _ in 0..6 {
+      name = List.filled_by(1 + rng.below(4), _ => name_parts[rng.below(name_parts.size)]).join("")
+      if sign_in("/join", name).status() != 200 { continue }
+      id = sign_in("/login", name).text_at("id")
+      appointed = venue.host.post("{venue.path}/referees", named(name))
+      expect appointed.status() == 201 and appointed.text_at("id") == id
+    }
+  })
+}
