@@ -36,6 +36,7 @@
 11. Only a meet's host changes its caps. Its name, lanes, alternates and points never change.
 12. Changing the caps never adds, removes or alters an entry, a squad, a leg, a lane, a result or a
     score.
+13. Any account that can log in can be appointed by its name.
 
 ## Other rules
 
@@ -44,7 +45,7 @@
   If several are too low, the refusal names `events_per_swimmer` first, then `entries_per_team`.
 - A swimmer is known by their id alone, so namesakes are allowed, and each has their own cap.
 - Anyone with an account may host.
-- A role needs no invitation: the host can appoint any account by its name.
+- A role needs no consent, and an account's name is matched whatever its case.
 - The host may appoint a former coach as a referee, who can then certify their old team's results.
 - A new meet's points may have equal values and zeros. An empty list makes a meet that isn't scored.
 - An event's own empty list makes an event that isn't scored.

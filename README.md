@@ -9,7 +9,9 @@ results and team scores. Every change is on disk before it's acknowledged.
 It listens on `HOST` and `PORT` (127.0.0.1 and 8080), and keeps its data in the folder `DATA` (data).
 
 The server is meant for a club's or a league's own network, and isn't made for the open internet.
-Anyone who can reach it can make an account and host meets.
+Anyone who can reach it can make an account and host meets. An email address is only a name here,
+and nobody checks whose it is. So hosts should ask people which name they used before appointing
+them.
 
 ## A small meet
 

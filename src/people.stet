@@ -64,7 +64,8 @@ fn add_coach(
 }
 
 fn appoint(edit state: State, tx: Tx, viewer: Viewer, who: Appointee, role: Role) -> Response {
-  account = tx.members.by_name(who.name)
+  // An email address is only a name here. Nothing confirms one, so `by_name` would never find it.
+  account = tx.members.any_by_name(who.name)
     else fail error.new(422, "Nobody has signed up with that name.", code: "no_such_member")
 
   if state.role(viewer.meet_id(), account.id) is not none {
