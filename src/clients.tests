@@ -95,6 +95,10 @@ pub fn TestMeet.record(self, event: Str, race_name: Str, swimmer: Str, result: S
   @ref.put("{event}/races/{race_name}/results/{swimmer}", body.finish())
 }
 
+pub fn TestMeet.clear(self, event: Str, race_name: Str, swimmer: Str) -> Reply {
+  @ref.delete("{event}/races/{race_name}/results/{swimmer}")
+}
+
 // Returns the swimmers in an event's latest race, as in "1/2 Ann" for heat 1 and lane 2.
 pub fn lanes(event: Reply) -> List<Text> {
   swims = "races.{event.int_at("races.size") - 1}.swims"

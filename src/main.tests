@@ -431,6 +431,67 @@ test "a scratch that races with a result in the final never wipes that result ou
   })
 }
 
+// In two lanes, Ann and Bo reach the final ahead of Cy, who swims 32.00, and Di.
+fn reach_final_of_two(di_time: Str) -> Finals {
+  venue = open_meet("host", meet.Meet { ..gala, lanes: 2, points: [9, 7, 6] })
+  (otters, event) = (venue.add_team("otters"), venue.add_event("free"))
+  ids = ["Ann", "Bo", "Cy", "Di"].map(name => otters.enter_new(event, name))
+  _ = venue.ref.post("{event}/seed", "")
+  expect venue.swim(event, "prelims", ids, ["30", "31", "32", di_time]).status() == 200
+  Finals { venue, otters, event, ids }
+}
+
+test "a coach can't scratch a finalist once the final has had a result, even if it's cleared" {
+  with_server(() => {
+    Finals { venue, otters, event, ids } = reach_final_of_two(di_time: "32")
+    expect venue.record(event, "final", ids[0], "disqualified").status() == 204
+    expect venue.clear(event, "final", ids[0]).status() == 204
+    expect refusal(scratch(otters.coach, event, ids[0])) == "409 final_started"
+
+    scenarios.kill()
+    scenarios.start([])
+    expect refusal(scratch(otters.coach, event, ids[0])) == "409 final_started"
+    expect lanes(venue.host.get(event)) == ["1/1 Ann", "1/2 Bo"]
+    without_di = scratch(otters.coach, event, ids[3])
+    expect without_di.status() == 200 and lanes(without_di) == ["1/1 Ann", "1/2 Bo"]
+    expect refusal(scratch(otters.coach, event, ids[1])) == "409 final_started"
+
+    done = venue.swim(event, "final", ids[..2], ["disqualified", "30.50"])
+    expect done.text_at("races.1.swims.0.exact_points") == "0"
+    expect done.text_at("races.1.swims.1.exact_points") == "9"
+  })
+}
+
+test "a referee can scratch a finalist while the final has no result, which opens it to coaches" {
+  with_server(() => {
+    Finals { venue, otters, event, ids } = reach_final_of_two(di_time: "33")
+    expect venue.record(event, "final", ids[0], "30").status() == 204
+    expect refusal(scratch(venue.ref, event, ids[0])) == "409 final_started"
+    expect venue.clear(event, "final", ids[0]).status() == 204
+    expect lanes(scratch(venue.ref, event, ids[0])) == ["1/1 Bo", "1/2 Cy"]
+
+    // Bo has no result, so this clears nothing.
+    expect venue.clear(event, "final", ids[1]).status() == 204
+    expect lanes(scratch(otters.coach, event, ids[1])) == ["1/1 Cy", "1/2 Di"]
+  })
+}
+
+test "a coach's scratch that races with the clearing of a final's result is always refused" {
+  with_server(() => {
+    Finals { venue, otters, event, ids } = reach_final()
+    _ = venue.record(event, "final", ids[1], "28.75")
+    replies = simulate(only: [], () => tasks.map_index(2, i => {
+      if i == 0 {
+        venue.clear(event, "final", ids[1])
+      } else {
+        scratch(otters.coach, event, ids[0])
+      }
+    }))
+
+    expect replies[0].status() == 204 and refusal(replies[1]) == "409 final_started"
+  })
+}
+
 // ## Scores
 
 test "team scores add up certified finals, with ties split and the disqualified left out" {
