@@ -117,9 +117,14 @@ fn World.take_step(self, edit event: Event, step: Step) {
       reply = @record(event, who, result)
       expect reply.status() == if event.model.record(who, result) { 204 } else { 404 }
     }
-    :scratch(who) => {
-      reply = scratch(@teams[team_of(who)].coach, event.path, event.ids[who])
-      expect reply.status() == if event.model.scratch(who) { 200 } else { 409 }
+    :retract(who, result) => {
+      @take_step(edit event, :record(who, result))
+      @take_step(edit event, :record(who, none))
+    }
+    :scratch(who, is_by_referee) => {
+      sender = if is_by_referee { @venue.ref } else { @teams[team_of(who)].coach }
+      reply = scratch(sender, event.path, event.ids[who])
+      expect reply.status() == if event.model.scratch(who, is_by_referee) { 200 } else { 409 }
     }
     :certify => {
       earlier = copy event.model

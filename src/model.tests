@@ -16,7 +16,8 @@ pub type Result = fast | middling | slow | disqualified | no_show
 
 pub type Step =
   | record(Who, Result?)
-  | scratch(Who)
+  | retract(Who, Result)  // Records a result, and clears it.
+  | scratch(Who, is_by_referee: Bool)
   | certify
   | swim([Result; 6])  // Records whichever results are missing, and certifies them.
 
@@ -90,7 +91,8 @@ fn speed(result: Result) -> Int { min(Int(result), unfinished) }
 pub type Stage = prelims | swim_off | final | over
 
 // `marks` has each contender's speed in the preliminaries, and then in each of their swim-offs.
-// `spots` has the heat and the lane of everyone who was seeded in the latest race.
+// `spots` has the heat and the lane of everyone who was seeded in the latest race, and `recorded`
+// counts the results that it was ever given.
 pub data Model {
   setup: Setup,
   is_timed: Bool,
@@ -98,6 +100,7 @@ pub data Model {
   racing: List<Int> = everyone,
   spots: Map<Int, (Int, Int)> = Map(),
   results: Map<Int, Result> = Map(),
+  recorded: Int = 0,
   marks: Map<Int, List<Int>> = Map(),
   scratched: List<Int> = [],
   swim_offs: Int = 0,
@@ -142,6 +145,7 @@ pub fn Model.alternates(self) -> List<Int> {
 
 fn Model.line_up(edit self) {
   @results = Map()
+  @recorded = 0
   @stage = if @tied().is_empty() { :final } else { :swim_off }
   @racing = if @stage is :final { @finalists() } else { @tied() }
   @seed()
@@ -151,6 +155,7 @@ fn Model.line_up(edit self) {
 pub fn Model.record(edit self, who: Int, result: Result?) -> Bool {
   if @stage is :over or not @racing.has(who) { return false }
   if result is some(given) { @results[who] = given } else { _ = @results.swap_remove(who) }
+  if result is not none { @recorded += 1 }
   @empty_lanes()
   true
 }
@@ -177,11 +182,10 @@ pub fn Model.certify(edit self) -> Bool {
   true
 }
 
-pub fn Model.scratch(edit self, who: Int) -> Bool {
+pub fn Model.scratch(edit self, who: Int, is_by_referee: Bool) -> Bool {
   is_finalist = not @is_timed and @stage is :final and @racing.has(who)
-  if @stage is :over or @scratched.has(who) or (is_finalist and not @results.is_empty()) {
-    return false
-  }
+  results = if is_by_referee { @results.size } else { @recorded }
+  if @stage is :over or @scratched.has(who) or (is_finalist and results > 0) { return false }
 
   @scratched.push(who)
   _ = @marks.swap_remove(who)
@@ -235,9 +239,13 @@ fn take_step(edit real: Contest, edit model: Model, step: Step) {
       real.record(name, "{who}", result.map(each => outcome(each))) catch _ { is_accepted = false }
       expect is_accepted == model.record(who, result)
     }
-    :scratch(who) => {
+    :retract(who, result) => {
+      take_step(edit real, edit model, :record(who, result))
+      take_step(edit real, edit model, :record(who, none))
+    }
+    :scratch(who, is_by_referee) => {
       real.scratch("{who}") catch _ { is_accepted = false }
-      expect is_accepted == model.scratch(who)
+      expect is_accepted == model.scratch(who, is_by_referee)
     }
     :certify => {
       real.certify(name, "ref", Moment.epoch(), model.points()) catch _ { is_accepted = false }
@@ -301,11 +309,12 @@ pub fn draw_step(edit rng: random.Rng) -> Step {
   kinds = 2 + rng.below(4)
   var results = [Result.fast; 6]
   for edit result in results { result = Result.all[rng.below(kinds)] }
-  match rng.below(6) {
+  match rng.below(7) {
     0 | 1 => :swim(results)
     2 => :record(rng.below(6), results[0])
     3 => :record(rng.below(6), none)
-    else => :scratch(rng.below(6))
+    4 => :retract(rng.below(6), results[0])
+    else => :scratch(rng.below(6), rng.below(3) == 0)
   }
 }
 
@@ -313,7 +322,7 @@ test "long events that are full of ties agree with the model" {
   var rng = random.new(1)
   for _ in 0..3_000 {
     setup = draw_setup(edit rng)
-    run_event(setup, List.filled_by(12, _ => draw_step(edit rng)))
+    run_event(setup, List.filled_by(14, _ => draw_step(edit rng)))
   }
 }
 

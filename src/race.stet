@@ -37,6 +37,8 @@ pub fn Race.swim_of(self, swimmer: Str) -> read Swim? {
   @swims.first_where(swim => swim.entrant.swimmer == swimmer)
 }
 
+pub fn Race.has_started(self) -> Bool { @swims.any(swim => swim.outcome is not none) }
+
 // Returns how many swimmers beat this one. Everyone who finished beat someone who didn't.
 pub fn Race.beaten_by(self, swim: Swim) -> Int {
   claim result == @count_better(swim)

@@ -329,6 +329,20 @@ pub State is saved_state.Stored {
     kept_races = tx.keeps_rule("only a referee seeds, records or certifies", referee_runs_races)
     proved require kept_races
 
+    // The rule above lets a coach replace a final that hasn't started, so none may slip back to
+    // that.
+    stays_started = events.all_changes(before.events, ((meet_id, _), was, now) => {
+      earlier = contents(was else return true).contest else return true
+      later = contents(now else return true).contest else return true
+      (some(final), some(next)) = (earlier.current, later.current) else return true
+      not (final.round is :final and final.has_started())
+        or (next.round is :final and next.has_started())
+        or (before.role(meet_id, tx.user_id) == :referee and later.scratched != earlier.scratched)
+    })
+
+    kept_started = tx.keeps_rule("only a referee's scratch reopens a final", stays_started)
+    proved require kept_started
+
     own_scratches = events.all_changes(before.events, (key, was, now) => {
       earlier = contest_of(was)?.scratched else []
       later = contest_of(now)?.scratched else []
@@ -490,7 +504,7 @@ fn is_one_scratch(earlier: Contest, later: Contest) -> Bool {
   may_be_replaced = match was.round {
     :prelims | :timed_final => false
     :swim_off(_) => now.round is :final
-    :final => was.swim_of(swimmer) is not none and was.swims.all(swim => swim.outcome is none)
+    :final => was.swim_of(swimmer) is not none and not was.has_started()
   }
 
   later.scratched == earlier.scratched + [swimmer]

@@ -305,6 +305,20 @@ test "a coach's scratch replaces a final only if it hasn't started" {
   expect not may_change("coach", started, final.without("di"))
 }
 
+test "only a referee's scratch reopens a final" {
+  final = after_prelims([30.00, 32.00, 33.00, 31.00])
+  started = final.with_result("final", "sam")
+  var cleared = copy started
+  cleared.record("final", "sam", none)
+  expect may_change("ref", started, cleared) and not may_change("ref", started, final)
+  expect not may_change("ref", cleared, final)
+  expect may_change("ref", cleared, final.without("ann"))
+  expect may_change("coach", cleared, cleared.without("di"))
+  for swimmer in ["ann", "di"] {
+    expect not may_change("coach", cleared, final.without(swimmer))
+  }
+}
+
 test "not even a referee can undo a scratch" {
   prelims = heats_of("ann cy sam")
   expect not may_change("ref", prelims.without("ann"), prelims)
