@@ -37,6 +37,7 @@
 12. Changing the caps never adds, removes or alters an entry, a squad, a leg, a lane, a result or a
     score.
 13. Any account that can log in can be appointed by its name.
+14. Clearing a result never lets a coach reseed that final.
 
 ## Other rules
 
@@ -72,6 +73,7 @@
 - A scratch can't be undone, and the entry still counts toward the caps. A result that the swimmer
   already has stands, but can't take them to the final. A referee can still replace that result.
   Clearing it empties their lane for good.
+- A result that was cleared before the server kept track of those doesn't count as one that was had.
 - Everyone who is level with the last alternate is an alternate too.
 - After preliminaries, only finalists score, even if more places have points than there are lanes.
 - A tie of more than twelve is refused if any of the places that it covers earns points.

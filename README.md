@@ -59,13 +59,18 @@ With `prelims_final`, its `stage` goes from `entries` through `prelims`,
    `swim-off-2` and so on, and `final`.
 4. **Certifying seeds the next race.** That's the final, with one swimmer for each lane, or first a
    swim-off if its last spot is tied.
-5. **A finalist can scratch** until the final has a result. The first alternate moves in and the
-   lanes are seeded again, after a swim-off if alternates are tied for that spot. A scratch from any
-   other race leaves the lane empty, once the swimmer has no result in it.
+5. **A coach can scratch a finalist** until the final has had a result, even one that's since been
+   cleared (409 `final_started`). A referee can whenever it has none, in case one was typed in the
+   wrong event. The first alternate moves in and the lanes are seeded again, after a swim-off if
+   alternates are tied for that spot. That new final is open to coaches' scratches. A scratch from
+   any other race leaves the lane empty, once the swimmer has no result in it.
 6. **The certified final scores.** `points` is rounded to the hundredth, and `exact_points` is a
    fraction such as `"11/3"`. Totals and team places use the exact points.
 
 There are no corrections after certification.
+
+The service knows that a race was swum only from its first result. Until that's typed in, a coach
+can still scratch a finalist, so record one promptly.
 
 **A timed final** has one race, `final`, and no finalists, swim-offs or alternates. The fastest fill
 the last heat, the next fastest the one before, and so on. In five lanes or more, with several

@@ -4,6 +4,7 @@ import error
 import server/http
 import server/private_rows { Private, Reader }
 import server/saved_state { Tx }
+import ./contest { Scratcher }
 import ./meet { Meet }
 import ./state { Event, Role, Squad, State, Swimmer, Team }
 
@@ -87,6 +88,9 @@ pub fn Viewer.require_coach_of(self, team_id: Str) {
   }
 }
 
-pub fn Viewer.require_referee_or_coach_of(self, team_id: Str) {
-  if @role is not :referee { @require_coach_of(team_id) }
+// Returns which of the two the viewer is.
+pub fn Viewer.require_referee_or_coach_of(self, team_id: Str) -> Scratcher {
+  if @role is :referee { return :referee }
+  @require_coach_of(team_id)
+  :coach
 }

@@ -48,6 +48,8 @@ pub type Contest {
 
 pub Contest is store.Row
 
+pub type Scratcher = coach | referee
+
 pub type Refusal =
   | no_such_race
   | not_in_race
@@ -151,6 +153,10 @@ pub fn Contest.record(edit self, race_name: Str, swimmer: Str, outcome: Outcome?
   var changed = @open_race(race_name)
   at = changed.swims.find_where(each => each.entrant.swimmer == swimmer)
     else fail Refusal.not_in_race
+  if outcome is none and changed.swims[at].outcome is not none {
+    changed.cleared.push_unique(swimmer)
+  }
+
   if outcome is none and @scratched.has(swimmer) {
     changed.swims.retain(each => each.entrant.swimmer != swimmer)
     proof if (old self).follows_results() { clearing_leaves_race_due(old self, swimmer, changed) }
@@ -211,12 +217,16 @@ pub fn Contest.certify(edit self, race_name: Str, referee: Str, at: Moment, poin
   }
 }
 
-// Withdraws a swimmer from the rest of the event. Any result that they already have stands.
-pub fn Contest.scratch(edit self, swimmer: Str) {
+// Withdraws a swimmer from the rest of the event. Any result that they already have stands. Only a
+// referee can say that a final's cleared results were a mistake, and that it hasn't been swum.
+pub fn Contest.scratch(edit self, swimmer: Str, by: Scratcher) {
   claim succeeds
     == (old @current is some(open)
       and not (old @scratched).has(swimmer)
-      and not (is_in_final(open, swimmer) and any swim in open.swims { swim.outcome is not none }))
+      and if is_in_final(open, swimmer) {
+        (every swim in open.swims { swim.outcome is none })
+          and (open.cleared.is_empty() or by is :referee)
+      })
 
   claim if fails { identical(self, old self) }
   claim if succeeds {
@@ -242,9 +252,8 @@ pub fn Contest.scratch(edit self, swimmer: Str) {
   var open = @current else fail Refusal.certified
   if @scratched.has(swimmer) { fail Refusal.already_scratched }
   leaves_final = open.round is :final and open.swim_of(swimmer) is not none
-  if leaves_final and open.swims.any(swim => swim.outcome is not none) {
-    fail Refusal.final_started
-  }
+  is_too_late = if by is :referee { open.has_results() } else { open.has_started() }
+  if leaves_final and is_too_late { fail Refusal.final_started }
 
   @scratched.push(swimmer)
   @contenders.retain(each => each.swimmer != swimmer)

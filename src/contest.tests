@@ -70,7 +70,7 @@ test "an event that nobody finishes ends with an empty final" {
 
 fn after_scratches(results: Str, swimmers: Str) -> Contest {
   var races = after_prelims(results)
-  for swimmer in swimmers.words() { races.scratch(swimmer) }
+  for swimmer in swimmers.words() { races.scratch(swimmer, :coach) }
   races
 }
 
@@ -87,7 +87,7 @@ expect after_scratches("a=30 b=31 c=32 d=32", "c").shown() == "final: d a b"
 test "a swim-off that's still needed keeps its lanes and its results" {
   var races = after_prelims("a=30 b=31 c=32 d=32 e=32 f=32")
   races.record("swim-off-1", "e", :finished(31.00))
-  for swimmer in ["a", "c"] { races.scratch(swimmer) }
+  for swimmer in ["a", "c"] { races.scratch(swimmer, :coach) }
   races.swim("swim-off-1", "d=33 f=32")
   expect races.shown() == "final: f b e"
 }
@@ -95,18 +95,18 @@ test "a swim-off that's still needed keeps its lanes and its results" {
 test "a swim-off's order still holds when later spots open" {
   var races = after_prelims("a=30 b=31 c=32 d=32 e=32")
   races.swim("swim-off-1", "c=dq d=33 e=32")
-  races.scratch("a")
+  races.scratch("a", :coach)
   expect races.shown() == "final: d b e"
-  races.scratch("b")
+  races.scratch("b", :coach)
   expect races.shown() == "final: c e d"
 }
 
 test "a scratch in the preliminaries leaves a lane empty, or a result that can't qualify" {
   var races = seeded("a b c")
   races.record("prelims", "a", :finished(29.00))
-  for swimmer in ["a", "b"] { races.scratch(swimmer) }
+  for swimmer in ["a", "b"] { races.scratch(swimmer, :coach) }
   expect races.shown() == "prelims: c a"
-  expect races.scratch("b") fails Refusal.already_scratched
+  expect races.scratch("b", :coach) fails Refusal.already_scratched
   races.swim("prelims", "c=30")
   expect races.shown() == "final: c"
 }
@@ -114,7 +114,7 @@ test "a scratch in the preliminaries leaves a lane empty, or a result that can't
 test "a swim-off doesn't wait for a scratched swimmer whose result is cleared" {
   var races = after_prelims("a=30 b=31 c=32 d=32 e=32")
   races.record("swim-off-1", "c", :finished(31.00))
-  races.scratch("c")
+  races.scratch("c", :coach)
   races.record("swim-off-1", "c", :disqualified)
   expect races.shown() == "swim-off-1: e c d"
   races.record("swim-off-1", "c", none)
@@ -125,8 +125,8 @@ test "a swim-off doesn't wait for a scratched swimmer whose result is cleared" {
 test "once the final has a result, only those who aren't in it can scratch" {
   var races = after_prelims("a=30 b=31 c=32 d=33")
   races.record("final", "a", :finished(29.00))
-  expect races.scratch("b") fails Refusal.final_started
-  races.scratch("d")
+  expect races.scratch("b", :coach) fails Refusal.final_started
+  races.scratch("d", :coach)
   races.swim("final", "b=30 c=31")
-  expect races.scratch("a") fails Refusal.certified
+  expect races.scratch("a", :coach) fails Refusal.certified
 }

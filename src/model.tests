@@ -244,7 +244,10 @@ fn take_step(edit real: Contest, edit model: Model, step: Step) {
       take_step(edit real, edit model, :record(who, none))
     }
     :scratch(who, is_by_referee) => {
-      real.scratch("{who}") catch _ { is_accepted = false }
+      real.scratch("{who}", if is_by_referee { :referee } else { :coach }) catch _ {
+        is_accepted = false
+      }
+
       expect is_accepted == model.scratch(who, is_by_referee)
     }
     :certify => {

@@ -17,8 +17,9 @@ pub type Round = prelims | swim_off(Int) | final | timed_final
 
 pub fn Round.is_scored(self) -> Bool { self is :final | :timed_final }
 
-// Its heats are ranked together, by time.
-pub data Race { round: Round, swims: List<Swim> }
+// Its heats are ranked together, by time. `cleared` has those whose results in it were taken back,
+// since they may still have swum.
+pub data Race { round: Round, swims: List<Swim>, cleared: List<Text> = [] }
 
 pub fn Race.name(self) -> Text {
   match @round {
@@ -37,7 +38,8 @@ pub fn Race.swim_of(self, swimmer: Str) -> read Swim? {
   @swims.first_where(swim => swim.entrant.swimmer == swimmer)
 }
 
-pub fn Race.has_started(self) -> Bool { @swims.any(swim => swim.outcome is not none) }
+pub fn Race.has_results(self) -> Bool { @swims.any(swim => swim.outcome is not none) }
+pub fn Race.has_started(self) -> Bool { @has_results() or not @cleared.is_empty() }
 
 // Returns how many swimmers beat this one. Everyone who finished beat someone who didn't.
 pub fn Race.beaten_by(self, swim: Swim) -> Int {

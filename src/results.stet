@@ -5,7 +5,7 @@ import server/http { Request, Response, SignedIn }
 import server/private_rows { Private }
 import server/verbs { Verbs }
 import ./access { Viewer }
-import ./contest { Contest, Refusal }
+import ./contest { Contest, Refusal, Scratcher }
 import ./event_view { Status }
 import ./events
 import ./meet { Format }
@@ -161,14 +161,15 @@ fn certify(caller: SignedIn<Text>, request: Request, meet: Str, event: Str, race
 }
 
 // Refuses a scratch unless `id` is a squad or a swimmer in the event, whom the viewer may scratch.
-fn check_scratch(state: State, viewer: Viewer, event_id: Str, id: Str) {
+fn check_scratch(state: State, viewer: Viewer, event_id: Str, id: Str) -> Scratcher {
   if viewer.find_squad(state, event_id, id) is some(squad) {
     return viewer.require_referee_or_coach_of(squad.team)
   }
 
   team = viewer.swimmer(state, id).team
-  viewer.require_referee_or_coach_of(team)
+  by = viewer.require_referee_or_coach_of(team)
   if not state.entries.has((viewer.meet_id(), event_id, team, id)) { fail error.not_found() }
+  by
 }
 
 fn scratch(
@@ -180,8 +181,8 @@ fn scratch(
 ) -> Response {
   database.write(request, caller, (state, tx) => {
     viewer = access.writer_for(state, tx, meet)
-    check_scratch(state, viewer, event, swimmer)
-    change_contest(edit state, viewer, event, races => races.scratch(swimmer))
+    by = check_scratch(state, viewer, event, swimmer)
+    change_contest(edit state, viewer, event, races => races.scratch(swimmer, by))
     http.json_of(200, event_view.of(state, viewer, event))
   }) catch failure {
     answer_repeat(failure, caller, request, meet, event)
@@ -221,7 +222,7 @@ fn explain(refusal: Refusal) -> error.Error {
     :certified => error.conflict("That race is certified, so it can't change.", code)
     :missing_results => error.conflict("Every swimmer in the race needs a result first.", code)
     :already_scratched => error.conflict("That swimmer has already scratched.", code)
-    :final_started => error.conflict("The final has a result, so its lanes are fixed.", code)
+    :final_started => error.conflict("The final has had a result, so its lanes are fixed.", code)
     :tie_too_large => error.conflict("More than twelve are tied for a place that scores.", code)
   }
 }

@@ -511,7 +511,7 @@ fn is_one_scratch(earlier: Contest, later: Contest) -> Bool {
     and later.contenders == earlier.contenders.filter(each => each.swimmer != swimmer)
     and later.lanes == earlier.lanes
     and later.certified == earlier.certified
-    and ((now.round == was.round and now.swims == kept_swims)
+    and (now == Race { ..was, swims: kept_swims }
       or (may_be_replaced
         and now == contest.next_race(later.contenders, later.lanes, later.certified.size)))
 }

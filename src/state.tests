@@ -215,7 +215,7 @@ test "only a referee seeds, records or certifies" {
 
 fn may_scratch_from_final(user_id: Str, swimmer: Str) -> Bool {
   var races = in_final(30.00)
-  races.scratch(swimmer)
+  races.scratch(swimmer, :coach)
   is_allowed(user_id, state => put_contest(edit state, "breast", races))
 }
 
@@ -248,7 +248,7 @@ fn Contest.with_result(take self, race_name: Str, swimmer: Str) -> Contest {
 
 fn Contest.without(take self, swimmer: Str) -> Contest {
   var races = self
-  races.scratch(swimmer)
+  races.scratch(swimmer, :coach)
   races
 }
 
