@@ -268,12 +268,58 @@ test "legs can change after seeding, until the squad has a result or the race is
     expect venue.record(event, "final", a, each("119", "disqualified")).status() == 204
     expect refusal(otters.put_squad(event, a, "A", ids[..4], 120.00)) == "409 has_result"
     expect venue.ref.delete("{event}/races/final/results/{a}").status() == 204
-    expect otters.put_squad(event, a, "A", ids[..4], 120.00).status() == 200
+    expect refusal(otters.put_squad(event, a, "A", ids[..4], 120.00)) == "409 has_result"
 
     done = venue.swim(event, "final", [a], ["119"])
-    expect refusal(otters.put_squad(event, a, "A", with_bo, 120.00)) == "409 certified"
+    expect refusal(otters.put_squad(event, a, "A", ids[..4], 120.00)) == "409 certified"
     expect refusal(otters.put_squad(event, b, "B", [ids[7]])) == "409 certified"
     expect venue.host.get(event).body == done.body
+  })
+}
+
+test "clearing a result frees a squad that was short of legs, but not one that had four" {
+  with_server(() => {
+    venue = open_meet("host", Meet {
+      ..gala,
+      points: [9, 7, 6],
+      caps: Caps { ..gala.caps, events_per_swimmer: 1 },
+    })
+
+    (otters, event) = (venue.add_team("otters"), venue.add_event("medley", :relay))
+    (ids, eve) = (otters.add_swimmers("Ann Bo Cy Di Flo Gus Hal"), otters.add_swimmer("Eve"))
+    (a, b) = (otters.add_squad(event, "A", ids[..4]), otters.add_squad(event, "B", ids[4..]))
+    _ = venue.ref.post("{event}/seed", "")
+    for (squad, result) in [(a, "121"), (b, "no_show")] {
+      expect venue.record(event, "final", squad, result).status() == 204
+      expect venue.clear(event, "final", squad).status() == 204
+    }
+
+    for legs in [[eve] + ids[1..4], ids[..4].reversed()] {
+      expect refusal(otters.put_squad(event, a, "A", legs)) == "409 has_result"
+    }
+
+    expect refusal(otters.enter(venue.add_event("free"), ids[0])) == "409 events_per_swimmer"
+    expect otters.put_squad(event, b, "B", ids[4..] + [eve]).status() == 200
+    expect placings(venue.swim(event, "final", [a, b], ["121", "125"])) == ["A 1 9", "B 2 7"]
+    expect refusal(otters.put_squad(event, a, "A", ids[..4])) == "409 certified"
+  })
+}
+
+test "a squad that has swum stays fixed if it scratches, before or after its result is cleared" {
+  with_server(() => {
+    Relay { venue, otters, event, ids, .. } = open_relay()
+    a = otters.add_squad(event, "A", ids[..4])
+    _ = venue.ref.post("{event}/seed", "")
+    _ = venue.record(event, "final", a, "disqualified")
+    scratches_first = each(true, false)
+    if scratches_first { expect scratch(otters.coach, event, a).status() == 200 }
+    expect venue.clear(event, "final", a).status() == 204
+    if not scratches_first { expect scratch(otters.coach, event, a).status() == 200 }
+
+    scenarios.kill()
+    scenarios.start([])
+    expect refusal(otters.put_squad(event, a, "A", [])) == "409 has_result"
+    expect names(venue.host.get(event), "scratched.0.legs") == ["Ann", "Cy", "Di", "Ed"]
   })
 }
 
