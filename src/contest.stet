@@ -150,6 +150,10 @@ pub fn Contest.record(edit self, race_name: Str, swimmer: Str, outcome: Outcome?
     }
   }
 
+  claim every id: Text {
+    if (old self).follows_results() and (old self).is_done_for(id) { @is_done_for(id) }
+  }
+
   var changed = @open_race(race_name)
   at = changed.swims.find_where(each => each.entrant.swimmer == swimmer)
     else fail Refusal.not_in_race
@@ -183,6 +187,10 @@ pub fn Contest.certify(edit self, race_name: Str, referee: Str, at: Moment, poin
 
   claim every id: Text {
     if @has_time(id) { (old self).has_time(id) }
+  }
+
+  claim every id: Text {
+    if (old self).is_done_for(id) { @is_done_for(id) }
   }
 
   claim if can_score(old @certified, points) { can_score(@certified, points) }
@@ -235,6 +243,10 @@ pub fn Contest.scratch(edit self, swimmer: Str, by: Scratcher) {
 
   claim every id: Text {
     if @has_time(id) { (old self).has_time(id) }
+  }
+
+  claim every id: Text {
+    if (old self).is_done_for(id) { @is_done_for(id) }
   }
 
   // If a finalist scratches, and one alternate has beaten all the others, then the final is seeded

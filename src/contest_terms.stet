@@ -43,6 +43,12 @@ pub spec fn Contest.has_time(self, swimmer: Text) -> Bool {
   }
 }
 
+// The event is over, or this swimmer or squad has swum in its timed final.
+pub spec fn Contest.is_done_for(self, swimmer: Text) -> Bool {
+  opaque
+  if @current is some(open) { open.round is :timed_final and open.has_swum(swimmer) }
+}
+
 // If a timed final is certified, its ties can be split exactly.
 pub spec fn can_score(certified: [Certified], points: [PlacePoints]) -> Bool {
   opaque

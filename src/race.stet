@@ -41,6 +41,8 @@ pub fn Race.swim_of(self, swimmer: Str) -> read Swim? {
 pub fn Race.has_results(self) -> Bool { @swims.any(swim => swim.outcome is not none) }
 pub fn Race.has_started(self) -> Bool { @has_results() or not @cleared.is_empty() }
 
+pub fn Race.has_swum(self, swimmer: Str) -> Bool { @swim_of(swimmer)?.outcome is not none }
+
 // Returns how many swimmers beat this one. Everyone who finished beat someone who didn't.
 pub fn Race.beaten_by(self, swim: Swim) -> Int {
   claim result == @count_better(swim)

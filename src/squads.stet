@@ -89,12 +89,13 @@ fn own_squad(state: State, viewer: Viewer, event_id: Str, id: Str) -> (Event, Sq
 // Coaches settle legs at the poolside, so those can change until the squad has swum.
 fn check_late_change(races: Contest, id: Str, earlier: Squad, later: Squad) {
   claim if succeeds and races.follows_results() { not races.has_time(id) }
+  claim if succeeds { not races.is_done_for(id) }
 
   open = races.current else fail error.conflict(
     "That race is certified, so its squads can't change.",
     code: "certified",
   )
-  if open.swim_of(id)?.outcome is not none {
+  if open.has_swum(id) {
     fail error.conflict("That squad has a result, so it can't change.", code: "has_result")
   }
 

@@ -1,4 +1,5 @@
 // Relays, on the real server.
+import random
 import tasks
 import server/scenarios
 import ./clients {
@@ -342,6 +343,66 @@ test "a time that races with a change of legs never goes to a short squad" {
       expect legs == 4 and replies[0].status() == 204 and refusal(replies[1]) == "409 has_result"
     } else {
       expect legs == 3 and refusal(replies[0]) == "409 legs_missing" and replies[1].status() == 200
+    }
+  })
+}
+
+// ## Against a slow model
+
+// `has_swum` is true once the squad has been given any result while it had four legs.
+data ModelSquad {
+  id: Text,
+  legs: List<Text>,
+  has_result: Bool = false,
+  has_swum: Bool = false,
+  is_scratched: Bool = false,
+}
+
+test "a squad's legs can change just while it has no result, and never had one with four" (
+  seed: u64,
+) {
+  set_time_limit(3m)
+  with_server(() => {
+    Relay { venue, otters, event, .. } = open_relay()
+    var rng = random.new(seed)
+    pools = List.filled_by(4, _ => otters.add_swimmers("A B C D E"))
+    var squads = pools.map(pool => {
+      legs = copy pool[..3 + rng.below(2)]
+      ModelSquad { id: otters.add_squad(event, "A", legs), legs }
+    })
+
+    _ = venue.ref.post("{event}/seed", "")
+    for _ in 0..60 {
+      at = rng.below(squads.size)
+      edit squad = squads[at]
+      has_lane = squad.has_result or not squad.is_scratched
+      match rng.below(12) {
+        0 | 1 => {
+          result = ["119", "disqualified", "no_show"][rng.below(3)]
+          is_taken = has_lane and (result != "119" or squad.legs.size == 4)
+          expect (venue.record(event, "final", squad.id, result).status() == 204) == is_taken
+          if is_taken { squad.has_result = true }
+          if is_taken and squad.legs.size == 4 { squad.has_swum = true }
+        }
+        2..=5 => {
+          expect (venue.clear(event, "final", squad.id).status() == 204) == has_lane
+          squad.has_result = false
+        }
+        6 => {
+          expect (scratch(otters.coach, event, squad.id).status() == 409) == squad.is_scratched
+          squad.is_scratched = true
+        }
+        else => {
+          legs = pools[at][rng.below(2)..].first_items(3 + rng.below(2))
+          reply = otters.put_squad(event, squad.id, "A", legs)
+          if squad.has_result or squad.has_swum {
+            expect refusal(reply) == "409 has_result"
+          } else {
+            expect reply.status() == 200
+            squad.legs = legs
+          }
+        }
+      }
     }
   })
 }

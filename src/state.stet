@@ -448,7 +448,7 @@ pub State is saved_state.Stored {
 
     swum_is_fixed = squads.all_changes(before.squads, ((meet_id, event_id, squad_id), _, _) => {
       races = contest_of(events.get((meet_id, event_id))) else return true
-      races.current is some(open) and open.swim_of(squad_id)?.outcome is none
+      races.current is some(open) and not open.has_swum(squad_id)
     })
 
     kept_swum = tx.keeps_rule("a result or a certified race fixes a squad", swum_is_fixed)
@@ -477,6 +477,7 @@ pub State is saved_state.Stored {
       proved require if before.is_valid() { after.has_fair_contests() }
       proved require if before.is_valid() { after.has_full_squads() }
       proved require if before.is_valid() { after.can_score_finals() }
+      proved require if before.is_valid() { keeps_swum_squads(before, after) }
       proved require seeds_the_entries(before, after)
       proved require if before.is_valid() { keeps_the_seeding(before, after) }
     }
