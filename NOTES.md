@@ -37,7 +37,7 @@
 12. Changing the caps never adds, removes or alters an entry, a squad, a leg, a lane, a result or a
     score.
 13. Any account that can log in can be appointed by its name.
-14. Clearing a result never lets a coach reseed that final.
+14. Clearing a result never lets a coach reseed that final, or change the four who swam a relay.
 
 ## Other rules
 
@@ -84,7 +84,8 @@
   `seeded`.
 - Any write to the squads of an individual event, or to the entries of a relay, gets `wrong_format`.
   Reading them gives an empty list.
-- A scratched squad's swimmers can't join another squad of that relay until they're taken out.
+- A scratched squad's swimmers can't join another squad of that relay until they're taken out, which
+  can't be done once it has had a result with four legs.
 - Teams with equal totals share a place.
 - The host can't be removed or replaced. A coach or referee who is removed loses access at once, and
   what they entered or certified stays.

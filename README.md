@@ -70,7 +70,8 @@ With `prelims_final`, its `stage` goes from `entries` through `prelims`,
 There are no corrections after certification.
 
 The service knows that a race was swum only from its first result. Until that's typed in, a coach
-can still scratch a finalist, so record one promptly.
+can still scratch a finalist, and a squad's legs can change until it has its own. So record results
+promptly.
 
 **A timed final** has one race, `final`, and no finalists, swim-offs or alternates. The fastest fill
 the last heat, the next fastest the one before, and so on. In five lanes or more, with several
@@ -86,8 +87,10 @@ place scores. If more than twelve tie for a place that earns points, certifying 
   has `squad` and `legs` in place of `swimmer`. Each leg in a reply has `swimmer` and `name`.
 - A swimmer can be in one squad of an event (409 `in_another_squad`), and that counts as one of
   their events. A squad counts as one of its team's entries, even when it's empty or scratched.
-- After seeding, only its legs can change (409 `seeded`). Those are fixed while it has a result
-  (`has_result`), and once the race is certified (`certified`). A time needs four (`legs_missing`).
+- After seeding, only its legs can change (409 `seeded`). A time needs four (`legs_missing`).
+- Legs are fixed while the squad has a result (`has_result`), and once the race is certified
+  (`certified`). If it had four when it got any result, they stay fixed, even if that's cleared or
+  the squad scratches.
 - A squad in an individual event, or an individual entry in a relay, gets 409 `wrong_format`.
 
 ## Routes

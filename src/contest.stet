@@ -128,8 +128,17 @@ pub proof fn nobody_is_passed_over(races: Contest, final: Race, own: Swim, rival
 }
 
 // Sets or clears a swimmer's result. One who has scratched has their lane only for that result, so
-// clearing it leaves the lane empty.
-pub fn Contest.record(edit self, race_name: Str, swimmer: Str, outcome: Outcome?) {
+// clearing it leaves the lane empty. `is_short` is for a squad that has fewer than four legs, and
+// so can't have swum.
+pub fn Contest.record(
+  edit self,
+  race_name: Str,
+  swimmer: Str,
+  outcome: Outcome?,
+  is_short: Bool = false,
+) {
+  require if is_short and @current is some(open) { open.round is :timed_final }
+
   claim succeeds
     == (old @current is some(open) and open.name() == race_name and open.has_swimmer(swimmer))
 
@@ -151,13 +160,15 @@ pub fn Contest.record(edit self, race_name: Str, swimmer: Str, outcome: Outcome?
   }
 
   claim every id: Text {
-    if (old self).follows_results() and (old self).is_done_for(id) { @is_done_for(id) }
+    if (old self).is_done_for(id) and not (id == swimmer and is_short) { @is_done_for(id) }
   }
+
+  claim if (old self).has_started_final() { @has_started_final() }
 
   var changed = @open_race(race_name)
   at = changed.swims.find_where(each => each.entrant.swimmer == swimmer)
     else fail Refusal.not_in_race
-  if outcome is none and changed.swims[at].outcome is not none {
+  if outcome is none and changed.swims[at].outcome is not none and not is_short {
     changed.cleared.push_unique(swimmer)
   }
 
@@ -249,6 +260,8 @@ pub fn Contest.scratch(edit self, swimmer: Str, by: Scratcher) {
     if (old self).is_done_for(id) { @is_done_for(id) }
   }
 
+  claim if (old self).has_started_final() and by is :coach { @has_started_final() }
+
   // If a finalist scratches, and one alternate has beaten all the others, then the final is seeded
   // again with that alternate in their place.
   claim every first in old @contenders {
@@ -296,6 +309,11 @@ pub fn Contest.scratch(edit self, swimmer: Str, by: Scratcher) {
     proof if (old self).has_fair_heats() { scratch_keeps_layout(old self, swimmer, open) }
     @current = open
   }
+}
+
+// Returns whether a final that follows preliminaries is open, and has ever had a result.
+pub fn Contest.has_started_final(self) -> Bool {
+  @current is some(open) and open.round is :final and open.has_started()
 }
 
 // Returns the only race that scores.

@@ -662,9 +662,13 @@ fn set_up_customer(name: Str) -> Customer {
   _ = team.coach.delete("{medley}/squads/{spare_squad}")
   _ = ref.get("{medley}/squads")
 
+  // The access test repeats the first of these changes of legs, so that squad gets no result.
   sprint = venue.add_event("{name} sprint", :relay)
-  squad = team.add_squad(sprint, "{name} C", [])
+  (squad, waiting) =
+    (team.add_squad(sprint, "{name} C", []), team.add_squad(sprint, "{name} D", []))
   _ = ref.post("{sprint}/seed", "")
+  others = ["Ida", "Jon", "Kit", "Lee"].map(leg => team.add_swimmer("{name} {leg}"))
+  _ = team.put_squad(sprint, waiting, "{name} D", others)
   _ = team.put_squad(sprint, squad, "{name} C", legs)
   _ = venue.record(sprint, "final", squad, "119")
   _ = ref.delete("{sprint}/races/final/results/{squad}")

@@ -18,7 +18,7 @@ pub type Round = prelims | swim_off(Int) | final | timed_final
 pub fn Round.is_scored(self) -> Bool { self is :final | :timed_final }
 
 // Its heats are ranked together, by time. `cleared` has those whose results in it were taken back,
-// since they may still have swum.
+// since they may still have swum. It leaves out squads that were short of legs.
 pub data Race { round: Round, swims: List<Swim>, cleared: List<Text> = [] }
 
 pub fn Race.name(self) -> Text {
@@ -41,7 +41,9 @@ pub fn Race.swim_of(self, swimmer: Str) -> read Swim? {
 pub fn Race.has_results(self) -> Bool { @swims.any(swim => swim.outcome is not none) }
 pub fn Race.has_started(self) -> Bool { @has_results() or not @cleared.is_empty() }
 
-pub fn Race.has_swum(self, swimmer: Str) -> Bool { @swim_of(swimmer)?.outcome is not none }
+pub fn Race.has_swum(self, swimmer: Str) -> Bool {
+  @swim_of(swimmer)?.outcome is not none or @cleared.has(swimmer)
+}
 
 // Returns how many swimmers beat this one. Everyone who finished beat someone who didn't.
 pub fn Race.beaten_by(self, swim: Swim) -> Int {

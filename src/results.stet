@@ -103,6 +103,10 @@ fn NewResult.outcome(self) -> Outcome {
   }
 }
 
+fn is_short_squad(state: State, viewer: Viewer, event_id: Str, id: Str) -> Bool {
+  viewer.find_squad(state, event_id, id) is some(squad) and squad.legs.size < legs_in_relay
+}
+
 fn record(
   caller: SignedIn<Text>,
   request: Request,
@@ -119,9 +123,7 @@ fn record(
     change_contest(edit state, viewer, event, races => races.record(race, swimmer, outcome))
 
     // This undoes the change. It comes last so that a wrong race or lane gets its own refusal.
-    if outcome is :finished(_)
-        and viewer.find_squad(state, event, swimmer) is some(squad)
-        and squad.legs.size < legs_in_relay {
+    if outcome is :finished(_) and is_short_squad(state, viewer, event, swimmer) {
       fail error.conflict("A squad needs four legs to have a time.", code: "legs_missing")
     }
 
@@ -140,7 +142,10 @@ fn clear(
   database.write(request, caller, (state, tx) => {
     viewer = access.writer_for(state, tx, meet)
     viewer.require_referee()
-    change_contest(edit state, viewer, event, races => races.record(race, swimmer, none))
+
+    // A squad can't change while it has a result, so it has the legs that it had then.
+    is_short = is_short_squad(state, viewer, event, swimmer)
+    change_contest(edit state, viewer, event, races => races.record(race, swimmer, none, is_short))
     http.empty(204)
   })
 }

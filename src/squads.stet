@@ -96,7 +96,7 @@ fn check_late_change(races: Contest, id: Str, earlier: Squad, later: Squad) {
     code: "certified",
   )
   if open.has_swum(id) {
-    fail error.conflict("That squad has a result, so it can't change.", code: "has_result")
+    fail error.conflict("That squad has had a result, so it can't change.", code: "has_result")
   }
 
   if later.name != earlier.name or later.best_time != earlier.best_time {

@@ -334,9 +334,9 @@ pub State is saved_state.Stored {
     stays_started = events.all_changes(before.events, ((meet_id, _), was, now) => {
       earlier = contents(was else return true).contest else return true
       later = contents(now else return true).contest else return true
-      (some(final), some(next)) = (earlier.current, later.current) else return true
-      not (final.round is :final and final.has_started())
-        or (next.round is :final and next.has_started())
+      not earlier.has_started_final()
+        or later.has_started_final()
+        or later.current is none
         or (before.role(meet_id, tx.user_id) == :referee and later.scratched != earlier.scratched)
     })
 
@@ -477,9 +477,9 @@ pub State is saved_state.Stored {
       proved require if before.is_valid() { after.has_fair_contests() }
       proved require if before.is_valid() { after.has_full_squads() }
       proved require if before.is_valid() { after.can_score_finals() }
-      proved require if before.is_valid() { keeps_swum_squads(before, after) }
       proved require seeds_the_entries(before, after)
       proved require if before.is_valid() { keeps_the_seeding(before, after) }
+      proved require keeps_swum_squads(before, after)
     }
   }
 }

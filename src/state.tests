@@ -464,6 +464,22 @@ test "a squad's legs can change until it has a result, or its race is certified"
   expect not may_change_legs(rival_swam.without("a").swum(gap: 1))
 }
 
+test "a squad's legs stay fixed once its result is cleared, unless it was short of them" {
+  is_short = each(true, false)
+  var races = seeded_relay().with_result("final", "a")
+  races.record("final", "a", none, is_short)
+  expect may_change_legs(races) == is_short and may_change_legs(races.without("a")) == is_short
+}
+
+test "a coach's scratch can't make a relay forget a result that was cleared" {
+  var races = seeded_relay().with_result("final", "a")
+  races.record("final", "a", none)
+  before = with_relay_at(races)
+  for (later, is_fair) in [(races.without("a"), true), (seeded_relay().without("a"), false)] {
+    expect is_allowed_from(before, "coach", state => put_relay(edit state, later)) == is_fair
+  }
+}
+
 test "legs and squads count toward the caps" {
   var before = with_relays()
   put_squad(edit before, "y", "b", ["ann"])

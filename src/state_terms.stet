@@ -136,15 +136,17 @@ spec fn keeps_the_seeding(before: State, after: State) -> Bool {
 // Once four have swum a relay, nothing takes that back, and their squad never changes.
 spec fn keeps_swum_squads(before: State, after: State) -> Bool {
   every key: SquadKey {
-    if before.squads.row(key) is some(squad)
-        and contents(squad).legs.size == 4
-        and before.contest_at((key.0, key.1)) is some(earlier)
-        and earlier.is_done_for(key.2) {
-      after.squads.row(key) == some(squad)
-        and after.contest_at((key.0, key.1)) is some(later)
-        and later.is_done_for(key.2)
+    if before.has_swum(key) {
+      after.has_swum(key) and after.squads.row(key) == before.squads.row(key)
     }
   }
+}
+
+spec fn State.has_swum(self, key: SquadKey) -> Bool {
+  @squads.row(key) is some(squad)
+    and contents(squad).legs.size == 4
+    and @contest_at((key.0, key.1)) is some(races)
+    and races.is_done_for(key.2)
 }
 
 pub spec fn is_start_of(
