@@ -167,6 +167,43 @@ test "a cap comes down as far as what's entered, and further once that's withdra
   })
 }
 
+fn id_and_name(id: Str, name: Str) -> Text {
+  json.object().put("id", id).put("name", name).finish()
+}
+
+test "a cap that's too low says who has the highest count" {
+  with_server(() => {
+    venue = open_with(caps_of(5, 40))
+    (seals, otters) = (venue.add_team("Seals"), venue.add_team("Otters"))
+    (x, y) = (venue.add_event("X"), venue.add_event("Y"))
+    _ = seals.enter(y, seals.enter_new(x, "Di"))
+    ann = ["Ann", "Bo", "Cy"].map(name => otters.enter_new(x, name))[0]
+    _ = otters.enter(y, ann)
+    _ = otters.add_squad(venue.add_event("medley", :relay), "A", [ann])
+
+    (team, event) = (id_and_name(otters.id, "Otters"), id_and_name(x.cut_last('/').1 else "", "X"))
+    too_low = [
+      (
+        caps_of(1, 40),
+        "events_per_swimmer",
+        "3,\"team\":{team},\"swimmer\":{id_and_name(ann, "Ann")}",
+      ),
+      (caps_of(3, 1), "entries_per_team", "5,\"team\":{team}"),
+      (caps_of(3, 5, 2), "entries_per_team_per_event", "3,\"team\":{team},\"event\":{event}"),
+    ]
+    settings = venue.host.get(venue.path).body
+    for (caps, cap, over) in too_low {
+      refused = venue.put_caps(caps)
+      expect refusal(refused) == "409 {cap}"
+      expect refused.text_at("message") == "Somebody would already be over that cap on {cap}."
+      expect refused.json_at("over") == "\{\"count\":{over}}"
+      expect venue.host.get(venue.path).body == settings
+    }
+
+    expect venue.put_caps(caps_of(3, 5, 3)).status() == 200
+  })
+}
+
 test "an entry that's scratched or swum holds the caps up, but one in another meet doesn't" {
   with_server(() => {
     (venue, other) = (open_meet("host", gala), open_meet("rival", gala))
