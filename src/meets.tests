@@ -2,7 +2,7 @@
 import random
 import tasks
 import server/scenarios
-import ./clients { create_meet, gala, open_meet, refusal, scratch, sign_up, TestMeet }
+import ./clients { create_meet, gala, open_meet, refusal, scratch, sign_up, TestMeet, TestTeam }
 import ./main
 
 with scenarios
@@ -262,6 +262,37 @@ fn all_fit(listed: [Listed], caps: Caps) -> Bool {
   })
 }
 
+// Returns how many are listed under the same cap as `one`, including itself.
+fn counted_with(one: Listed, listed: [Listed], cap: Str) -> Int {
+  listed.count(other => match cap {
+    "events_per_swimmer" => other.swimmer is not none and other.swimmer == one.swimmer
+    "entries_per_team" => other.team == one.team
+    else => other.team == one.team and other.event == one.event
+  })
+}
+
+// A refusal has to name someone who is over its cap, with their count, and nobody's may be higher.
+fn expect_over(
+  refused: scenarios.Reply,
+  listed: [Listed],
+  caps: Caps,
+  teams: [TestTeam],
+  events: [Text],
+) {
+  (cap, count) = (refused.text_at("error"), refused.int_at("over.count"))
+  expect count > json.parse(json.encode(caps)).at(cap).int()
+  expect listed.map(one => counted_with(one, listed, cap)).max() == count
+  expect listed.any(one => {
+    counted_with(one, listed, cap) == count
+      and teams[one.team].id == refused.text_at("over.team.id")
+      and match cap {
+        "events_per_swimmer" => one.swimmer == some(refused.text_at("over.swimmer.id"))
+        "entries_per_team" => true
+        else => events[one.event].ends_with("/{refused.text_at("over.event.id")}")
+      }
+  })
+}
+
 test "new caps, entries and squads are accepted just when they leave nobody over a cap" (
   seed: u64,
 ) {
@@ -277,8 +308,9 @@ test "new caps, entries and squads are accepted just when they leave nobody over
       if step < 2 {
         wanted = caps_of(1 + rng.below(3), 1 + rng.below(7), meet.Cap.of(rng.below(4)))
         fits = all_fit(listed, wanted)
-        expect venue.put_caps(wanted).status() == if fits { 200 } else { 409 }
-        if fits { caps = wanted }
+        changed = venue.put_caps(wanted)
+        expect changed.status() == if fits { 200 } else { 409 }
+        if fits { caps = wanted } else { expect_over(changed, listed, wanted, teams, events) }
         expect shown_caps(venue) == caps
       } else if step == 2 and not listed.is_empty() {
         gone = listed.remove(rng.below(listed.size))
