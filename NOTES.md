@@ -2,11 +2,7 @@
 
 ## Open questions about the spec
 
-- **Should a host be able to lower a cap below what's already entered?** The ticket on caps lets
-  them go down at any stage, and removes no entry. That would leave someone over a cap, against
-  rule 2. So the rule is kept, and just those changes get 409. A cap can come down as far as the
-  highest count, and further once coaches withdraw entries. Seeded entries can't be withdrawn, so
-  they set a floor. To let existing entries stay over a new cap, rule 2 would have to change.
+None.
 
 ## What must always hold
 
@@ -38,6 +34,7 @@
     score.
 13. Any account that can log in can be appointed by its name.
 14. Clearing a result never lets a coach reseed that final, or change the four who swam a relay.
+15. A refusal of new caps names someone in that meet who really is over, with their true count.
 
 ## Other rules
 

@@ -132,8 +132,10 @@ These paths follow `/meets/:meet`:
 Caps can go up or down at any stage, and apply from the next request. Leaving out
 `entries_per_team_per_event`, or sending null, removes it. Nothing that's entered is ever dropped,
 so a cap that a swimmer or a team would already be over gets 409, with that cap's name as its
-`error`. Other writes wait while a lower cap is checked, which takes two or three seconds in a meet
-with 500,000 swimmers.
+`error`. Its `over` gives whoever has the highest count for that cap, or one of them if several do.
+That has `count` and `team`, with `swimmer` too for `events_per_swimmer`, and `event` too for
+`entries_per_team_per_event`. Each of those three is `{"id": …, "name": …}`. Other writes wait while
+a lower cap is checked, which takes two or three seconds in a meet with 500,000 swimmers.
 
 A refusal looks like `{"error": "events_per_swimmer", "message": "…"}`. A write that's repeated with
 the same `Idempotency-Key` header within a day is done once. A repeat of a seeding, a certification

@@ -7,7 +7,8 @@ import server/private_rows { Private }
 import server/verbs { Verbs }
 import ./access { Viewer }
 import ./meet { Caps, Meet, never_rises, PointsTable }
-import ./state { database, State }
+import ./state { database, State, Swimmer, Tally }
+import ./teams { NameView }
 
 pub fn add_routes(edit router: http.Router<Text>) {
   // allow(mass-assignment): a Meet holds only what its host decides.
@@ -42,13 +43,40 @@ fn change_caps(caller: SignedIn<Text>, request: Request, meet: Str, caps: Caps) 
     viewer = access.writer_for(state, tx, meet)
     viewer.require_host()
     settings = viewer.meet(state)
-    if state.first_too_low(meet, settings.caps, caps) is some(cap) {
-      fail error.conflict("Somebody would already be over that cap on {cap}.", code: "{cap}")
+    if state.first_too_low(meet, settings.caps, caps) is some(over) {
+      return refuse_caps(state, viewer, over)
     }
 
     state.meets.put(meet, Private(meet, Meet { ..settings, caps }))
     http.json_of(200, meet_view(state, viewer))
   })
+}
+
+data OverView { count: Int, team: NameView, swimmer: NameView? = none, event: NameView? = none }
+data CapsRefusal is Json { error: Text, message: Text, over: OverView }
+
+// This is a response and not a failure, since `http.coded_errors` has no room for `over`.
+fn refuse_caps(state: State, viewer: Viewer, over: Tally) -> Response {
+  count = over.count
+  view = match over.who {
+    :swimmer(id) => {
+      Swimmer { team, name } = viewer.swimmer(state, id)
+      OverView { count, team: team_view(state, viewer, team), swimmer: NameView { id, name } }
+    }
+    :team(id) => OverView { count, team: team_view(state, viewer, id) }
+    :team_in_event(team, id) => {
+      event = NameView { id, name: viewer.event(state, id).name }
+      OverView { count, team: team_view(state, viewer, team), event }
+    }
+  }
+
+  cap = over.who.cap().name
+  message = "Somebody would already be over that cap on {cap}."
+  http.json(409, json.encode(CapsRefusal { error: cap, message, over: view }))
+}
+
+fn team_view(state: State, viewer: Viewer, id: Str) -> NameView {
+  NameView { id, name: viewer.team(state, id).name }
 }
 
 type PageSize = Int where 1 <= it <= 200

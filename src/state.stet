@@ -183,11 +183,26 @@ pub fn State.event_count(self, meet_id: Str, swimmer_id: Str) -> Int {
     + @squads.count_by(it => it.swimmer, (meet_id, swimmer_id))
 }
 
-// Returns one of the `later` caps that somebody is already over, or none if everyone fits. They
-// all fit the `earlier` ones, so only a cap that comes down needs any counting.
-pub fn State.first_too_low(self, meet_id: Str, earlier: Caps, later: Caps) -> CapKind? {
-  claim if result is some(cap) {
-    comes_down(cap, earlier, later) and not @fits_cap(meet_id, later, cap)
+// Whose entries a cap counts, by their ids.
+pub type Counted = swimmer(Text) | team(Text) | team_in_event(team: Text, event: Text)
+
+pub table Counted.cap(self) -> CapKind {
+  :swimmer(_)          => :events_per_swimmer
+  :team(_)             => :entries_per_team
+  :team_in_event(_, _) => :entries_per_team_per_event
+}
+
+pub data Tally { who: Counted, count: Int }
+
+// Finds one of the `later` caps that somebody is already over, and returns whoever has the highest
+// count for it, or none if everyone fits. They all fit the `earlier` ones, so only a cap that comes
+// down needs any counting.
+pub fn State.first_too_low(self, meet_id: Str, earlier: Caps, later: Caps) -> Tally? {
+  claim if result is some(top) {
+    comes_down(top.who.cap(), earlier, later)
+      and @is_highest(meet_id, top.who.cap(), result)
+      and not allows(later, top.who.cap(), top.count)
+      and not @fits_cap(meet_id, later, top.who.cap())
   }
 
   claim every cap: CapKind {
@@ -197,28 +212,63 @@ pub fn State.first_too_low(self, meet_id: Str, earlier: Caps, later: Caps) -> Ca
   // So the caps that weren't counted hold everyone too.
   claim if result is none and @fits_caps(meet_id, earlier) { @fits_caps(meet_id, later) }
 
-  if later.events_per_swimmer < earlier.events_per_swimmer {
-    swimmers = @swimmers.all().under(meet_id).keys()
-    if swimmers.any(((_, id)) => @event_count(meet_id, id) > later.events_per_swimmer) {
-      return :events_per_swimmer
-    }
+  if later.events_per_swimmer < earlier.events_per_swimmer
+      and @top_swimmer(meet_id) is some(top)
+      and top.count > later.events_per_swimmer {
+    return top
   }
 
-  teams = @teams.all().under(meet_id).keys()
   if later.entries_per_team < earlier.entries_per_team
-      and teams.any(((_, id)) => @count_in_meet(meet_id, id) > later.entries_per_team) {
-    return :entries_per_team
+      and @top_team(meet_id) is some(top)
+      and top.count > later.entries_per_team {
+    return top
   }
 
   most = try later.entries_per_team_per_event
   if earlier.entries_per_team_per_event is some(was) and most >= was { return none }
-  for (_, event_id) in @events.all().under(meet_id).keys() {
-    if teams.any(((_, id)) => @count_in_event(meet_id, event_id, id) > most) {
-      return :entries_per_team_per_event
+  top = try @top_team_in_event(meet_id)
+  if top.count > most { top } else { none }
+}
+
+fn State.top_swimmer(self, meet_id: Str) -> Tally? {
+  claim @is_highest(meet_id, :events_per_swimmer, result)
+
+  swimmers = @swimmers.all().under(meet_id).keys()
+  (_, id) = try swimmers.max_by(key => @event_count(meet_id, key.1))
+  Tally { who: :swimmer(id), count: @event_count(meet_id, id) }
+}
+
+fn State.top_team(self, meet_id: Str) -> Tally? {
+  claim @is_highest(meet_id, :entries_per_team, result)
+
+  teams = @teams.all().under(meet_id).keys()
+  (_, id) = try teams.max_by(key => @count_in_meet(meet_id, key.1))
+  Tally { who: :team(id), count: @count_in_meet(meet_id, id) }
+}
+
+fn State.top_team_in_event(self, meet_id: Str) -> Tally? {
+  claim @is_highest(meet_id, :entries_per_team_per_event, result)
+
+  (teams, events) = (@teams.all().under(meet_id).keys(), @events.all().under(meet_id).keys())
+  var highest: Tally? = none
+  for at, (_, event_id) in events {
+    invariant if highest is some(top) {
+      top.who is :team_in_event(_, _) and @true_count(meet_id, top.who) == top.count
     }
+
+    invariant every done in events[..at] {
+      every team in teams {
+        highest is some(top) and @count_in_event(meet_id, done.1, team.1) <= top.count
+      }
+    }
+
+    (_, id) = try teams.max_by(key => @count_in_event(meet_id, event_id, key.1))
+    count = @count_in_event(meet_id, event_id, id)
+    if highest is some(top) and top.count >= count { continue }
+    highest = Tally { who: :team_in_event(id, event_id), count }
   }
 
-  none
+  highest
 }
 
 pub State is saved_state.Stored {

@@ -76,31 +76,56 @@ pub spec fn State.fits_caps(self, meet_id: Text, caps: Caps) -> Bool {
 
 // None of a meet's swimmers or teams is over this one of `caps`, counting legs and squads.
 pub spec fn State.fits_cap(self, meet_id: Text, caps: Caps, cap: CapKind) -> Bool {
+  every who: Counted {
+    if who.cap() == cap and @true_count(meet_id, who) is some(count) { allows(caps, cap, count) }
+  }
+}
+
+pub spec fn allows(caps: Caps, cap: CapKind, count: Int) -> Bool {
   match cap {
-    :events_per_swimmer => every key: (Text, Text) {
-      if key.0 == meet_id and @swimmers.row(key) is not none {
-        counted(@entries.rows_with(it => it.swimmer, key))
-            + counted(@squads.rows_with(it => it.swimmer, key))
-          <= caps.events_per_swimmer
-      }
-    }
-    :entries_per_team => every key: (Text, Text) {
-      if key.0 == meet_id and @teams.row(key) is not none {
-        counted(@entries.rows_with(it => it.team, key))
-            + counted(@squads.rows_with(it => it.team, key))
-          <= caps.entries_per_team
-      }
-    }
-    :entries_per_team_per_event => every key: (Text, Text, Text) {
-      if key.0 == meet_id
-          and @events.row((meet_id, key.1)) is not none
-          and @teams.row((meet_id, key.2)) is not none
-          and caps.entries_per_team_per_event is some(most) {
-        @entries.count_in(:under(key)) + counted(@squads.rows_with(it => it.team_in_event, key))
-          <= most
-      }
+    :events_per_swimmer => count <= caps.events_per_swimmer
+    :entries_per_team => count <= caps.entries_per_team
+    :entries_per_team_per_event => if caps.entries_per_team_per_event is some(most) {
+      count <= most
     }
   }
+}
+
+// Their count toward their cap, with legs and squads, or none if they aren't in the meet.
+pub spec fn State.true_count(self, meet_id: Text, who: Counted) -> Int? {
+  match who {
+    :swimmer(id) => {
+      if @swimmers.row((meet_id, id)) is none { return none }
+      counted(@entries.rows_with(it => it.swimmer, (meet_id, id)))
+        + counted(@squads.rows_with(it => it.swimmer, (meet_id, id)))
+    }
+    :team(id) => {
+      if @teams.row((meet_id, id)) is none { return none }
+      counted(@entries.rows_with(it => it.team, (meet_id, id)))
+        + counted(@squads.rows_with(it => it.team, (meet_id, id)))
+    }
+    :team_in_event(team, event) => {
+      if @teams.row((meet_id, team)) is none or @events.row((meet_id, event)) is none {
+        return none
+      }
+
+      @entries.count_in(:under((meet_id, event, team)))
+        + counted(@squads.rows_with(it => it.team_in_event, (meet_id, event, team)))
+    }
+  }
+}
+
+// This is someone in the meet, with their true count toward that cap, and nobody's is higher. It's
+// none only if there's nobody to count.
+pub spec fn State.is_highest(self, meet_id: Text, cap: CapKind, found: Tally?) -> Bool {
+  (if found is some(top) {
+    top.who.cap() == cap and @true_count(meet_id, top.who) == top.count
+  })
+    and every other: Counted {
+      if other.cap() == cap and @true_count(meet_id, other) is some(count) {
+        found is some(top) and count <= top.count
+      }
+    }
 }
 
 // The store stops counting at a number of rows that the quotas put far out of reach.

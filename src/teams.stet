@@ -15,7 +15,7 @@ pub fn add_routes(edit router: http.Router<Text>) {
 }
 
 data Named is Json { name: Name }
-data NameView is Json { id: Text, name: Text }
+pub data NameView is Json { id: Text, name: Text }
 data TeamsView is Json { teams: List<NameView> }
 data SwimmersView is Json { swimmers: List<NameView> }
 
