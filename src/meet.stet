@@ -6,6 +6,23 @@ import unicode
 pub type Name = Text
   where not unicode.trim(it).is_empty() and it.char_count() <= 100, "must have 1 to 100 characters"
 
+// A new name has to pass this. It isn't part of the type, since names that were saved may not.
+pub fn is_printable(name: Str) -> Bool {
+  for c in name.chars {
+    if Int(c) is 0x00..=0x1f | 0x7f..=0x9f | 0x2028 | 0x2029 { return false }
+  }
+
+  true
+}
+
+test "just the control characters and the two separators can't be printed" {
+  for code in 0..=0x10ffff {
+    c = Char.of(u32(code)) else continue
+    is_refused = code < 32 or 127 <= code < 160 or c == '\u{2028}' or c == '\u{2029}'
+    expect is_printable("Ann{c}") == not is_refused
+  }
+}
+
 pub type LaneCount = Int where 1 <= it <= 12
 pub type AlternateCount = Int where 1 <= it <= 100
 pub type Cap = Int where it >= 1

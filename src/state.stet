@@ -327,6 +327,15 @@ pub State is saved_state.Stored {
     kept_own_points = tx.keeps_rule("an event's own points never rise", own_points_fall)
     proved require kept_own_points
 
+    names_print = meets.all_new_values(before.meets, row => contents(row).name, meet.is_printable)
+      and teams.all_new_values(before.teams, row => contents(row).name, meet.is_printable)
+      and swimmers.all_new_values(before.swimmers, row => contents(row).name, meet.is_printable)
+      and events.all_new_values(before.events, row => contents(row).name, meet.is_printable)
+      and squads.all_new_values(before.squads, row => contents(row).name, meet.is_printable)
+
+    kept_names = tx.keeps_rule("a new name has no control characters", names_print)
+    proved require kept_names
+
     host_gives_roles = roles.all_changes(before.roles, ((meet_id, member_id), _, new_role) => {
       is_own = member_id == tx.user_id
       before.role(meet_id, tx.user_id) == :host

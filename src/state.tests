@@ -392,6 +392,34 @@ test "a squad is owned by the meet in its key" {
   expect coach_may(state => state.squads.put(("m", "y", "b"), squad)) == (owner == "m")
 }
 
+fn squad_named(name: Name, legs: Legs = []) -> Private<Squad> {
+  Private("m", Squad { team: "otters", name, legs, best_time: none })
+}
+
+test "a new name has no control characters" {
+  name: Name = each("Ann Lee", "Ann\nLee")
+  swimmer = Private("m", Swimmer { team: "otters", name })
+  verdicts = [
+    is_allowed("host", state => state.meets.put("n", Private("n", Meet { ..gala, name }))),
+    is_allowed("host", state => state.teams.put(("m", "eels"), Private("m", Team { name }))),
+    is_allowed("host", state => state.events.put(("m", "sprint"), Private("m", Event { name }))),
+    coach_may(state => state.swimmers.put(("m", "bo"), swimmer)),
+    coach_may(state => state.squads.put(("m", "y", "b"), squad_named(name))),
+    coach_may(state => state.squads.put(("m", "x", "a"), squad_named(name))),
+  ]
+  expect verdicts == [name == "Ann Lee"; 6]
+}
+
+test "a name that's already saved holds nothing up" {
+  var before = with_relays()
+  settings = Meet { ..gala, name: "A\nB" }
+  before.meets.put("m", Private("m", settings))
+  before.squads.put(("m", "x", "a"), squad_named("A\nB"))
+  with_di = squad_named("A\nB", ["di"])
+  expect is_allowed_from(before, "host", state => raise_caps(edit state, "m", settings))
+  expect is_allowed_from(before, "coach", state => state.squads.put(("m", "x", "a"), with_di))
+}
+
 test "only a relay has squads, and it has no entries" {
   expect not coach_may(state => put_squad(edit state, "back", "b", []))
   expect not coach_may(state => put_squad(edit state, "nothing", "b", []))
