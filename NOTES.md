@@ -79,6 +79,8 @@ None.
 - Where several refusals fit a squad's `PUT`, `certified` comes first, then `has_result`, then
   `seeded`. They apply even if it would change nothing. A late new squad or withdrawal always gets
   `seeded`.
+- A name's control characters are refused once the caller is known to have the right role, and ahead
+  of any 409.
 - Any write to the squads of an individual event, or to the entries of a relay, gets `wrong_format`.
   Reading them gives an empty list.
 - A scratched squad's swimmers can't join another squad of that relay until they're taken out, which

@@ -146,6 +146,10 @@ swimmers, and an event 1,000 entries or squads. A name can have 100 characters, 
 day. There can be 100 alternates, and points for 100 places, up to 10,000 each. An event's swim-offs
 can have 2,000 swims in all.
 
+A new name for a meet, team, swimmer, event or squad gets 400 with `"field": "name"` if it has any
+of U+0000 to U+001F, U+007F to U+009F, U+2028 or U+2029. Names that were saved with those stay as
+they are, and a squad's `PUT` may repeat its own.
+
 ## What's proved
 
 For every route, and also checked at each write:

@@ -41,6 +41,7 @@ fn add(caller: SignedIn<Text>, request: Request, meet: Str, new: NewEvent) -> Re
   database.write(request, caller, (state, tx) => {
     viewer = access.writer_for(state, tx, meet)
     viewer.require_host()
+    meets.check_name(new.name)
     if new.points is some(points) { meets.check_points(points) }
     (id, event) =
       (tx.new_id(), Event { name: new.name, format: new.format, own_points: new.points })

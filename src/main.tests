@@ -606,7 +606,7 @@ test "a meet with the longest settings is made once, and its repeat gets the sam
   with_server(() => {
     most = Int.max_value()
     longest = meet.Meet {
-      name: "\u{1}".repeat(100),
+      name: "🏊".repeat(100),
       lanes: 12,
       alternates: 100,
       points: List.filled(100, 10_000),

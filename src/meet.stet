@@ -8,11 +8,7 @@ pub type Name = Text
 
 // A new name has to pass this. It isn't part of the type, since names that were saved may not.
 pub fn is_printable(name: Str) -> Bool {
-  for c in name.chars {
-    if Int(c) is 0x00..=0x1f | 0x7f..=0x9f | 0x2028 | 0x2029 { return false }
-  }
-
-  true
+  name.char_list().all(c => Int(c) is not 0x00..=0x1f | 0x7f..=0x9f | 0x2028 | 0x2029)
 }
 
 test "just the control characters and the two separators can't be printed" {

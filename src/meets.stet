@@ -6,7 +6,7 @@ import server/http { Created, Reply, Request, Response, SignedIn }
 import server/private_rows { Private }
 import server/verbs { Verbs }
 import ./access { Viewer }
-import ./meet { Caps, Meet, never_rises, PointsTable }
+import ./meet { Caps, is_printable, Meet, never_rises, PointsTable }
 import ./state { database, State, Swimmer, Tally }
 import ./teams { NameView }
 
@@ -24,12 +24,19 @@ data MeetView is Json { id: Text, meet: format.Flat<Meet> }
 
 fn create(caller: SignedIn<Text>, request: Request, new: Meet) -> Response {
   database.write(request, caller, (state, tx) => {
+    check_name(new.name)
     check_points(new.points)
     id = tx.new_id()
     state.meets.insert(id, Private(id, new))
     state.roles.insert((id, tx.user_id), :host)
     Created(MeetView { id, meet: format.Flat(new) }).respond()
   })
+}
+
+pub fn check_name(name: Str) {
+  if not is_printable(name) {
+    fail error.with_field(error.bad_request("can't have control characters or line breaks"), "name")
+  }
 }
 
 pub fn check_points(points: PointsTable) {

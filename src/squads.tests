@@ -121,7 +121,7 @@ test "only its own team's coach changes a squad, and an outsider can't tell that
 test "a squad with the longest names is made once, and its repeat gets the same reply" {
   with_server(() => {
     Relay { venue, otters, event, .. } = open_relay()
-    name = "\u{1}".repeat(100)
+    name = "🏊".repeat(100)
     body = squad_body(name, List.filled_by(4, _ => otters.add_swimmer(name)), 86_400.00)
     coach = otters.coach.with_header("idempotency-key", "once")
     (first, second) = (coach.post("{event}/squads", body), coach.post("{event}/squads", body))

@@ -5,6 +5,7 @@ import server/private_rows { Private }
 import server/verbs { Verbs }
 import ./access
 import ./meet { Name }
+import ./meets
 import ./state { database, Swimmer, Team }
 
 pub fn add_routes(edit router: http.Router<Text>) {
@@ -22,6 +23,7 @@ data SwimmersView is Json { swimmers: List<NameView> }
 fn add_team(caller: SignedIn<Text>, request: Request, meet: Str, new: Named) -> Response {
   database.write(request, caller, (state, tx) => {
     access.writer_for(state, tx, meet).require_host()
+    meets.check_name(new.name)
     id = tx.new_id()
     state.teams.insert((meet, id), Private(meet, Team { name: new.name }))
     Created(NameView { id, name: new.name }).respond()
@@ -49,6 +51,7 @@ fn add_swimmer(
     viewer = access.writer_for(state, tx, meet)
     _ = viewer.team(state, team)
     viewer.require_coach_of(team)
+    meets.check_name(new.name)
     id = tx.new_id()
     state.swimmers.insert((meet, id), Private(meet, Swimmer { team, name: new.name }))
     Created(NameView { id, name: new.name }).respond()
