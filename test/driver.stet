@@ -62,3 +62,15 @@ pub fn named(name: Str) -> Text { json.object().put("name", name).finish() }
 pub fn squad_body(name: Str, legs: [Text]) -> Text {
   json.object().put("name", name).put("legs", legs).finish()
 }
+
+pub fn ids(client: web.Client, path: Url, list: Str) -> List<Text> {
+  json.parse(client.get(path).body).at(list).items().map(item => item.at("id").text())
+}
+
+// `expected` is a status and a code, as in "409 seeded".
+pub fn expect_refusal(client: web.Client, method: Str, path: Url, body: Str, expected: Str) {
+  :response(reply) = client.send(path, web.Request { method, body: :json(body) })
+    else panic("the server didn't answer")
+  code = json.parse(reply.body).at("error").text()
+  if "{reply.status} {code}" != expected { panic("a request got the wrong refusal") }
+}

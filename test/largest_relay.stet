@@ -4,7 +4,7 @@ import exec
 import json
 import settings
 import web
-import ./driver { add, named, put_caps, put_time, sign_up, squad_body, start, swim }
+import ./driver { add, expect_refusal, named, put_caps, put_time, sign_up, squad_body, start, swim }
 
 const long_name = "🏊".repeat(100)
 
@@ -66,6 +66,19 @@ fn main() {
   refusal = ""
   swim(ref, meet, event, "final", squads[..999], gap: 0) catch e { refusal = e.code }
   if refusal != "409" { panic("a tie of 999 was certified") }
+
+  // Every result is cleared, which frees no squad, and is then recorded again.
+  for squad in squads[..999] {
+    result: Url = "/meets/{meet}/events/{event}/races/final/results/{squad}"
+    _ = ref.request(result, web.Request { method: "DELETE" })
+  }
+
+  last: Url = "/meets/{meet}/events/{event}/squads/{squads[998]}"
+  expect_refusal(coaches[3], "PUT", last, squad_body(long_name, []), "409 has_result")
+  for squad in squads[108..999] {
+    put_time(ref, "/meets/{meet}/events/{event}/races/final/results/{squad}", "time", 30)
+  }
+
   for i, squad in squads[..108] {
     put_time(ref, "/meets/{meet}/events/{event}/races/final/results/{squad}", "time", 1 + i / 12)
   }

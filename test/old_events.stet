@@ -5,7 +5,7 @@ import io
 import json
 import settings
 import web
-import ./driver { add, log_in, sign_up, squad_body, start, swim }
+import ./driver { add, expect_refusal, ids, log_in, sign_up, squad_body, start, swim }
 
 // The server of that time wrote these files, so today's can't make them again. The meet has the
 // points [6, 4, 1], and allows each swimmer two events. Ann and Bo are Otters, and Sam is a Seal.
@@ -13,24 +13,12 @@ import ./driver { add, log_in, sign_up, squad_body, start, swim }
 // preliminaries, and Ann has her time.
 const old_data = embed "old_events_data/"
 
-fn ids(client: web.Client, path: Url, list: Str) -> List<Text> {
-  json.parse(client.get(path).body).at(list).items().map(item => item.at("id").text())
-}
-
 fn expect_scores(client: web.Client, meet: Str, expected: Str) {
   reply = json.parse(client.get("/meets/{meet}/scores").body)
   scores = reply.at("teams")
     .items()
     .map(team => "{team.at("name").text()} {team.at("exact_points").text()}")
   if scores.join(", ") != expected { panic("the scores are wrong") }
-}
-
-// `expected` is a status and a code, as in "409 seeded".
-fn expect_refusal(client: web.Client, method: Str, path: Url, body: Str, expected: Str) {
-  :response(reply) = client.send(path, web.Request { method, body: :json(body) })
-    else panic("the server didn't answer")
-  code = json.parse(reply.body).at("error").text()
-  if "{reply.status} {code}" != expected { panic("a request got the wrong refusal") }
 }
 
 fn main() {
