@@ -70,7 +70,8 @@ None.
 - A scratch can't be undone, and the entry still counts toward the caps. A result that the swimmer
   already has stands, but can't take them to the final. A referee can still replace that result.
   Clearing it empties their lane for good.
-- A result that was cleared before the server kept track of those doesn't count as one that was had.
+- A result that an older version of the server cleared doesn't close a final or fix a squad's legs.
+  One that it saved, and that's cleared now, does.
 - Everyone who is level with the last alternate is an alternate too.
 - After preliminaries, only finalists score, even if more places have points than there are lanes.
 - A tie of more than twelve is refused if any of the places that it covers earns points.
@@ -79,8 +80,7 @@ None.
 - Where several refusals fit a squad's `PUT`, `certified` comes first, then `has_result`, then
   `seeded`. They apply even if it would change nothing. A late new squad or withdrawal always gets
   `seeded`.
-- A name's control characters are refused once the caller is known to have the right role, and ahead
-  of any 409.
+- A name with a control character gets its 400 after any 403, and ahead of any 409.
 - Any write to the squads of an individual event, or to the entries of a relay, gets `wrong_format`.
   Reading them gives an empty list.
 - A scratched squad's swimmers can't join another squad of that relay until they're taken out, which

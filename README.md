@@ -139,7 +139,8 @@ a lower cap is checked, which takes two or three seconds in a meet with 500,000 
 
 A refusal looks like `{"error": "events_per_swimmer", "message": "…"}`. A write that's repeated with
 the same `Idempotency-Key` header within a day is done once. A repeat of a seeding, a certification
-or a scratch may show the event as it is by then.
+or a scratch may show the event as it is by then. After someone loses a role in any meet, their
+repeats of earlier writes may get 409 `already_done`.
 
 A host can have 1,000 meets. A meet can have 2,000 people, 500 teams and 500 events, a team 1,000
 swimmers, and an event 1,000 entries or squads. A name can have 100 characters, and a time can be a
@@ -160,6 +161,8 @@ For every route, and also checked at each write:
 - Only a referee seeds an event, sets or clears a result, or certifies a race. A coach's scratch
   moves nobody else and wipes no result, unless it replaces a swim-off that's no longer needed, or a
   final that follows preliminaries and hasn't started.
+- Such a final starts with its first result. Clearing results doesn't undo that, and nor does
+  anything else but a referee's scratch.
 - No entry, squad or leg takes a swimmer or a team over a cap. Once an event is seeded, it stays
   seeded, and nothing about its entries or squads changes but their legs.
 - Only a meet's host changes its caps. That alters no entry, squad, leg, lane, result or score, and
@@ -169,6 +172,8 @@ For every route, and also checked at each write:
 - A certified race never changes, and nor do a meet's name, lanes, alternates and points, an event's
   format and points, or the names of teams, swimmers and events.
 - In a new meet's points or an event's own, no place is worth more than an earlier one.
+- Every new name of a meet, team, swimmer, event or squad passes the check for control characters.
+  Which characters that check refuses is only tested, on all of them.
 
 For every event that any route stores:
 
@@ -177,7 +182,8 @@ For every event that any route stores:
   nobody, and loses only those who scratch. Later races are seeded by preliminary times.
 - In a timed final or a relay, nobody is in an earlier heat than someone with a slower best time,
   and no certified tie of more than twelve covers a place that earns points.
-- Every squad with a time has four legs.
+- Every squad with a time has four legs. One that has had any result while it had four never
+  changes, even if that result is cleared or the squad scratches.
 - In every race, each swimmer has one of the meet's lanes to themselves, and nobody is nearer the
   center than someone in their heat with a faster seed time.
 - A race is seeded in as few heats as will hold it, with no empty lane nearer the center than a used
@@ -220,8 +226,10 @@ For the checks that routes make:
 - It can be certified once everyone in it has a result, and no sooner. The exception is a tie of
   more than twelve for a place that earns points.
 - It takes a scratch unless the swimmer has already scratched, or has qualified for a final that has
-  a result. An event that's over takes none.
-- A new cap is found too low only if a swimmer or a team really would be over it.
+  a result. A coach's is also refused if that final had one that was cleared. An event that's over
+  takes none.
+- A new cap is found too low only if a swimmer or a team really would be over it. The one that's
+  found is in that meet and over that cap, with their true count, and nobody's count is higher.
 - A meet's settings, times and results, and the names of its teams, swimmers, events and squads, can
   be read only for someone who has a role in it. That check gives everyone else the same refusal.
 
@@ -247,7 +255,9 @@ For the checks that routes make:
   to 100, in every pool: exactly which heat each swimmer gets, and when heat 1 takes the slowest
   three.
 - Against a second model, with caps that keep changing: which entries, squads and new caps are
-  accepted.
+  accepted, and whom a refusal of new caps names.
+- Against a third, with results that are recorded and cleared: when a squad's legs can change.
+- That any account that can log in can be appointed, with drawn names.
 - On a simulated server: that fair requests succeed, each refusal's code, how points are rounded,
   the legs that replies show, requests that race or are repeated, and crashes and disk faults during
   certification.
@@ -256,7 +266,8 @@ For the checks that routes make:
 - On the built program: an event with 1,000 swimmers and a relay with 1,000 squads, which then have
   to survive a kill. A meet that was saved when every heat was dealt and points could rise, which
   has to keep both, finish and take new caps. And one from before there were formats, which gains a
-  relay.
+  relay. A third has names with control characters, an account named by an email address, and
+  results that are cleared before and after the upgrade.
 
 The quotas aren't proved, but are checked at each write. So is the rule that a squad lists at most
 four swimmers, each once.

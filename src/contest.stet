@@ -165,6 +165,13 @@ pub fn Contest.record(
 
   claim if (old self).has_started_final() { @has_started_final() }
 
+  // Any result counts as a swim, and nothing else does.
+  claim if succeeds and outcome is not none { @current is some(open) and open.has_swum(swimmer) }
+
+  claim if old @current is some(earlier) and @current is some(later) {
+    later.cleared == earlier.cleared or earlier.swim_of(swimmer)?.outcome is not none
+  }
+
   var changed = @open_race(race_name)
   at = changed.swims.find_where(each => each.entrant.swimmer == swimmer)
     else fail Refusal.not_in_race

@@ -6,6 +6,7 @@ spec fn is_newly_seeded(open: Race, lanes: Int) -> Bool {
     and race.is_packed(open.swims, lanes)
     and race.has_slowest_first(open.swims)
     and (if open.round is :timed_final { race.has_heats_by_rank(open.swims) })
+    and open.cleared.is_empty()
     and every swim in open.swims { swim.outcome is none }
 }
 
