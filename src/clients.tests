@@ -1,8 +1,12 @@
-// What the scenario tests share: people who are signed in, and the requests that they send.
+// What the scenario tests share: the real server on a simulated network, disk and clock, people who
+// are signed in to it, and the requests that they send.
 import json
 import server/scenarios { Reply, TestClient, anonymous, as_user }
+import ./main
 import ./meet { Caps, Format, Meet, PointsTable }
 import ./race { Seconds, Time }
+
+pub fn with_server(scenario: fn()) { scenarios.run(main.main, scenario) }
 
 pub const gala = Meet {
   name: "Gala",
@@ -187,4 +191,17 @@ pub fn TestTeam.put_squad(
   best_time: Time? = none,
 ) -> Reply {
   @coach.put("{event}/squads/{id}", squad_body(name, legs, best_time))
+}
+
+// An event whose preliminaries are certified. `ids` has Ann, Bo, Cy, Di and Ed, or the first few.
+pub data Finals { venue: TestMeet, otters: TestTeam, event: Text, ids: List<Text> }
+
+// Enters one Otter for each of `times`, and certifies preliminaries in which they swim those.
+pub fn reach_final(settings: Meet = gala, times: [Str] = ["30", "31", "32", "33", "34"]) -> Finals {
+  venue = open_meet("host", settings)
+  (otters, event) = (venue.add_team("otters"), venue.add_event("free"))
+  ids = ["Ann", "Bo", "Cy", "Di", "Ed"][..times.size].map(name => otters.enter_new(event, name))
+  _ = venue.ref.post("{event}/seed", "")
+  expect venue.swim(event, "prelims", ids, times).status() == 200
+  Finals { venue, otters, event, ids }
 }

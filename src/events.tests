@@ -1,13 +1,12 @@
 // Timed finals, on the real server. Each swimmer's name is their rank by best time.
 import server/scenarios
-import ./clients { gala, lanes, names, open_meet, placings, refusal, scratch, TestMeet, TestTeam }
-import ./main
+import ./clients {
+  with_server, gala, lanes, names, open_meet, placings, refusal, scratch, TestMeet, TestTeam,
+}
 import ./meet { LaneCount }
 import ./race { Seconds }
 
 with scenarios
-
-fn with_server(scenario: fn()) { scenarios.run(main.main, scenario) }
 
 // `ids` has the swimmers, fastest first.
 data TimedFinal { venue: TestMeet, otters: TestTeam, event: Text, ids: List<Text> }

@@ -6,15 +6,13 @@ import server/request_search
 import server/scenarios { Reply, TestClient, anonymous }
 import server/two_worlds
 import ./clients {
-  create_meet, gala, lanes, log_in, named, names, open_meet, refusal, scratch, sign_up, TestMeet,
-  TestTeam,
+  with_server, Finals, reach_final, create_meet, gala, lanes, log_in, named, names, open_meet,
+  refusal, scratch, sign_up, TestMeet, TestTeam,
 }
 import ./meet
 import ./meet_model
 
 with scenarios
-
-fn with_server(scenario: fn()) { scenarios.run(main, scenario) }
 
 // ## Accounts and meets
 
@@ -355,18 +353,6 @@ test "an event has as many alternates as the host asked for" {
 
 // ## Scratches
 
-// An event whose preliminaries Ann, Bo, Cy, Di and Ed have finished in that order.
-data Finals { venue: TestMeet, otters: TestTeam, event: Text, ids: List<Text> }
-
-fn reach_final() -> Finals {
-  venue = open_meet("host", gala)
-  (otters, event) = (venue.add_team("otters"), venue.add_event("free"))
-  ids = ["Ann", "Bo", "Cy", "Di", "Ed"].map(name => otters.enter_new(event, name))
-  _ = venue.ref.post("{event}/seed", "")
-  expect venue.swim(event, "prelims", ids, ["30", "31", "32", "33", "34"]).status() == 200
-  Finals { venue, otters, event, ids }
-}
-
 test "a swimmer's coach or a referee scratches them, and an alternate moves in" {
   with_server(() => {
     Finals { venue, otters, event, ids } = reach_final()
@@ -431,19 +417,11 @@ test "a scratch that races with a result in the final never wipes that result ou
   })
 }
 
-// In two lanes, Ann and Bo reach the final ahead of Cy, who swims 32.00, and Di.
-fn reach_final_of_two(di_time: Str) -> Finals {
-  venue = open_meet("host", meet.Meet { ..gala, lanes: 2, points: [9, 7, 6] })
-  (otters, event) = (venue.add_team("otters"), venue.add_event("free"))
-  ids = ["Ann", "Bo", "Cy", "Di"].map(name => otters.enter_new(event, name))
-  _ = venue.ref.post("{event}/seed", "")
-  expect venue.swim(event, "prelims", ids, ["30", "31", "32", di_time]).status() == 200
-  Finals { venue, otters, event, ids }
-}
+const two_lanes = meet.Meet { ..gala, lanes: 2, points: [9, 7, 6] }
 
 test "a coach can't scratch a finalist once the final has had a result, even if it's cleared" {
   with_server(() => {
-    Finals { venue, otters, event, ids } = reach_final_of_two(di_time: "32")
+    Finals { venue, otters, event, ids } = reach_final(two_lanes, ["30", "31", "32", "32"])
     expect venue.record(event, "final", ids[0], "disqualified").status() == 204
     expect venue.clear(event, "final", ids[0]).status() == 204
     expect refusal(scratch(otters.coach, event, ids[0])) == "409 final_started"
@@ -464,7 +442,7 @@ test "a coach can't scratch a finalist once the final has had a result, even if 
 
 test "a referee can scratch a finalist while the final has no result, which opens it to coaches" {
   with_server(() => {
-    Finals { venue, otters, event, ids } = reach_final_of_two(di_time: "33")
+    Finals { venue, otters, event, ids } = reach_final(two_lanes, ["30", "31", "32", "33"])
     expect venue.record(event, "final", ids[0], "30").status() == 204
     expect refusal(scratch(venue.ref, event, ids[0])) == "409 final_started"
     expect venue.clear(event, "final", ids[0]).status() == 204

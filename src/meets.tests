@@ -2,12 +2,11 @@
 import random
 import tasks
 import server/scenarios
-import ./clients { create_meet, gala, open_meet, refusal, scratch, sign_up, TestMeet, TestTeam }
-import ./main
+import ./clients {
+  with_server, create_meet, gala, open_meet, refusal, scratch, sign_up, TestMeet, TestTeam,
+}
 
 with scenarios
-
-fn with_server(scenario: fn()) { scenarios.run(main.main, scenario) }
 
 fn caps_of(swimmer: Int, team: Int, team_in_event: meet.Cap? = none) -> Caps {
   Caps {

@@ -1,12 +1,9 @@
 // Which new names are taken, on the real server.
 import json
 import server/scenarios
-import ./clients { gala, named, open_meet, squad_body, TestMeet, TestTeam }
-import ./main
+import ./clients { with_server, gala, named, open_meet, squad_body, TestMeet, TestTeam }
 
 with scenarios
-
-fn with_server(scenario: fn()) { scenarios.run(main.main, scenario) }
 
 // A meet with a relay that isn't seeded, and has one squad.
 data Scene { venue: TestMeet, otters: TestTeam, relay: Text, squad: Text }

@@ -2,12 +2,9 @@
 import json
 import random
 import server/scenarios { anonymous, as_user }
-import ./clients { gala, named, names, open_meet, refusal, TestTeam }
-import ./main
+import ./clients { with_server, gala, named, names, open_meet, refusal, TestTeam }
 
 with scenarios
-
-fn with_server(scenario: fn()) { scenarios.run(main.main, scenario) }
 
 // `path` is "/join" or "/login". This sends JSON, so that any name arrives as it's written.
 fn sign_in(path: Str, name: Str) -> scenarios.Reply {

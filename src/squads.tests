@@ -3,16 +3,13 @@ import random
 import tasks
 import server/scenarios
 import ./clients {
-  gala, lanes, names, open_meet, placings, refusal, scratch, sign_up, squad_body, TestMeet,
-  TestTeam,
+  with_server, gala, lanes, names, open_meet, placings, refusal, scratch, sign_up, squad_body,
+  TestMeet, TestTeam,
 }
-import ./main
 import ./meet { Caps, Meet }
 import ./race { Time }
 
 with scenarios
-
-fn with_server(scenario: fn()) { scenarios.run(main.main, scenario) }
 
 // A relay in six lanes that has no squads yet. `ids` has eight Otters.
 data Relay { venue: TestMeet, otters: TestTeam, seals: TestTeam, event: Text, ids: List<Text> }
