@@ -1,7 +1,7 @@
 // Which new names are taken, on the real server.
 import json
 import server/scenarios
-import ./clients { with_server, gala, named, open_meet, squad_body, TestMeet, TestTeam }
+import ./clients { gala, named, open_meet, TestMeet, TestTeam, with_server }
 
 with scenarios
 

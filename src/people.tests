@@ -1,10 +1,47 @@
-// Appointing people by the names of their accounts, on the real server.
+// Giving people their roles in a meet, and ending them, on the real server.
 import json
 import random
 import server/scenarios { anonymous, as_user }
-import ./clients { with_server, gala, named, names, open_meet, refusal, TestTeam }
+import ./clients {
+  create_meet, gala, named, names, open_meet, refusal, sign_up, TestTeam, with_server,
+}
 
 with scenarios
+
+// ## Roles
+
+test "a meet is seen only by those who have a role in it, for as long as they have it" {
+  with_server(() => {
+    (host, ref) = (sign_up("host"), sign_up("ref"))
+    path = create_meet(host, gala)
+    expect ref.get(path).status() == 404 and ref.get("/meets").int_at("meets.size") == 0
+
+    ref_id = host.post("{path}/referees", named("ref")).text_at("id")
+    expect ref.get(path).text_at("name") == "Gala"
+    expect ref.get("/meets").text_at("meets.0.name") == "Gala"
+    expect ref.get("{path}/people").text_at("people.1.role") == "referee"
+
+    expect host.delete("{path}/people/{ref_id}").status() == 204
+    expect ref.get(path).status() == 404 and ref.get("/meets").int_at("meets.size") == 0
+  })
+}
+
+test "the host gives each person one role, which they can give up" {
+  with_server(() => {
+    (host, ref) = (sign_up("host"), sign_up("ref"))
+    path = create_meet(host, gala)
+    ref_id = host.post("{path}/referees", named("ref")).text_at("id")
+    host_id = host.get("{path}/people").text_at("people.0.id")
+    expect refusal(host.post("{path}/referees", named("host"))) == "409 has_role"
+    expect refusal(host.post("{path}/referees", named("nobody"))) == "422 no_such_member"
+    expect refusal(ref.post("{path}/referees", named("host"))) == "403 not_host"
+    expect refusal(ref.delete("{path}/people/{host_id}")) == "403 not_host"
+    expect refusal(host.delete("{path}/people/{host_id}")) == "409 is_host"
+    expect ref.delete("{path}/people/{ref_id}").status() == 204
+  })
+}
+
+// ## The names of accounts
 
 // `path` is "/join" or "/login". This sends JSON, so that any name arrives as it's written.
 fn sign_in(path: Str, name: Str) -> scenarios.Reply {

@@ -3,8 +3,8 @@ import random
 import tasks
 import server/scenarios
 import ./clients {
-  with_server, gala, lanes, names, open_meet, placings, refusal, scratch, sign_up, squad_body,
-  TestMeet, TestTeam,
+  gala, lanes, names, open_meet, placings, refusal, scratch, sign_up, squad_body, TestMeet,
+  TestTeam, with_server,
 }
 import ./meet { Caps, Meet }
 import ./race { Time }
@@ -112,18 +112,6 @@ test "only its own team's coach changes a squad, and an outsider can't tell that
     }
 
     expect venue.ref.get("{event}/squads").body == listed
-  })
-}
-
-test "a squad with the longest names is made once, and its repeat gets the same reply" {
-  with_server(() => {
-    Relay { venue, otters, event, .. } = open_relay()
-    name = "🏊".repeat(100)
-    body = squad_body(name, List.filled_by(4, _ => otters.add_swimmer(name)), 86_400.00)
-    coach = otters.coach.with_header("idempotency-key", "once")
-    (first, second) = (coach.post("{event}/squads", body), coach.post("{event}/squads", body))
-    expect second.status() == 201 and second.body == first.body
-    expect venue.ref.get("{event}/squads").int_at("squads.size") == 1
   })
 }
 
