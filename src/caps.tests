@@ -53,6 +53,21 @@ test "an entry that's over a cap is refused until another is withdrawn" {
   })
 }
 
+test "namesakes each have their own cap, and one who is at hers can still drop her best time" {
+  with_server(() => {
+    venue = open_meet("host", Meet { ..gala, points: [9, 7, 6], caps: caps_of(1, 99) })
+    (otters, x, y) = (venue.add_team("otters"), venue.add_event("X"), venue.add_event("Y"))
+    (first, second) = (otters.add_swimmer("Ann"), otters.add_swimmer("Ann"))
+    expect otters.enter(x, first, 31.25).json_at("best_time") == "31.25"
+    expect refusal(otters.enter(y, first)) == "409 events_per_swimmer"
+    expect otters.enter(y, second).status() == 201
+
+    changed = otters.coach.put("{x}/entries/{first}", `{}`)
+    expect changed.status() == 200 and changed.json_at("best_time") == "null"
+    expect venue.ref.get("{x}/entries").json_at("entries.0.best_time") == "null"
+  })
+}
+
 test "entries that are sent at once can't pass a cap together" {
   with_server(() => {
     venue = open_meet("host", Meet { ..gala, caps: tight_caps })

@@ -3,8 +3,9 @@ import json
 import random
 import server/scenarios { anonymous, as_user }
 import ./clients {
-  create_meet, gala, named, names, open_meet, refusal, sign_up, TestTeam, with_server,
+  TestMeet, create_meet, gala, named, names, open_meet, refusal, sign_up, TestTeam, with_server,
 }
+import ./meet { Meet }
 
 with scenarios
 
@@ -38,6 +39,24 @@ test "the host gives each person one role, which they can give up" {
     expect refusal(ref.delete("{path}/people/{host_id}")) == "403 not_host"
     expect refusal(host.delete("{path}/people/{host_id}")) == "409 is_host"
     expect ref.delete("{path}/people/{ref_id}").status() == 204
+  })
+}
+
+test "a coach who is removed leaves her entries, and can come back as a referee" {
+  with_server(() => {
+    venue = open_meet("host", Meet { ..gala, points: [9, 7, 6] })
+    (otters, free) = (venue.add_team("otters"), venue.add_event("free", :timed_final))
+    (ann, former) = (otters.enter_new(free, "Ann"), otters.coach)
+    id = venue.host.get("{venue.path}/people").text_at("people.2.id")
+    expect venue.host.delete("{venue.path}/people/{id}").status() == 204
+    expect former.get(venue.path).status() == 404
+    expect names(venue.host.get("{free}/entries"), "entries") == ["Ann"]
+
+    expect venue.host.post("{venue.path}/referees", named("otters")).status() == 201
+    expect refusal(former.delete("{free}/entries/{ann}")) == "403 not_their_coach"
+    expect former.post("{free}/seed", "").status() == 200
+    expect TestMeet { ..venue, ref: former }.swim(free, "final", [ann], ["30.00"]).status() == 200
+    expect venue.scores() == ["1 otters 9"]
   })
 }
 

@@ -1,7 +1,7 @@
 // Writes that are sent again with the same idempotency key, on the real server.
 import json
 import server/scenarios { TestClient }
-import ./clients { gala, open_meet, sign_up, squad_body, with_server }
+import ./clients { gala, named, names, open_meet, refusal, sign_up, squad_body, with_server }
 import ./meet { Meet }
 
 with scenarios
@@ -62,5 +62,21 @@ test "a squad with the longest names is made once, and its repeat gets the same 
     (first, second) = (coach.post("{event}/squads", body), coach.post("{event}/squads", body))
     expect second.status() == 201 and second.body == first.body
     expect venue.ref.get("{event}/squads").int_at("squads.size") == 1
+  })
+}
+
+test "once a coach gives up a role in any meet, her repeat is refused, and isn't done twice" {
+  with_server(() => {
+    settings = Meet { ..gala, points: [9, 7, 6] }
+    (venue, other) = (open_meet("host", settings), open_meet("rival", settings))
+    otters = venue.add_team("otters")
+    id = other.host.post("{other.path}/referees", named("otters")).text_at("id")
+    (coach, path) = (otters.coach.with_header("idempotency-key", "once"), "{otters.path}/swimmers")
+    (first, second) = (coach.post(path, named("Ann")), coach.post(path, named("Ann")))
+    expect first.status() == 201 and second.status() == 201 and second.body == first.body
+
+    expect otters.coach.delete("{other.path}/people/{id}").status() == 204
+    expect refusal(coach.post(path, named("Ann"))) == "409 already_done"
+    expect names(otters.coach.get(path), "swimmers") == ["Ann"]
   })
 }

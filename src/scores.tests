@@ -1,6 +1,7 @@
 // Points and team totals, on the real server.
 import server/scenarios { Reply }
-import ./clients { Finals, gala, open_meet, reach_final, with_server }
+import ./clients { Finals, gala, open_meet, placings, reach_final, with_server }
+import ./meet { Meet }
 
 with scenarios
 
@@ -54,6 +55,18 @@ test "an event scores by its own points, and the others by the meet's" {
     }
 
     expect venue.scores() == ["1 otters 26"]
+  })
+}
+
+test "an event whose own points are empty has places, but scores nothing" {
+  with_server(() => {
+    venue = open_meet("host", Meet { ..gala, points: [9, 7, 6] })
+    (otters, seals) = (venue.add_team("otters"), venue.add_team("seals"))
+    free = venue.add_event("free", :timed_final, some([]))
+    ids = [otters.enter_new(free, "Ann"), seals.enter_new(free, "Sam")]
+    _ = venue.ref.post("{free}/seed", "")
+    expect placings(venue.swim(free, "final", ids, ["30.00", "31.00"])) == ["Ann 1 0", "Sam 2 0"]
+    expect venue.scores() == ["1 otters 0", "1 seals 0"]
   })
 }
 

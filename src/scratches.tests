@@ -109,6 +109,31 @@ test "a referee can scratch a finalist while the final has no result, which open
   })
 }
 
+test "results that were cleared in earlier races don't close the final to a coach's scratch" {
+  with_server(() => {
+    venue = open_meet("host", two_lanes)
+    (otters, free) = (venue.add_team("otters"), venue.add_event("free"))
+    ids = ["Ann", "Bo", "Cy"].map(name => otters.enter_new(free, name))
+    _ = venue.ref.post("{free}/seed", "")
+    races: List<(Str, List<Text>, List<Str>)> = [
+      ("prelims", ids, ["30.00", "31.00", "31.00"]),
+      ("swim-off-1", ids[1..], ["32.00", "31.50"]),
+    ]
+    for (race_name, swimmers, times) in races {
+      for i, swimmer in swimmers {
+        expect venue.record(free, race_name, swimmer, times[i]).status() == 204
+        expect venue.clear(free, race_name, swimmer).status() == 204
+      }
+
+      expect venue.swim(free, race_name, swimmers, times).status() == 200
+    }
+
+    expect lanes(venue.host.get(free)) == ["1/1 Ann", "1/2 Cy"]
+    reseeded = scratch(otters.coach, free, ids[0])
+    expect reseeded.status() == 200 and lanes(reseeded) == ["1/1 Cy", "1/2 Bo"]
+  })
+}
+
 test "a coach's scratch that races with the clearing of a final's result is always refused" {
   with_server(() => {
     Finals { venue, otters, event, ids } = reach_final()

@@ -73,6 +73,19 @@ test "only a relay has squads, and it has no entries" {
   })
 }
 
+test "a squad can't be changed under an individual event, nor an entry withdrawn from a relay" {
+  with_server(() => {
+    venue = open_meet("host", Meet { ..gala, points: [9, 7, 6] })
+    (otters, relay) = (venue.add_team("otters"), venue.add_event("medley", :relay))
+    (free, ann) =
+      (venue.add_event("free", each(:prelims_final, :timed_final)), otters.add_swimmer("Ann"))
+    a = otters.add_squad(relay, "A", [ann])
+    expect refusal(otters.put_squad(free, a, "A", [ann])) == "409 wrong_format"
+    expect refusal(otters.coach.delete("{free}/squads/{a}")) == "409 wrong_format"
+    expect refusal(otters.coach.delete("{relay}/entries/{ann}")) == "409 wrong_format"
+  })
+}
+
 test "a coach replaces a squad's name, legs and best time, or withdraws it" {
   with_server(() => {
     Relay { venue, otters, event, ids, .. } = open_relay()
@@ -260,6 +273,26 @@ test "legs can change after seeding, until the squad has a result or the race is
     expect refusal(otters.put_squad(event, a, "A", ids[..4], 120.00)) == "409 certified"
     expect refusal(otters.put_squad(event, b, "B", [ids[7]])) == "409 certified"
     expect venue.host.get(event).body == done.body
+  })
+}
+
+test "where several refusals fit a seeded squad's new name, they come in a fixed order" {
+  with_server(() => {
+    venue = open_meet("host", Meet { ..gala, points: [9, 7, 6] })
+    (otters, seals) = (venue.add_team("otters"), venue.add_team("seals"))
+    (event, legs) = (venue.add_event("medley", :relay), otters.add_swimmers("Ann Bo Cy Di"))
+    a = otters.add_squad(event, "A", legs)
+    _ = venue.ref.post("{event}/seed", "")
+    expect refusal(otters.put_squad(event, a, "B", legs)) == "409 seeded"
+    expect venue.record(event, "final", a, "119").status() == 204
+    expect refusal(otters.put_squad(event, a, "B", legs)) == "409 has_result"
+    expect venue.swim(event, "final", [], []).status() == 200
+    expect refusal(otters.put_squad(event, a, "B", legs)) == "409 certified"
+
+    unprintable = otters.put_squad(event, a, "A\nB", legs)
+    expect unprintable.status() == 400 and unprintable.text_at("field") == "name"
+    expect refusal(seals.put_squad(event, a, "A\nB", legs)) == "403 not_their_coach"
+    expect refusal(otters.coach.delete("{event}/squads/{a}")) == "409 seeded"
   })
 }
 
