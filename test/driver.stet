@@ -1,5 +1,6 @@
 // What the scripts share: starting the built server, and the requests that they send it.
 import exec
+import io
 import json { Json }
 import settings
 import web
@@ -16,6 +17,13 @@ pub fn start() -> exec.Child {
   server
 }
 
+// Starts the server on files that an older release saved.
+pub fn start_on(saved: [(Str, [u8])]) -> exec.Child {
+  io.make_folders("data")
+  for (name, contents) in saved { io.save("data/{name}", contents) }
+  start()
+}
+
 pub fn sign_up(url: Url, name: Str) -> web.Client { sign_in(url, "/join", name) }
 pub fn log_in(url: Url, name: Str) -> web.Client { sign_in(url, "/login", name) }
 
@@ -27,26 +35,35 @@ fn sign_in(url: Url, path: Url, name: Str) -> web.Client {
   client
 }
 
-pub fn put_time(client: web.Client, path: Url, field: Str, seconds: Int) {
-  body = json.object().put(field, seconds).finish()
+// Makes a meet in the widest pool that allows each swimmer two events, and returns its id.
+pub fn create_meet(host: web.Client, points: [Int]) -> Text {
+  caps = json.object().put("events_per_swimmer", 2).put("entries_per_team", 9_999)
+  meet = json.object().put("name", "Gala").put("lanes", 12).put("points", points)
+  add(host, "/meets", meet.object("caps", caps).finish())
+}
+
+pub fn put(client: web.Client, path: Url, body: Str) {
   _ = client.request(path, web.Request { method: "PUT", body: :json(body) })
 }
 
-pub fn put_caps(host: web.Client, meet: Str, caps: Str) {
-  _ = host.request("/meets/{meet}/caps", web.Request { method: "PUT", body: :json(caps) })
+pub fn delete(client: web.Client, path: Url) {
+  _ = client.request(path, web.Request { method: "DELETE" })
 }
 
-// Gives the first of `swimmers` 30 seconds, and each of the others `gap` more than the last.
-pub fn swim(ref: web.Client, meet: Str, event: Str, race: Str, swimmers: [Text], gap: Int) {
-  for i, swimmer in swimmers {
-    put_time(
-      ref,
-      "/meets/{meet}/events/{event}/races/{race}/results/{swimmer}",
-      "time",
-      30 + i * gap,
-    )
-  }
+pub fn put_time(client: web.Client, path: Url, field: Str, seconds: Int) {
+  put(client, path, json.object().put(field, seconds).finish())
+}
 
+// Gives the first of `entrants` 30 seconds, and each of the others `gap` more than the last.
+pub fn record(ref: web.Client, meet: Str, event: Str, race: Str, entrants: [Text], gap: Int) {
+  for i, id in entrants {
+    put_time(ref, "/meets/{meet}/events/{event}/races/{race}/results/{id}", "time", 30 + i * gap)
+  }
+}
+
+// Records those times, and certifies the race.
+pub fn swim(ref: web.Client, meet: Str, event: Str, race: Str, entrants: [Text], gap: Int) {
+  record(ref, meet, event, race, entrants, gap)
   _ = ref.post("/meets/{meet}/events/{event}/races/{race}/certify", :empty)
 }
 

@@ -1,10 +1,11 @@
 // Opens a meet that was saved before cleared results were remembered, when names could have control
 // characters and an email address couldn't be appointed.
 import exec
-import io
 import settings
 import web
-import ./driver { add, expect_refusal, ids, log_in, named, put_time, squad_body, start }
+import ./driver {
+  add, delete, expect_refusal, ids, log_in, named, put, put_time, squad_body, start, start_on,
+}
 
 // The server of that time wrote these files, so today's can't make them again. cleo@example.com has
 // an account but no role. The Otters are "Ann\nLee", Bo, Cy, Di, four others, and four whose names
@@ -13,20 +14,14 @@ import ./driver { add, expect_refusal, ids, log_in, named, put_time, squad_body,
 // - free, whose final has a time for Bo.
 // - back, whose final had one that was cleared.
 // - fly, and the relay sprint, which aren't seeded.
-const old_data = embed "old_results_data/"
+const old_data = embed "saved_before_cleared_results_data/"
 
 // What that server showed for each of `paths` below, on a line of its own.
-const old_replies: [u8] = embed "old_results_replies.txt"
-
-fn put(client: web.Client, path: Url, body: Str) {
-  _ = client.request(path, web.Request { method: "PUT", body: :json(body) })
-}
+const old_replies: [u8] = embed "saved_before_cleared_results_replies.txt"
 
 fn main() {
   url = settings.url("URL") else panic("URL isn't set")
-  io.make_folders("data")
-  for (name, contents) in old_data { io.save("data/{name}", contents) }
-  var server = start()
+  var server = start_on(old_data)
   (host, ref, coach) = (log_in(url, "host"), log_in(url, "ref"), log_in(url, "otters"))
   meet = ids(host, "/meets", "meets")[0]
   team = ids(host, "/meets/{meet}/teams", "teams")[0]
@@ -71,9 +66,7 @@ fn main() {
   // A result that was saved counts once it's cleared, even after a kill.
   bo = swimmers[1]
   for (event, id) in [(medley, c), (free, bo)] {
-    _ = ref.request("/meets/{meet}/events/{event}/races/final/results/{id}", web.Request {
-      method: "DELETE",
-    })
+    delete(ref, "/meets/{meet}/events/{event}/races/final/results/{id}")
   }
 
   _ = exec.stop(server, :kill, 0s)

@@ -1,17 +1,16 @@
 // Opens a meet that was saved before events had formats or their own points. It runs as before, and
 // can have a relay.
 import exec
-import io
 import json
 import settings
 import web
-import ./driver { add, expect_refusal, ids, log_in, sign_up, squad_body, start, swim }
+import ./driver { add, expect_refusal, ids, log_in, sign_up, squad_body, start_on, swim }
 
 // The server of that time wrote these files, so today's can't make them again. The meet has the
 // points [6, 4, 1], and allows each swimmer two events. Ann and Bo are Otters, and Sam is a Seal.
 // All three swam the freestyle, which is complete. Ann and Sam are in the butterfly's
 // preliminaries, and Ann has her time.
-const old_data = embed "old_events_data/"
+const old_data = embed "saved_before_formats_data/"
 
 fn expect_scores(client: web.Client, meet: Str, expected: Str) {
   reply = json.parse(client.get("/meets/{meet}/scores").body)
@@ -23,9 +22,7 @@ fn expect_scores(client: web.Client, meet: Str, expected: Str) {
 
 fn main() {
   url = settings.url("URL") else panic("URL isn't set")
-  io.make_folders("data")
-  for (name, contents) in old_data { io.save("data/{name}", contents) }
-  var server = start()
+  var server = start_on(old_data)
   (host, ref) = (log_in(url, "host"), log_in(url, "host-ref"))
   (otters, seals) = (log_in(url, "otters"), log_in(url, "seals"))
   meet = ids(host, "/meets", "meets")[0]

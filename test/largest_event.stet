@@ -4,22 +4,15 @@ import exec
 import json
 import settings
 import unix
-import web
-import ./driver { add, named, put_time, sign_up, start, swim }
+import ./driver { add, create_meet, expect_refusal, named, put_time, record, sign_up, start, swim }
 
 const most_entries = 1_000
-
-fn create_meet(host: web.Client) -> Text {
-  caps = json.object().put("events_per_swimmer", 2).put("entries_per_team", 9_999)
-  meet = json.object().put("name", "Gala").put("lanes", 12).put("points", [7, 4])
-  add(host, "/meets", meet.object("caps", caps).finish())
-}
 
 fn main() {
   url = settings.url("URL") else panic("URL isn't set")
   var server = start()
   (host, ref, coach) = (sign_up(url, "host"), sign_up(url, "ref"), sign_up(url, "coach"))
-  meet = create_meet(host)
+  meet = create_meet(host, [7, 4])
   team = add(host, "/meets/{meet}/teams", named("Otters"))
   event = add(host, "/meets/{meet}/events", named("50 free"))
   _ = add(host, "/meets/{meet}/referees", named("ref"))
@@ -37,21 +30,17 @@ fn main() {
   rivals = add(host, "/meets/{meet}/teams", named("Seals"))
   _ = add(host, "/meets/{meet}/teams/{rivals}/coaches", named("rival"))
   extra = add(rival, "/meets/{meet}/teams/{rivals}/swimmers", named("Sam"))
-  var refusal = ""
-  put_time(rival, "/meets/{meet}/events/{event}/entries/{extra}", "best_time", 30) catch e {
-    refusal = e.code
-  }
-
-  if refusal != "409" { panic("the event took too many entries") }
+  entry: Url = "/meets/{meet}/events/{event}/entries/{extra}"
+  expect_refusal(rival, "PUT", entry, `{"best_time":30}`, "409 conflict")
 
   _ = ref.post("/meets/{meet}/events/{event}/seed", :empty)
   swim(ref, meet, event, "prelims", swimmers, gap: 0)
   swim(ref, meet, event, "swim-off-1", swimmers, gap: 0)
 
   // There's no room for another swim-off, so this one's results have to settle the tie.
-  refusal = ""
-  swim(ref, meet, event, "swim-off-2", swimmers, gap: 0) catch e { refusal = e.code }
-  if refusal != "409" { panic("the event took too many swim-offs") }
+  record(ref, meet, event, "swim-off-2", swimmers, gap: 0)
+  certify: Url = "/meets/{meet}/events/{event}/races/swim-off-2/certify"
+  expect_refusal(ref, "POST", certify, `{}`, "409 conflict")
   swim(ref, meet, event, "swim-off-2", swimmers[..14].reversed(), gap: -1)
 
   _ = coach.post("/meets/{meet}/events/{event}/entries/{swimmers[0]}/scratch", :empty)
