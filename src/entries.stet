@@ -5,9 +5,9 @@ import server/http { Request, Response, SignedIn }
 import server/private_rows { Private }
 import server/verbs { Verbs }
 import ./access { Viewer }
-import ./meet { CapKind }
+import ./checks { over_cap, require_unseeded }
 import ./race { Time }
-import ./state { database, Entry, EntryKey, Event, State }
+import ./state { database, Entry, EntryKey, State }
 
 pub fn add_routes(edit router: http.Router<Text>) {
   router.write("PUT /meets/:meet/events/:event/entries/:swimmer", enter)
@@ -43,16 +43,6 @@ fn key_to_change(state: State, viewer: Viewer, event_id: Str, swimmer_id: Str) -
 
   require_unseeded(event)
   (viewer.meet_id(), event_id, team_id, swimmer_id)
-}
-
-pub fn require_unseeded(event: Event) {
-  if event.contest is not none {
-    fail error.conflict("Entries closed when that event was seeded.", code: "seeded")
-  }
-}
-
-pub fn over_cap(cap: CapKind) -> error.Error {
-  error.conflict("That entry would go over the cap on {cap}.", code: "{cap}")
 }
 
 // For a swimmer who is already entered, this only changes their best time.

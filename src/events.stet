@@ -4,9 +4,9 @@ import server/http { Created, Reply, Request, Response, SignedIn }
 import server/private_rows { Private }
 import server/verbs { Verbs }
 import ./access
+import ./checks { check_name, check_points }
 import ./event_view { EventView, Stage }
 import ./meet { Format, Meet, Name, PointsTable }
-import ./meets
 import ./state { database, Event }
 
 pub fn add_routes(edit router: http.Router<Text>) {
@@ -41,8 +41,8 @@ fn add(caller: SignedIn<Text>, request: Request, meet: Str, new: NewEvent) -> Re
   database.write(request, caller, (state, tx) => {
     viewer = access.writer_for(state, tx, meet)
     viewer.require_host()
-    meets.check_name(new.name)
-    if new.points is some(points) { meets.check_points(points) }
+    check_name(new.name)
+    if new.points is some(points) { check_points(points) }
     (id, event) =
       (tx.new_id(), Event { name: new.name, format: new.format, own_points: new.points })
     state.events.insert((meet, id), Private(meet, event))
@@ -63,7 +63,7 @@ fn list(caller: SignedIn<Text>, request: Request, meet: Str) -> EventsView {
   })
 }
 
-pub fn show(caller: SignedIn<Text>, request: Request, meet: Str, event: Str) -> EventView {
+fn show(caller: SignedIn<Text>, request: Request, meet: Str, event: Str) -> EventView {
   database.read(
     request,
     state => event_view.of(state, access.viewer_for(state, caller, meet), event),

@@ -1,8 +1,8 @@
 // A server that runs swim meets. NOTES.md lists the rules that must always hold.
 //
 // The sport is in meet, race, qualifying, contest and scoring, which know nothing of HTTP. state
-// has the stored data and its rules, and access says who may do what. The rest are routes and what
-// they show.
+// has the stored data and its rules, and access says who may do what. The rest are routes. No
+// file of routes imports another: what they share is in checks, event_view and name_view.
 
 import cores
 import settings

@@ -1,14 +1,14 @@
 // The routes that make and show meets, and change their caps.
-import error
 import format
 import json { Json }
 import server/http { Created, Reply, Request, Response, SignedIn }
 import server/private_rows { Private }
 import server/verbs { Verbs }
 import ./access { Viewer }
-import ./meet { Caps, is_printable, Meet, never_rises, PointsTable }
+import ./checks { check_name, check_points }
+import ./meet { Caps, Meet }
+import ./name_view { NameView }
 import ./state { database, State, Swimmer, Tally }
-import ./teams { NameView }
 
 pub fn add_routes(edit router: http.Router<Text>) {
   // allow(mass-assignment): a Meet holds only what its host decides.
@@ -31,18 +31,6 @@ fn create(caller: SignedIn<Text>, request: Request, new: Meet) -> Response {
     state.roles.insert((id, tx.user_id), :host)
     Created(MeetView { id, meet: format.Flat(new) }).respond()
   })
-}
-
-pub fn check_name(name: Str) {
-  if not is_printable(name) {
-    fail error.with_field(error.bad_request("can't have control characters or line breaks"), "name")
-  }
-}
-
-pub fn check_points(points: PointsTable) {
-  if not never_rises(points) {
-    fail error.with_field(error.bad_request("can't rise from one place to the next"), "points")
-  }
 }
 
 fn change_caps(caller: SignedIn<Text>, request: Request, meet: Str, caps: Caps) -> Response {

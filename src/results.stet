@@ -7,7 +7,6 @@ import server/verbs { Verbs }
 import ./access { Viewer }
 import ./contest { Contest, Refusal, Scratcher }
 import ./event_view { Status }
-import ./events
 import ./meet { Format }
 import ./race { Entrant, Outcome, Time }
 import ./state { are_entrants_of, are_squads_of, database, is_start_of, legs_in_relay, State }
@@ -203,7 +202,11 @@ fn answer_repeat(
   event: Str,
 ) -> Response {
   if failure.client_code() != "already_done" { fail failure }
-  http.json_of(200, events.show(caller, request, meet, event))
+  shown = database.read(request, state => {
+    event_view.of(state, access.viewer_for(state, caller, meet), event)
+  })
+
+  http.json_of(200, shown)
 }
 
 fn change_contest(

@@ -5,11 +5,10 @@ import server/http { Created, Reply, Request, Response, SignedIn }
 import server/private_rows { Private }
 import server/verbs { Verbs }
 import ./access { Viewer }
+import ./checks { check_name, over_cap, require_unseeded }
 import ./contest { Contest }
-import ./entries { over_cap, require_unseeded }
 import ./event_view { LegView }
 import ./meet { Name }
-import ./meets
 import ./race { Time }
 import ./state { database, Event, Legs, Squad, State }
 
@@ -66,7 +65,7 @@ fn add(caller: SignedIn<Text>, request: Request, meet: Str, event: Str, new: New
   database.write(request, caller, (state, tx) => {
     viewer = access.writer_for(state, tx, meet)
     team = viewer.coached_team()
-    meets.check_name(new.name)
+    check_name(new.name)
     require_unseeded(relay(state, viewer, event))
     check_legs(state, viewer, event, new.legs, listed: [])
     if viewer.meet(state).caps.first_full(state.team_counts(meet, event, team)) is some(cap) {
@@ -118,7 +117,7 @@ fn change(
     viewer = access.writer_for(state, tx, meet)
     (row, earlier) = own_squad(state, viewer, event, squad)
     later = new.of_team(earlier.team)
-    if later.name != earlier.name { meets.check_name(later.name) }
+    if later.name != earlier.name { check_name(later.name) }
     if row.contest is some(races) { check_late_change(races, squad, earlier, later) }
     check_legs(state, viewer, event, later.legs, listed: earlier.legs)
     state.squads.put((meet, event, squad), Private(meet, later))

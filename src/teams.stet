@@ -4,8 +4,9 @@ import server/http { Created, Reply, Request, Response, SignedIn }
 import server/private_rows { Private }
 import server/verbs { Verbs }
 import ./access
+import ./checks { check_name }
 import ./meet { Name }
-import ./meets
+import ./name_view { NameView }
 import ./state { database, Swimmer, Team }
 
 pub fn add_routes(edit router: http.Router<Text>) {
@@ -16,14 +17,13 @@ pub fn add_routes(edit router: http.Router<Text>) {
 }
 
 data Named is Json { name: Name }
-pub data NameView is Json { id: Text, name: Text }
 data TeamsView is Json { teams: List<NameView> }
 data SwimmersView is Json { swimmers: List<NameView> }
 
 fn add_team(caller: SignedIn<Text>, request: Request, meet: Str, new: Named) -> Response {
   database.write(request, caller, (state, tx) => {
     access.writer_for(state, tx, meet).require_host()
-    meets.check_name(new.name)
+    check_name(new.name)
     id = tx.new_id()
     state.teams.insert((meet, id), Private(meet, Team { name: new.name }))
     Created(NameView { id, name: new.name }).respond()
@@ -51,7 +51,7 @@ fn add_swimmer(
     viewer = access.writer_for(state, tx, meet)
     _ = viewer.team(state, team)
     viewer.require_coach_of(team)
-    meets.check_name(new.name)
+    check_name(new.name)
     id = tx.new_id()
     state.swimmers.insert((meet, id), Private(meet, Swimmer { team, name: new.name }))
     Created(NameView { id, name: new.name }).respond()
