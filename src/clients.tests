@@ -90,20 +90,20 @@ pub fn TestTeam.enter_new(self, event: Str, name: Str, best_time: Time? = none) 
 }
 
 // `result` is a time, or a status such as "no_show".
-pub fn TestMeet.record(self, event: Str, race_name: Str, swimmer: Str, result: Str) -> Reply {
+pub fn TestMeet.record(self, event: Str, race_name: Str, entrant_id: Str, result: Str) -> Reply {
   body = match Seconds.read(result) {
     some(time) => json.object().put("time", time)
     none => json.object().put("status", result)
   }
 
-  @ref.put("{event}/races/{race_name}/results/{swimmer}", body.finish())
+  @ref.put("{event}/races/{race_name}/results/{entrant_id}", body.finish())
 }
 
-pub fn TestMeet.clear(self, event: Str, race_name: Str, swimmer: Str) -> Reply {
-  @ref.delete("{event}/races/{race_name}/results/{swimmer}")
+pub fn TestMeet.clear(self, event: Str, race_name: Str, entrant_id: Str) -> Reply {
+  @ref.delete("{event}/races/{race_name}/results/{entrant_id}")
 }
 
-// Returns the swimmers in an event's latest race, as in "1/2 Ann" for heat 1 and lane 2.
+// Returns the entrants in an event's latest race, as in "1/2 Ann" for heat 1 and lane 2.
 pub fn lanes(event: Reply) -> List<Text> {
   swims = "races.{event.int_at("races.size") - 1}.swims"
   List.filled_by(event.int_at("{swims}.size"), i => {
@@ -112,10 +112,16 @@ pub fn lanes(event: Reply) -> List<Text> {
   })
 }
 
-// Records these swimmers' results, and certifies the race.
-pub fn TestMeet.swim(self, event: Str, race_name: Str, swimmers: [Text], results: [Str]) -> Reply {
-  for i, swimmer in swimmers {
-    expect @record(event, race_name, swimmer, results[i]).status() == 204
+// Records these swimmers' or squads' results, and certifies the race.
+pub fn TestMeet.swim(
+  self,
+  event: Str,
+  race_name: Str,
+  entrant_ids: [Text],
+  results: [Str],
+) -> Reply {
+  for i, entrant_id in entrant_ids {
+    expect @record(event, race_name, entrant_id, results[i]).status() == 204
   }
 
   @ref.post("{event}/races/{race_name}/certify", "")
@@ -126,8 +132,8 @@ pub fn names(reply: Reply, list: Str) -> List<Text> {
   List.filled_by(reply.int_at("{list}.size"), i => reply.text_at("{list}.{i}.name"))
 }
 
-pub fn scratch(by: TestClient, event: Str, swimmer: Str) -> Reply {
-  by.post("{event}/entries/{swimmer}/scratch", "")
+pub fn scratch(by: TestClient, event: Str, entrant_id: Str) -> Reply {
+  by.post("{event}/entries/{entrant_id}/scratch", "")
 }
 
 // Returns each team's place, name and exact points, as in "1 otters 22/3".

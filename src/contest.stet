@@ -17,7 +17,7 @@ pub type Contest {
 
   // Everyone who could still swim the final. It's empty unless preliminaries are certified.
   pub readonly contenders: List<Contender> = [],
-  pub readonly scratched: List<Text> = [],
+  pub readonly scratched: List<Text> = [],  // These are entrants' ids.
 }
   // allow(slow-guard): an event has at most 1,000 entries.
   claim every contender in @contenders { not @scratched.has(contender.swimmer) }
@@ -77,7 +77,7 @@ pub fn Contest.new(
   format: Format = :prelims_final,
 ) -> Contest {
   claim result.has_fair_heats() and result.waits_for_no_scratch() and result.lanes == lanes
-  claim if entrants.all_distinct(entrant => entrant.swimmer) { result.follows_results() }
+  claim if entrants.all_distinct(entrant => entrant.id) { result.follows_results() }
   claim result.current is some(open)
     and open.round == first_round(format)
     and is_newly_seeded(open, lanes)
@@ -103,85 +103,86 @@ pub proof fn nobody_is_passed_over(races: Contest, final: Race, own: Swim, rival
 
   // I'm left out only if the final is full, and everyone in it has beaten me. So no tie is settled
   // without a swim-off.
-  claim if not final.has_swimmer(own.entrant.swimmer) {
+  claim if not final.has_entrant(own.entrant.id) {
     final.swims.size == races.lanes
-      and if final.has_swimmer(rival.entrant.swimmer) { races.has_qualified_ahead(rival, own) }
+      and if final.has_entrant(rival.entrant.id) { races.has_qualified_ahead(rival, own) }
   }
 
   // Nobody whom I've beaten is in it unless I am, and nobody who isn't eligible is in it at all.
-  claim if final.has_swimmer(rival.entrant.swimmer) {
+  claim if final.has_entrant(rival.entrant.id) {
     races.is_eligible(rival)
-      and if races.has_qualified_ahead(own, rival) { final.has_swimmer(own.entrant.swimmer) }
+      and if races.has_qualified_ahead(own, rival) { final.has_entrant(own.entrant.id) }
   }
 
   spec contenders = races.contenders
   prove is_due_final(final, contenders, races.lanes)
   prove are_the_eligible(contenders, races.certified[0].race, races.scratched)
   if contenders.first_where(each => qualifying.stands_for(each, own)) is some(mine) {
-    if final.has_swimmer(rival.entrant.swimmer) {
-      prove any each in contenders { each.swimmer == rival.entrant.swimmer }
-      if contenders.first_where(each => each.swimmer == rival.entrant.swimmer) is some(theirs) {
+    if final.has_entrant(rival.entrant.id) {
+      prove any each in contenders { each.swimmer == rival.entrant.id }
+      if contenders.first_where(each => each.swimmer == rival.entrant.id) is some(theirs) {
         prove qualifying.stands_for(theirs, rival)
       }
     }
   }
 }
 
-// Sets or clears a swimmer's result. One who has scratched has their lane only for that result, so
+// Sets or clears an entrant's result. One who has scratched has their lane only for that result, so
 // clearing it leaves the lane empty. `is_short` is for a squad that has fewer than four legs, and
 // so can't have swum.
 pub fn Contest.record(
   edit self,
   race_name: Str,
-  swimmer: Str,
+  entrant_id: Str,
   outcome: Outcome?,
   is_short: Bool = false,
 ) {
   require if is_short and @current is some(open) { open.round is :timed_final }
 
   claim succeeds
-    == (old @current is some(open) and open.name() == race_name and open.has_swimmer(swimmer))
+    == (old @current is some(open) and open.name() == race_name and open.has_entrant(entrant_id))
 
   claim identical(self, Contest { ..old self, current: @current })
   claim if fails { identical(self, old self) }
   claim if succeeds and (old self).follows_results() and old @current is some(earlier) {
     @current is some(later)
-      and if outcome is none and @scratched.has(swimmer) {
-        has_one_less_swim(earlier, later, swimmer)
+      and if outcome is none and @scratched.has(entrant_id) {
+        has_one_less_swim(earlier, later, entrant_id)
       } else {
-        has_one_new_outcome(earlier, later, swimmer, outcome)
+        has_one_new_outcome(earlier, later, entrant_id, outcome)
       }
   }
 
   claim every id: Text {
     if @has_time(id) {
-      (old self).has_time(id) or (id == swimmer and outcome is some(:finished(_)))
+      (old self).has_time(id) or (id == entrant_id and outcome is some(:finished(_)))
     }
   }
 
   claim every id: Text {
-    if (old self).is_done_for(id) and not (id == swimmer and is_short) { @is_done_for(id) }
+    if (old self).is_done_for(id) and not (id == entrant_id and is_short) { @is_done_for(id) }
   }
 
   claim if (old self).has_started_final() { @has_started_final() }
 
   // Any result counts as a swim, and nothing else does.
-  claim if succeeds and outcome is not none { @current is some(open) and open.has_swum(swimmer) }
+  claim if succeeds and outcome is not none { @current is some(open) and open.has_swum(entrant_id) }
 
   claim if old @current is some(earlier) and @current is some(later) {
-    later.cleared == earlier.cleared or earlier.swim_of(swimmer)?.outcome is not none
+    later.cleared == earlier.cleared or earlier.swim_of(entrant_id)?.outcome is not none
   }
 
   var changed = @open_race(race_name)
-  at = changed.swims.find_where(each => each.entrant.swimmer == swimmer)
-    else fail Refusal.not_in_race
+  at = changed.swims.find_where(each => each.entrant.id == entrant_id) else fail Refusal.not_in_race
   if outcome is none and changed.swims[at].outcome is not none and not is_short {
-    changed.cleared.push_unique(swimmer)
+    changed.cleared.push_unique(entrant_id)
   }
 
-  if outcome is none and @scratched.has(swimmer) {
-    changed.swims.retain(each => each.entrant.swimmer != swimmer)
-    proof if (old self).follows_results() { clearing_leaves_race_due(old self, swimmer, changed) }
+  if outcome is none and @scratched.has(entrant_id) {
+    changed.swims.retain(each => each.entrant.id != entrant_id)
+    proof if (old self).follows_results() {
+      clearing_leaves_race_due(old self, entrant_id, changed)
+    }
   } else {
     changed.swims[at].outcome = outcome
   }
@@ -243,20 +244,20 @@ pub fn Contest.certify(edit self, race_name: Str, referee: Str, at: Moment, poin
   }
 }
 
-// Withdraws a swimmer from the rest of the event. Any result that they already have stands. Only a
+// Withdraws an entrant from the rest of the event. Any result that they already have stands. Only a
 // referee can say that a final's cleared results were a mistake, and that it hasn't been swum.
-pub fn Contest.scratch(edit self, swimmer: Str, by: Scratcher) {
+pub fn Contest.scratch(edit self, entrant_id: Str, by: Scratcher) {
   claim succeeds
     == (old @current is some(open)
-      and not (old @scratched).has(swimmer)
-      and if is_in_final(open, swimmer) {
+      and not (old @scratched).has(entrant_id)
+      and if is_in_final(open, entrant_id) {
         (every swim in open.swims { swim.outcome is none })
           and (open.cleared.is_empty() or by is :referee)
       })
 
   claim if fails { identical(self, old self) }
   claim if succeeds {
-    @scratched == old @scratched + [swimmer] and @certified == old @certified
+    @scratched == old @scratched + [entrant_id] and @certified == old @certified
   }
 
   claim every id: Text {
@@ -275,21 +276,21 @@ pub fn Contest.scratch(edit self, swimmer: Str, by: Scratcher) {
     if succeeds
         and (old self).follows_results()
         and old @current is some(earlier)
-        and is_in_final(earlier, swimmer)
+        and is_in_final(earlier, entrant_id)
         and is_first_alternate(old self, earlier, first) {
-      @current is some(later) and takes_place_of(first, swimmer, earlier, later, @contenders)
+      @current is some(later) and takes_place_of(first, entrant_id, earlier, later, @contenders)
     }
   }
 
   var open = @current else fail Refusal.certified
-  if @scratched.has(swimmer) { fail Refusal.already_scratched }
-  leaves_final = open.round is :final and open.swim_of(swimmer) is not none
+  if @scratched.has(entrant_id) { fail Refusal.already_scratched }
+  leaves_final = open.round is :final and open.swim_of(entrant_id) is not none
   is_too_late = if by is :referee { open.has_results() } else { open.has_started() }
   if leaves_final and is_too_late { fail Refusal.final_started }
 
-  @scratched.push(swimmer)
-  @contenders.retain(each => each.swimmer != swimmer)
-  proof if (old self).follows_results() { scratch_keeps_ranks(old self, swimmer, @contenders) }
+  @scratched.push(entrant_id)
+  @contenders.retain(each => each.swimmer != entrant_id)
+  proof if (old self).follows_results() { scratch_keeps_ranks(old self, entrant_id, @contenders) }
 
   // One scratch can end a tie for the last spot, but can't move it to other swimmers. So a
   // swim-off either goes on with the results that it has, or isn't needed any more.
@@ -300,20 +301,20 @@ pub fn Contest.scratch(edit self, swimmer: Str, by: Scratcher) {
       if (old self).follows_results()
           and leaves_final
           and is_first_alternate(old self, open, first) {
-        takes_place_of(first, swimmer, open, next, @contenders)
+        takes_place_of(first, entrant_id, open, next, @contenders)
       }
     } by {
-      alternate_moves_in(old self, open, swimmer, first, @contenders, next)
+      alternate_moves_in(old self, open, entrant_id, first, @contenders, next)
     }
 
     @current = next
   } else {
-    open.swims.retain(swim => swim.entrant.swimmer != swimmer or swim.outcome is not none)
+    open.swims.retain(swim => swim.entrant.id != entrant_id or swim.outcome is not none)
     proof if (old self).follows_results() {
-      scratch_leaves_race_due(old self, swimmer, @contenders, open)
+      scratch_leaves_race_due(old self, entrant_id, @contenders, open)
     }
 
-    proof if (old self).has_fair_heats() { scratch_keeps_layout(old self, swimmer, open) }
+    proof if (old self).has_fair_heats() { scratch_keeps_layout(old self, entrant_id, open) }
     @current = open
   }
 }

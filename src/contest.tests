@@ -19,8 +19,7 @@ fn Contest.swim(edit self, race_name: Str, results: Str) {
 // Seeds the swimmers who are named in `results`, in three lanes.
 fn seeded(results: Str) -> Contest {
   Contest(
-    results.words()
-      .map(each => Entrant { swimmer: each.cut('=').0, team: "otters", seed_time: none }),
+    results.words().map(each => Entrant { id: each.cut('=').0, team: "otters", seed_time: none }),
     3,
   )
 }
@@ -35,7 +34,7 @@ fn after_prelims(results: Str) -> Contest {
 fn Contest.shown(self) -> Text {
   open = @current else return "over"
   swims = open.swims.sorted_by(swim => (swim.heat, swim.lane))
-  "{open.name()}: {swims.map(swim => swim.entrant.swimmer).join(" ")}"
+  "{open.name()}: {swims.map(swim => swim.entrant.id).join(" ")}"
 }
 
 expect after_prelims("a=34 b=33 c=32 d=31 e=dq").shown() == "final: b d c"

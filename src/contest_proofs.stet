@@ -12,7 +12,7 @@ proof fn has_just_the_chosen(seeded: Race, chosen: [Contender], contenders: [Con
   require chosen.all_distinct(each => each.swimmer), contenders.all_distinct(each => each.swimmer)
   claim seeded.has_nobody_twice() and seeded.swims.size == chosen.size
   claim every swim in seeded.swims { is_contender(swim, contenders) }
-  claim every each in contenders { seeded.has_swimmer(each.swimmer) == chosen.has(each) }
+  claim every each in contenders { seeded.has_entrant(each.swimmer) == chosen.has(each) }
 }
 
 proof fn final_is_due(contenders: [Contender], lanes: LaneCount, final: Race) {
@@ -103,27 +103,28 @@ proof fn final_changes_no_rank(earlier: [Certified], later: [Certified], contend
 
 // ## Scratching
 
-spec fn is_without(after: [Contender], before: [Contender], swimmer: Text) -> Bool {
-  after == before.filter(each => each.swimmer != swimmer)
+spec fn is_without(after: [Contender], before: [Contender], entrant_id: Text) -> Bool {
+  after == before.filter(each => each.swimmer != entrant_id)
 }
 
-spec fn leaves_lane_empty(earlier: Race, later: Race, swimmer: Text) -> Bool {
+spec fn leaves_lane_empty(earlier: Race, later: Race, entrant_id: Text) -> Bool {
   later.round == earlier.round
     and later.swims
-      == earlier.swims.filter(swim => swim.entrant.swimmer != swimmer or swim.outcome is not none)
-    and not (earlier.round is :final and earlier.has_swimmer(swimmer))
+      == earlier.swims.filter(swim => swim.entrant.id != entrant_id or swim.outcome is not none)
+    and not (earlier.round is :final and earlier.has_entrant(entrant_id))
 }
 
-proof fn scratch_keeps_layout(was: Contest, swimmer: Text, kept: Race) {
-  require was.has_fair_heats(), was.current is some(open) and leaves_lane_empty(open, kept, swimmer)
-  claim is_laid_out(kept, was.lanes, was.scratched + [swimmer])
+proof fn scratch_keeps_layout(was: Contest, entrant_id: Text, kept: Race) {
+  require was.has_fair_heats(),
+    was.current is some(open) and leaves_lane_empty(open, kept, entrant_id)
+  claim is_laid_out(kept, was.lanes, was.scratched + [entrant_id])
 }
 
-proof fn scratch_keeps_ranks(was: Contest, swimmer: Text, after: [Contender]) {
-  require was.follows_results(), is_without(after, was.contenders, swimmer)
+proof fn scratch_keeps_ranks(was: Contest, entrant_id: Text, after: [Contender]) {
+  require was.follows_results(), is_without(after, was.contenders, entrant_id)
   require was.current is not none
   claim if was.certified.first() is some(prelims) {
-    are_the_eligible(after, prelims.race, was.scratched + [swimmer])
+    are_the_eligible(after, prelims.race, was.scratched + [entrant_id])
       and are_ranked_by(after, was.certified)
       and qualifying.has_room_for_ties(after)
   }
@@ -131,21 +132,21 @@ proof fn scratch_keeps_ranks(was: Contest, swimmer: Text, after: [Contender]) {
   if was.certified.first() is some(prelims) { prove are_ranked_by(after, was.certified) }
 }
 
-proof fn scratch_leaves_race_due(was: Contest, swimmer: Text, after: [Contender], kept: Race) {
-  require was.follows_results(), is_without(after, was.contenders, swimmer)
-  require was.current is some(open) and leaves_lane_empty(open, kept, swimmer)
+proof fn scratch_leaves_race_due(was: Contest, entrant_id: Text, after: [Contender], kept: Race) {
+  require was.follows_results(), is_without(after, was.contenders, entrant_id)
+  require was.current is some(open) and leaves_lane_empty(open, kept, entrant_id)
   require if kept.round is :swim_off(_) { not qualifying.cut(after, was.lanes).tied.is_empty() }
   claim kept.has_nobody_twice()
-  claim was.certified.is_empty() or is_due(kept, after, was.lanes, was.scratched + [swimmer])
+  claim was.certified.is_empty() or is_due(kept, after, was.lanes, was.scratched + [entrant_id])
 
   if was.current is some(open) and open.round is :swim_off(_) {
     qualifying.cut_goes_by_counts(after, was.lanes, 1)
     spec tied = qualifying.cut(after, was.lanes).tied[0]
-    swim_off_goes_on(open, kept, was.contenders, after, was.lanes, swimmer, tied)
+    swim_off_goes_on(open, kept, was.contenders, after, was.lanes, entrant_id, tied)
     prove every swim in kept.swims {
-      is_contender(swim, after) or (was.scratched + [swimmer]).has(swim.entrant.swimmer)
+      is_contender(swim, after) or (was.scratched + [entrant_id]).has(swim.entrant.id)
     } by {
-      prove is_contender(swim, was.contenders) or was.scratched.has(swim.entrant.swimmer)
+      prove is_contender(swim, was.contenders) or was.scratched.has(swim.entrant.id)
     }
   }
 }
@@ -166,7 +167,7 @@ proof fn swim_off_goes_on(
   claim is_due_swim_off(kept, after, lanes)
 
   prove every each in after {
-    kept.has_swimmer(each.swimmer) == open.has_swimmer(each.swimmer)
+    kept.has_entrant(each.swimmer) == open.has_entrant(each.swimmer)
   }
 
   prove kept.has_nobody_twice() and kept.swims.size <= open.swims.size
@@ -174,10 +175,10 @@ proof fn swim_off_goes_on(
   prove qualifying.is_for_one_tie(kept, after)
 
   if before.first_where(each => qualifying.is_tied(before, each, lanes)) is some(was_tied) {
-    prove open.has_swimmer(was_tied.swimmer)
+    prove open.has_entrant(was_tied.swimmer)
     qualifying.tie_stays_put(before, swimmer, lanes, was_tied, tied)
     prove every each in after {
-      kept.has_swimmer(each.swimmer) == qualifying.is_tied(after, each, lanes)
+      kept.has_entrant(each.swimmer) == qualifying.is_tied(after, each, lanes)
     } by {
       qualifying.tie_stays_put(before, swimmer, lanes, was_tied, each)
       qualifying.counts_follow_rank(after, each, tied)
@@ -186,15 +187,15 @@ proof fn swim_off_goes_on(
 }
 
 // Someone who has scratched isn't a contender, so the race is still due without them.
-proof fn clearing_leaves_race_due(was: Contest, swimmer: Text, kept: Race) {
-  require was.follows_results(), was.scratched.has(swimmer)
-  require was.current is some(open) and has_one_less_swim(open, kept, swimmer)
+proof fn clearing_leaves_race_due(was: Contest, entrant_id: Text, kept: Race) {
+  require was.follows_results(), was.scratched.has(entrant_id)
+  require was.current is some(open) and has_one_less_swim(open, kept, entrant_id)
   claim kept.has_nobody_twice()
   claim was.certified.is_empty() or is_due(kept, was.contenders, was.lanes, was.scratched)
 
   if was.current is some(open) and not was.certified.is_empty() {
     prove every each in was.contenders {
-      kept.has_swimmer(each.swimmer) == open.has_swimmer(each.swimmer)
+      kept.has_entrant(each.swimmer) == open.has_entrant(each.swimmer)
     }
 
     if open.round is :swim_off(_) { prove is_due_swim_off(open, was.contenders, was.lanes) }
@@ -205,13 +206,13 @@ proof fn clearing_leaves_race_due(was: Contest, swimmer: Text, kept: Race) {
 
 proof fn final_counts_its_contenders(final: Race, contenders: [Contender], lanes: Int) {
   require is_due_final(final, contenders, lanes), contenders.all_distinct(each => each.swimmer)
-  claim contenders.count(each => final.has_swimmer(each.swimmer)) == final.swims.size
+  claim contenders.count(each => final.has_entrant(each.swimmer)) == final.swims.size
 
-  qualifying.no_more_than_swims(contenders, each => final.has_swimmer(each.swimmer), final.swims)
-  spec finalists = contenders.filter(each => final.has_swimmer(each.swimmer))
+  qualifying.no_more_than_swims(contenders, each => final.has_entrant(each.swimmer), final.swims)
+  spec finalists = contenders.filter(each => final.has_entrant(each.swimmer))
   spec ids = finalists.map(each => each.swimmer)
 
-  pigeonhole(final.swims, swim => swim.entrant.swimmer, ids)
+  pigeonhole(final.swims, swim => swim.entrant.id, ids)
 }
 
 // If as many contenders as there are lanes are ahead of all the rest, the next race is their final.
@@ -230,7 +231,7 @@ proof fn clear_leaders_make_final(
   }
 
   claim next.round is :final
-  claim every each in contenders { next.has_swimmer(each.swimmer) == leaders.has(each) }
+  claim every each in contenders { next.has_entrant(each.swimmer) == leaders.has(each) }
 
   final_counts_its_contenders(next, contenders, lanes)
 }
@@ -251,10 +252,10 @@ proof fn alternate_moves_in(
   spec before = was.contenders
   prove is_due_final(final, before, was.lanes) and are_ranked_by(before, was.certified)
   final_counts_its_contenders(final, before, was.lanes)
-  qualifying.scratch_removes_one(before, swimmer, each => final.has_swimmer(each.swimmer))
-  prove after.count(each => final.has_swimmer(each.swimmer)) == was.lanes - 1
+  qualifying.scratch_removes_one(before, swimmer, each => final.has_entrant(each.swimmer))
+  prove after.count(each => final.has_entrant(each.swimmer)) == was.lanes - 1
   prove after.has(first) and after.all_distinct(each => each.swimmer)
-  spec leaders = after.filter(each => final.has_swimmer(each.swimmer) or each == first)
+  spec leaders = after.filter(each => final.has_entrant(each.swimmer) or each == first)
   prove leaders.size == was.lanes
   prove after.count(each => leaders.has(each)) == leaders.size
   clear_leaders_make_final(after, leaders, was.lanes, next)

@@ -13,7 +13,7 @@ spec fn is_newly_seeded(open: Race, lanes: Int) -> Bool {
 spec fn keeps_lanes(earlier: Race, later: Race, scratched: [Text]) -> Bool {
   later.round == earlier.round
     and (every swim in later.swims { has_lane(earlier, swim) })
-    and every swim in earlier.swims { has_lane(later, swim) or scratched.has(swim.entrant.swimmer) }
+    and every swim in earlier.swims { has_lane(later, swim) or scratched.has(swim.entrant.id) }
 }
 
 spec fn has_lane(kept: Race, swim: Swim) -> Bool {
@@ -36,18 +36,18 @@ pub spec fn keeps_first_race(earlier: Contest, later: Contest) -> Bool {
 
 spec fn Contest.first_race(self) -> Race? { @certified.first()?.race else @current }
 
-// This swimmer or squad has a time in a timed final, whether it's open or certified.
-pub spec fn Contest.has_time(self, swimmer: Text) -> Bool {
+// This entrant has a time in a timed final, whether it's open or certified.
+pub spec fn Contest.has_time(self, entrant_id: Text) -> Bool {
   opaque
   @first_race() is some(final) and final.round is :timed_final and any swim in final.swims {
-    swim.entrant.swimmer == swimmer and swim.outcome is some(:finished(_))
+    swim.entrant.id == entrant_id and swim.outcome is some(:finished(_))
   }
 }
 
-// The event is over, or this swimmer or squad has swum in its timed final.
-pub spec fn Contest.is_done_for(self, swimmer: Text) -> Bool {
+// The event is over, or this entrant has swum in its timed final.
+pub spec fn Contest.is_done_for(self, entrant_id: Text) -> Bool {
   opaque
-  if @current is some(open) { open.round is :timed_final and open.has_swum(swimmer) }
+  if @current is some(open) { open.round is :timed_final and open.has_swum(entrant_id) }
 }
 
 // If a timed final is certified, its ties can be split exactly.
@@ -77,7 +77,7 @@ pub spec fn Contest.waits_for_no_scratch(self) -> Bool {
   opaque
   if @current is some(open) {
     every swim in open.swims {
-      if swim.outcome is none { not @scratched.has(swim.entrant.swimmer) }
+      if swim.outcome is none { not @scratched.has(swim.entrant.id) }
     }
   }
 }
@@ -119,7 +119,7 @@ spec fn are_the_eligible(contenders: [Contender], prelims: Race, scratched: [Tex
       and any swim in prelims.swims { qualifying.stands_for(each, swim) }
   })
     and every swim in prelims.swims {
-      if swim.outcome is some(:finished(_)) and not scratched.has(swim.entrant.swimmer) {
+      if swim.outcome is some(:finished(_)) and not scratched.has(swim.entrant.id) {
         any each in contenders { qualifying.stands_for(each, swim) }
       }
     }
@@ -149,7 +149,7 @@ spec fn is_due(next: Race, contenders: [Contender], lanes: Int, scratched: [Text
   match next.round {
     :prelims | :timed_final => false
     :swim_off(_) => is_due_swim_off(next, contenders, lanes) and every swim in next.swims {
-      is_contender(swim, contenders) or scratched.has(swim.entrant.swimmer)
+      is_contender(swim, contenders) or scratched.has(swim.entrant.id)
     }
     :final => is_due_final(next, contenders, lanes)
   }
@@ -165,7 +165,7 @@ spec fn is_due_swim_off(swim_off: Race, contenders: [Contender], lanes: Int) -> 
   qualifying.is_for_one_tie(swim_off, contenders)
     and (any each in contenders { qualifying.is_tied(contenders, each, lanes) })
     and every each in contenders {
-      swim_off.has_swimmer(each.swimmer) == qualifying.is_tied(contenders, each, lanes)
+      swim_off.has_entrant(each.swimmer) == qualifying.is_tied(contenders, each, lanes)
     }
 }
 
@@ -176,35 +176,39 @@ spec fn is_due_final(final: Race, contenders: [Contender], lanes: Int) -> Bool {
     and final.swims.size <= lanes
     and (every swim in final.swims { is_contender(swim, contenders) })
     and every left_out in contenders {
-      if not final.has_swimmer(left_out.swimmer) {
+      if not final.has_entrant(left_out.swimmer) {
         final.swims.size == lanes and every each in contenders {
-          if final.has_swimmer(each.swimmer) { qualifying.outranks(each, left_out) }
+          if final.has_entrant(each.swimmer) { qualifying.outranks(each, left_out) }
         }
       }
     }
 }
 
-spec fn has_one_new_outcome(earlier: Race, later: Race, swimmer: Text, outcome: Outcome?) -> Bool {
+spec fn has_one_new_outcome(
+  earlier: Race,
+  later: Race,
+  entrant_id: Text,
+  outcome: Outcome?,
+) -> Bool {
   later.round == earlier.round
     and later.swims.size == earlier.swims.size
     and every i, swim in earlier.swims {
-      later.swims[i]
-        == if swim.entrant.swimmer == swimmer { Swim { ..swim, outcome } } else { swim }
+      later.swims[i] == if swim.entrant.id == entrant_id { Swim { ..swim, outcome } } else { swim }
     }
 }
 
-spec fn has_one_less_swim(earlier: Race, later: Race, swimmer: Text) -> Bool {
+spec fn has_one_less_swim(earlier: Race, later: Race, entrant_id: Text) -> Bool {
   later.round == earlier.round
-    and later.swims == earlier.swims.filter(swim => swim.entrant.swimmer != swimmer)
+    and later.swims == earlier.swims.filter(swim => swim.entrant.id != entrant_id)
 }
 
-spec fn is_in_final(open: Race, swimmer: Text) -> Bool {
-  open.round is :final and open.has_swimmer(swimmer)
+spec fn is_in_final(open: Race, entrant_id: Text) -> Bool {
+  open.round is :final and open.has_entrant(entrant_id)
 }
 
 spec fn is_first_alternate(races: Contest, final: Race, first: Contender) -> Bool {
-  not final.has_swimmer(first.swimmer) and every other in races.contenders {
-    final.has_swimmer(other.swimmer) or other == first or has_beaten(races.certified, first, other)
+  not final.has_entrant(first.swimmer) and every other in races.contenders {
+    final.has_entrant(other.swimmer) or other == first or has_beaten(races.certified, first, other)
   }
 }
 
@@ -215,8 +219,8 @@ spec fn takes_place_of(
   later: Race,
   contenders: [Contender],
 ) -> Bool {
-  later.round is :final and not later.has_swimmer(scratched) and every each in contenders {
-    later.has_swimmer(each.swimmer) == (earlier.has_swimmer(each.swimmer) or each == alternate)
+  later.round is :final and not later.has_entrant(scratched) and every each in contenders {
+    later.has_entrant(each.swimmer) == (earlier.has_entrant(each.swimmer) or each == alternate)
   }
 }
 
@@ -225,13 +229,12 @@ pub spec fn Contest.is_eligible(self, swim: Swim) -> Bool {
   @certified.first() is some(prelims)
     and prelims.race.swims.has(swim)
     and swim.outcome is some(:finished(_))
-    and not @scratched.has(swim.entrant.swimmer)
+    and not @scratched.has(swim.entrant.id)
 }
 
 // Of two swims in the preliminaries, the first was faster, or as fast and by a swimmer who then
 // beat the other in a certified swim-off.
 pub spec fn Contest.has_qualified_ahead(self, a: Swim, b: Swim) -> Bool {
   race.did_better(a, b)
-    or (a.outcome == b.outcome
-      and has_won_swim_off(@certified, a.entrant.swimmer, b.entrant.swimmer))
+    or (a.outcome == b.outcome and has_won_swim_off(@certified, a.entrant.id, b.entrant.id))
 }

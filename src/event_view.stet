@@ -143,7 +143,7 @@ fn swim_view(state: State, viewer: Viewer, event_id: Str, swim: Swim) -> SwimVie
   SwimView {
     heat: swim.heat,
     lane: swim.lane,
-    entrant: format.Flat(entrant_view(state, viewer, event_id, swim.entrant.swimmer)),
+    entrant: format.Flat(entrant_view(state, viewer, event_id, swim.entrant.id)),
     team: swim.entrant.team,
     seed_time: swim.entrant.seed_time,
     status: swim.outcome.map(outcome => status_of(outcome)),

@@ -105,10 +105,11 @@ fn World.expect_scores(self, events: [Event]) {
 }
 
 fn World.record(self, event: Event, who: Int, result: Result?) -> Reply {
-  (race_name, swimmer) = (event.model.race_name(), event.ids[who])
-  given = result else return @venue.ref.delete("{event.path}/races/{race_name}/results/{swimmer}")
+  (race_name, entrant_id) = (event.model.race_name(), event.ids[who])
+  given =
+    result else return @venue.ref.delete("{event.path}/races/{race_name}/results/{entrant_id}")
   text = if model.outcome(given) is :finished(time) { "{time}" } else { given.name }
-  @venue.record(event.path, race_name, swimmer, text)
+  @venue.record(event.path, race_name, entrant_id, text)
 }
 
 fn World.take_step(self, edit event: Event, step: Step) {

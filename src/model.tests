@@ -271,9 +271,9 @@ fn expect_same(real: Contest, model: Model) {
 
   latest = real.current else real.certified_final() else panic("there's always a race")
   expect model.stage is :over or latest.name() == model.race_name()
-  expect latest.swims.map(swim => number(swim.entrant.swimmer)).sorted() == model.racing
+  expect latest.swims.map(swim => number(swim.entrant.id)).sorted() == model.racing
   for i, swim in latest.swims {
-    who = number(swim.entrant.swimmer)
+    who = number(swim.entrant.id)
     expect model.spots.get(who) == (swim.heat, swim.lane)
     expect swim.outcome == model.results.get(who).map(result => outcome(result))
     if model.stage is :over {
@@ -286,7 +286,7 @@ pub fn Setup.best_time(self, who: Int) -> Time? { Seconds.units(4_000 + try @bes
 
 fn run_event(setup: Setup, steps: [Step]) {
   entrants = everyone.map(who => {
-    Entrant { swimmer: "{who}", team: "otters", seed_time: setup.best_time(who) }
+    Entrant { id: "{who}", team: "otters", seed_time: setup.best_time(who) }
   })
 
   for format in [Format.prelims_final, Format.timed_final] {
@@ -331,7 +331,7 @@ test "long events that are full of ties agree with the model" {
 
 fn expect_seeded(real: Contest, ranked: [Int], is_timed: Bool = false) {
   open = real.current else panic("the event isn't over")
-  spots = Map.of(open.swims, swim => (number(swim.entrant.swimmer), (swim.heat, swim.lane)))
+  spots = Map.of(open.swims, swim => (number(swim.entrant.id), (swim.heat, swim.lane)))
   expect spots == spots_of(ranked, real.lanes, is_timed)
 }
 
@@ -339,7 +339,7 @@ fn expect_seeded(real: Contest, ranked: [Int], is_timed: Bool = false) {
 fn large_field(size: Int) -> List<Entrant> {
   List.filled_by(size, who => {
     seed_time = Time.of(Seconds.units(who * 7 % 31))
-    Entrant { swimmer: "{who}", team: "otters", seed_time }
+    Entrant { id: "{who}", team: "otters", seed_time }
   })
 }
 

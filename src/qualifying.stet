@@ -5,7 +5,8 @@ import ./meet { AlternateCount, LaneCount }
 import ./race { did_better, Entrant, Race, Swim, Time }
 
 // Someone who finished the preliminaries in `time`. `lost_to` counts the swimmers who have since
-// beaten them in swim-offs, so it orders those with equal times, and nobody else.
+// beaten them in swim-offs, so it orders those with equal times, and nobody else. A relay has no
+// preliminaries, so a contender is never a squad.
 pub data Contender { swimmer: Text, team: Text, time: Time, lost_to: Int = 0 }
 
 pub fn is_ahead(a: Contender, b: Contender) -> Bool {
@@ -36,9 +37,9 @@ fn Contender.rank(self) -> (Int, Int) { (@time.units, @lost_to) }
 
 // A swim-off and a final are seeded by the times in the preliminaries.
 pub fn Contender.entrant(self) -> Entrant {
-  claim result.swimmer == @swimmer and result.team == @team and result.seed_time == @time
+  claim result.id == @swimmer and result.team == @team and result.seed_time == @time
 
-  Entrant { swimmer: @swimmer, team: @team, seed_time: @time }
+  Entrant { id: @swimmer, team: @team, seed_time: @time }
 }
 
 // `tied` are level with each other, and only some of them fit in the final. Each list is best
@@ -133,17 +134,17 @@ pub fn finishers(prelims: Race) -> List<Contender> {
 
   claim every swim in prelims.swims {
     if swim.outcome is some(:finished(time)) {
-      result.has(Contender { swimmer: swim.entrant.swimmer, team: swim.entrant.team, time })
+      result.has(Contender { swimmer: swim.entrant.id, team: swim.entrant.team, time })
     }
   }
 
   prelims.swims.filter_map(swim => {
-    Contender { swimmer: swim.entrant.swimmer, team: swim.entrant.team, time: try swim.time() }
+    Contender { swimmer: swim.entrant.id, team: swim.entrant.team, time: try swim.time() }
   })
 }
 
 pub spec fn stands_for(contender: Contender, swim: Swim) -> Bool {
-  contender.swimmer == swim.entrant.swimmer
+  contender.swimmer == swim.entrant.id
     and contender.team == swim.entrant.team
     and swim.outcome == :finished(contender.time)
 }
@@ -190,9 +191,9 @@ pub spec fn has_room_for_ties(contenders: [Contender]) -> Bool {
 // The contenders who are in this race are all those of one level, and there's room to order them.
 pub spec fn is_for_one_tie(swim_off: Race, contenders: [Contender]) -> Bool {
   swim_off.has_nobody_twice() and every own in contenders {
-    if swim_off.has_swimmer(own.swimmer) {
+    if swim_off.has_entrant(own.swimmer) {
       has_room(contenders, own, swim_off.swims.size) and every other in contenders {
-        swim_off.has_swimmer(other.swimmer) == are_level(own, other)
+        swim_off.has_entrant(other.swimmer) == are_level(own, other)
       }
     }
   }

@@ -27,7 +27,7 @@ expect shown(field([30, 31, 32, 33, 34, 34, 35])) == "abc||def"
 fn swim_off(results: [(Str, Outcome)]) -> Race {
   swims = results.map(((swimmer, outcome)) => {
     Swim {
-      entrant: Entrant { swimmer, team: "otters", seed_time: none },
+      entrant: Entrant { id: swimmer, team: "otters", seed_time: none },
       heat: 1,
       lane: 1,
       outcome,

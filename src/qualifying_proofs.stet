@@ -119,11 +119,9 @@ pub proof fn tie_stays_put(
 spec fn is_moved(was: Contender, now: Contender, swim_off: Race) -> Bool {
   now.swimmer == was.swimmer
     and now.time == was.time
-    and (swim_off.has_swimmer(was.swimmer) or now.lost_to == was.lost_to)
+    and (swim_off.has_entrant(was.swimmer) or now.lost_to == was.lost_to)
     and every swim in swim_off.swims {
-      if swim.entrant.swimmer == was.swimmer {
-        now.lost_to == was.lost_to + swim_off.count_better(swim)
-      }
+      if swim.entrant.id == was.swimmer { now.lost_to == was.lost_to + swim_off.count_better(swim) }
     }
 }
 
@@ -153,8 +151,8 @@ proof fn pair_keeps_order(before: [Contender], after: [Contender], swim_off: Rac
   claim outranks(after[i], after[j])
     == (outranks(before[i], before[j]) or swim_off.puts_ahead(before[i].swimmer, before[j].swimmer))
 
-  spec first = swim_off.swims.first_where(swim => swim.entrant.swimmer == before[i].swimmer)
-  spec second = swim_off.swims.first_where(swim => swim.entrant.swimmer == before[j].swimmer)
+  spec first = swim_off.swims.first_where(swim => swim.entrant.id == before[i].swimmer)
+  spec second = swim_off.swims.first_where(swim => swim.entrant.id == before[j].swimmer)
 
   if first is some(a) and second is some(b) {
     // Two who swam off were level before it, so their places in it decide their order.
@@ -171,17 +169,13 @@ pub proof fn no_more_than_swims(
   require contenders.all_distinct(each => each.swimmer)
   require every each in contenders {
     if is_chosen(each) {
-      any swim in swims { swim.entrant.swimmer == each.swimmer }
+      any swim in swims { swim.entrant.id == each.swimmer }
     }
   }
 
   claim contenders.count(is_chosen) <= swims.size
 
-  pigeonhole(
-    contenders.filter(is_chosen),
-    each => each.swimmer,
-    swims.map(swim => swim.entrant.swimmer),
-  )
+  pigeonhole(contenders.filter(is_chosen), each => each.swimmer, swims.map(swim => swim.entrant.id))
 }
 
 proof fn swim_off_keeps_room(before: [Contender], after: [Contender], swim_off: Race) {
@@ -190,7 +184,7 @@ proof fn swim_off_keeps_room(before: [Contender], after: [Contender], swim_off: 
   claim has_room_for_ties(after)
 
   prove every i, own in after { has_room(after, own, count_level(after, own)) } by {
-    if swim_off.swims.first_where(swim => swim.entrant.swimmer == own.swimmer) is some(swim) {
+    if swim_off.swims.first_where(swim => swim.entrant.id == own.swimmer) is some(swim) {
       swimmer_keeps_room(before, after, swim_off, i, swim)
     } else {
       other_keeps_room(before, after, swim_off, i)
@@ -207,14 +201,14 @@ proof fn swimmer_keeps_room(
 ) {
   require is_for_one_tie(swim_off, before), are_moved(before, after, swim_off)
   require after.all_distinct(each => each.swimmer), 0 <= i < before.size
-  require swim_off.swims.has(own), own.entrant.swimmer == before[i].swimmer
+  require swim_off.swims.has(own), own.entrant.id == before[i].swimmer
   claim has_room(after, after[i], count_level(after, after[i]))
 
   spec equals =
     swim_off.swims.filter(swim => not did_better(swim, own) and not did_better(own, swim))
   prove every j, other in after {
     if are_level(other, after[i]) {
-      any swim in equals { swim.entrant.swimmer == other.swimmer }
+      any swim in equals { swim.entrant.id == other.swimmer }
     }
   } by {
     pair_keeps_order(before, after, swim_off, i, j)
@@ -228,8 +222,7 @@ proof fn swimmer_keeps_room(
       after[i].lost_to + count_equal(swim_off, own) <= other.lost_to
     }
   } by {
-    if swim_off.swims.first_where(swim => swim.entrant.swimmer == before[j].swimmer)
-        is some(theirs) {
+    if swim_off.swims.first_where(swim => swim.entrant.id == before[j].swimmer) is some(theirs) {
       places_follow_results(swim_off, own, theirs)
     }
   }
@@ -238,7 +231,7 @@ proof fn swimmer_keeps_room(
 proof fn other_keeps_room(before: [Contender], after: [Contender], swim_off: Race, i: Int) {
   require has_room_for_ties(before), is_for_one_tie(swim_off, before)
   require are_moved(before, after, swim_off), 0 <= i < before.size
-  require not swim_off.has_swimmer(before[i].swimmer)
+  require not swim_off.has_entrant(before[i].swimmer)
   claim has_room(after, after[i], count_level(after, after[i]))
 
   prove every j, other in after {

@@ -1,11 +1,15 @@
 // A race: who swims in which heat and lane, and how each of them did.
+import server/store
 import ./meet { LaneCount }
 
 pub type Seconds = Decimal(2)
 pub type Time = Seconds where 0.01 <= it <= 86_400
 
-// `swimmer` and `team` are ids. In a relay, a squad takes the place of a swimmer throughout.
-pub data Entrant { swimmer: Text, team: Text, seed_time: Time? }
+// Whoever has a lane: a swimmer, or in a relay a squad. `id` is theirs, and `team` is their team's.
+pub data Entrant { id: Text, team: Text, seed_time: Time? }
+
+// Saved races keep the name that `id` had before there were relays.
+pub Entrant is store.Row { id as "swimmer" }
 
 pub type Outcome = finished(Time) | disqualified | no_show
 
@@ -29,23 +33,23 @@ pub fn Race.name(self) -> Text {
   }
 }
 
-// Returns none unless the swimmer finished fairly.
+// Returns none unless the entrant finished fairly.
 pub fn Swim.time(self) -> Time? {
   if @outcome is some(:finished(time)) { time } else { none }
 }
 
-pub fn Race.swim_of(self, swimmer: Str) -> read Swim? {
-  @swims.first_where(swim => swim.entrant.swimmer == swimmer)
+pub fn Race.swim_of(self, entrant_id: Str) -> read Swim? {
+  @swims.first_where(swim => swim.entrant.id == entrant_id)
 }
 
 pub fn Race.has_results(self) -> Bool { @swims.any(swim => swim.outcome is not none) }
 pub fn Race.has_started(self) -> Bool { @has_results() or not @cleared.is_empty() }
 
-pub fn Race.has_swum(self, swimmer: Str) -> Bool {
-  @swim_of(swimmer)?.outcome is not none or @cleared.has(swimmer)
+pub fn Race.has_swum(self, entrant_id: Str) -> Bool {
+  @swim_of(entrant_id)?.outcome is not none or @cleared.has(entrant_id)
 }
 
-// Returns how many swimmers beat this one. Everyone who finished beat someone who didn't.
+// Returns how many entrants beat this one. Everyone who finished beat someone who didn't.
 pub fn Race.beaten_by(self, swim: Swim) -> Int {
   claim result == @count_better(swim)
 
@@ -61,19 +65,17 @@ pub spec fn Race.count_better(self, swim: Swim) -> Int {
   @swims.count(other => did_better(other, swim))
 }
 
-pub spec fn Race.has_swimmer(self, swimmer: Text) -> Bool {
-  any swim in @swims { swim.entrant.swimmer == swimmer }
+pub spec fn Race.has_entrant(self, entrant_id: Text) -> Bool {
+  any swim in @swims { swim.entrant.id == entrant_id }
 }
 
-pub spec fn Race.has_nobody_twice(self) -> Bool {
-  @swims.all_distinct(swim => swim.entrant.swimmer)
-}
+pub spec fn Race.has_nobody_twice(self) -> Bool { @swims.all_distinct(swim => swim.entrant.id) }
 
 // Both swam in this race, and the first did better.
 pub spec fn Race.puts_ahead(self, winner: Text, loser: Text) -> Bool {
   any a in @swims {
     any b in @swims {
-      a.entrant.swimmer == winner and b.entrant.swimmer == loser and did_better(a, b)
+      a.entrant.id == winner and b.entrant.id == loser and did_better(a, b)
     }
   }
 }
@@ -93,7 +95,7 @@ pub fn seed(entrants: [Entrant], lanes: LaneCount, seeding: Seeding = :dealt) ->
     Swim { entrant: fastest_first[rank], heat: spot.heat, lane: lane_for(spot.faster, lanes) }
   })
 
-  // Each heat takes its lanes in order of rank, so no two swimmers share one.
+  // Each heat takes its lanes in order of rank, so no two entrants share one.
   prove every i in 0..swims.size {
     every j in 0..swims.size {
       if i < j and swims[i].heat == swims[j].heat {
@@ -102,7 +104,7 @@ pub fn seed(entrants: [Entrant], lanes: LaneCount, seeding: Seeding = :dealt) ->
     }
   }
 
-  // A lane that is nearer the center went to an earlier swimmer in the same heat.
+  // A lane that is nearer the center went to an earlier entrant in the same heat.
   prove every rank in 0..swims.size {
     every lane in 1..=lanes {
       if off_center(lane, lanes) < off_center(swims[rank].lane, lanes) {
@@ -117,29 +119,29 @@ pub fn seed(entrants: [Entrant], lanes: LaneCount, seeding: Seeding = :dealt) ->
   swims
 }
 
-// How many of the last heats the fastest swimmers are spread across.
+// How many of the last heats the fastest entrants are spread across.
 pub table Seeding | top_heats: Int {
   dealt           | 3
   by_rank         | 1
 }
 
-// A swimmer's heat, and how many others are seeded ahead of them in it.
+// An entrant's heat, and how many others are seeded ahead of them in it.
 data Spot { heat: Int, faster: Int }
 
 // The fastest, whose rank is 0, goes to the last heat, the next to the one before, and so on around
 // the top heats, like cards. The rest fill the earlier heats in order, down to heat 1.
-fn spot_for(rank: Int, swimmers: Int, lanes: LaneCount, seeding: Seeding) -> Spot {
-  require 0 <= rank < swimmers
-  claim 0 <= result.faster < lanes and 0 <= (result.heat - 1) * lanes < swimmers
+fn spot_for(rank: Int, entrant_count: Int, lanes: LaneCount, seeding: Seeding) -> Spot {
+  require 0 <= rank < entrant_count
+  claim 0 <= result.faster < lanes and 0 <= (result.heat - 1) * lanes < entrant_count
 
-  (heats, top_heats) = (swimmers.ceil_div(lanes), seeding.top_heats)
+  (heats, top_heats) = (entrant_count.ceil_div(lanes), seeding.top_heats)
   if heats <= top_heats {
     return Spot { heat: heats - rank % heats, faster: rank / heats }
   }
 
   // In a pool of five lanes or more, heat 1 takes at least the slowest three.
-  left_over = swimmers - (heats - 1) * lanes
-  in_later_heats = swimmers - if lanes >= 5 { max(left_over, 3) } else { left_over }
+  left_over = entrant_count - (heats - 1) * lanes
+  in_later_heats = entrant_count - if lanes >= 5 { max(left_over, 3) } else { left_over }
   if rank >= in_later_heats {
     Spot { heat: 1, faster: rank - in_later_heats }
   } else if rank < top_heats * lanes {
@@ -149,16 +151,16 @@ fn spot_for(rank: Int, swimmers: Int, lanes: LaneCount, seeding: Seeding) -> Spo
   }
 }
 
-// The rank of the swimmer who is in the same heat as `rank`, with `faster` others ahead of them.
+// The rank of the entrant who is in the same heat as `rank`, with `faster` others ahead of them.
 spec fn heat_mate(
   rank: Int,
   faster: Int,
-  swimmers: Int,
+  entrant_count: Int,
   lanes: LaneCount,
   seeding: Seeding,
 ) -> Int {
-  own = spot_for(rank, swimmers, lanes, seeding)
-  heats = swimmers.ceil_div(lanes)
+  own = spot_for(rank, entrant_count, lanes, seeding)
+  heats = entrant_count.ceil_div(lanes)
   stride = if own.heat + seeding.top_heats > heats { min(heats, seeding.top_heats) } else { 1 }
   rank - (own.faster - faster) * stride
 }
@@ -166,19 +168,20 @@ spec fn heat_mate(
 proof fn heat_has_no_gap(
   rank: Int,
   faster: Int,
-  swimmers: Int,
+  entrant_count: Int,
   lanes: LaneCount,
   seeding: Seeding,
 ) {
-  require 0 <= rank < swimmers, 0 <= faster < spot_for(rank, swimmers, lanes, seeding).faster
+  require 0 <= rank < entrant_count,
+    0 <= faster < spot_for(rank, entrant_count, lanes, seeding).faster
 
-  spec other = heat_mate(rank, faster, swimmers, lanes, seeding)
+  spec other = heat_mate(rank, faster, entrant_count, lanes, seeding)
   claim 0 <= other < rank
-    and spot_for(other, swimmers, lanes, seeding)
-      == Spot { ..spot_for(rank, swimmers, lanes, seeding), faster }
+    and spot_for(other, entrant_count, lanes, seeding)
+      == Spot { ..spot_for(rank, entrant_count, lanes, seeding), faster }
 }
 
-// Returns the lane for a swimmer who has `faster` others ahead of them in their heat. With eight
+// Returns the lane for an entrant who has `faster` others ahead of them in their heat. With eight
 // lanes, the order is 4, 5, 3, 6, 2, 7, 1, 8.
 fn lane_for(faster: Int, lanes: LaneCount) -> Int {
   center = (lanes + 1) / 2
@@ -192,7 +195,7 @@ spec fn turn_of(lane: Int, lanes: Int) -> Int {
 }
 
 // Everyone has a lane of the pool to themselves, and nobody is nearer the center than a faster
-// swimmer in their heat.
+// entrant in their heat.
 pub spec fn has_fair_lanes(swims: [Swim], lanes: Int) -> Bool {
   (every swim in swims { 1 <= swim.lane <= lanes and 1 <= swim.heat })
     and (every i, a in swims {
@@ -209,7 +212,7 @@ pub spec fn has_fair_lanes(swims: [Swim], lanes: Int) -> Bool {
     }
 }
 
-// There are as few heats as will hold the swimmers, and no empty lane is nearer the center than
+// There are as few heats as will hold the entrants, and no empty lane is nearer the center than
 // one that's used in the same heat.
 pub spec fn is_packed(swims: [Swim], lanes: Int) -> Bool {
   (every swim in swims { (swim.heat - 1) * lanes < swims.size }) and every swim in swims {

@@ -1,7 +1,7 @@
 // Swimmer 1 is the fastest, and is entered last.
 fn field(size: Int) -> List<Entrant> {
   List.filled_by(size, i => Entrant {
-    swimmer: "{size - i}",
+    id: "{size - i}",
     team: "otters",
     seed_time: Seconds.units(3_000 + size - i),
   })
@@ -21,7 +21,7 @@ expect seed([], 8).is_empty()
 fn heat_sheet(swims: [Swim]) -> Text {
   in_order = swims.sorted_by(swim => (swim.heat, swim.lane))
   heats = in_order.chunks_by(swim => swim.heat)
-  heats.map(heat => heat.map(swim => swim.entrant.swimmer).join(" ")).join(" | ")
+  heats.map(heat => heat.map(swim => swim.entrant.id).join(" ")).join(" | ")
 }
 
 expect heat_sheet(seed(field(9), 4)) == "9 3 6 | 8 2 5 | 7 1 4"
@@ -30,10 +30,10 @@ expect heat_sheet(seed(field(2), 1)) == "2 | 1"
 
 test "equal times keep their order, and a swimmer with no time comes last" {
   entrants = [
-    Entrant { swimmer: "new", team: "otters", seed_time: none },
-    Entrant { swimmer: "slow", team: "otters", seed_time: 86_400.00 },
-    Entrant { swimmer: "first", team: "otters", seed_time: 30.00 },
-    Entrant { swimmer: "second", team: "otters", seed_time: 30.00 },
+    Entrant { id: "new", team: "otters", seed_time: none },
+    Entrant { id: "slow", team: "otters", seed_time: 86_400.00 },
+    Entrant { id: "first", team: "otters", seed_time: 30.00 },
+    Entrant { id: "second", team: "otters", seed_time: 30.00 },
   ]
   expect heat_sheet(seed(entrants, 4)) == "slow first second new"
 }
@@ -44,9 +44,7 @@ fn from_center(size: Int, lane_order: [Int], seeding: Seeding = :dealt) -> Text 
   swims = seed(field(size), lanes, seeding)
   heats = swims.sorted_by(swim => -swim.heat).chunks_by(swim => swim.heat).map(heat => {
     used = lane_order.first_items(heat.size)
-    used
-      .map(lane => heat.first_where(swim => swim.lane == lane)?.entrant.swimmer else "-")
-      .join(" ")
+    used.map(lane => heat.first_where(swim => swim.lane == lane)?.entrant.id else "-").join(" ")
   })
 
   heats.join(" | ")

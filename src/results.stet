@@ -9,8 +9,10 @@ import ./contest { Contest, Refusal, Scratcher }
 import ./event_view { Status }
 import ./meet { Format }
 import ./race { Entrant, Outcome, Time }
-import ./state { are_entrants_of, are_squads_of, database, is_start_of, legs_in_relay, State }
+import ./state { are_swimmers_of, are_squads_of, database, is_start_of, legs_in_relay, State }
 
+// In these paths, `:swimmer` is an entrant's id, so in a relay it's a squad's. It keeps that name
+// because the log shows it, and a handler's parameter has to match.
 pub fn add_routes(edit router: http.Router<Text>) {
   router.write("POST /meets/:meet/events/:event/seed", seed)
   router.write("PUT /meets/:meet/events/:event/races/:race/results/:swimmer", record)
@@ -50,7 +52,7 @@ fn new_contest(state: State, viewer: Viewer, event_id: Str, format: Format) -> C
   entrants = if format is :relay {
     squads_of(state, viewer, event_id)
   } else {
-    entrants_of(state, viewer, event_id)
+    swimmers_of(state, viewer, event_id)
   }
 
   if entrants.is_empty() {
@@ -61,33 +63,33 @@ fn new_contest(state: State, viewer: Viewer, event_id: Str, format: Format) -> C
 }
 
 // Swimmers' ids are in the order that they were added, which settles equal best times.
-fn entrants_of(state: State, viewer: Viewer, event_id: Str) -> List<Entrant> {
-  claim if state.has_entries_on_own_teams() { result.all_distinct(entrant => entrant.swimmer) }
-  claim are_entrants_of(state.entries.contents(), (viewer.meet_id(), event_id), result)
-  claim every i in 1..result.size { result[i - 1].swimmer <= result[i].swimmer }
+fn swimmers_of(state: State, viewer: Viewer, event_id: Str) -> List<Entrant> {
+  claim if state.has_entries_on_own_teams() { result.all_distinct(entrant => entrant.id) }
+  claim are_swimmers_of(state.entries.contents(), (viewer.meet_id(), event_id), result)
+  claim every i in 1..result.size { result[i - 1].id <= result[i].id }
 
   rows = state.entries.all().under((viewer.meet_id(), event_id)).to_list()
   entrants = rows.map((((_, _, team, swimmer), entry)) => {
-    Entrant { swimmer, team, seed_time: viewer.open(entry).best_time }
+    Entrant { id: swimmer, team, seed_time: viewer.open(entry).best_time }
   })
 
   prove every (key, _) in rows { key.0 == viewer.meet_id() and key.1 == event_id }
   prove every (key, _) in rows { state.entries.row(key) is not none }
   prove rows.all_distinct(row => row.0)
   prove if state.has_entries_on_own_teams() { rows.all_distinct(row => row.0.3) }
-  prove if state.has_entries_on_own_teams() { entrants.all_distinct(entrant => entrant.swimmer) }
-  entrants.sorted_by(entrant => entrant.swimmer[..])
+  prove if state.has_entries_on_own_teams() { entrants.all_distinct(entrant => entrant.id) }
+  entrants.sorted_by(entrant => entrant.id[..])
 }
 
 // Squads' ids are in the order that they were entered, which settles equal best times.
 fn squads_of(state: State, viewer: Viewer, event_id: Str) -> List<Entrant> {
-  claim result.all_distinct(entrant => entrant.swimmer)
+  claim result.all_distinct(entrant => entrant.id)
   claim are_squads_of(state.squads.contents(), (viewer.meet_id(), event_id), result)
 
   rows = state.squads.all().under((viewer.meet_id(), event_id)).to_list()
   rows.map((((_, _, id), stored)) => {
     squad = viewer.open(stored)
-    Entrant { swimmer: id, team: squad.team, seed_time: squad.best_time }
+    Entrant { id: id, team: squad.team, seed_time: squad.best_time }
   })
 }
 
@@ -102,8 +104,8 @@ fn NewResult.outcome(self) -> Outcome {
   }
 }
 
-fn is_short_squad(state: State, viewer: Viewer, event_id: Str, id: Str) -> Bool {
-  viewer.find_squad(state, event_id, id) is some(squad) and squad.legs.size < legs_in_relay
+fn is_short_squad(state: State, viewer: Viewer, event_id: Str, entrant_id: Str) -> Bool {
+  viewer.find_squad(state, event_id, entrant_id) is some(squad) and squad.legs.size < legs_in_relay
 }
 
 fn record(
@@ -115,14 +117,14 @@ fn record(
   swimmer: Str,
   new: NewResult,
 ) -> Response {
-  outcome = new.outcome()
+  (entrant_id, outcome) = (swimmer, new.outcome())
   database.write(request, caller, (state, tx) => {
     viewer = access.writer_for(state, tx, meet)
     viewer.require_referee()
-    change_contest(edit state, viewer, event, races => races.record(race, swimmer, outcome))
+    change_contest(edit state, viewer, event, races => races.record(race, entrant_id, outcome))
 
     // This undoes the change. It comes last so that a wrong race or lane gets its own refusal.
-    if outcome is :finished(_) and is_short_squad(state, viewer, event, swimmer) {
+    if outcome is :finished(_) and is_short_squad(state, viewer, event, entrant_id) {
       fail error.conflict("A squad needs four legs to have a time.", code: "legs_missing")
     }
 
@@ -138,13 +140,19 @@ fn clear(
   race: Str,
   swimmer: Str,
 ) -> Response {
+  entrant_id = swimmer
   database.write(request, caller, (state, tx) => {
     viewer = access.writer_for(state, tx, meet)
     viewer.require_referee()
 
     // A squad can't change while it has a result, so it has the legs that it had then.
-    is_short = is_short_squad(state, viewer, event, swimmer)
-    change_contest(edit state, viewer, event, races => races.record(race, swimmer, none, is_short))
+    is_short = is_short_squad(state, viewer, event, entrant_id)
+    change_contest(
+      edit state,
+      viewer,
+      event,
+      races => races.record(race, entrant_id, none, is_short),
+    )
     http.empty(204)
   })
 }
@@ -183,10 +191,11 @@ fn scratch(
   event: Str,
   swimmer: Str,
 ) -> Response {
+  entrant_id = swimmer
   database.write(request, caller, (state, tx) => {
     viewer = access.writer_for(state, tx, meet)
-    by = check_scratch(state, viewer, event, swimmer)
-    change_contest(edit state, viewer, event, races => races.scratch(swimmer, by))
+    by = check_scratch(state, viewer, event, entrant_id)
+    change_contest(edit state, viewer, event, races => races.scratch(entrant_id, by))
     http.json_of(200, event_view.of(state, viewer, event))
   }) catch failure {
     answer_repeat(failure, caller, request, meet, event)
@@ -222,6 +231,7 @@ fn change_contest(
   state.events.put((viewer.meet_id(), event_id), Private(viewer.meet_id(), event))
 }
 
+// These messages say "swimmer" of a squad too. They're part of the replies, so they stay.
 fn explain(refusal: Refusal) -> error.Error {
   code: error.Sentence = "{refusal}"
   match refusal {

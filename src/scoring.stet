@@ -51,7 +51,7 @@ pub fn can_split(final: Race, points: PointsTable) -> Bool {
   })
 }
 
-// Returns the parts of a point that each of a final's swimmers scores.
+// Returns the parts of a point that each of a final's entrants scores.
 pub fn shares(final: Race, points: PointsTable) -> List<Int> {
   require can_split(final, points)
   claim result.size == final.swims.size
@@ -113,7 +113,7 @@ pub proof fn heats_change_no_score(a: Race, b: Race, i: Int, j: Int, points: Poi
     same_results_count_alike(a.swims, b.swims, time.units)
     counts_step(a.swims, time.units)
   } else {
-    same_results_count_alike(a.swims, b.swims, 8_640_001)
+    same_results_count_alike(a.swims, b.swims, over_any_time)
   }
 }
 
@@ -128,8 +128,7 @@ pub fn awards(final: Race, points: PointsTable) -> List<Award> {
 
   parts = shares(final, points)
 
-  // This limit is over the longest Time, so it takes in every finisher.
-  proof shares_add_up(final.swims, 8_640_001, points)
+  proof shares_add_up(final.swims, over_any_time, points)
   List.filled_by(parts.size, i => Award { team: final.swims[i].entrant.team, parts: parts[i] })
 }
 

@@ -10,7 +10,7 @@ fn final_of(results: Str) -> Race {
       :disqualified
     }
 
-    entrant = Entrant { swimmer: "{swims.size}", team: "otters", seed_time: none }
+    entrant = Entrant { id: "{swims.size}", team: "otters", seed_time: none }
     swims.push(Swim { entrant, heat: 1, lane: swims.size + 1, outcome })
   }
 

@@ -2,6 +2,9 @@
 // hundredths of a second.
 part of scoring
 
+// One more than the longest Time, which is a day. As a limit, it takes in every finisher.
+const over_any_time = 8_640_001
+
 spec fn faster_than(swims: [Swim], limit: Int) -> Int {
   swims.count(swim => swim.outcome is some(:finished(time)) and time.units < limit)
 }
@@ -38,7 +41,7 @@ spec fn even_share(swims: [Swim], time: Int, points: [PlacePoints]) -> Int {
   covered_by(swims, time, points) / max(1, finished_in(swims, time))
 }
 
-// The share of a swimmer who finished in less than `limit`, and otherwise 0.
+// The share of an entrant who finished in less than `limit`, and otherwise 0.
 spec fn share_under(limit: Int, swim: Swim, swims: [Swim], points: [PlacePoints]) -> Int {
   if swim.outcome is some(:finished(time)) and time.units < limit {
     even_share(swims, time.units, points)
@@ -47,7 +50,7 @@ spec fn share_under(limit: Int, swim: Swim, swims: [Swim], points: [PlacePoints]
   }
 }
 
-// What a team's swimmers score in one final.
+// What a team's entrants score in one final.
 pub spec fn team_share(final: Race, team: Text, points: [PlacePoints]) -> Int {
   final.swims.sum(swim => {
     if swim.entrant.team == team and swim.outcome is some(:finished(time)) {
@@ -71,7 +74,7 @@ proof fn splits_evenly(swims: [Swim], time: Int, points: [PlacePoints]) {
   }
 }
 
-// Raising the limit by a hundredth adds one share for each swimmer who finished in that time.
+// Raising the limit by a hundredth adds one share for each entrant who finished in that time.
 proof fn shares_step(some_swims: [Swim], swims: [Swim], time: Int, points: [PlacePoints]) {
   claim some_swims.sum(swim => share_under(time + 1, swim, swims, points))
     == some_swims.sum(swim => share_under(time, swim, swims, points))

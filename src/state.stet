@@ -556,19 +556,19 @@ fn contest_of(event: Private<Event>?) -> Contest? { contents(try event).contest 
 
 // Returns whether a change does just what a scratch has to. The open race keeps its other lanes and
 // all its results, unless it's a swim-off that's no longer needed, or a final that hasn't started
-// and has lost the swimmer. The race that takes its place is then the one that is due.
+// and has lost the entrant. The race that takes its place is then the one that is due.
 fn is_one_scratch(earlier: Contest, later: Contest) -> Bool {
-  swimmer = later.scratched.last() else return false
+  entrant_id = later.scratched.last() else return false
   (some(was), some(now)) = (earlier.current, later.current) else return false
-  kept_swims = was.swims.filter(swim => swim.entrant.swimmer != swimmer or swim.outcome is not none)
+  kept_swims = was.swims.filter(swim => swim.entrant.id != entrant_id or swim.outcome is not none)
   may_be_replaced = match was.round {
     :prelims | :timed_final => false
     :swim_off(_) => now.round is :final
-    :final => was.swim_of(swimmer) is not none and not was.has_started()
+    :final => was.swim_of(entrant_id) is not none and not was.has_started()
   }
 
-  later.scratched == earlier.scratched + [swimmer]
-    and later.contenders == earlier.contenders.filter(each => each.swimmer != swimmer)
+  later.scratched == earlier.scratched + [entrant_id]
+    and later.contenders == earlier.contenders.filter(each => each.swimmer != entrant_id)
     and later.lanes == earlier.lanes
     and later.certified == earlier.certified
     and (now == Race { ..was, swims: kept_swims }

@@ -27,8 +27,8 @@ fn put_contest(edit state: State, id: Str, races: Contest) {
 }
 
 fn seeded() -> Contest {
-  ann = Entrant { swimmer: "ann", team: "otters", seed_time: none }
-  Contest([ann, Entrant { swimmer: "sam", team: "seals", seed_time: none }], 2)
+  ann = Entrant { id: "ann", team: "otters", seed_time: none }
+  Contest([ann, Entrant { id: "sam", team: "seals", seed_time: none }], 2)
 }
 
 fn with_results(time: Time) -> Contest {
@@ -226,7 +226,10 @@ test "only their coach or a referee scratches a swimmer" {
 
 // Seeds these swimmers in two lanes. With no best times, they're seeded in this order.
 fn heats_of(swimmers: Str) -> Contest {
-  Contest(swimmers.words().map(swimmer => Entrant { swimmer, team: "otters", seed_time: none }), 2)
+  Contest(
+    swimmers.words().map(swimmer => Entrant { id: swimmer, team: "otters", seed_time: none }),
+    2,
+  )
 }
 
 // Certifies preliminaries in which Ann, Cy, Di and Sam swim these times.
@@ -240,15 +243,15 @@ fn after_prelims(times: [Time]) -> Contest {
   races
 }
 
-fn Contest.with_result(take self, race_name: Str, swimmer: Str) -> Contest {
+fn Contest.with_result(take self, race_name: Str, entrant_id: Str) -> Contest {
   var races = self
-  races.record(race_name, swimmer, :finished(30.00))
+  races.record(race_name, entrant_id, :finished(30.00))
   races
 }
 
-fn Contest.without(take self, swimmer: Str) -> Contest {
+fn Contest.without(take self, entrant_id: Str) -> Contest {
   var races = self
-  races.scratch(swimmer, :coach)
+  races.scratch(entrant_id, :coach)
   races
 }
 
@@ -282,7 +285,7 @@ test "a coach's scratch from the preliminaries changes nothing else" {
 
 test "a coach's scratch never seeds a timed final again" {
   entrants =
-    ["ann", "cy", "sam"].map(swimmer => Entrant { swimmer, team: "otters", seed_time: none })
+    ["ann", "cy", "sam"].map(swimmer => Entrant { id: swimmer, team: "otters", seed_time: none })
   final = Contest(entrants, 2, :timed_final)
   expect may_change("coach", final, final.without("ann"))
   expect not may_change("coach", final, Contest(entrants[1..], 2, :timed_final).without("ann"))
@@ -457,8 +460,8 @@ fn put_relay(edit state: State, races: Contest) {
 }
 
 fn seeded_relay() -> Contest {
-  a = Entrant { swimmer: "a", team: "otters", seed_time: none }
-  Contest([a, Entrant { swimmer: "s", team: "seals", seed_time: none }], 2, :relay)
+  a = Entrant { id: "a", team: "otters", seed_time: none }
+  Contest([a, Entrant { id: "s", team: "seals", seed_time: none }], 2, :relay)
 }
 
 test "only its coach or a referee scratches a squad" {
@@ -568,7 +571,7 @@ fn Contest.swum(take self, gap: Int) -> Contest {
   var races = self
   open = copy races.current else panic("the event isn't over")
   for i, swim in open.swims {
-    races.record(open.name(), swim.entrant.swimmer, :finished(race.Seconds.units(3_000 + i * gap)))
+    races.record(open.name(), swim.entrant.id, :finished(race.Seconds.units(3_000 + i * gap)))
   }
 
   races.certify(open.name(), "ref", Moment.epoch(), [])

@@ -187,23 +187,23 @@ pub spec fn is_start_of(
     and if format is :relay {
       are_squads_of(squads, event, open.swims.map(swim => swim.entrant))
     } else {
-      are_entrants_of(entries, event, open.swims.map(swim => swim.entrant))
+      are_swimmers_of(entries, event, open.swims.map(swim => swim.entrant))
     }
 }
 
 // These are all of an event's entries and no others, each with its team and its best time.
-pub spec fn are_entrants_of(
+pub spec fn are_swimmers_of(
   entries: SpecMap<EntryKey, Private<Entry>>,
   event: (Text, Text),
   entrants: [Entrant],
 ) -> Bool {
   (every entrant in entrants {
-    entries.get((event.0, event.1, entrant.team, entrant.swimmer)) is some(entry)
+    entries.get((event.0, event.1, entrant.team, entrant.id)) is some(entry)
       and contents(entry).best_time == entrant.seed_time
   })
     and every key: EntryKey {
       if (key.0, key.1) == event and entries.get(key) is not none {
-        any entrant in entrants { entrant.team == key.2 and entrant.swimmer == key.3 }
+        any entrant in entrants { entrant.team == key.2 and entrant.id == key.3 }
       }
     }
 }
@@ -215,13 +215,13 @@ pub spec fn are_squads_of(
   entrants: [Entrant],
 ) -> Bool {
   (every entrant in entrants {
-    squads.get((event.0, event.1, entrant.swimmer)) is some(squad)
+    squads.get((event.0, event.1, entrant.id)) is some(squad)
       and contents(squad).team == entrant.team
       and contents(squad).best_time == entrant.seed_time
   })
     and every key: SquadKey {
       if (key.0, key.1) == event and squads.get(key) is not none {
-        any entrant in entrants { entrant.swimmer == key.2 }
+        any entrant in entrants { entrant.id == key.2 }
       }
     }
 }
