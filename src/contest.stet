@@ -83,7 +83,7 @@ pub fn Contest.new(
     and is_newly_seeded(open, lanes)
     and is_permutation(open.swims.map(swim => swim.entrant), entrants)
 
-  claim result.certified.is_empty() and every id: Text { not result.has_time(id) }
+  claim result.certified.is_empty() and every id: Text { not result.has_time_now(id) }
 
   first = if format is :prelims_final {
     Race { round: :prelims, swims: race.seed(entrants, lanes) }
@@ -127,17 +127,57 @@ pub proof fn nobody_is_passed_over(races: Contest, final: Race, own: Swim, rival
   }
 }
 
-// Sets or clears an entrant's result. One who has scratched has their lane only for that result, so
-// clearing it leaves the lane empty. `is_short` is for a squad that has fewer than four legs, and
-// so can't have swum.
-pub fn Contest.record(
-  edit self,
-  race_name: Str,
-  entrant_id: Str,
-  outcome: Outcome?,
-  is_short: Bool = false,
-) {
-  require if is_short and @current is some(open) { open.round is :timed_final }
+// Returns whether a result for this entrant can be recorded or cleared in this race.
+pub fn Contest.has_open_lane(self, race_name: Str, entrant_id: Str) -> Bool {
+  claim result
+    == (@current is some(open) and open.name() == race_name and open.has_entrant(entrant_id))
+
+  @current is some(open) and open.name() == race_name and open.swim_of(entrant_id) is not none
+}
+
+// Gives an entrant a result, in place of any that they have.
+pub fn Contest.record(edit self, race_name: Str, entrant_id: Str, outcome: Outcome) {
+  claim succeeds
+    == (old @current is some(open) and open.name() == race_name and open.has_entrant(entrant_id))
+
+  claim identical(self, Contest { ..old self, current: @current })
+  claim if fails { identical(self, old self) }
+  claim if succeeds and (old self).follows_results() and old @current is some(earlier) {
+    @current is some(later) and has_one_new_outcome(earlier, later, entrant_id, outcome)
+  }
+
+  claim every id: Text {
+    if @has_time_now(id) {
+      (old self).has_time_now(id) or (id == entrant_id and outcome is :finished(_))
+    }
+  }
+
+  claim every id: Text {
+    if (old self).is_over_or_ever_had_result_for(id) { @is_over_or_ever_had_result_for(id) }
+  }
+
+  claim if (old self).final_ever_had_result() { @final_ever_had_result() }
+
+  // Any result counts as a swim.
+  claim if succeeds {
+    @current is some(open) and open.ever_had_result_for(entrant_id)
+  }
+
+  claim if old @current is some(earlier) and @current is some(later) {
+    later.cleared == earlier.cleared
+  }
+
+  var changed = @open_race(race_name)
+  at = changed.swims.find_where(each => each.entrant.id == entrant_id) else fail Refusal.not_in_race
+  changed.swims[at].outcome = outcome
+  @current = changed
+}
+
+// Takes back an entrant's result. The race remembers that they had one if they `may_have_swum`,
+// which is true of everyone but a squad with fewer than four legs. One who has scratched has their
+// lane only for that result, so this leaves it empty.
+pub fn Contest.clear(edit self, race_name: Str, entrant_id: Str, may_have_swum: Bool = true) {
+  require if not may_have_swum and @current is some(open) { open.round is :timed_final }
 
   claim succeeds
     == (old @current is some(open) and open.name() == race_name and open.has_entrant(entrant_id))
@@ -146,45 +186,43 @@ pub fn Contest.record(
   claim if fails { identical(self, old self) }
   claim if succeeds and (old self).follows_results() and old @current is some(earlier) {
     @current is some(later)
-      and if outcome is none and @scratched.has(entrant_id) {
+      and if @scratched.has(entrant_id) {
         has_one_less_swim(earlier, later, entrant_id)
       } else {
-        has_one_new_outcome(earlier, later, entrant_id, outcome)
+        has_one_new_outcome(earlier, later, entrant_id, none)
       }
   }
 
   claim every id: Text {
-    if @has_time(id) {
-      (old self).has_time(id) or (id == entrant_id and outcome is some(:finished(_)))
-    }
+    if @has_time_now(id) { (old self).has_time_now(id) }
   }
 
   claim every id: Text {
-    if (old self).is_done_for(id) and not (id == entrant_id and is_short) { @is_done_for(id) }
+    if (old self).is_over_or_ever_had_result_for(id) and (id != entrant_id or may_have_swum) {
+      @is_over_or_ever_had_result_for(id)
+    }
   }
 
-  claim if (old self).has_started_final() { @has_started_final() }
+  claim if (old self).final_ever_had_result() { @final_ever_had_result() }
 
-  // Any result counts as a swim, and nothing else does.
-  claim if succeeds and outcome is not none { @current is some(open) and open.has_swum(entrant_id) }
-
+  // Nothing but a result counts as a swim.
   claim if old @current is some(earlier) and @current is some(later) {
     later.cleared == earlier.cleared or earlier.swim_of(entrant_id)?.outcome is not none
   }
 
   var changed = @open_race(race_name)
   at = changed.swims.find_where(each => each.entrant.id == entrant_id) else fail Refusal.not_in_race
-  if outcome is none and changed.swims[at].outcome is not none and not is_short {
+  if may_have_swum and changed.swims[at].outcome is not none {
     changed.cleared.push_unique(entrant_id)
   }
 
-  if outcome is none and @scratched.has(entrant_id) {
+  if @scratched.has(entrant_id) {
     changed.swims.retain(each => each.entrant.id != entrant_id)
     proof if (old self).follows_results() {
       clearing_leaves_race_due(old self, entrant_id, changed)
     }
   } else {
-    changed.swims[at].outcome = outcome
+    changed.swims[at].outcome = none
   }
 
   @current = changed
@@ -205,11 +243,11 @@ pub fn Contest.certify(edit self, race_name: Str, referee: Str, at: Moment, poin
   }
 
   claim every id: Text {
-    if @has_time(id) { (old self).has_time(id) }
+    if @has_time_now(id) { (old self).has_time_now(id) }
   }
 
   claim every id: Text {
-    if (old self).is_done_for(id) { @is_done_for(id) }
+    if (old self).is_over_or_ever_had_result_for(id) { @is_over_or_ever_had_result_for(id) }
   }
 
   claim if can_score(old @certified, points) { can_score(@certified, points) }
@@ -261,14 +299,14 @@ pub fn Contest.scratch(edit self, entrant_id: Str, by: Scratcher) {
   }
 
   claim every id: Text {
-    if @has_time(id) { (old self).has_time(id) }
+    if @has_time_now(id) { (old self).has_time_now(id) }
   }
 
   claim every id: Text {
-    if (old self).is_done_for(id) { @is_done_for(id) }
+    if (old self).is_over_or_ever_had_result_for(id) { @is_over_or_ever_had_result_for(id) }
   }
 
-  claim if (old self).has_started_final() and by is :coach { @has_started_final() }
+  claim if (old self).final_ever_had_result() and by is :coach { @final_ever_had_result() }
 
   // If a finalist scratches, and one alternate has beaten all the others, then the final is seeded
   // again with that alternate in their place.
@@ -285,7 +323,7 @@ pub fn Contest.scratch(edit self, entrant_id: Str, by: Scratcher) {
   var open = @current else fail Refusal.certified
   if @scratched.has(entrant_id) { fail Refusal.already_scratched }
   leaves_final = open.round is :final and open.swim_of(entrant_id) is not none
-  is_too_late = if by is :referee { open.has_results() } else { open.has_started() }
+  is_too_late = if by is :referee { open.has_result_now() } else { open.ever_had_result() }
   if leaves_final and is_too_late { fail Refusal.final_started }
 
   @scratched.push(entrant_id)
@@ -319,9 +357,10 @@ pub fn Contest.scratch(edit self, entrant_id: Str, by: Scratcher) {
   }
 }
 
-// Returns whether a final that follows preliminaries is open, and has ever had a result.
-pub fn Contest.has_started_final(self) -> Bool {
-  @current is some(open) and open.round is :final and open.has_started()
+// Returns whether a final that follows preliminaries is open, and has had a result, even one
+// that was cleared.
+pub fn Contest.final_ever_had_result(self) -> Bool {
+  @current is some(open) and open.round is :final and open.ever_had_result()
 }
 
 // Returns the only race that scores.

@@ -116,7 +116,7 @@ test "a swim-off doesn't wait for a scratched swimmer whose result is cleared" {
   races.scratch("c", :coach)
   races.record("swim-off-1", "c", :disqualified)
   expect races.shown() == "swim-off-1: e c d"
-  races.record("swim-off-1", "c", none)
+  races.clear("swim-off-1", "c")
   races.swim("swim-off-1", "d=33 e=32")
   expect races.shown() == "final: e a b"
 }

@@ -37,17 +37,20 @@ pub spec fn keeps_first_race(earlier: Contest, later: Contest) -> Bool {
 spec fn Contest.first_race(self) -> Race? { @certified.first()?.race else @current }
 
 // This entrant has a time in a timed final, whether it's open or certified.
-pub spec fn Contest.has_time(self, entrant_id: Text) -> Bool {
+pub spec fn Contest.has_time_now(self, entrant_id: Text) -> Bool {
   opaque
   @first_race() is some(final) and final.round is :timed_final and any swim in final.swims {
     swim.entrant.id == entrant_id and swim.outcome is some(:finished(_))
   }
 }
 
-// The event is over, or this entrant has swum in its timed final.
-pub spec fn Contest.is_done_for(self, entrant_id: Text) -> Bool {
+// The event is over, or this entrant has had a result in its timed final, even one that was
+// cleared.
+pub spec fn Contest.is_over_or_ever_had_result_for(self, entrant_id: Text) -> Bool {
   opaque
-  if @current is some(open) { open.round is :timed_final and open.has_swum(entrant_id) }
+  if @current is some(open) {
+    open.round is :timed_final and open.ever_had_result_for(entrant_id)
+  }
 }
 
 // If a timed final is certified, its ties can be split exactly.

@@ -231,12 +231,19 @@ fn numbers(contenders: [qualifying.Contender]) -> List<Int> {
   contenders.map(each => number(each.swimmer)).sorted()
 }
 
+fn record_or_clear(edit real: Contest, race_name: Str, id: Str, result: Result?) {
+  match result {
+    some(given) => real.record(race_name, id, outcome(given))
+    none => real.clear(race_name, id)
+  }
+}
+
 fn take_step(edit real: Contest, edit model: Model, step: Step) {
   name = model.race_name()
   var is_accepted = true
   match step {
     :record(who, result) => {
-      real.record(name, "{who}", result.map(each => outcome(each))) catch _ { is_accepted = false }
+      record_or_clear(edit real, name, "{who}", result) catch _ { is_accepted = false }
       expect is_accepted == model.record(who, result)
     }
     :retract(who, result) => {

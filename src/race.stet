@@ -42,10 +42,12 @@ pub fn Race.swim_of(self, entrant_id: Str) -> read Swim? {
   @swims.first_where(swim => swim.entrant.id == entrant_id)
 }
 
-pub fn Race.has_results(self) -> Bool { @swims.any(swim => swim.outcome is not none) }
-pub fn Race.has_started(self) -> Bool { @has_results() or not @cleared.is_empty() }
+// A name with "now" leaves out the results that were cleared, and one with "ever" counts those that
+// `cleared` remembers.
+pub fn Race.has_result_now(self) -> Bool { @swims.any(swim => swim.outcome is not none) }
+pub fn Race.ever_had_result(self) -> Bool { @has_result_now() or not @cleared.is_empty() }
 
-pub fn Race.has_swum(self, entrant_id: Str) -> Bool {
+pub fn Race.ever_had_result_for(self, entrant_id: Str) -> Bool {
   @swim_of(entrant_id)?.outcome is not none or @cleared.has(entrant_id)
 }
 

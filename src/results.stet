@@ -108,6 +108,22 @@ fn is_short_squad(state: State, viewer: Viewer, event_id: Str, entrant_id: Str) 
   viewer.find_squad(state, event_id, entrant_id) is some(squad) and squad.legs.size < legs_in_relay
 }
 
+// Refuses a time for a squad that's short of legs. A wrong race or lane has its own refusal, which
+// comes first, so this leaves those to `Contest.record`.
+fn check_legs_for_time(
+  state: State,
+  viewer: Viewer,
+  event_id: Str,
+  race_name: Str,
+  entrant_id: Str,
+) {
+  if is_short_squad(state, viewer, event_id, entrant_id)
+      and viewer.event(state, event_id).contest is some(races)
+      and races.has_open_lane(race_name, entrant_id) {
+    fail error.conflict("A squad needs four legs to have a time.", code: "legs_missing")
+  }
+}
+
 fn record(
   caller: SignedIn<Text>,
   request: Request,
@@ -121,13 +137,8 @@ fn record(
   database.write(request, caller, (state, tx) => {
     viewer = access.writer_for(state, tx, meet)
     viewer.require_referee()
+    if outcome is :finished(_) { check_legs_for_time(state, viewer, event, race, entrant_id) }
     change_contest(edit state, viewer, event, races => races.record(race, entrant_id, outcome))
-
-    // This undoes the change. It comes last so that a wrong race or lane gets its own refusal.
-    if outcome is :finished(_) and is_short_squad(state, viewer, event, entrant_id) {
-      fail error.conflict("A squad needs four legs to have a time.", code: "legs_missing")
-    }
-
     http.empty(204)
   })
 }
@@ -146,13 +157,8 @@ fn clear(
     viewer.require_referee()
 
     // A squad can't change while it has a result, so it has the legs that it had then.
-    is_short = is_short_squad(state, viewer, event, entrant_id)
-    change_contest(
-      edit state,
-      viewer,
-      event,
-      races => races.record(race, entrant_id, none, is_short),
-    )
+    may_have_swum = not is_short_squad(state, viewer, event, entrant_id)
+    change_contest(edit state, viewer, event, races => races.clear(race, entrant_id, may_have_swum))
     http.empty(204)
   })
 }

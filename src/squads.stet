@@ -89,14 +89,14 @@ fn own_squad(state: State, viewer: Viewer, event_id: Str, id: Str) -> (Event, Sq
 
 // Coaches settle legs at the poolside, so those can change until the squad has swum.
 fn check_late_change(races: Contest, id: Str, earlier: Squad, later: Squad) {
-  claim if succeeds and races.follows_results() { not races.has_time(id) }
-  claim if succeeds { not races.is_done_for(id) }
+  claim if succeeds and races.follows_results() { not races.has_time_now(id) }
+  claim if succeeds { not races.is_over_or_ever_had_result_for(id) }
 
   open = races.current else fail error.conflict(
     "That race is certified, so its squads can't change.",
     code: "certified",
   )
-  if open.has_swum(id) {
+  if open.ever_had_result_for(id) {
     fail error.conflict("That squad has had a result, so it can't change.", code: "has_result")
   }
 

@@ -213,6 +213,18 @@ test "a squad with three legs can be disqualified, but can't have a time" {
   })
 }
 
+test "a short squad's time gets the refusal for a wrong race or lane first" {
+  with_server(() => {
+    Relay { venue, otters, event, ids, .. } = open_relay()
+    a = otters.add_squad(event, "A", ids[..3])
+    expect refusal(venue.record(event, "final", a, "119")) == "409 not_seeded"
+    _ = venue.ref.post("{event}/seed", "")
+    expect refusal(venue.record(event, "prelims", a, "119")) == "404 no_such_race"
+    expect scratch(otters.coach, event, a).status() == 200
+    expect refusal(venue.record(event, "final", a, "119")) == "404 not_in_race"
+  })
+}
+
 test "a seeded squad can be scratched but not withdrawn, and still counts toward the caps" {
   with_server(() => {
     Relay { venue, otters, seals, event, ids } =

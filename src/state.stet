@@ -393,8 +393,8 @@ pub State is saved_state.Stored {
     stays_started = events.all_changes(before.events, ((meet_id, _), was, now) => {
       earlier = contents(was else return true).contest else return true
       later = contents(now else return true).contest else return true
-      not earlier.has_started_final()
-        or later.has_started_final()
+      not earlier.final_ever_had_result()
+        or later.final_ever_had_result()
         or later.current is none
         or (before.role(meet_id, tx.user_id) == :referee and later.scratched != earlier.scratched)
     })
@@ -507,7 +507,7 @@ pub State is saved_state.Stored {
 
     swum_is_fixed = squads.all_changes(before.squads, ((meet_id, event_id, squad_id), _, _) => {
       races = contest_of(events.get((meet_id, event_id))) else return true
-      races.current is some(open) and not open.has_swum(squad_id)
+      races.current is some(open) and not open.ever_had_result_for(squad_id)
     })
 
     kept_swum = tx.keeps_rule("a result or a certified race fixes a squad", swum_is_fixed)
@@ -564,7 +564,7 @@ fn is_one_scratch(earlier: Contest, later: Contest) -> Bool {
   may_be_replaced = match was.round {
     :prelims | :timed_final => false
     :swim_off(_) => now.round is :final
-    :final => was.swim_of(entrant_id) is not none and not was.has_started()
+    :final => was.swim_of(entrant_id) is not none and not was.ever_had_result()
   }
 
   later.scratched == earlier.scratched + [entrant_id]

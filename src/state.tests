@@ -312,7 +312,7 @@ test "only a referee's scratch reopens a final" {
   final = after_prelims([30.00, 32.00, 33.00, 31.00])
   started = final.with_result("final", "sam")
   var cleared = copy started
-  cleared.record("final", "sam", none)
+  cleared.clear("final", "sam")
   expect may_change("ref", started, cleared) and not may_change("ref", started, final)
   expect not may_change("ref", cleared, final)
   expect may_change("ref", cleared, final.without("ann"))
@@ -498,13 +498,13 @@ test "a squad's legs can change until it has a result, or its race is certified"
 test "a squad's legs stay fixed once its result is cleared, unless it was short of them" {
   is_short = each(true, false)
   var races = seeded_relay().with_result("final", "a")
-  races.record("final", "a", none, is_short)
+  races.clear("final", "a", may_have_swum: not is_short)
   expect may_change_legs(races) == is_short and may_change_legs(races.without("a")) == is_short
 }
 
 test "a coach's scratch can't make a relay forget a result that was cleared" {
   var races = seeded_relay().with_result("final", "a")
-  races.record("final", "a", none)
+  races.clear("final", "a")
   before = with_relay_at(races)
   for (later, is_fair) in [(races.without("a"), true), (seeded_relay().without("a"), false)] {
     expect is_allowed_from(before, "coach", state => put_relay(edit state, later)) == is_fair

@@ -46,7 +46,7 @@ spec fn State.has_full_squads(self) -> Bool {
   every key: SquadKey {
     if @squads.row(key) is some(squad)
         and @contest_at((key.0, key.1)) is some(races)
-        and races.has_time(key.2) {
+        and races.has_time_now(key.2) {
       contents(squad).legs.size == 4
     }
   }
@@ -161,17 +161,18 @@ spec fn keeps_the_seeding(before: State, after: State) -> Bool {
 // Once four have swum a relay, nothing takes that back, and their squad never changes.
 spec fn keeps_swum_squads(before: State, after: State) -> Bool {
   every key: SquadKey {
-    if before.has_swum(key) {
-      after.has_swum(key) and after.squads.row(key) == before.squads.row(key)
+    if before.is_fixed_for_good(key) {
+      after.is_fixed_for_good(key) and after.squads.row(key) == before.squads.row(key)
     }
   }
 }
 
-spec fn State.has_swum(self, key: SquadKey) -> Bool {
+// The squad has four legs, and either its relay is over or it has had a result, cleared or not.
+spec fn State.is_fixed_for_good(self, key: SquadKey) -> Bool {
   @squads.row(key) is some(squad)
     and contents(squad).legs.size == 4
     and @contest_at((key.0, key.1)) is some(races)
-    and races.is_done_for(key.2)
+    and races.is_over_or_ever_had_result_for(key.2)
 }
 
 pub spec fn is_start_of(
