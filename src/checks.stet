@@ -1,7 +1,8 @@
 // The refusals that several routes share. Those about the caller's role are in access.stet.
 import error
-import ./meet { CapKind, PointsTable }
-import ./state { Event }
+import ./access { Viewer }
+import ./meet { PointsTable }
+import ./state { Counted, Event, State }
 
 pub fn check_name(name: Str) {
   if not meet.is_printable(name) {
@@ -21,6 +22,12 @@ pub fn require_unseeded(event: Event) {
   }
 }
 
-pub fn over_cap(cap: CapKind) -> error.Error {
-  error.conflict("That entry would go over the cap on {cap}.", code: "{cap}")
+// Refuses an entry, a squad or legs that would add one to each of these counts, unless all have
+// room. It names the cap of the first that doesn't.
+pub fn require_room(state: State, viewer: Viewer, counts: [Counted]) {
+  caps = viewer.meet(state).caps
+  if counts.first_where(who => not state.has_room(viewer.meet_id(), caps, who)) is some(full) {
+    cap = full.cap()
+    fail error.conflict("That entry would go over the cap on {cap}.", code: "{cap}")
+  }
 }

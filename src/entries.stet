@@ -5,7 +5,7 @@ import server/http { Request, Response, SignedIn }
 import server/private_rows { Private }
 import server/verbs { Verbs }
 import ./access { Viewer }
-import ./checks { over_cap, require_unseeded }
+import ./checks { require_room, require_unseeded }
 import ./race { Time }
 import ./state { database, Entry, EntryKey, State }
 
@@ -58,8 +58,9 @@ fn enter(
     viewer = access.writer_for(state, tx, meet)
     key = key_to_change(state, viewer, event, swimmer)
     is_new = not state.entries.has(key)
-    if is_new and viewer.meet(state).caps.first_full(state.entry_counts(key)) is some(cap) {
-      fail over_cap(cap)
+    if is_new {
+      (_, _, team, _) = key
+      require_room(state, viewer, [:swimmer(swimmer), :team(team), :team_in_event(team, event)])
     }
 
     entry = Entry { best_time: new.best_time }

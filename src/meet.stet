@@ -49,31 +49,21 @@ pub data Caps is Json {
   entries_per_team_per_event: Cap? = none,
 }
 
+pub type CapKind = events_per_swimmer | entries_per_team | entries_per_team_per_event
+
+// Returns none for a cap that the meet doesn't have.
+pub fn Caps.limit(self, cap: CapKind) -> Cap? {
+  match cap {
+    :events_per_swimmer => @events_per_swimmer
+    :entries_per_team => @entries_per_team
+    :entries_per_team_per_event => @entries_per_team_per_event
+  }
+}
+
 pub data Meet is Json {
   name: Name,
   lanes: LaneCount,
   alternates: AlternateCount = 2,
   points: PointsTable,
   caps: Caps,
-}
-
-// How many entries one swimmer and their team have, counting legs and squads.
-pub data EntryCounts { swimmer: Int, team: Int, team_in_event: Int }
-
-pub type CapKind = events_per_swimmer | entries_per_team | entries_per_team_per_event
-
-// Returns a cap that leaves no room for another entry, or none if the entry fits.
-pub fn Caps.first_full(self, counts: EntryCounts) -> CapKind? {
-  claim (result is none)
-    == (counts.swimmer + 1 <= @events_per_swimmer
-      and counts.team + 1 <= @entries_per_team
-      and if @entries_per_team_per_event is some(most) { counts.team_in_event + 1 <= most })
-
-  if counts.swimmer >= @events_per_swimmer { return :events_per_swimmer }
-  if counts.team >= @entries_per_team { return :entries_per_team }
-  if counts.team_in_event >= (try @entries_per_team_per_event) {
-    :entries_per_team_per_event
-  } else {
-    none
-  }
 }

@@ -5,12 +5,12 @@ import server/http { Created, Reply, Request, Response, SignedIn }
 import server/private_rows { Private }
 import server/verbs { Verbs }
 import ./access { Viewer }
-import ./checks { check_name, over_cap, require_unseeded }
+import ./checks { check_name, require_room, require_unseeded }
 import ./contest { Contest }
 import ./event_view { LegView }
 import ./meet { Name }
 import ./race { Time }
-import ./state { database, Event, Legs, Squad, State }
+import ./state { Counted, database, Event, Legs, Squad, State }
 
 pub fn add_routes(edit router: http.Router<Text>) {
   router.write("POST /meets/:meet/events/:event/squads", add)
@@ -48,7 +48,7 @@ fn relay(state: State, viewer: Viewer, event_id: Str) -> Event {
 fn check_legs(state: State, viewer: Viewer, event_id: Str, legs: Legs, listed: Legs) {
   for id in legs { viewer.require_coach_of(viewer.swimmer(state, id).team) }
 
-  (meet_id, caps) = (viewer.meet_id(), viewer.meet(state).caps)
+  meet_id = viewer.meet_id()
   joining = legs.filter(id => not listed.has(id))
   if joining.any(
     id => state.squads.count_by(it => it.swimmer_in_event, (meet_id, event_id, id)) > 0
@@ -56,9 +56,7 @@ fn check_legs(state: State, viewer: Viewer, event_id: Str, legs: Legs, listed: L
     fail error.conflict("One of those swimmers is in another squad.", code: "in_another_squad")
   }
 
-  if joining.any(id => state.event_count(meet_id, id) >= caps.events_per_swimmer) {
-    fail over_cap(:events_per_swimmer)
-  }
+  require_room(state, viewer, joining.map(id => Counted.swimmer(id)))
 }
 
 fn add(caller: SignedIn<Text>, request: Request, meet: Str, event: Str, new: NewSquad) -> Response {
@@ -68,10 +66,7 @@ fn add(caller: SignedIn<Text>, request: Request, meet: Str, event: Str, new: New
     check_name(new.name)
     require_unseeded(relay(state, viewer, event))
     check_legs(state, viewer, event, new.legs, listed: [])
-    if viewer.meet(state).caps.first_full(state.team_counts(meet, event, team)) is some(cap) {
-      fail over_cap(cap)
-    }
-
+    require_room(state, viewer, [:team(team), :team_in_event(team, event)])
     (id, squad) = (tx.new_id(), new.of_team(team))
     state.squads.insert((meet, event, id), Private(meet, squad))
     Created(squad_view(state, viewer, id, squad)).respond()

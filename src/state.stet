@@ -1,11 +1,11 @@
 // The stored data, and the rules that every change to it has to pass.
-part state_terms
+part state_caps, state_terms
 
 import server/private_rows { Private }
 import server/saved_state { Tx }
 import server/store
 import ./contest { Certified, Contest }
-import ./meet { CapKind, Caps, EntryCounts, Format, Meet, Name, PlacePoints, PointsTable }
+import ./meet { CapKind, Caps, Format, Meet, Name, PlacePoints, PointsTable }
 import ./race { Entrant, Race, Time }
 
 // A person has one role in a meet at a time, so nobody certifies results while they coach in it.
@@ -151,124 +151,6 @@ pub fn State.role(self, meet_id: Str, member_id: Str) -> Role? {
   claim result == @roles.row((meet_id, member_id))
 
   @roles.get((meet_id, member_id))
-}
-
-pub fn State.entry_counts(self, key: EntryKey) -> EntryCounts {
-  (meet_id, event_id, team_id, swimmer_id) = key
-  swimmer = @event_count(meet_id, swimmer_id)
-  EntryCounts { ..@team_counts(meet_id, event_id, team_id), swimmer }
-}
-
-// Returns the counts for an entry that has no swimmer, such as an empty squad.
-pub fn State.team_counts(self, meet_id: Str, event_id: Str, team_id: Str) -> EntryCounts {
-  EntryCounts {
-    swimmer: 0,
-    team: @count_in_meet(meet_id, team_id),
-    team_in_event: @count_in_event(meet_id, event_id, team_id),
-  }
-}
-
-fn State.count_in_meet(self, meet_id: Str, team_id: Str) -> Int {
-  @entries.count_by(it => it.team, (meet_id, team_id))
-    + @squads.count_by(it => it.team, (meet_id, team_id))
-}
-
-fn State.count_in_event(self, meet_id: Str, event_id: Str, team_id: Str) -> Int {
-  @entries.count_under((meet_id, event_id, team_id))
-    + @squads.count_by(it => it.team_in_event, (meet_id, event_id, team_id))
-}
-
-pub fn State.event_count(self, meet_id: Str, swimmer_id: Str) -> Int {
-  @entries.count_by(it => it.swimmer, (meet_id, swimmer_id))
-    + @squads.count_by(it => it.swimmer, (meet_id, swimmer_id))
-}
-
-// Whose entries a cap counts, by their ids.
-pub type Counted = swimmer(Text) | team(Text) | team_in_event(team: Text, event: Text)
-
-pub table Counted.cap(self) -> CapKind {
-  :swimmer(_)          => :events_per_swimmer
-  :team(_)             => :entries_per_team
-  :team_in_event(_, _) => :entries_per_team_per_event
-}
-
-pub data Tally { who: Counted, count: Int }
-
-// Finds one of the `later` caps that somebody is already over, and returns whoever has the highest
-// count for it, or none if everyone fits. They all fit the `earlier` ones, so only a cap that comes
-// down needs any counting.
-pub fn State.first_too_low(self, meet_id: Str, earlier: Caps, later: Caps) -> Tally? {
-  claim if result is some(top) {
-    comes_down(top.who.cap(), earlier, later)
-      and @is_highest(meet_id, top.who.cap(), result)
-      and not allows(later, top.who.cap(), top.count)
-      and not @fits_cap(meet_id, later, top.who.cap())
-  }
-
-  claim every cap: CapKind {
-    if result is none and comes_down(cap, earlier, later) { @fits_cap(meet_id, later, cap) }
-  }
-
-  // So the caps that weren't counted hold everyone too.
-  claim if result is none and @fits_caps(meet_id, earlier) { @fits_caps(meet_id, later) }
-
-  if later.events_per_swimmer < earlier.events_per_swimmer
-      and @top_swimmer(meet_id) is some(top)
-      and top.count > later.events_per_swimmer {
-    return top
-  }
-
-  if later.entries_per_team < earlier.entries_per_team
-      and @top_team(meet_id) is some(top)
-      and top.count > later.entries_per_team {
-    return top
-  }
-
-  most = try later.entries_per_team_per_event
-  if earlier.entries_per_team_per_event is some(was) and most >= was { return none }
-  top = try @top_team_in_event(meet_id)
-  if top.count > most { top } else { none }
-}
-
-fn State.top_swimmer(self, meet_id: Str) -> Tally? {
-  claim @is_highest(meet_id, :events_per_swimmer, result)
-
-  swimmers = @swimmers.all().under(meet_id).keys()
-  (_, id) = try swimmers.max_by(key => @event_count(meet_id, key.1))
-  Tally { who: :swimmer(id), count: @event_count(meet_id, id) }
-}
-
-fn State.top_team(self, meet_id: Str) -> Tally? {
-  claim @is_highest(meet_id, :entries_per_team, result)
-
-  teams = @teams.all().under(meet_id).keys()
-  (_, id) = try teams.max_by(key => @count_in_meet(meet_id, key.1))
-  Tally { who: :team(id), count: @count_in_meet(meet_id, id) }
-}
-
-fn State.top_team_in_event(self, meet_id: Str) -> Tally? {
-  claim @is_highest(meet_id, :entries_per_team_per_event, result)
-
-  (teams, events) = (@teams.all().under(meet_id).keys(), @events.all().under(meet_id).keys())
-  var highest: Tally? = none
-  for at, (_, event_id) in events {
-    invariant if highest is some(top) {
-      top.who is :team_in_event(_, _) and @true_count(meet_id, top.who) == top.count
-    }
-
-    invariant every done in events[..at] {
-      every team in teams {
-        highest is some(top) and @count_in_event(meet_id, done.1, team.1) <= top.count
-      }
-    }
-
-    (_, id) = try teams.max_by(key => @count_in_event(meet_id, event_id, key.1))
-    count = @count_in_event(meet_id, event_id, id)
-    if highest is some(top) and top.count >= count { continue }
-    highest = Tally { who: :team_in_event(id, event_id), count }
-  }
-
-  highest
 }
 
 pub State is saved_state.Stored {

@@ -59,78 +59,6 @@ spec fn State.can_score_finals(self) -> Bool {
   }
 }
 
-pub spec fn comes_down(cap: CapKind, earlier: Caps, later: Caps) -> Bool {
-  match cap {
-    :events_per_swimmer => later.events_per_swimmer < earlier.events_per_swimmer
-    :entries_per_team => later.entries_per_team < earlier.entries_per_team
-    :entries_per_team_per_event => later.entries_per_team_per_event is some(most)
-      and if earlier.entries_per_team_per_event is some(was) { most < was }
-  }
-}
-
-pub spec fn State.fits_caps(self, meet_id: Text, caps: Caps) -> Bool {
-  @fits_cap(meet_id, caps, :events_per_swimmer)
-    and @fits_cap(meet_id, caps, :entries_per_team)
-    and @fits_cap(meet_id, caps, :entries_per_team_per_event)
-}
-
-// None of a meet's swimmers or teams is over this one of `caps`, counting legs and squads.
-pub spec fn State.fits_cap(self, meet_id: Text, caps: Caps, cap: CapKind) -> Bool {
-  every who: Counted {
-    if who.cap() == cap and @true_count(meet_id, who) is some(count) { allows(caps, cap, count) }
-  }
-}
-
-pub spec fn allows(caps: Caps, cap: CapKind, count: Int) -> Bool {
-  match cap {
-    :events_per_swimmer => count <= caps.events_per_swimmer
-    :entries_per_team => count <= caps.entries_per_team
-    :entries_per_team_per_event => if caps.entries_per_team_per_event is some(most) {
-      count <= most
-    }
-  }
-}
-
-// Their count toward their cap, with legs and squads, or none if they aren't in the meet.
-pub spec fn State.true_count(self, meet_id: Text, who: Counted) -> Int? {
-  match who {
-    :swimmer(id) => {
-      if @swimmers.row((meet_id, id)) is none { return none }
-      counted(@entries.rows_with(it => it.swimmer, (meet_id, id)))
-        + counted(@squads.rows_with(it => it.swimmer, (meet_id, id)))
-    }
-    :team(id) => {
-      if @teams.row((meet_id, id)) is none { return none }
-      counted(@entries.rows_with(it => it.team, (meet_id, id)))
-        + counted(@squads.rows_with(it => it.team, (meet_id, id)))
-    }
-    :team_in_event(team, event) => {
-      if @teams.row((meet_id, team)) is none or @events.row((meet_id, event)) is none {
-        return none
-      }
-
-      @entries.count_in(:under((meet_id, event, team)))
-        + counted(@squads.rows_with(it => it.team_in_event, (meet_id, event, team)))
-    }
-  }
-}
-
-// This is someone in the meet, with their true count toward that cap, and nobody's is higher. It's
-// none only if there's nobody to count.
-pub spec fn State.is_highest(self, meet_id: Text, cap: CapKind, found: Tally?) -> Bool {
-  (if found is some(top) {
-    top.who.cap() == cap and @true_count(meet_id, top.who) == top.count
-  })
-    and every other: Counted {
-      if other.cap() == cap and @true_count(meet_id, other) is some(count) {
-        found is some(top) and count <= top.count
-      }
-    }
-}
-
-// The store stops counting at a number of rows that the quotas put far out of reach.
-spec fn counted<K: Key, V>(rows: SpecMap<K, V>) -> Int { min(rows.size(), 1 << 50) }
-
 // A contest begins with the race that its format calls for, which has just its entries or squads.
 spec fn seeds_the_entries(before: State, after: State) -> Bool {
   every key: (Text, Text) {
