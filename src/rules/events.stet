@@ -29,6 +29,19 @@ inline fn keep_event_rules(before: State, after: State, edit tx: Tx) {
   kept_races = tx.keeps_rule("only a referee seeds, records or certifies", referee_runs_races)
   proved require kept_races
 
+  // The rule above lets a coach replace a final that hasn't started, so none may slip back to that.
+  stays_started = events.all_changes(before.events, ((meet_id, _), was, now) => {
+    earlier = contents(was else return true).contest else return true
+    later = contents(now else return true).contest else return true
+    not earlier.final_ever_had_result()
+      or later.final_ever_had_result()
+      or later.current is none
+      or (before.role(meet_id, tx.user_id) == :referee and later.scratched != earlier.scratched)
+  })
+
+  kept_started = tx.keeps_rule("only a referee's scratch reopens a final", stays_started)
+  proved require kept_started
+
   stays_seeded = events.all_changes(before.events, (_, was, now) => {
     contest_of(was) is none or contest_of(now) is not none
   })
@@ -43,20 +56,6 @@ inline fn keep_event_rules(before: State, after: State, edit tx: Tx) {
 
   kept_certified = tx.keeps_rule("a certified race never changes", certified_is_fixed)
   proved require kept_certified
-
-  // The rule above lets a coach replace a final that hasn't started, so none may slip back to
-  // that.
-  stays_started = events.all_changes(before.events, ((meet_id, _), was, now) => {
-    earlier = contents(was else return true).contest else return true
-    later = contents(now else return true).contest else return true
-    not earlier.final_ever_had_result()
-      or later.final_ever_had_result()
-      or later.current is none
-      or (before.role(meet_id, tx.user_id) == :referee and later.scratched != earlier.scratched)
-  })
-
-  kept_started = tx.keeps_rule("only a referee's scratch reopens a final", stays_started)
-  proved require kept_started
 
   own_scratches = events.all_changes(before.events, (key, was, now) => {
     earlier = contest_of(was)?.scratched else []
