@@ -9,7 +9,7 @@ import ./contest { Contest, Refusal, Scratcher }
 import ./event_view { Status }
 import ./meet { Format }
 import ./race { Entrant, Outcome, Time }
-import ./state { are_swimmers_of, are_squads_of, database, is_start_of, legs_in_relay, State }
+import ./state { are_squads_of, are_swimmers_of, database, is_start_of, legs_in_relay, State }
 
 // In these paths, `:swimmer` is an entrant's id, so in a relay it's a squad's. It keeps that name
 // because the log shows it, and a handler's parameter has to match.
@@ -89,7 +89,7 @@ fn squads_of(state: State, viewer: Viewer, event_id: Str) -> List<Entrant> {
   rows = state.squads.all().under((viewer.meet_id(), event_id)).to_list()
   rows.map((((_, _, id), stored)) => {
     squad = viewer.open(stored)
-    Entrant { id: id, team: squad.team, seed_time: squad.best_time }
+    Entrant { id, team: squad.team, seed_time: squad.best_time }
   })
 }
 

@@ -12,6 +12,8 @@ pub table Counted.cap(self) -> CapKind {
 }
 
 fn State.count(self, meet_id: Str, who: Counted) -> Int {
+  claim if @true_count(meet_id, who) is some(count) { result == count }
+
   match who {
     :swimmer(id) => @events_of_swimmer(meet_id, id)
     :team(id) => @entries_of_team(meet_id, id)
