@@ -69,8 +69,8 @@ None.
 - Swimmers with equal best times are seeded in the order that they were added to the meet.
 - When heat 1 of the preliminaries takes the slowest three, the empty lanes fall in heat 2, or among
   the last three heats if there are just four. In under five lanes, heat 1 may have one swimmer.
-- A swim-off and a final are seeded by preliminary times. Equal ones go by any swim-off between those
-  swimmers, and then by how they were seeded in the preliminaries.
+- A swim-off and a final are seeded by preliminary times. Equal ones go by any swim-off between
+  those swimmers, and then by how they were seeded in the preliminaries.
 
 ### Swim-offs, alternates and scratches
 
@@ -83,8 +83,8 @@ None.
 - An alternate is eligible if they finished the preliminaries and haven't scratched. Being
   disqualified in a swim-off, or missing it, loses only that tie: they stay an alternate, behind
   those who finished it.
-- The list of alternates refills. When one moves into the final or scratches, the next swimmer joins.
-  Everyone who is level with the last alternate is an alternate too.
+- The list of alternates refills. When one moves into the final or scratches, the next swimmer
+  joins. Everyone who is level with the last alternate is an alternate too.
 - A result that a swimmer has when they scratch stands, but can't take them to the final. A referee
   can still replace it. Clearing it empties their lane for good.
 - Preliminaries that nobody finishes lead to an empty final, which a referee certifies to end the

@@ -1,12 +1,30 @@
 # Meet Entry and Seeding
 
-An HTTP service that runs a swim meet, from entries and heat seeding through finals, certified
-results and team scores. Every change is on disk before it's acknowledged.
+This is an HTTP service that runs a swim meet, from entries and heat seeding through finals,
+certified results and team scores. A *host* sets up the meet, *coaches* enter their own swimmers,
+and *referees* seed each event into heats and lanes, record its results and certify them. The
+service works out who reaches each final and what each team scores. Every change is on disk before
+it's acknowledged.
+
+## Running the server
+
+Build the server and start it. It runs until you press Ctrl-C, so give it a terminal of its own. It
+prints `ready 8080` once it can take requests.
 
     stet build
     tmp/main
 
-It listens on `HOST` and `PORT` (127.0.0.1 and 8080), and keeps its data in the folder `DATA` (data).
+It takes its settings from these environment variables:
+
+| Setting | What it is | Default |
+|-|-|-|
+| `HOST` | The address to listen on. Only this machine can reach the default. | 127.0.0.1 |
+| `PORT` | The port to listen on. | 8080 |
+| `HOSTS` | The names that the server answers to, as in `HOSTS=meet.example.org`. Set it if other machines will use the server. Any other name with a dot then gets 421, though an IP address always works. | none |
+| `DATA` | The folder that holds its data. | data |
+
+**Back up before you upgrade,** since an older release may refuse data that a newer one has written.
+To do that, stop the server and copy its data folder.
 
 The server is meant for a club's or a league's own network, and isn't made for the open internet.
 Anyone who can reach it can make an account and host meets. An email address is only a name here,
@@ -15,30 +33,78 @@ them.
 
 ## A small meet
 
-This needs curl and python3.
+Leave the server running, and paste these steps into a second terminal. They need curl and python3,
+and a server on which these three people haven't signed up yet.
+
+First, Hana, Ravi and Cleo sign up. `call` sends a request as one of them, and `field` prints one
+field of its reply. This step prints nothing.
 
 ```sh
-call() { curl -s -X "$2" "127.0.0.1:8080$3" -H "Authorization: Bearer $1" ${4:+--json "$4"}; }
+call() {
+  curl -s -w '\n' -X "$2" "127.0.0.1:8080$3" -H "Authorization: Bearer $1" \
+    -H 'Content-Type: application/json' ${4:+"-d$4"}
+}
 field() { python3 -c "import json, sys; print(json.load(sys.stdin)['$1'])"; }
 sign_up() { curl -s 127.0.0.1:8080/join -d "name=$1&password=a+long+password" | field token; }
 host=$(sign_up hana) ref=$(sign_up ravi) coach=$(sign_up cleo)
+```
 
+Hana makes a meet with one team and one event. She appoints Ravi to referee and Cleo to coach.
+
+```sh
 meet=/meets/$(call $host POST /meets '{"name": "Spring Gala", "lanes": 8, "points": [9, 7, 6],
   "caps": {"events_per_swimmer": 3, "entries_per_team": 40}}' | field id)
 team=$meet/teams/$(call $host POST $meet/teams '{"name": "Otters"}' | field id)
 event=$meet/events/$(call $host POST $meet/events '{"name": "100 free"}' | field id)
 call $host POST $meet/referees '{"name": "ravi"}'
 call $host POST $team/coaches '{"name": "cleo"}'
+```
 
+Each reply is on a line of its own. The ids differ each time, so they're shown here as `…`.
+
+```text
+{"id":"…","name":"ravi","role":"referee"}
+{"id":"…","name":"cleo","role":"coach","team":"…"}
+```
+
+Cleo adds Ann to her team, and enters her with a best time.
+
+```sh
 ann=$(call $coach POST $team/swimmers '{"name": "Ann"}' | field id)
 call $coach PUT $event/entries/$ann '{"best_time": 62.34}'
+```
 
-call $ref POST $event/seed
+```text
+{"swimmer":"…","name":"Ann","team":"…","best_time":62.34}
+```
+
+Ravi seeds the event, and then records and certifies each race. A recorded result has an empty
+reply. The other replies show the whole event, so this prints only the stage that it has reached.
+
+```sh
+call $ref POST $event/seed | field stage
 for race in prelims final; do
   call $ref PUT $event/races/$race/results/$ann '{"time": 61.80}'
-  call $ref POST $event/races/$race/certify
+  call $ref POST $event/races/$race/certify | field stage
 done
+```
+
+```text
+prelims
+
+final
+
+complete
+```
+
+Ann has won the final, so the Otters have the nine points for first place.
+
+```sh
 call $coach GET $meet/scores
+```
+
+```text
+{"teams":[{"place":1,"team":"…","name":"Otters","points":9.00,"exact_points":"9"}]}
 ```
 
 ## How an event runs
@@ -46,8 +112,9 @@ call $coach GET $meet/scores
 An event's `format` is `prelims_final` unless the host asks for `timed_final` or `relay`. It scores
 by the meet's `points` unless it has its own. Neither can be changed.
 
-With `prelims_final`, its `stage` goes from `entries` through `prelims`,
-`swim_off` if it needs one, and `final`, to `complete`.
+With `prelims_final`, its `stage` goes from `entries` through `prelims`, `swim_off` if it needs one,
+and `final`, to `complete`. A *heat* is a group that races together, a *swim-off* is an extra race
+that settles a tie, and to *scratch* is to withdraw from a seeded event.
 
 1. **Coaches enter swimmers** until a referee seeds the event. A time is a number of seconds, to the
    hundredth. A swimmer with no best time is seeded last.
@@ -153,7 +220,18 @@ they are, and a squad's `PUT` may repeat its own.
 
 ## What's proved
 
-For every route, and also checked at each write:
+Stet's compiler has proved the rules below for every case, and not just for some examples. For a
+host, they come to this. Only a team's coach enters its swimmers, and only a referee records or
+certifies a result. No entry takes anyone over a cap. In each heat, nobody is seeded nearer the
+center than someone faster. Nobody who finished the preliminaries and hasn't scratched is left out
+of the final for someone slower. A certified result never changes, and a team's total is exactly
+what its certified finals give it.
+
+The proofs are about what the service stores and works out. That a fair request succeeds, and that a
+reply shows the right thing, is only tested. The rest of this section gives the exact promises, and
+[where they stop](#where-the-proofs-stop).
+
+These hold for every route, and are also checked at each write:
 
 - Only the host gives out roles and adds teams and events, and a meet keeps its host. Only a
   team's own coach changes its entries and squads, and only that coach or a referee scratches them.
@@ -175,7 +253,7 @@ For every route, and also checked at each write:
 - Every new name of a meet, team, swimmer, event or squad passes the check for control characters.
   Which characters that check refuses is only tested, on all of them.
 
-For every event that any route stores:
+These hold for every event that any route stores:
 
 - Its first race is the one that its format calls for. Each entry or squad is seeded in it once,
   with its own team and best time, and nobody else is. After that the race gains nobody, moves
@@ -192,7 +270,7 @@ For every event that any route stores:
 - Each of a meet's teams has a total, which is exactly its swimmers' and squads' shares in that
   meet's certified finals, with each final counted once and by its event's points.
 
-For every stored event that has preliminaries:
+These hold for every stored event that has preliminaries:
 
 - A swimmer is *in the running* if they finished the preliminaries and haven't scratched. One has
   *beaten* another by a faster time there, or by an equal time and a better result in a certified
@@ -208,7 +286,7 @@ For every stored event that has preliminaries:
   beaten. You're an alternate if those who have beaten you are enough to fill the lanes, but not the
   alternates' spots as well.
 
-For any swimmers and times:
+These hold for any swimmers and times:
 
 - When a race is seeded, nobody in a heat before its last three has a faster seed time than anyone
   in a later heat.
@@ -219,7 +297,7 @@ For any swimmers and times:
   or doesn't show scores nothing and takes no place. A final gives out exactly the points for as
   many places as it has finishers.
 
-For the checks that routes make:
+These hold for the checks that routes make:
 
 - An open race takes a result for anyone who has a lane in it, and for nobody else. A squad's time
   also needs its four legs.
@@ -247,27 +325,32 @@ For the checks that routes make:
 
 ## What's only tested
 
-- Against a slow model, both directly and through the server with three teams and five events
-  in all three formats: the heats of a small race, which side of the center each swimmer gets, the
-  order of equal times, the names of the races, and the statuses, places, points, alternates and
-  team places in replies.
-- Against that model, for preliminaries and swim-offs of 13 to 100 swimmers and timed finals of 1
-  to 100, in every pool: exactly which heat each swimmer gets, and when heat 1 takes the slowest
-  three.
-- Against a second model, with caps that keep changing: which entries, squads and new caps are
-  accepted, and whom a refusal of new caps names.
-- Against a third, with results that are recorded and cleared: when a squad's legs can change.
-- That any account that can log in can be appointed, with drawn names.
-- On a simulated server: that fair requests succeed, each refusal's code, how points are rounded,
-  the legs that replies show, requests that race or are repeated, and crashes and disk faults during
-  certification.
-- That outsiders' replies are the same whether or not a meet exists and whatever has happened in it,
-  and that the list of people stays inside its meet. How long a reply takes isn't tested.
-- On the built program: an event with 1,000 swimmers and a relay with 1,000 squads, which then have
-  to survive a kill. A meet that was saved when every heat was dealt and points could rise, which
-  has to keep both, finish and take new caps. And one from before there were formats, which gains a
-  relay. A third has names with control characters, an account named by an email address, and
-  results that are cleared before and after the upgrade.
+A test tries some cases, where a proof covers them all. Several tests compare the service with a
+*model*, which is a slow and simple version of the rules that was written separately.
+
+- A model of an event checks the heats of a small race, which side of the center each swimmer gets,
+  the order of equal times, the names of the races, and the statuses, places, points, alternates and
+  team places in replies. It does so both directly and through the server, with three teams and five
+  events in all three formats.
+- The same model checks exactly which heat each swimmer gets, and when heat 1 takes the slowest
+  three. It tries preliminaries and swim-offs of 13 to 100 swimmers and timed finals of 1 to 100, in
+  every pool.
+- A second model checks which entries, squads and new caps are accepted while the caps keep
+  changing, and whom a refusal of new caps names.
+- A third checks when a squad's legs can change, while results are recorded and cleared.
+- Randomly drawn names check that any account that can log in can be appointed.
+- A simulated server checks that fair requests succeed, each refusal's code, how points are rounded
+  and the legs that replies show. It also tries requests that race or are repeated, and crashes and
+  disk faults during certification.
+- Tests check that outsiders' replies are the same whether or not a meet exists and whatever has
+  happened in it, and that the list of people stays inside its meet. How long a reply takes isn't
+  tested.
+- The built program runs an event with 1,000 swimmers and a relay with 1,000 squads, which then have
+  to survive a kill.
+- It also opens three meets that older releases saved. One is from when every heat was dealt and
+  points could rise, and it has to keep both, finish and take new caps. One is from before there
+  were formats, and it gains a relay. The third has names with control characters, an account named
+  by an email address, and results that are cleared before and after the upgrade.
 
 The quotas aren't proved, but are checked at each write. So is the rule that a squad lists at most
 four swimmers, each once.
