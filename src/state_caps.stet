@@ -12,13 +12,16 @@ pub table Counted.cap(self) -> CapKind {
 }
 
 fn State.count(self, meet_id: Str, who: Counted) -> Int {
-  claim if @true_count(meet_id, who) is some(count) { result == count }
-
   match who {
     :swimmer(id) => @events_of_swimmer(meet_id, id)
     :team(id) => @entries_of_team(meet_id, id)
     :team_in_event(team, event) => @entries_of_team_in_event(meet_id, event, team)
   }
+}
+
+// As a claim on `count` itself, this would keep the rule on legs' caps from being proved.
+pub proof fn count_is_true(state: State, meet_id: Text, who: Counted) {
+  claim if state.true_count(meet_id, who) is some(count) { state.count(meet_id, who) == count }
 }
 
 fn State.events_of_swimmer(self, meet_id: Str, swimmer_id: Str) -> Int {
